@@ -59,6 +59,10 @@ pub fn Fleet.all_servers(self) -> List<Int> { List.filled_by(@hosts.size, server
 
 pub fn Fleet.all_kinds(self) -> List<Int> { List.filled_by(@kinds.size, kind => kind) }
 
+pub fn Fleet.servers_of(self, kind: Int) -> List<Int> {
+  @all_servers().filter(server => @hosts[server].serves(kind))
+}
+
 pub fn Fleet.required_kinds(self) -> List<Int> {
   @all_kinds().filter(kind => @kinds[kind].is_required())
 }

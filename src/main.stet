@@ -4,10 +4,13 @@ import io
 import json
 import system
 import ./fleet { Invalid, parse }
+import ./plan { Plan }
+import ./planner
+import ./story
 
 // Simulates a release that goes out in waves, each on evidence from every kind of client.
 type Command =
-  | plan(fleet: cli.File)  // show the fleet's client kinds
+  | plan(fleet: cli.File)  // show the waves that the controller would pick
 
 Command is cli.Cli
 
@@ -22,11 +25,21 @@ fn load<T: Owned>(file: cli.File, read: fn([u8]) -> T fails Invalid | json.Error
   }
 }
 
+fn load_plan(file: cli.File) -> Plan {
+  fleet = load(file, parse)
+  planner.make_plan(fleet) catch refusal {
+    fail Invalid { message: "can't start: {story.describe_refusal(fleet, refusal)}" }
+  }
+}
+
+fn print(text: Str) {
+  for line in text.lines() { Console.print(line) }
+}
+
 fn perform(command: Command) -> u8 {
   match command {
     :plan(file) => {
-      fleet = load(file, parse)
-      for at, kind in fleet.kinds { Console.print("{kind.name}: {fleet.rate(at)} a minute") }
+      print(story.describe_plan(load_plan(file)))
       0
     }
   }

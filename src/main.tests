@@ -11,9 +11,20 @@ fn refusal(message: Str) -> CommandResult {
   CommandResult { exit_code: 2, stderr: "waves: {message}\n" }
 }
 
-test "plan reads the fleet" with scenarios {
+test "plan shows the waves" with scenarios {
   with_tool(() => {
-    expect run_command("plan fleet").stdout.contains("notary: 21 a minute")
+    lines = run_command("plan fleet").stdout.lines().map(line => line.words().list().join(" "))
+    expect lines[1] == "1 tartu-1, narva-1 all -"
+  })
+}
+
+test "plan says why a fleet can't be rolled out" with scenarios {
+  with_tool(() => {
+    write_file("narrow", fleet_json.replace(`"max_wave": 4`, `"max_wave": 1`))
+    expect run_command("plan narrow") == refusal(
+      "can't start: no wave of at most 1 server reaches every required client kind "
+        + "and leaves each an old server"
+    )
   })
 }
 

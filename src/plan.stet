@@ -1,0 +1,50 @@
+// Which servers take the release in which wave. Waves are numbered from 1.
+import ./fleet { Fleet }
+
+pub type Plan { pub readonly fleet: Fleet, pub readonly wave_of: List<Int> }
+  claim @wave_of.size == @fleet.hosts.size
+
+  // The first wave starts with no evidence, so it leaves every required kind an old server.
+  claim every kind in 0..@fleet.kinds.size {
+    if @fleet.kinds[kind].evidence > 0 {
+      any server in 0..@wave_of.size {
+        @fleet.hosts[server].traffic.has(kind) and @wave_of[server] > 1
+      }
+    }
+  }
+
+// Returns none if the first wave would take a required kind's last old server.
+pub fn Plan.of(fleet: Fleet, wave_of: [Int]) -> Plan? {
+  require wave_of.size == fleet.hosts.size
+
+  is_safe = every kind in 0..fleet.kinds.size {
+    not fleet.kinds[kind].is_required()
+      or any server in 0..wave_of.size { fleet.hosts[server].serves(kind) and wave_of[server] > 1 }
+  }
+
+  if is_safe { Plan { fleet, wave_of } } else { none }
+}
+
+pub fn Plan.last_wave(self) -> Int { @wave_of.max() else 0 }
+
+pub fn Plan.members(self, wave: Int) -> List<Int> {
+  @fleet.all_servers().filter(server => @wave_of[server] == wave)
+}
+
+// Whether this server has been told to run the new release, once `wave` has begun.
+pub fn Plan.is_upgraded(self, server: Int, wave: Int) -> Bool { @wave_of[server] <= wave }
+
+pub fn Plan.upgraded(self, kind: Int, wave: Int) -> List<Int> {
+  @fleet.servers_of(kind).filter(server => @is_upgraded(server, wave))
+}
+
+pub fn Plan.unchanged(self, kind: Int, wave: Int) -> List<Int> {
+  @fleet.servers_of(kind).filter(server => not @is_upgraded(server, wave))
+}
+
+// The servers whose successes count as a kind's evidence. Those are the wave's own, so that earlier
+// waves can't vouch for it, unless none of them serves the kind.
+pub fn Plan.witnesses(self, kind: Int, wave: Int) -> List<Int> {
+  own = @fleet.servers_of(kind).filter(server => @wave_of[server] == wave)
+  if own.is_empty() { @upgraded(kind, wave) } else { own }
+}

@@ -1,0 +1,73 @@
+import ./samples { fleet_of }
+
+test "waves start with the lightest server, double, and end with the last old server" {
+  expect make_plan(fleet_of("A A a A A A A A A", 3)).wave_of == [2, 2, 1, 3, 3, 3, 4, 4, 5]
+}
+
+test "the first wave reaches a rare kind, whatever its server's load" {
+  expect make_plan(fleet_of("a a Ab AB")).members(1) == [2]
+}
+
+test "the search goes back on a choice that leaves no way to finish" {
+  expect make_plan(fleet_of("abcd abe cdf abe cdf")).members(1) == [1, 2]
+}
+
+test "a fleet that can't be rolled out safely is refused" {
+  expect make_plan(fleet_of("ab a")) fails Refusal.one_server(1)
+  expect make_plan(fleet_of("b b")) fails Refusal.no_traffic(0)
+  expect make_plan(fleet_of("ab bc ac", 3)) fails Refusal.no_first_wave
+  expect make_plan(fleet_of("a a b b c c", 2)) fails Refusal.no_first_wave
+  expect make_plan(fleet_of("a a b b c c", 3), search_steps: 2) fails Refusal.search_too_long
+}
+
+test "a plan can't put all of a required kind's servers first" {
+  expect Plan.of(fleet_of("ab ab a"), [1, 1, 2]) is none
+}
+
+test "a wave's own servers are its witnesses, unless none serves the kind" {
+  plan = Plan.of(fleet_of("ab a ab"), [1, 2, 3]) else panic("that's safe")
+  expect plan.witnesses(0, 2) == [1] and plan.witnesses(1, 2) == [0]
+}
+
+// Tries every set of servers as the first wave.
+fn has_first_wave(fleet: Fleet) -> Bool {
+  servers = fleet.all_servers()
+  for bits in 0..(1 << servers.size) {
+    inside = servers.filter(server => ((bits >> server) & 1) == 1)
+    outside = servers.filter(server => not inside.has(server))
+    is_split = fleet.all_kinds().all(kind => {
+      inside.any(server => fleet.hosts[server].traffic.has(kind))
+        and outside.any(server => fleet.hosts[server].traffic.has(kind))
+    })
+
+    if is_split and inside.size <= fleet.policy.max_wave { return true }
+  }
+
+  false
+}
+
+type KindBits = Int where 1 <= it < 32
+type WaveLimit = u32 where 1 <= it <= 4
+
+test "there's a plan whenever a first wave exists" (mixes: [KindBits; 7], max_wave: WaveLimit) {
+  var words = ""
+  for bits in mixes {
+    for at, letter in "abcde".bytes {
+      if ((bits >> at) & 1) == 1 { words.push_char(Char(letter)) }
+    }
+
+    words.add(" ")
+  }
+
+  fleet = fleet_of(words, max_wave)
+  plan = make_plan(fleet) catch _ {
+    expect not has_first_wave(fleet)
+    return
+  }
+
+  expect plan.wave_of.all(wave => wave >= 1)
+  for wave in 1..=plan.last_wave() { expect 1 <= plan.members(wave).size <= max_wave }
+  for kind in fleet.all_kinds() {
+    expect not plan.witnesses(kind, 1).is_empty() and not plan.unchanged(kind, 1).is_empty()
+  }
+}
