@@ -1,0 +1,23 @@
+// All that the nodes say to each other. Any message may be lost, repeated, delayed or reordered.
+// Times are seconds on the controller's clock, which the others only hand back or compare.
+
+pub data Tally { succeeded: Size = 0, failed: Size = 0 }
+
+// From the controller to a server: run this release, and report. Each wave is a step, and so is a
+// retreat. Steps only go up, so a server can tell that an order is out of date.
+pub data Order { step: Int, release: Text, asked_at: Int }
+
+// A server's running totals for one step and one release. They're totals and not increments, so a
+// later report replaces an earlier one, and a lost one doesn't matter.
+pub data Report {
+  server: Size,
+  serial: Int,  // goes up with each of this server's reports
+  step: Int,
+  release: Text,             // what the server really runs, which may not be what it was told to
+  asked_at: Int,             // the server was alive at some time after this
+  tallies: Map<Int, Tally>,  // by client kind
+}
+
+pub fn Tally.total(self) -> Int { @succeeded + @failed }
+
+pub fn Report.tally(self, kind: Int) -> Tally { @tallies.get(kind) else Tally {} }
