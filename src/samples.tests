@@ -1,5 +1,6 @@
-// Small fleets for the other tests.
+// Small fleets and reports for the other tests.
 import ./fleet { Fleet, Host, Kind, Policy, Positive }
+import ./messages { Report, Tally }
 
 // Each word of `servers` is a server, and lists its kinds as letters from a. A small letter is 60
 // requests a minute, and a capital is 600. Every kind needs 10 successes.
@@ -17,4 +18,17 @@ pub fn fleet_of(servers: Str, max_wave: Positive = 2) -> Fleet {
   }
 
   Fleet { release: "old", policy: Policy { max_wave, patience_seconds: 300 }, kinds, hosts }
+}
+
+// A report that has the same tally for the first two kinds.
+pub fn report_of(
+  server: Size,
+  step: Int,
+  release: Str,
+  succeeded: Size,
+  failed: Size = 0,
+) -> Report {
+  tally = Tally { succeeded, failed }
+  tallies = Map.of_pairs([(0, tally), (1, tally)])
+  Report { server, serial: tally.total(), step, release, asked_at: 0, tallies }
 }

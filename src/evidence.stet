@@ -1,0 +1,85 @@
+// What the controller has heard during one step: the latest report from each server.
+import ./messages { Report, Tally }
+
+pub type Evidence { pub readonly step: Int, pub readonly reports: Map<Int, Report> }
+  claim every server, report in @reports { report.server == server and report.step == @step }
+
+pub fn Evidence.new(step: Int) -> Evidence {
+  claim result.step == step and result.reports.is_empty()
+
+  Evidence { step, reports: Map() }
+}
+
+// Whether this report, or a later one from its server, is already in.
+pub spec fn Evidence.has_seen(self, report: Report) -> Bool {
+  @reports.get(report.server) is some(held) and held.serial >= report.serial
+}
+
+pub fn Evidence.record(edit self, report: Report) {
+  // A report that has been seen stays seen, and changes nothing when it comes again.
+  claim if report.step == @step { @has_seen(report) }
+  claim every other: Report {
+    if (old self).has_seen(other) { @has_seen(other) }
+  }
+
+  claim if (old self).has_seen(report) or report.step != @step { identical(self, old self) }
+
+  // Any other report takes the place of its server's last one, and isn't added to it.
+  claim if not (old self).has_seen(report) and report.step == @step {
+    identical(@reports[report.server], report)
+  }
+
+  claim every other: Int {
+    other == report.server or identical(@reports.get(other), (old @reports).get(other))
+  }
+
+  claim @step == old @step
+
+  if report.step != @step { return }
+  if @reports.get(report.server) is some(held) and held.serial >= report.serial { return }
+  @reports[report.server] = report
+}
+
+// What a server has reported on this exact release. Silence is nothing at all.
+pub spec fn Evidence.successes(self, server: Int, kind: Int, release: Str) -> Int {
+  if @reports.get(server) is some(report)
+      and report.release == release
+      and report.tallies.get(kind) is some(tally) {
+    tally.succeeded
+  } else {
+    0
+  }
+}
+
+pub spec fn Evidence.failures(self, server: Int, kind: Int, release: Str) -> Int {
+  if @reports.get(server) is some(report)
+      and report.release == release
+      and report.tallies.get(kind) is some(tally) {
+    tally.failed
+  } else {
+    0
+  }
+}
+
+pub fn Evidence.tally(self, servers: [Int], kind: Int, release: Str) -> Tally {
+  claim result.succeeded == servers.sum(server => @successes(server, kind, release))
+  claim result.failed == servers.sum(server => @failures(server, kind, release))
+
+  var total = Tally {}
+  for at, server in servers {
+    invariant total.succeeded == servers[..at].sum(each => @successes(each, kind, release))
+    invariant total.failed == servers[..at].sum(each => @failures(each, kind, release))
+
+    if @reports.get(server) is some(report) and report.release == release {
+      total.succeeded += report.tally(kind).succeeded
+      total.failed += report.tally(kind).failed
+    }
+  }
+
+  total
+}
+
+// Whether the server has answered an order from `since` or later, and runs this release.
+pub fn Evidence.confirms(self, server: Int, release: Str, since: Int) -> Bool {
+  @reports.get(server) is some(report) and report.release == release and report.asked_at >= since
+}
