@@ -20,4 +20,8 @@ pub data Report {
 
 pub fn Tally.total(self) -> Int { @succeeded + @failed }
 
+pub fn Tally.plus(self, other: Tally) -> Tally {
+  Tally { succeeded: @succeeded + other.succeeded, failed: @failed + other.failed }
+}
+
 pub fn Report.tally(self, kind: Int) -> Tally { @tallies.get(kind) else Tally {} }

@@ -1,0 +1,89 @@
+// Decides whether the evidence lets a wave pass.
+import ./comparison { is_clearly_worse, is_within }
+import ./evidence { Evidence }
+import ./fleet { Kind, Percent }
+import ./messages { Tally }
+import ./plan { Plan }
+
+pub type Standing =
+  | passed
+  | short        // too few successes on the new release
+  | no_baseline  // too few requests on the old release to compare with
+  | doubtful     // over the tolerance, which may be chance
+  | worse        // over the tolerance, beyond doubt
+
+// How one client kind is doing.
+pub data Finding {
+  successes: Int,  // on the wave's witnesses
+  trial: Tally,    // on all of the upgraded servers, since a fault may take time to show
+  baseline: Tally,
+  standing: Standing,
+}
+
+pub data Review {
+  findings: List<Finding>,  // for each kind
+  unconfirmed: List<Int>,   // the servers that haven't lately said that they run the release
+}
+
+// What a rollout is to do.
+pub data Rollout { plan: Plan, release: Text }
+
+fn standing(
+  kind: Kind,
+  tolerance: Percent,
+  successes: Int,
+  trial: Tally,
+  baseline: Tally,
+) -> Standing {
+  if is_clearly_worse(tolerance, trial, baseline) { return :worse }
+  if not kind.is_required() { return :passed }
+  if successes < kind.evidence { return :short }
+  if baseline.total() < kind.evidence { return :no_baseline }
+  if is_within(tolerance, trial, baseline) { :passed } else { :doubtful }
+}
+
+// `earlier` is how the old release did in the waves before. It's only used once a kind has no old
+// server, because trouble that's outside the release comes and goes.
+fn Rollout.finding(self, evidence: Evidence, kind: Int, earlier: Tally) -> Finding {
+  fleet = @plan.fleet
+  wave = evidence.step
+  successes = evidence.tally(@plan.witnesses(kind, wave), kind, @release).succeeded
+  trial = evidence.tally(@plan.upgraded(kind, wave), kind, @release)
+  unchanged = @plan.unchanged(kind, wave)
+  baseline = if unchanged.is_empty() {
+    earlier
+  } else {
+    evidence.tally(unchanged, kind, fleet.release)
+  }
+
+  Finding {
+    successes,
+    trial,
+    baseline,
+    standing: standing(
+      fleet.kinds[kind],
+      fleet.policy.tolerance_percent,
+      successes,
+      trial,
+      baseline,
+    ),
+  }
+}
+
+// Reviews the wave that the evidence is for.
+pub fn Rollout.review(self, evidence: Evidence, earlier: [Tally], now: Int) -> Review {
+  fleet = @plan.fleet
+  since = now - fleet.policy.fresh_seconds
+  Review {
+    findings: List.filled_by(fleet.kinds.size, kind => @finding(evidence, kind, earlier[kind])),
+    unconfirmed: fleet.all_servers().filter(server => {
+      @plan.is_upgraded(server, evidence.step) and not evidence.confirms(server, @release, since)
+    }),
+  }
+}
+
+pub fn Review.passes(self) -> Bool {
+  @unconfirmed.is_empty() and @findings.all(finding => finding.standing is :passed)
+}
+
+pub fn Review.shows_harm(self) -> Bool { @findings.any(finding => finding.standing is :worse) }

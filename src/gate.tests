@@ -1,0 +1,57 @@
+import ./messages { Report }
+import ./samples { fleet_of, report_of }
+
+// Server 0 is in wave 1, servers 1 and 2 are in wave 2, and server 3 is in wave 3.
+fn review_of(reports: [Report], now: Int = 0, earlier: Tally = Tally {}) -> Review {
+  plan = Plan.of(fleet_of("ab a a ab"), [1, 2, 2, 3]) else panic("that's safe")
+  var evidence = Evidence.new(reports[0].step)
+  for report in reports { evidence.record(report) }
+  Rollout { plan, release: "new" }.review(evidence, [earlier, earlier], now)
+}
+
+fn Review.standings(self) -> List<Standing> { @findings.map(finding => finding.standing) }
+
+test "a wave passes on exactly the evidence required" {
+  expect review_of([report_of(0, 1, "new", 10), report_of(3, 1, "old", 10)]).passes()
+  expect review_of([report_of(0, 1, "new", 9), report_of(3, 1, "old", 10)]).standings()
+    == [:short, :short]
+}
+
+test "plenty of one kind doesn't make up for another" {
+  var lopsided = report_of(0, 1, "new", 9000)
+  lopsided.tallies[1] = Tally { succeeded: 9, failed: 1 }
+  review = review_of([lopsided, report_of(3, 1, "old", 100)])
+  expect review.standings() == [:passed, :short] and not review.passes()
+}
+
+test "the unchanged servers have to be heard from too" {
+  expect review_of([report_of(0, 1, "new", 10), report_of(3, 1, "old", 9)]).standings()
+    == [:no_baseline, :no_baseline]
+}
+
+test "a few failures hold a wave, and many condemn it" {
+  few = review_of([report_of(0, 1, "new", 50, 2), report_of(3, 1, "old", 100)])
+  expect few.standings() == [:doubtful, :doubtful] and not few.passes() and not few.shows_harm()
+  expect review_of([report_of(0, 1, "new", 50, 30), report_of(3, 1, "old", 100)]).shows_harm()
+}
+
+test "an earlier wave's server only vouches for a kind that the wave doesn't serve" {
+  expect review_of([report_of(0, 2, "new", 50), report_of(3, 2, "old", 50)]).standings()
+    == [:short, :passed]
+}
+
+test "a server that's silent, stale or on another release holds the wave" {
+  others = [report_of(0, 2, "new", 50), report_of(1, 2, "new", 50), report_of(3, 2, "old", 50)]
+  expect review_of(others).unconfirmed == [2] and not review_of(others).passes()
+  expect review_of(others[..] + [report_of(2, 2, "old", 50)]).unconfirmed == [2]
+
+  everyone = others[..] + [report_of(2, 2, "new", 0)]
+  expect review_of(everyone, now: 60).passes()
+  expect review_of(everyone, now: 61).unconfirmed == [0, 1, 2]
+}
+
+test "with no old server left, the last wave is compared with the earlier baseline" {
+  reports = List.filled_by(4, server => report_of(server, 3, "new", 90, 10))
+  expect review_of(reports, earlier: Tally { succeeded: 900, failed: 100 }).passes()
+  expect review_of(reports, earlier: Tally { succeeded: 1000 }).shows_harm()
+}
