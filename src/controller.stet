@@ -1,0 +1,105 @@
+// The rules that the controller follows. Every few seconds it decides, saves what it decided, and
+// then sends each server its order. Orders are repeated at every poll, so none needs a retry.
+import ./evidence { Evidence }
+import ./fleet { poll_seconds }
+import ./gate { Review, Rollout }
+import ./messages { Order, Report, Tally }
+
+pub type Stage = rolling | finished | retreating | retreated
+
+pub type Decision =
+  | passed(wave: Int, Review)
+  | harmed(wave: Int, Review)     // retreats, because a kind clearly fails more
+  | timed_out(wave: Int, Review)  // retreats, because the evidence didn't come
+  | restored
+
+pub type Controller {
+  pub readonly rollout: Rollout,
+  pub readonly evidence: Evidence,  // in memory, since the next reports bring it all back
+
+  // The rest is on disk.
+  pub readonly stage: Stage = :rolling,
+  pub readonly wave: Int = 1,
+  pub readonly waited: Int = 0,  // seconds in this wave, not counting the controller's downtime
+  pub readonly earlier: List<Tally>,  // each kind on the old release, in the waves that passed
+}
+
+pub fn Controller.new(rollout: Rollout) -> Controller {
+  earlier = List.filled(rollout.plan.fleet.kinds.size, Tally {})
+  Controller { rollout, evidence: Evidence.new(1), earlier }
+}
+
+pub fn Controller.has_turned_back(self) -> Bool { @stage is :retreating | :retreated }
+
+pub fn Controller.has_ended(self) -> Bool { @stage is :finished | :retreated }
+
+fn Controller.step(self) -> Int {
+  if @has_turned_back() { @wave + 1 } else { @wave }
+}
+
+pub fn Controller.receive(edit self, report: Report) { @evidence.record(report) }
+
+pub fn Controller.crash(edit self) { @evidence = Evidence.new(@step()) }
+
+pub fn Controller.order_for(self, server: Int, now: Int) -> Order {
+  plan = @rollout.plan
+  is_new = plan.is_upgraded(server, @wave) and not @has_turned_back()
+  Order {
+    step: @step(),
+    release: if is_new { @rollout.release } else { plan.fleet.release },
+    asked_at: now,
+  }
+}
+
+// During a retreat, the servers that may still have the new release. A report of any age clears
+// one, since a server that has seen the retreat's step obeys no earlier order.
+pub fn Controller.stragglers(self) -> List<Int> {
+  plan = @rollout.plan
+  plan.fleet.all_servers().filter(server => {
+    plan.is_upgraded(server, @wave) and not @evidence.confirms(server, plan.fleet.release, 0)
+  })
+}
+
+fn Controller.add_baselines(edit self) {
+  plan = @rollout.plan
+  for kind, edit total in @earlier {
+    total = total.plus(@evidence.tally(plan.unchanged(kind, @wave), kind, plan.fleet.release))
+  }
+}
+
+fn Controller.judge_wave(edit self, now: Int) -> Decision? {
+  wave = @wave
+  review = @rollout.review(@evidence, @earlier, now)
+  if review.passes() {
+    if wave == @rollout.plan.last_wave() {
+      @stage = :finished
+    } else {
+      @add_baselines()
+      @wave += 1
+      @waited = 0
+      @evidence = Evidence.new(@wave)
+    }
+
+    return :passed(wave, review)
+  }
+
+  if not review.shows_harm() and @waited < @rollout.plan.fleet.policy.patience_seconds {
+    @waited += poll_seconds
+    return none
+  }
+
+  @stage = :retreating
+  @evidence = Evidence.new(wave + 1)
+  if review.shows_harm() { :harmed(wave, review) } else { :timed_out(wave, review) }
+}
+
+// Call this at each poll, before sending the orders.
+pub fn Controller.decide(edit self, now: Int) -> Decision? {
+  if @stage is :rolling { return @judge_wave(now) }
+  if @stage is :retreating and @stragglers().is_empty() {
+    @stage = :retreated
+    return :restored
+  }
+
+  none
+}

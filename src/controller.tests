@@ -1,0 +1,57 @@
+import ./plan { Plan }
+import ./samples { fleet_of, report_of }
+
+fn two_waves() -> Controller {
+  plan = Plan.of(fleet_of("ab ab"), [1, 2]) else panic("that's safe")
+  Controller.new(Rollout { plan, release: "new" })
+}
+
+fn Controller.releases(self) -> List<Text> { [0, 1].map(server => @order_for(server, 0).release) }
+
+fn Controller.hear_good_first_wave(edit self) {
+  @receive(report_of(0, 1, "new", 10))
+  @receive(report_of(1, 1, "old", 10))
+}
+
+test "each wave needs evidence of its own, and the last one finishes the rollout" {
+  var controller = two_waves()
+  expect controller.decide(0) is none and controller.releases() == ["new", "old"]
+  controller.hear_good_first_wave()
+  expect controller.decide(5) is some(:passed(1, _)) and controller.releases() == ["new", "new"]
+
+  controller.receive(report_of(0, 1, "new", 99))
+  controller.receive(report_of(1, 1, "new", 99))
+  expect controller.decide(10) is none
+
+  for server in 0..2 { controller.receive(report_of(server, 2, "new", 10)) }
+  expect controller.decide(15) is some(:passed(2, _)) and controller.stage == :finished
+}
+
+test "silence ends in a retreat, once the patience is used up" {
+  var controller = two_waves()
+  for now in 0..300 by 5 { expect controller.decide(now) is none }
+  expect controller.decide(300) is some(:timed_out(1, _))
+  expect controller.releases() == ["old", "old"]
+}
+
+test "the controller's own downtime doesn't use up the patience" {
+  var controller = two_waves()
+  controller.hear_good_first_wave()
+  controller.crash()
+  expect controller.decide(9000) is none and controller.wave == 1
+}
+
+test "a retreat outlasts a crash and good news, and ends when the servers confirm it" {
+  var controller = two_waves()
+  controller.receive(report_of(0, 1, "new", 0, 50))
+  controller.receive(report_of(1, 1, "old", 50))
+  expect controller.decide(5) is some(:harmed(1, _))
+
+  controller.crash()
+  controller.hear_good_first_wave()
+  controller.receive(report_of(0, 2, "new", 0))
+  expect controller.decide(10) is none and controller.stragglers() == [0]
+
+  controller.receive(Report { ..report_of(0, 2, "old", 0), serial: 99 })
+  expect controller.decide(15) is some(:restored) and controller.releases() == ["old", "old"]
+}
