@@ -1,0 +1,19 @@
+import ./samples { fleet_of }
+
+test "a fault strikes only its own kind, and only after its delay" {
+  source = `{"name": "new", "faults": [{"client": "kind1", "percent": 100, "after_seconds": 30}]}`
+  release = Release.parse(source, fleet_of("ab"))
+  var rng = random.new(1)
+  expect release.strike(1, 30, edit rng) == Effect.error
+  expect release.strike(1, 29, edit rng) is none and release.strike(0, 30, edit rng) is none
+}
+
+test "a release needs a new name, and faults of known kinds" {
+  expect Release.of(fleet_of("a"), "old", []) fails Invalid {
+    message: "the fleet already runs old",
+  }
+
+  expect Release.of(fleet_of("a"), "new", [Fault { client: "fax", percent: 1 }]) fails Invalid {
+    ..,
+  }
+}
