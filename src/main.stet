@@ -4,15 +4,24 @@ import io
 import json
 import system
 import ./fleet { Invalid, parse }
+import ./network { Weather }
 import ./plan { Plan }
 import ./planner
+import ./release { Release }
 import ./story
+import ./world { World }
 
 // Simulates a release that goes out in waves, each on evidence from every kind of client.
 type Command =
-  | plan(fleet: cli.File)  // show the waves that the controller would pick
+  | plan(fleet: cli.File)                         // show the waves that the controller would pick
+  | run(fleet: cli.File, release: cli.File, Run)  // simulate one rollout, and tell its story
+
+data Run {
+  seed: u32 = 1,  // the same seed gives the same run
+}
 
 Command is cli.Cli
+Run is cli.Cli
 
 // Reads a file, and puts its name in any complaint about it.
 fn load<T: Owned>(file: cli.File, read: fn([u8]) -> T fails Invalid | json.Error) -> T {
@@ -41,6 +50,17 @@ fn perform(command: Command) -> u8 {
     :plan(file) => {
       print(story.describe_plan(load_plan(file)))
       0
+    }
+    :run(fleet_file, release_file, options) => {
+      plan = load_plan(fleet_file)
+      release = load(release_file, source => Release.parse(source, plan.fleet))
+      var world = World.new(plan, release, Weather {}, options.seed)
+      outcome = world.run()
+      print(story.describe_run(world, outcome))
+      match outcome {
+        :finished => 0
+        :retreated => 1
+      }
     }
   }
 }

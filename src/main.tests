@@ -3,8 +3,30 @@ import server/scenarios { CommandResult, run_command, write_file }
 
 const fleet_json: [u8] = embed "../examples/fleet.json"
 
+// The rare kind sends 2 of every 202 requests.
+const pair_json = `
+  {"release": "1", "policy": {"max_wave": 1, "patience_seconds": 600},
+    "clients": [{"name": "app", "evidence": 20}, {"name": "card", "evidence": 5}],
+    "servers": [
+      {"name": "a", "traffic": {"app": 100, "card": 1}},
+      {"name": "b", "traffic": {"app": 100, "card": 1}}]}
+  `
+
 fn with_tool(scene: fn()) {
-  scenarios.run(main, autostart: false, files: [("fleet", fleet_json)], scene)
+  files: [(Str, [u8])] = [
+    ("fleet", fleet_json),
+    ("pair", pair_json.bytes),
+    ("sound", `{"name": "2"}`.bytes),
+    ("broken", `{"name": "2", "faults": [{"client": "card", "percent": 100}]}`.bytes),
+  ]
+
+  scenarios.run(main, autostart: false, files: files, scene)
+}
+
+// A run's exit code and its last paragraph.
+fn ending(arguments: Str) -> (Int, Text) {
+  result = run_command(arguments)
+  (result.exit_code, result.stdout.split_text("\n\n").last() else "")
 }
 
 fn refusal(message: Str) -> CommandResult {
@@ -33,5 +55,23 @@ test "a file that can't be used is named" with scenarios {
     expect run_command("plan absent") == refusal("absent: no such file or folder")
     write_file("empty", `{"release": "1", "policy": {"max_wave": 1}, "clients": [], "servers": []}`)
     expect run_command("plan empty") == refusal("empty: there are no servers")
+  })
+}
+
+test "a run says how it ended, and why" with scenarios {
+  with_tool(() => {
+    expect ending("run pair sound") == (0, "FINISHED: every server runs 2.\n")
+    (code, text) = ending("run pair broken")
+    expect code == 1 and text.starts_with("RETREATED in wave 1: every server runs 1.\n- card ")
+
+    write_file("hasty", pair_json.replace("600", "5"))
+    expect ending("run hasty sound").1.contains("- card had 0 of the 5 successes that it needs.")
+  })
+}
+
+test "the seed decides the run" with scenarios {
+  with_tool(() => {
+    expect run_command("run pair sound --seed 7") == run_command("run pair sound --seed 7")
+    expect run_command("run pair sound --seed 7") != run_command("run pair sound --seed 8")
   })
 }

@@ -1,8 +1,15 @@
 // Puts plans, decisions and their reasons into words.
 import unicode
+import ./controller { Decision }
 import ./fleet { Fleet }
+import ./gate { Finding, Review, Rollout, Standing }
+import ./messages { Tally }
 import ./plan { Plan }
 import ./planner { Refusal }
+import ./release { Fault }
+import ./world { Event, Outcome, Truth, World }
+
+const margin = "         "
 
 fn server_names(fleet: Fleet, servers: [Int]) -> Text {
   servers.map(server => fleet.hosts[server].name).join(", ")
@@ -41,4 +48,169 @@ pub fn describe_refusal(fleet: Fleet, refusal: Refusal) -> Text {
     :search_too_long =>
       "the search for a first wave of at most {most} took too long, " + "though there may be one"
   }
+}
+
+fn clock(seconds: Int) -> Text {
+  "{seconds / 3600}:{(seconds / 60 % 60).zero_pad(2)}:{(seconds % 60).zero_pad(2)}"
+}
+
+fn failure_rate(tally: Tally) -> Text {
+  if tally.total() == 0 { return "-" }
+  percent = 100.0 * F64(tally.failed) / F64(tally.total())
+  "{tally.failed.with_commas()}/{tally.total().with_commas()} ({percent.to_fixed(1)}%)"
+}
+
+table remark(standing: Standing) -> Str {
+  :passed      => "ok"
+  :short       => "too few successes"
+  :no_baseline => "too few old requests"
+  :doubtful    => "fails more"
+  :worse       => "CLEARLY FAILS MORE"
+}
+
+fn findings_table(rollout: Rollout, review: Review) -> Text {
+  fleet = rollout.plan.fleet
+  var rows: List<List<Text>> = [
+    ["client", "successes", "needed", "failed on {rollout.release}", "failed on {fleet.release}"],
+  ]
+
+  for at, finding in review.findings {
+    rows.push([
+      fleet.kinds[at].name,
+      finding.successes.with_commas(),
+      Int(fleet.kinds[at].evidence).with_commas(),
+      failure_rate(finding.trial),
+      failure_rate(finding.baseline),
+      remark(finding.standing),
+    ])
+  }
+
+  unicode.format_table(rows, [:left, :right, :right, :right, :right])
+}
+
+// Why one kind holds the wave back, if it does.
+fn objection(rollout: Rollout, kind: Int, finding: Finding) -> Text? {
+  fleet = rollout.plan.fleet
+  name = fleet.kinds[kind].name
+  needed = fleet.kinds[kind].evidence
+  gap = "{failure_rate(finding.trial)} of its requests on {rollout.release}, "
+    + "against {failure_rate(finding.baseline)} on {fleet.release}"
+  match finding.standing {
+    :passed => none
+    :short => "{name} had {finding.successes} of the {needed} successes that it needs."
+    :no_baseline => "{name} had {finding.baseline.total()} of the {needed} requests "
+      + "on {fleet.release} that it needs for a comparison."
+    :doubtful | :worse => "{name} failed {gap}."
+  }
+}
+
+// The reasons for a retreat, a line for each.
+fn reasons(rollout: Rollout, review: Review) -> List<Text> {
+  var lines = List<Text>()
+  for kind, finding in review.findings {
+    is_cause = finding.standing is :worse or not review.shows_harm()
+    if is_cause and objection(rollout, kind, finding) is some(line) { lines.push(line) }
+  }
+
+  if not review.shows_harm() and not review.unconfirmed.is_empty() {
+    lines.push("No fresh report came from {server_names(rollout.plan.fleet, review.unconfirmed)}.")
+  }
+
+  lines
+}
+
+fn opening(plan: Plan, wave: Int) -> Text {
+  "Wave {wave} of {plan.last_wave()} begins on {server_names(plan.fleet, plan.members(wave))}."
+}
+
+fn describe_decision(rollout: Rollout, decision: Decision) -> Text {
+  match decision {
+    :passed(wave, review) => "Wave {wave} passes.\n{findings_table(rollout, review)}"
+    :harmed(wave, review) =>
+      "Wave {wave} does harm, so the controller retreats.\n" + findings_table(rollout, review)
+    :timed_out(wave, review) =>
+      "Wave {wave} is out of time, so the controller retreats.\n" + findings_table(rollout, review)
+    :restored => "Every upgraded server confirms that it's back on {rollout.plan.fleet.release}."
+  }
+}
+
+fn describe_event(rollout: Rollout, event: Event) -> Text {
+  match event {
+    :decided(decision) => describe_decision(rollout, decision)
+  }
+}
+
+fn entry(at: Int, text: Str) -> Text {
+  "{clock(at)}  {text.trim_end().replace("\n", "\n{margin}")}\n"
+}
+
+fn timeline(world: World) -> Text {
+  rollout = world.controller.rollout
+  var text = entry(0, opening(rollout.plan, 1))
+  for (at, event) in world.events {
+    text.add(entry(at, describe_event(rollout, event)))
+    if event is :decided(:passed(wave, _)) and wave < rollout.plan.last_wave() {
+      text.add("\n{entry(at, opening(rollout.plan, wave + 1))}")
+    }
+  }
+
+  text
+}
+
+fn describe_fault(fault: Fault) -> Text {
+  effect = match fault.effect {
+    :error => "fail"
+    :crash => "crash the server"
+  }
+
+  delay = if fault.after_seconds > 0 { ", after {fault.after_seconds} s" } else { "" }
+  "{fault.percent.text().without_trailing_zeros()}% {effect}{delay}"
+}
+
+fn describe_truth(world: World) -> Text {
+  fleet = world.controller.rollout.plan.fleet
+  var rows: List<List<Text>> = [
+    ["client", "failed on {world.release.name}", "failed on {fleet.release}", "hidden faults"],
+  ]
+
+  var all = Truth {}
+  for kind, truth in world.truth {
+    faults = world.release.faults[kind].map(fault => describe_fault(fault))
+    rows.push([
+      fleet.kinds[kind].name,
+      failure_rate(truth.on_new),
+      failure_rate(truth.on_old),
+      if faults.is_empty() { "-" } else { faults.join("; ") },
+    ])
+
+    all = Truth { on_old: all.on_old.plus(truth.on_old), on_new: all.on_new.plus(truth.on_new) }
+  }
+
+  rows.push(["all clients", failure_rate(all.on_new), failure_rate(all.on_old)])
+  network = world.network
+  "What really happened, which the controller can't see:\n"
+    + unicode.format_table(rows, [:left, :right, :right])
+    + "Of {network.sent.with_commas()} messages, the network lost {network.lost.with_commas()} "
+    + "and repeated {network.repeated.with_commas()}.\n"
+}
+
+fn conclusion(world: World, outcome: Outcome) -> Text {
+  rollout = world.controller.rollout
+  wave = world.controller.wave
+  var text = match outcome {
+    :finished => "FINISHED: every server runs {rollout.release}.\n"
+    :retreated => "RETREATED in wave {wave}: every server runs {rollout.plan.fleet.release}.\n"
+  }
+
+  for (_, event) in world.events {
+    if event is :decided(:harmed(_, review) | :timed_out(_, review)) {
+      for line in reasons(rollout, review) { text.add("- {line}\n") }
+    }
+  }
+
+  text
+}
+
+pub fn describe_run(world: World, outcome: Outcome) -> Text {
+  "{timeline(world)}\n{describe_truth(world)}\n{conclusion(world, outcome)}"
 }
