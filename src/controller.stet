@@ -3,7 +3,8 @@
 import ./evidence { Evidence }
 import ./fleet { poll_seconds }
 import ./gate { Review, Rollout }
-import ./messages { Order, Report, Tally }
+import ./messages { Order, Report, Steering, Tally }
+import ./steering { routes }
 
 pub type Stage = rolling | finished | retreating | retreated
 
@@ -49,6 +50,12 @@ pub fn Controller.order_for(self, server: Int, now: Int) -> Order {
     release: if is_new { @rollout.release } else { plan.fleet.release },
     asked_at: now,
   }
+}
+
+pub fn Controller.steering(self, now: Int) -> Steering {
+  if @stage is not :rolling { return Steering { issued_at: now, routes: Map() } }
+  review = @rollout.review(@evidence, @earlier, now)
+  Steering { issued_at: now, routes: routes(@rollout, @evidence, review, now) }
 }
 
 // During a retreat, the servers that may still have the new release. A report of any age clears

@@ -18,6 +18,13 @@ pub data Report {
   tallies: Map<Int, Tally>,  // by client kind
 }
 
+// Sends `percent` of a kind's requests to the trial servers, and as many to the control servers, if
+// there are any. The rest go where they usually do.
+pub data Route { percent: Int where 0 <= it <= 50, trial: List<Int>, control: List<Int> }
+
+// From the controller to the router: all the routes, by client kind.
+pub data Steering { issued_at: Int, routes: Map<Int, Route> }
+
 pub fn Tally.total(self) -> Int { @succeeded + @failed }
 
 pub fn Tally.plus(self, other: Tally) -> Tally {

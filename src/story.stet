@@ -135,8 +135,11 @@ fn describe_decision(rollout: Rollout, decision: Decision) -> Text {
 }
 
 fn describe_event(rollout: Rollout, event: Event) -> Text {
+  fleet = rollout.plan.fleet
   match event {
     :decided(decision) => describe_decision(rollout, decision)
+    :steered(kind, route) => "{fleet.kinds[kind].name} is scarce, so {route.percent}% of it "
+      + "is steered to {server_names(fleet, route.trial)}."
   }
 }
 

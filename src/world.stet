@@ -4,16 +4,16 @@ import ./chance { arrivals, happens }
 import ./controller { Controller, Decision }
 import ./fleet { poll_seconds }
 import ./gate { Rollout }
-import ./messages { Order, Report, Tally }
+import ./messages { Order, Report, Route, Steering, Tally }
 import ./network { Network, Weather }
 import ./plan { Plan }
 import ./release { Release }
 import ./router { Router }
 import ./server { Server }
 
-type Message = order(server: Int, Order) | report(Report)
+type Message = order(server: Int, Order) | report(Report) | steering(Steering)
 
-pub type Event = decided(Decision)
+pub type Event = decided(Decision) | steered(kind: Int, Route)
 
 // What really happened to one kind's requests, whatever the controller heard.
 pub data Truth { on_old: Tally = Tally {}, on_new: Tally = Tally {} }
@@ -32,6 +32,7 @@ pub type World {
   rates: List<Int>,          // each kind's requests a minute
   installed_at: List<Int?>,  // for each server, while it has the new release
   traffic_rng: Rng,
+  steered: Set<(Int, Int)> = Set(),  // each wave and kind whose steering has been noted
 }
 
 pub fn World.new(plan: Plan, release: Release, weather: Weather, seed: i128) -> World {
@@ -62,11 +63,12 @@ fn World.deliver(edit self, message: Message) {
   match message {
     :order(server, order) => @deliver_order(server, order)
     :report(report) => @controller.receive(report)
+    :steering(steering) => @router.obey(steering, @now)
   }
 }
 
 fn World.serve(edit self, kind: Int) {
-  server = @router.route(kind, edit @traffic_rng)
+  server = @router.route(kind, @now, edit @traffic_rng)
   installed_at = @installed_at[server]
   fault = if installed_at is some(at) {
     @release.strike(kind, @now - at, edit @traffic_rng)
@@ -95,6 +97,14 @@ fn World.poll(edit self) {
   for server in 0..@servers.size {
     @network.send(@now, :order(server, @controller.order_for(server, @now)))
   }
+
+  steering = @controller.steering(@now)
+  for kind, route in steering.routes {
+    if not @steered.has((@controller.wave, kind)) { @note(:steered(kind, route)) }
+    @steered.add((@controller.wave, kind))
+  }
+
+  @network.send(@now, :steering(steering))
 }
 
 pub fn World.tick(edit self) {

@@ -28,3 +28,11 @@ test "a fault that takes time to show is caught in a later wave" {
   var world = world_of("Ab Ab A A Ab", [Fault { client: "kind0", percent: 50, after_seconds: 20 }])
   expect world.run() == :retreated and world.all_run("old") and world.controller.wave > 1
 }
+
+test "steering gets evidence from a server that the kind would never reach" {
+  var fleet = fleet_of("ab Ab")
+  fleet.hosts[0].traffic[1] = 0
+  var world = World.new(make_plan(fleet), Release.of(fleet, "new", []), Weather {}, 1)
+  expect world.controller.rollout.plan.members(1) == [0]
+  expect world.run() == :finished
+}
