@@ -21,8 +21,9 @@ pub data Finding {
 }
 
 pub data Review {
-  findings: List<Finding>,  // for each kind
-  unconfirmed: List<Int>,   // the servers that haven't lately said that they run the release
+  findings: List<Finding>,   // for each kind
+  unconfirmed: List<Int>,    // the servers that haven't lately said that they run the release
+  not_installed: List<Int>,  // those of them that last said that they run another
 }
 
 // What a rollout is to do.
@@ -74,10 +75,15 @@ fn Rollout.finding(self, evidence: Evidence, kind: Int, earlier: Tally) -> Findi
 pub fn Rollout.review(self, evidence: Evidence, earlier: [Tally], now: Int) -> Review {
   fleet = @plan.fleet
   since = now - fleet.policy.fresh_seconds
+  unconfirmed = fleet.all_servers().filter(server => {
+    @plan.is_upgraded(server, evidence.step) and not evidence.confirms(server, @release, since)
+  })
+
   Review {
     findings: List.filled_by(fleet.kinds.size, kind => @finding(evidence, kind, earlier[kind])),
-    unconfirmed: fleet.all_servers().filter(server => {
-      @plan.is_upgraded(server, evidence.step) and not evidence.confirms(server, @release, since)
+    unconfirmed,
+    not_installed: unconfirmed.filter(server => {
+      evidence.reports.get(server) is some(report) and report.release != @release
     }),
   }
 }

@@ -4,11 +4,11 @@ import io
 import json
 import system
 import ./fleet { Invalid, parse }
-import ./network { Weather }
 import ./plan { Plan }
 import ./planner
 import ./release { Release }
 import ./story
+import ./trouble { Trouble }
 import ./world { World }
 
 // Simulates a release that goes out in waves, each on evidence from every kind of client.
@@ -17,7 +17,8 @@ type Command =
   | run(fleet: cli.File, release: cli.File, Run)  // simulate one rollout, and tell its story
 
 data Run {
-  seed: u32 = 1,  // the same seed gives the same run
+  trouble: cli.File?,  // crashes and network faults to simulate
+  seed: u32 = 1,       // the same seed gives the same run
 }
 
 Command is cli.Cli
@@ -41,6 +42,10 @@ fn load_plan(file: cli.File) -> Plan {
   }
 }
 
+fn load_trouble(file: cli.File?, plan: Plan) -> Trouble {
+  load(file else return Trouble {}, source => Trouble.parse(source, plan.fleet))
+}
+
 fn print(text: Str) {
   for line in text.lines() { Console.print(line) }
 }
@@ -54,12 +59,13 @@ fn perform(command: Command) -> u8 {
     :run(fleet_file, release_file, options) => {
       plan = load_plan(fleet_file)
       release = load(release_file, source => Release.parse(source, plan.fleet))
-      var world = World.new(plan, release, Weather {}, options.seed)
+      var world = World.new(plan, release, load_trouble(options.trouble, plan), options.seed)
       outcome = world.run()
       print(story.describe_run(world, outcome))
       match outcome {
         :finished => 0
         :retreated => 1
+        :stranded => 3
       }
     }
   }

@@ -75,3 +75,17 @@ test "the seed decides the run" with scenarios {
     expect run_command("run pair sound --seed 7") != run_command("run pair sound --seed 8")
   })
 }
+
+test "a run in trouble names the servers at fault" with scenarios {
+  with_tool(() => {
+    write_file("dead", `{"outages": [{"node": "a", "at_second": 400}]}`)
+    write_file("slow", pair_json.replace(`"evidence": 5`, `"evidence": 50`))
+    (code, text) = ending("run slow sound --trouble dead")
+    expect code == 3 and text.ends_with("- a sent no fresh report.\n")
+    expect text.starts_with("STRANDED: the controller retreated in wave 1, but a may still have 2.")
+
+    write_file("stuck", `{"failed_install_percent": 100}`)
+    expect ending("run pair sound --trouble stuck").1
+      .ends_with("- a last reported that it hadn't installed 2.\n")
+  })
+}

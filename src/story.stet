@@ -112,8 +112,16 @@ fn reasons(rollout: Rollout, review: Review) -> List<Text> {
     if is_cause and objection(rollout, kind, finding) is some(line) { lines.push(line) }
   }
 
-  if not review.shows_harm() and not review.unconfirmed.is_empty() {
-    lines.push("No fresh report came from {server_names(rollout.plan.fleet, review.unconfirmed)}.")
+  if review.shows_harm() { return lines }
+  for server in review.unconfirmed {
+    name = rollout.plan.fleet.hosts[server].name
+    lines.push(
+      if review.not_installed.has(server) {
+        "{name} last reported that it hadn't installed {rollout.release}."
+      } else {
+        "{name} sent no fresh report."
+      }
+    )
   }
 
   lines
@@ -140,6 +148,8 @@ fn describe_event(rollout: Rollout, event: Event) -> Text {
     :decided(decision) => describe_decision(rollout, decision)
     :steered(kind, route) => "{fleet.kinds[kind].name} is scarce, so {route.percent}% of it "
       + "is steered to {server_names(fleet, route.trial)}."
+    :crashed(node, some(seconds)) => "({node.label(fleet)} crashes, and is down for {seconds} s)"
+    :crashed(node, none) => "({node.label(fleet)} crashes, and never comes back)"
   }
 }
 
@@ -173,7 +183,13 @@ fn describe_fault(fault: Fault) -> Text {
 fn describe_truth(world: World) -> Text {
   fleet = world.controller.rollout.plan.fleet
   var rows: List<List<Text>> = [
-    ["client", "failed on {world.release.name}", "failed on {fleet.release}", "hidden faults"],
+    [
+      "client",
+      "failed on {world.release.name}",
+      "failed on {fleet.release}",
+      "unanswered",
+      "hidden faults",
+    ],
   ]
 
   var all = Truth {}
@@ -183,16 +199,22 @@ fn describe_truth(world: World) -> Text {
       fleet.kinds[kind].name,
       failure_rate(truth.on_new),
       failure_rate(truth.on_old),
+      truth.unanswered.with_commas(),
       if faults.is_empty() { "-" } else { faults.join("; ") },
     ])
 
-    all = Truth { on_old: all.on_old.plus(truth.on_old), on_new: all.on_new.plus(truth.on_new) }
+    all = all.plus(truth)
   }
 
-  rows.push(["all clients", failure_rate(all.on_new), failure_rate(all.on_old)])
+  rows.push([
+    "all clients",
+    failure_rate(all.on_new),
+    failure_rate(all.on_old),
+    all.unanswered.with_commas(),
+  ])
   network = world.network
   "What really happened, which the controller can't see:\n"
-    + unicode.format_table(rows, [:left, :right, :right])
+    + unicode.format_table(rows, [:left, :right, :right, :right])
     + "Of {network.sent.with_commas()} messages, the network lost {network.lost.with_commas()} "
     + "and repeated {network.repeated.with_commas()}.\n"
 }
@@ -203,6 +225,9 @@ fn conclusion(world: World, outcome: Outcome) -> Text {
   var text = match outcome {
     :finished => "FINISHED: every server runs {rollout.release}.\n"
     :retreated => "RETREATED in wave {wave}: every server runs {rollout.plan.fleet.release}.\n"
+    :stranded => "STRANDED: the controller retreated in wave {wave}, but "
+      + "{server_names(rollout.plan.fleet, world.controller.stragglers())} "
+      + "may still have {rollout.release}.\n"
   }
 
   for (_, event) in world.events {

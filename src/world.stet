@@ -5,20 +5,37 @@ import ./controller { Controller, Decision }
 import ./fleet { poll_seconds }
 import ./gate { Rollout }
 import ./messages { Order, Report, Route, Steering, Tally }
-import ./network { Network, Weather }
+import ./network { Network }
 import ./plan { Plan }
 import ./release { Release }
 import ./router { Router }
 import ./server { Server }
+import ./trouble { Node, Trouble, all_nodes }
+
+// How long a server is down after the release crashes it.
+const reboot_seconds = 10
 
 type Message = order(server: Int, Order) | report(Report) | steering(Steering)
 
-pub type Event = decided(Decision) | steered(kind: Int, Route)
+pub type Event =
+  | decided(Decision)
+  | steered(kind: Int, Route)
+  | crashed(Node, seconds: Int?)  // none if it never comes back
 
 // What really happened to one kind's requests, whatever the controller heard.
-pub data Truth { on_old: Tally = Tally {}, on_new: Tally = Tally {} }
+pub data Truth { on_old: Tally = Tally {}, on_new: Tally = Tally {}, unanswered: Int = 0 }
 
-pub type Outcome = finished | retreated
+pub fn Truth.plus(self, other: Truth) -> Truth {
+  Truth {
+    on_old: @on_old.plus(other.on_old),
+    on_new: @on_new.plus(other.on_new),
+    unanswered: @unanswered + other.unanswered,
+  }
+}
+
+// The controller never gives up on a retreat, so :stranded means that the simulation stopped
+// waiting for some servers to confirm one.
+pub type Outcome = finished | retreated | stranded
 
 pub type World {
   pub readonly now: Int = 0,
@@ -31,29 +48,75 @@ pub type World {
   router: Router,
   rates: List<Int>,          // each kind's requests a minute
   installed_at: List<Int?>,  // for each server, while it has the new release
+  trouble: Trouble,
+  nodes: List<Node>,
+  down_until: Map<Node, Int> = Map(),
+  watch_until: Int = 0,  // when to stop waiting for a retreat
   traffic_rng: Rng,
+  trouble_rng: Rng,
   steered: Set<(Int, Int)> = Set(),  // each wave and kind whose steering has been noted
 }
 
-pub fn World.new(plan: Plan, release: Release, weather: Weather, seed: i128) -> World {
+pub fn World.new(plan: Plan, release: Release, trouble: Trouble, seed: i128) -> World {
   fleet = plan.fleet
   World {
     controller: Controller.new(Rollout { plan, release: release.name }),
     servers: List.filled_by(fleet.hosts.size, server => Server.new(server, fleet.release)),
-    network: Network.new<Message>(weather, random.stream(seed, 0)),
+    network: Network.new<Message>(trouble.network, random.stream(seed, 0)),
     release,
     truth: List.filled(fleet.kinds.size, Truth {}),
     router: Router.new(fleet),
     rates: fleet.all_kinds().map(kind => fleet.rate(kind)),
     installed_at: List.filled<Int?>(fleet.hosts.size, none),
+    trouble,
+    nodes: all_nodes(fleet),
     traffic_rng: random.stream(seed, 1),
+    trouble_rng: random.stream(seed, 2),
   }
 }
 
 fn World.note(edit self, take event: Event) { @events.push((@now, event)) }
 
+fn World.is_up(self, node: Node) -> Bool { @now >= (@down_until.get(node) else 0) }
+
+// A retreat gets a wave's patience, from when it began or from when a node last came back.
+fn World.keep_watching(edit self, from: Int) {
+  @watch_until = max(@watch_until, from + @controller.rollout.plan.fleet.policy.patience_seconds)
+}
+
+// Wipes the node's memory, and keeps it down. `serving` is the kind whose request brought it down.
+fn World.crash(edit self, node: Node, seconds: Int?, serving: Int? = none) {
+  match node {
+    :controller => @controller.crash()
+    :router => @router.crash()
+    :server(server) => @servers[server].crash(serving)
+  }
+
+  until = if seconds is some(length) { @now + length } else { Int.max_value() }
+  @down_until[node] = max(until, @down_until.get(node) else 0)
+  @note(:crashed(node, seconds))
+}
+
+fn World.make_trouble(edit self) {
+  for outage in @trouble.outages.filter(outage => outage.at_second == @now) {
+    @crash(outage.node, outage.seconds)
+    if outage.seconds is some(length) { @keep_watching(from: @now + length) }
+  }
+
+  crashes = @trouble.crashes
+  if crashes.per_hour == 0 { return }
+  for node in copy @nodes {
+    // A node that has just come back gets a second to work, or it might never.
+    is_settled = @now > (@down_until.get(node) else 0)
+    if is_settled and @trouble_rng.below(3600) < crashes.per_hour {
+      @crash(node, 1 + @trouble_rng.below(crashes.max_seconds))
+    }
+  }
+}
+
 fn World.deliver_order(edit self, server: Int, order: Order) {
-  report = @servers[server].obey(order, can_install: true) else return
+  can_install = not happens(edit @trouble_rng, @trouble.failed_install_percent)
+  report = @servers[server].obey(order, can_install) else return
   is_new = report.release == @release.name
   @installed_at[server] = if is_new { @installed_at[server] else @now } else { none }
   @network.send(@now, :report(report))
@@ -61,14 +124,19 @@ fn World.deliver_order(edit self, server: Int, order: Order) {
 
 fn World.deliver(edit self, message: Message) {
   match message {
-    :order(server, order) => @deliver_order(server, order)
-    :report(report) => @controller.receive(report)
-    :steering(steering) => @router.obey(steering, @now)
+    :order(server, order) => if @is_up(:server(server)) { @deliver_order(server, order) }
+    :report(report) => if @is_up(:controller) { @controller.receive(report) }
+    :steering(steering) => if @is_up(:router) { @router.obey(steering, @now) }
   }
 }
 
 fn World.serve(edit self, kind: Int) {
   server = @router.route(kind, @now, edit @traffic_rng)
+  if not @is_up(:router) or not @is_up(:server(server)) {
+    @truth[kind].unanswered += 1
+    return
+  }
+
   installed_at = @installed_at[server]
   fault = if installed_at is some(at) {
     @release.strike(kind, @now - at, edit @traffic_rng)
@@ -86,14 +154,18 @@ fn World.serve(edit self, kind: Int) {
 
   tally.failed += 1
   if fault is some(:crash) {
-    @servers[server].crash(serving: kind)
+    @crash(:server(server), reboot_seconds, serving: kind)
   } else {
     @servers[server].count_failure(kind)
   }
 }
 
 fn World.poll(edit self) {
-  if @controller.decide(@now) is some(decision) { @note(:decided(decision)) }
+  if @controller.decide(@now) is some(decision) {
+    if decision is :harmed(_, _) | :timed_out(_, _) { @keep_watching(from: @now) }
+    @note(:decided(decision))
+  }
+
   for server in 0..@servers.size {
     @network.send(@now, :order(server, @controller.order_for(server, @now)))
   }
@@ -108,12 +180,13 @@ fn World.poll(edit self) {
 }
 
 pub fn World.tick(edit self) {
+  @make_trouble()
   for message in @network.arrivals(@now) { @deliver(message) }
   for kind in 0..@rates.size {
     for _ in 0..arrivals(edit @traffic_rng, @rates[kind]) { @serve(kind) }
   }
 
-  if @now % poll_seconds == 0 { @poll() }
+  if @now % poll_seconds == 0 and @is_up(:controller) { @poll() }
   @now += 1
 }
 
@@ -121,6 +194,7 @@ pub fn World.outcome(self) -> Outcome? {
   match @controller.stage {
     :finished => :finished
     :retreated => :retreated
+    :retreating if @now > @watch_until => :stranded
     :rolling | :retreating => none
   }
 }

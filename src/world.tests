@@ -1,10 +1,11 @@
 import ./planner { make_plan }
 import ./release { Fault }
 import ./samples { fleet_of }
+import ./trouble { Outage }
 
-fn world_of(servers: Str, faults: [Fault]) -> World {
+fn world_of(servers: Str, faults: [Fault], trouble: Trouble = Trouble {}) -> World {
   fleet = fleet_of(servers)
-  World.new(make_plan(fleet), Release.of(fleet, "new", faults), Weather {}, 1)
+  World.new(make_plan(fleet), Release.of(fleet, "new", faults), trouble, 1)
 }
 
 fn World.all_run(self, release: Str) -> Bool {
@@ -32,7 +33,32 @@ test "a fault that takes time to show is caught in a later wave" {
 test "steering gets evidence from a server that the kind would never reach" {
   var fleet = fleet_of("ab Ab")
   fleet.hosts[0].traffic[1] = 0
-  var world = World.new(make_plan(fleet), Release.of(fleet, "new", []), Weather {}, 1)
+  var world = World.new(make_plan(fleet), Release.of(fleet, "new", []), Trouble {}, 1)
   expect world.controller.rollout.plan.members(1) == [0]
   expect world.run() == :finished
+}
+
+fn outage(node: Node, at_second: u32, seconds: u32?) -> Trouble {
+  Trouble { outages: [Outage { node, at_second, seconds }] }
+}
+
+test "a rollout finishes, whichever node crashes and whenever" {
+  node = each(Node.controller, Node.router, Node.server(0), Node.server(1))
+  var world = world_of("ab ab", [], outage(node, u32(each(0..30)), 100))
+  expect world.run() == :finished and world.all_run("new")
+}
+
+test "a server that's down for too long causes a retreat, and follows it when it's back" {
+  var world = world_of("ab ab", [], outage(:server(0), 3, 2000))
+  expect world.run() == :retreated and world.all_run("old")
+}
+
+test "a server that never comes back is named, and not taken to have retreated" {
+  var world = world_of("ab ab", [], outage(:server(0), 3, none))
+  expect world.run() == :stranded and world.controller.stragglers() == [0]
+}
+
+test "a release that never installs gets no credit for the old one's successes" {
+  var world = world_of("Ab Ab", [], Trouble { failed_install_percent: 100 })
+  expect world.run() == :retreated and world.controller.wave == 1
 }
