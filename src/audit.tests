@@ -1,0 +1,164 @@
+// Checks the rules in NOTES.md against what really happens in generated rollouts. It looks at the
+// servers and the simulation's own counts, and takes the controller's word for nothing.
+import ./fleet { Fleet, Percent }
+import ./network { Weather }
+import ./planner { make_plan }
+import ./release { Effect, Fault, Release }
+import ./samples { fleet_of }
+import ./trouble { Crashes, Outage, Trouble, all_nodes }
+import ./world { Outcome, World }
+
+table Layout | servers: Str {
+  pair       | "ab ab"
+  rare       | "Ab a a ab a"
+  split      | "a a b b"
+  chain      | "ab bc ca c b"
+}
+
+table Sky | loss: Int | repeats: Int | late: Int {
+  calm    | 0         | 0            | 0
+  echoing | 0         | 100          | 30
+  stormy  | 40        | 40           | 20
+  cut_off | 100       | 0            | 0
+}
+
+table Flaw | percent: Int | after_seconds: u32 {
+  sound    | 0            | 0
+  fatal    | 100          | 0
+  flaky    | 10           | 0
+  slow     | 100          | 40
+}
+
+data Scene {
+  layout: Layout,
+  sky: Sky,
+  flaw: Flaw,
+  effect: Effect,
+  is_crashy: Bool,
+  has_bad_installs: Bool,
+  outage: (u8, u8, u8?)?,  // which node, when and for how long
+  seed: u32,
+}
+
+fn percent(whole: Int) -> Percent { Percent.units(100 * whole) }
+
+fn Scene.trouble(self, servers: Fleet) -> Trouble {
+  var trouble = Trouble {
+    network: Weather {
+      loss_percent: percent(@sky.loss),
+      repeat_percent: percent(@sky.repeats),
+      late_percent: percent(@sky.late),
+      max_delay_seconds: 8,
+      max_late_seconds: 120,
+    },
+    crashes: Crashes { per_hour: if @is_crashy { 40 } else { 0 }, max_seconds: 30 },
+    failed_install_percent: if @has_bad_installs { 60 } else { 0 },
+  }
+
+  if @outage is some((index, at_second, length)) {
+    nodes = all_nodes(servers)
+    node = nodes[Int(index) % nodes.size]
+    seconds: u32? = if length is some(n) {
+      u32(n) + 1
+    } else if node is :controller {
+      500
+    } else {
+      none
+    }
+
+    trouble.outages.push(Outage { node, at_second, seconds })
+  }
+
+  trouble
+}
+
+fn Scene.world(self) -> World {
+  servers = fleet_of(@layout.servers)
+  fault = Fault {
+    client: "kind1",
+    percent: percent(@flaw.percent),
+    effect: @effect,
+    after_seconds: @flaw.after_seconds,
+  }
+
+  World.new(make_plan(servers), Release.of(servers, "new", [fault]), @trouble(servers), @seed)
+}
+
+fn releases(world: World) -> List<Text> { world.servers.map(server => server.saved.release) }
+
+fn expect_old_server_for_each_kind(world: World) {
+  hosts = world.controller.rollout.plan.fleet.hosts
+  for kind in 0..world.truth.size {
+    expect any at in 0..hosts.size { hosts[at].traffic.has(kind) and releases(world)[at] == "old" }
+  }
+}
+
+// Runs the world to its end, and checks it after each second.
+fn audit(edit world: World) -> Outcome {
+  plan = copy world.controller.rollout.plan
+  var at_opening = copy world.truth, waves_passed = 0, seen = 0
+  loop {
+    if world.outcome() is some(outcome) { return outcome }
+    expect world.now < 5000
+    world.tick()
+    for (now, event) in world.events[seen..] {
+      :decided(:passed(wave, review)) = event else continue
+      waves_passed += 1
+      expect wave == waves_passed
+      for kind, finding in review.findings {
+        real = world.truth[kind].on_new.succeeded - at_opening[kind].on_new.succeeded
+        expect 10 <= finding.successes <= real
+      }
+
+      for at, server in world.servers {
+        if plan.wave_of[at] > wave { continue }
+        expect server.saved.release == "new" and server.saved.asked_at >= now - 60
+      }
+
+      at_opening = world.truth
+    }
+
+    seen = world.events.size
+    if waves_passed == 0 { expect_old_server_for_each_kind(world) }
+    for at, server in world.servers {
+      expect server.saved.release == "old" or plan.wave_of[at] <= waves_passed + 1
+    }
+  }
+}
+
+test "the rules hold, whatever crashes and whatever the network does" (scene: Scene) {
+  set_time_limit(120s)
+  var world = scene.world()
+  outcome = audit(edit world)
+  if scene.flaw is :fatal or scene.sky is :cut_off {
+    expect outcome != :finished and world.controller.wave == 1
+  }
+
+  if outcome is :stranded {
+    stragglers = world.controller.stragglers()
+    for at, release in releases(world) { expect release == "old" or stragglers.has(at) }
+    return
+  }
+
+  // What it reported has to stay true while the late messages come in.
+  reported = if outcome is :finished { "new" } else { "old" }
+  for _ in 0..=120 {
+    expect releases(world).all(release => release == reported)
+    world.tick()
+  }
+}
+
+test "a sound release finishes despite lost, late and repeated messages, and crashes" {
+  var world = Scene {
+    layout: each(Layout.all),
+    sky: each(:echoing, :stormy),
+    flaw: :sound,
+    effect: :error,
+    is_crashy: true,
+    has_bad_installs: true,
+    outage: none,
+    seed: u32(each(1..=5)),
+  }.world()
+
+  expect audit(edit world) == :finished
+}
