@@ -3,26 +3,34 @@ import cli
 import io
 import json
 import system
-import ./fleet { Invalid, parse }
+import ./fleet { Invalid, Positive, parse }
 import ./plan { Plan }
 import ./planner
 import ./release { Release }
 import ./story
+import ./sweep { sweep }
 import ./trouble { Trouble }
 import ./world { World }
 
 // Simulates a release that goes out in waves, each on evidence from every kind of client.
 type Command =
-  | plan(fleet: cli.File)                         // show the waves that the controller would pick
+  | plan(fleet: cli.File)  // show the waves that the controller would pick
   | run(fleet: cli.File, release: cli.File, Run)  // simulate one rollout, and tell its story
+  | sweep(fleet: cli.File, release: cli.File, Sweep)  // simulate many, and count the outcomes
 
 data Run {
   trouble: cli.File?,  // crashes and network faults to simulate
   seed: u32 = 1,       // the same seed gives the same run
 }
 
+data Sweep {
+  trouble: cli.File?,    // crashes and network faults to simulate
+  runs: Positive = 100,  // use the seeds from 1 to N
+}
+
 Command is cli.Cli
-Run is cli.Cli
+Run is cli.Cli { trouble as "--trouble FILE" }
+Sweep is cli.Cli { trouble as "--trouble FILE" }
 
 // Reads a file, and puts its name in any complaint about it.
 fn load<T: Owned>(file: cli.File, read: fn([u8]) -> T fails Invalid | json.Error) -> T {
@@ -67,6 +75,13 @@ fn perform(command: Command) -> u8 {
         :retreated => 1
         :stranded => 3
       }
+    }
+    :sweep(fleet_file, release_file, options) => {
+      plan = load_plan(fleet_file)
+      release = load(release_file, source => Release.parse(source, plan.fleet))
+      trouble = load_trouble(options.trouble, plan)
+      print(story.describe_sweep(sweep(plan, release, trouble, options.runs)))
+      0
     }
   }
 }

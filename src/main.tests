@@ -89,3 +89,11 @@ test "a run in trouble names the servers at fault" with scenarios {
       .ends_with("- a last reported that it hadn't installed 2.\n")
   })
 }
+
+test "sweep counts the outcomes" with scenarios {
+  with_tool(() => {
+    [_, row] = run_command("sweep pair broken --runs 5").stdout.lines() else panic("one outcome")
+    expect row.words().list()[..3] == ["retreated", "1", "5"]
+    expect run_command("sweep pair broken --runs 0").exit_code == 2
+  })
+}

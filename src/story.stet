@@ -7,6 +7,7 @@ import ./messages { Tally }
 import ./plan { Plan }
 import ./planner { Refusal }
 import ./release { Fault }
+import ./sweep { Group }
 import ./world { Event, Outcome, Truth, World }
 
 const margin = "         "
@@ -241,4 +242,20 @@ fn conclusion(world: World, outcome: Outcome) -> Text {
 
 pub fn describe_run(world: World, outcome: Outcome) -> Text {
   "{timeline(world)}\n{describe_truth(world)}\n{conclusion(world, outcome)}"
+}
+
+pub fn describe_sweep(groups: [Group]) -> Text {
+  var rows: List<List<Text>> = [["outcome", "in wave", "runs", "median time", "first seed"]]
+  for group in groups {
+    median = group.seconds.sorted()[group.seconds.size / 2]
+    rows.push([
+      group.outcome.name,
+      "{group.wave}",
+      "{group.seconds.size}",
+      clock(median),
+      "{group.first_seed}",
+    ])
+  }
+
+  unicode.format_table(rows, [:left, :right, :right, :right, :right])
 }

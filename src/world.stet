@@ -199,6 +199,9 @@ pub fn World.outcome(self) -> Outcome? {
   }
 }
 
+// The last second that was simulated.
+pub fn World.ended_at(self) -> Int { @now - 1 }
+
 pub fn World.run(edit self) -> Outcome {
   loop {
     if @outcome() is some(outcome) { return outcome }

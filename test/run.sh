@@ -27,3 +27,19 @@ expect_text 'no such file or folder'
 
 expect_exit 0 plan "$examples/fleet.json"
 expect_text notary
+
+expect_exit 0 run "$examples/fleet.json" "$examples/sound.json" --trouble "$examples/storm.json"
+expect_text 'FINISHED: every server runs 4.2.'
+
+expect_exit 1 run "$examples/fleet.json" "$examples/breaks-notaries.json"
+expect_text '- notary failed'
+
+expect_exit 1 run "$examples/fleet.json" "$examples/slow-leak.json"
+expect_text '- e-resident failed'
+
+expect_exit 3 run "$examples/fleet.json" "$examples/sound.json" --trouble "$examples/lost-server.json"
+expect_text 'narva-1 may still have 4.2'
+
+# No seed lets the rare fault past the first wave.
+expect_exit 0 sweep "$examples/fleet.json" "$examples/breaks-notaries.json" --trouble "$examples/storm.json"
+grep -Eq '^retreated +1 +100 ' out || { cat out; exit 1; }
