@@ -5,15 +5,25 @@ import ./messages { Tally }
 // The controller looks again at every poll, so it needs long odds to avoid false alarms.
 const alarm_odds = 1_000_000.0
 
-// failed / total <= baseline's failed / total + tolerance, with the fractions multiplied out.
-pub spec fn is_tolerable(failed: Int, total: Int, baseline: Tally, tolerance: Percent) -> Bool {
-  baseline_total = baseline.succeeded + baseline.failed
-  10_000 * failed * baseline_total
-    <= 10_000 * baseline.failed * total + tolerance.units * total * baseline_total
+// failed / total <= old_failed / old_total + tolerance, with the fractions multiplied out.
+pub spec fn is_tolerable(
+  tolerance: Percent,
+  failed: Int,
+  total: Int,
+  old_failed: Int,
+  old_total: Int,
+) -> Bool {
+  10_000 * failed * old_total <= 10_000 * old_failed * total + tolerance.units * total * old_total
 }
 
 pub fn is_within(tolerance: Percent, trial: Tally, baseline: Tally) -> Bool {
-  claim result == is_tolerable(trial.failed, trial.succeeded + trial.failed, baseline, tolerance)
+  claim result == is_tolerable(
+    tolerance,
+    trial.failed,
+    trial.succeeded + trial.failed,
+    baseline.failed,
+    baseline.succeeded + baseline.failed,
+  )
 
   excess = i128(trial.failed) * baseline.total() - i128(baseline.failed) * trial.total()
   excess * units_in_whole <= i128(trial.total()) * baseline.total() * tolerance.units

@@ -24,8 +24,30 @@ pub type Controller {
   pub readonly waited: Int = 0,  // seconds in this wave, not counting the controller's downtime
   pub readonly earlier: List<Tally>,  // each kind on the old release, in the waves that passed
 }
+  // Its evidence is from the current step alone.
+  claim @evidence.step == if @stage is :retreating | :retreated { @wave + 1 } else { @wave }
+  claim @wave >= 1
+
+  // Only a decision moves the rollout on, and nothing changes what it's for.
+  claim every method except [decide, judge_wave] { @wave == old @wave and @stage == old @stage }
+  claim every method { identical(@rollout, old @rollout) }
+
+  // Evidence only comes from reports.
+  claim every method except [receive] {
+    identical(@evidence, old @evidence) or @evidence.reports.is_empty()
+  }
+
+  // A retreat is final, and so is a finish.
+  claim every method {
+    if old @stage is not :rolling {
+      @wave == old @wave
+        and (@stage == old @stage or (old @stage is :retreating and @stage is :retreated))
+    }
+  }
 
 pub fn Controller.new(rollout: Rollout) -> Controller {
+  claim result.wave == 1 and result.stage is :rolling and result.evidence.reports.is_empty()
+
   earlier = List.filled(rollout.plan.fleet.kinds.size, Tally {})
   Controller { rollout, evidence: Evidence.new(1), earlier }
 }
@@ -38,11 +60,26 @@ fn Controller.step(self) -> Int {
   if @has_turned_back() { @wave + 1 } else { @wave }
 }
 
-pub fn Controller.receive(edit self, report: Report) { @evidence.record(report) }
+pub fn Controller.receive(edit self, report: Report) {
+  claim if (old @evidence).has_seen(report) { identical(self, old self) }
+  claim every server, held in @evidence.reports {
+    identical(held, report) or identical((old @evidence.reports).get(server), held)
+  }
+
+  @evidence.record(report)
+}
 
 pub fn Controller.crash(edit self) { @evidence = Evidence.new(@step()) }
 
 pub fn Controller.order_for(self, server: Int, now: Int) -> Order {
+  claim result.step == @evidence.step and result.asked_at == now
+  claim result.release
+    == if @stage is :rolling | :finished and @rollout.plan.wave_of[server] <= @wave {
+      @rollout.release
+    } else {
+      @rollout.plan.fleet.release
+    }
+
   plan = @rollout.plan
   is_new = plan.is_upgraded(server, @wave) and not @has_turned_back()
   Order {
@@ -75,6 +112,8 @@ fn Controller.add_baselines(edit self) {
 }
 
 fn Controller.judge_wave(edit self, now: Int) -> Decision? {
+  require @stage is :rolling
+
   wave = @wave
   review = @rollout.review(@evidence, @earlier, now)
   if review.passes() {
@@ -102,6 +141,30 @@ fn Controller.judge_wave(edit self, now: Int) -> Decision? {
 
 // Call this at each poll, before sending the orders.
 pub fn Controller.decide(edit self, now: Int) -> Decision? {
+  // A wave advances, or ends the rollout, only if it has earned that. No wave is skipped.
+  claim @wave == old @wave or @wave == old @wave + 1
+  claim if @wave != old @wave or (@stage is :finished and old @stage is not :finished) {
+    @rollout.is_earned(old @evidence, old @earlier, now)
+  }
+
+  // It finishes only after the last wave, and calls a retreat done only on each server's word.
+  claim if @stage is :finished and old @stage is not :finished {
+    every wave in @rollout.plan.wave_of { wave <= @wave }
+  }
+
+  claim if @stage is :retreated and old @stage is not :retreated {
+    every server, wave in @rollout.plan.wave_of {
+      wave > @wave
+        or (@evidence.reports.get(server) is some(report)
+          and report.release == @rollout.plan.fleet.release)
+    }
+  }
+
+  // A wave can't wait for ever: each poll that decides nothing uses up some of its patience.
+  claim if old @stage is :rolling and result is none {
+    old @waited < @rollout.plan.fleet.policy.patience_seconds and @waited > old @waited
+  }
+
   if @stage is :rolling { return @judge_wave(now) }
   if @stage is :retreating and @stragglers().is_empty() {
     @stage = :retreated
@@ -109,4 +172,15 @@ pub fn Controller.decide(edit self, now: Int) -> Decision? {
   }
 
   none
+}
+
+// Until a wave has passed, each required kind has a server that's told to keep the old release.
+pub proof fn keeps_an_old_server(controller: Controller, kind: Int, now: Int) {
+  require controller.wave == 1, 0 <= kind < controller.rollout.plan.fleet.kinds.size
+  require controller.rollout.plan.fleet.kinds[kind].evidence > 0
+
+  claim any server in 0..controller.rollout.plan.fleet.hosts.size {
+    controller.rollout.plan.fleet.hosts[server].traffic.has(kind)
+      and controller.order_for(server, now).release == controller.rollout.plan.fleet.release
+  }
 }

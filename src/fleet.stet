@@ -55,11 +55,22 @@ pub fn Host.rate(self, kind: Int) -> Int { @traffic.get(kind) else 0 }
 
 pub fn Fleet.rate(self, kind: Int) -> Int { @hosts.sum(host => host.rate(kind)) }
 
-pub fn Fleet.all_servers(self) -> List<Int> { List.filled_by(@hosts.size, server => server) }
+pub fn Fleet.all_servers(self) -> List<Int> {
+  claim result == range_list(0, @hosts.size)
+
+  List.filled_by(@hosts.size, server => server)
+}
 
 pub fn Fleet.all_kinds(self) -> List<Int> { List.filled_by(@kinds.size, kind => kind) }
 
+// Each server that lists the kind, once.
+pub spec fn Fleet.serving(self, kind: Int) -> List<Int> {
+  range_list(0, @hosts.size).filter(at => @hosts.get(at) is some(host) and host.traffic.has(kind))
+}
+
 pub fn Fleet.servers_of(self, kind: Int) -> List<Int> {
+  claim result == @serving(kind)
+
   @all_servers().filter(server => @hosts[server].serves(kind))
 }
 

@@ -1,5 +1,5 @@
 // Decides whether the evidence lets a wave pass.
-import ./comparison { is_clearly_worse, is_within }
+import ./comparison { is_clearly_worse, is_tolerable, is_within }
 import ./evidence { Evidence }
 import ./fleet { Kind, Percent }
 import ./messages { Tally }
@@ -29,6 +29,66 @@ pub data Review {
 // What a rollout is to do.
 pub data Rollout { plan: Plan, release: Text }
 
+// Rule 1: the kind has enough successes on this exact release, in the evidence's wave.
+pub spec fn Rollout.has_enough(self, evidence: Evidence, kind: Int, needed: Int) -> Bool {
+  @plan.vouching(kind, evidence.step).sum(at => evidence.successes(at, kind, @release)) >= needed
+}
+
+// Rule 3: the server has lately said that it runs this exact release.
+pub spec fn Rollout.is_heard(self, evidence: Evidence, server: Int, now: Int) -> Bool {
+  evidence.reports.get(server) is some(report)
+    and report.release == @release
+    and now - report.asked_at <= @plan.fleet.policy.fresh_seconds
+}
+
+// Rule 5: there are enough old requests to compare with, and the new release does about as well.
+pub spec fn Rollout.compares_well(
+  self,
+  evidence: Evidence,
+  kind: Int,
+  needed: Int,
+  earlier: Tally,
+) -> Bool {
+  new_servers = @plan.serving_up_to(kind, evidence.step)
+  failed = new_servers.sum(at => evidence.failures(at, kind, @release))
+  total = failed + new_servers.sum(at => evidence.successes(at, kind, @release))
+
+  old_servers = @plan.serving_after(kind, evidence.step)
+  old_release = @plan.fleet.release
+  old_failed = if old_servers.size == 0 {
+    earlier.failed
+  } else {
+    old_servers.sum(at => evidence.failures(at, kind, old_release))
+  }
+
+  old_succeeded = if old_servers.size == 0 {
+    earlier.succeeded
+  } else {
+    old_servers.sum(at => evidence.successes(at, kind, old_release))
+  }
+
+  old_total = old_failed + old_succeeded
+  old_total >= needed
+    and is_tolerable(@plan.fleet.policy.tolerance_percent, failed, total, old_failed, old_total)
+}
+
+pub spec fn Rollout.is_satisfied(self, evidence: Evidence, kind: Int, earlier: Tally) -> Bool {
+  client = @plan.fleet.kinds.get(kind) else return false
+  needed = Int(client.evidence)
+  needed == 0
+    or (@has_enough(evidence, kind, needed) and @compares_well(evidence, kind, needed, earlier))
+}
+
+// All that has to be true for a wave to advance.
+pub spec fn Rollout.is_earned(self, evidence: Evidence, earlier: [Tally], now: Int) -> Bool {
+  (every kind in 0..@plan.fleet.kinds.size {
+    earlier.get(kind) is some(baseline) and @is_satisfied(evidence, kind, baseline)
+  })
+    and (every server, wave in @plan.wave_of {
+      wave > evidence.step or @is_heard(evidence, server, now)
+    })
+}
+
 fn standing(
   kind: Kind,
   tolerance: Percent,
@@ -46,6 +106,8 @@ fn standing(
 // `earlier` is how the old release did in the waves before. It's only used once a kind has no old
 // server, because trouble that's outside the release comes and goes.
 fn Rollout.finding(self, evidence: Evidence, kind: Int, earlier: Tally) -> Finding {
+  claim if result.standing is :passed { @is_satisfied(evidence, kind, earlier) }
+
   fleet = @plan.fleet
   wave = evidence.step
   successes = evidence.tally(@plan.witnesses(kind, wave), kind, @release).succeeded
@@ -73,6 +135,8 @@ fn Rollout.finding(self, evidence: Evidence, kind: Int, earlier: Tally) -> Findi
 
 // Reviews the wave that the evidence is for.
 pub fn Rollout.review(self, evidence: Evidence, earlier: [Tally], now: Int) -> Review {
+  claim if result.passes() { @is_earned(evidence, earlier, now) }
+
   fleet = @plan.fleet
   since = now - fleet.policy.fresh_seconds
   unconfirmed = fleet.all_servers().filter(server => {

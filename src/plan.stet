@@ -34,17 +34,43 @@ pub fn Plan.members(self, wave: Int) -> List<Int> {
 // Whether this server has been told to run the new release, once `wave` has begun.
 pub fn Plan.is_upgraded(self, server: Int, wave: Int) -> Bool { @wave_of[server] <= wave }
 
+pub spec fn Plan.serving_in(self, kind: Int, wave: Int) -> List<Int> {
+  @fleet.serving(kind).filter(at => @wave_of.get(at) is some(its) and its == wave)
+}
+
+pub spec fn Plan.serving_up_to(self, kind: Int, wave: Int) -> List<Int> {
+  @fleet.serving(kind).filter(at => @wave_of.get(at) is some(its) and its <= wave)
+}
+
+pub spec fn Plan.serving_after(self, kind: Int, wave: Int) -> List<Int> {
+  @fleet.serving(kind).filter(at => @wave_of.get(at) is some(its) and its > wave)
+}
+
+pub spec fn Plan.vouching(self, kind: Int, wave: Int) -> List<Int> {
+  if @serving_in(kind, wave).size > 0 {
+    @serving_in(kind, wave)
+  } else {
+    @serving_up_to(kind, wave)
+  }
+}
+
 pub fn Plan.upgraded(self, kind: Int, wave: Int) -> List<Int> {
+  claim result == @serving_up_to(kind, wave)
+
   @fleet.servers_of(kind).filter(server => @is_upgraded(server, wave))
 }
 
 pub fn Plan.unchanged(self, kind: Int, wave: Int) -> List<Int> {
+  claim result == @serving_after(kind, wave)
+
   @fleet.servers_of(kind).filter(server => not @is_upgraded(server, wave))
 }
 
 // The servers whose successes count as a kind's evidence. Those are the wave's own, so that earlier
 // waves can't vouch for it, unless none of them serves the kind.
 pub fn Plan.witnesses(self, kind: Int, wave: Int) -> List<Int> {
+  claim result == @vouching(kind, wave)
+
   own = @fleet.servers_of(kind).filter(server => @wave_of[server] == wave)
   if own.is_empty() { @upgraded(kind, wave) } else { own }
 }
