@@ -5,8 +5,9 @@ import ./plan { Plan }
 
 pub type Refusal = no_traffic(kind: Int) | one_server(kind: Int) | no_first_wave | search_too_long
 
-// Finding a first wave is a set cover problem, so a contrived fleet could take years.
-const max_search_steps = 200_000
+// Finding a first wave is a set cover problem, so a contrived fleet could take years. A step is
+// a look at one server, and this many take under a minute.
+const max_search_steps = 100_000_000
 
 const unassigned = 0
 
@@ -60,8 +61,8 @@ fn Draft.rank(self, server: Int, unmet: Set<Int>) -> (Int, Int) {
 // that can't be done, it changes nothing and returns false.
 fn Draft.cover(edit self, unmet: Set<Int>, candidates: [Int], room: Int, edit steps: Int) -> Bool {
   rarest = unmet.keys().min_by(kind => @old_left[kind]) else return true
-  if steps == 0 { fail Refusal.search_too_long }
-  steps -= 1
+  if steps < candidates.size { fail Refusal.search_too_long }
+  steps -= candidates.size
 
   var left = candidates.filter(server => @can_spare(server) and @gain(server, unmet) > 0)
   left.sort_by(server => @rank(server, unmet))
