@@ -1,8 +1,13 @@
 // Which servers take the release in which wave. Waves are numbered from 1.
 import ./fleet { Fleet }
 
-pub type Plan { pub readonly fleet: Fleet, pub readonly wave_of: List<Int> }
+pub type Plan {
+  pub readonly fleet: Fleet,
+  pub readonly wave_of: List<Int>,
+  servers_of: List<List<Int>>,  // for each kind, since every poll asks for them
+}
   claim @wave_of.size == @fleet.hosts.size
+  claim every kind, servers in @servers_of { servers == @fleet.serving(kind) }
 
   // The first wave starts with no evidence, so it leaves every required kind an old server.
   claim every kind in 0..@fleet.kinds.size {
@@ -22,7 +27,12 @@ pub fn Plan.of(fleet: Fleet, wave_of: [Int]) -> Plan? {
       or any server in 0..wave_of.size { fleet.hosts[server].serves(kind) and wave_of[server] > 1 }
   }
 
-  if is_safe { Plan { fleet, wave_of } } else { none }
+  if not is_safe { return none }
+  Plan {
+    fleet,
+    wave_of,
+    servers_of: List.filled_by(fleet.kinds.size, kind => fleet.servers_of(kind)),
+  }
 }
 
 pub fn Plan.last_wave(self) -> Int { @wave_of.max() else 0 }
@@ -57,13 +67,13 @@ pub spec fn Plan.vouching(self, kind: Int, wave: Int) -> List<Int> {
 pub fn Plan.upgraded(self, kind: Int, wave: Int) -> List<Int> {
   claim result == @serving_up_to(kind, wave)
 
-  @fleet.servers_of(kind).filter(server => @is_upgraded(server, wave))
+  @servers_of[kind].filter(server => @is_upgraded(server, wave))
 }
 
 pub fn Plan.unchanged(self, kind: Int, wave: Int) -> List<Int> {
   claim result == @serving_after(kind, wave)
 
-  @fleet.servers_of(kind).filter(server => not @is_upgraded(server, wave))
+  @servers_of[kind].filter(server => not @is_upgraded(server, wave))
 }
 
 // The servers whose successes count as a kind's evidence. Those are the wave's own, so that earlier
@@ -71,6 +81,6 @@ pub fn Plan.unchanged(self, kind: Int, wave: Int) -> List<Int> {
 pub fn Plan.witnesses(self, kind: Int, wave: Int) -> List<Int> {
   claim result == @vouching(kind, wave)
 
-  own = @fleet.servers_of(kind).filter(server => @wave_of[server] == wave)
+  own = @servers_of[kind].filter(server => @wave_of[server] == wave)
   if own.is_empty() { @upgraded(kind, wave) } else { own }
 }
