@@ -70,4 +70,13 @@ test "there's a plan whenever a first wave exists" (mixes: [KindBits; 7], max_wa
   for kind in fleet.all_kinds() {
     expect not plan.witnesses(kind, 1).is_empty() and not plan.unchanged(kind, 1).is_empty()
   }
+
+  // A kind loses its last old server only when every old server that's left is some kind's last.
+  for wave in 2..=plan.last_wave() {
+    if fleet.all_kinds().all(kind => plan.unchanged(kind, wave).size > 0) { continue }
+    for server, its_wave in plan.wave_of {
+      expect its_wave < wave
+        or fleet.all_kinds().any(kind => plan.unchanged(kind, wave - 1) == [server])
+    }
+  }
 }

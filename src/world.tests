@@ -62,3 +62,33 @@ test "a release that never installs gets no credit for the old one's successes" 
   var world = world_of("Ab Ab", [], Trouble { failed_install_percent: 100 })
   expect world.run() == :retreated and world.controller.wave == 1
 }
+
+test "a kind that needs no evidence holds nothing up, but can still raise the alarm" {
+  var fleet = fleet_of("aC AC b")
+  for kind in 1..3 { fleet.kinds[kind].evidence = 0 }
+  fleet.hosts[2].traffic[1] = 0
+  var sound = World.new(make_plan(fleet), Release.of(fleet, "new", []), Trouble {}, 1)
+  expect sound.run() == :finished
+
+  faults = [Fault { client: "kind2", percent: 100 }]
+  var broken = World.new(make_plan(fleet), Release.of(fleet, "new", faults), Trouble {}, 1)
+  expect broken.run() == :retreated and broken.controller.wave == 1
+}
+
+test "a kind that fails as often on the old release doesn't stop the new one" {
+  var fleet = fleet_of("AB AB AB")
+  fleet.policy.tolerance_percent = 5
+  fleet.kinds[1].usual_failure_percent = 30
+  fleet.kinds[1].evidence = 1000
+  var world = World.new(make_plan(fleet), Release.of(fleet, "new", []), Trouble {}, 1)
+  expect world.run() == :finished
+}
+
+test "the largest evidence that a file can ask for ends in a retreat" {
+  var fleet = fleet_of("ab ab")
+  fleet.kinds[0].evidence = 4_294_967_295
+  fleet.policy.fresh_seconds = 4_294_967_295
+  fleet.policy.patience_seconds = 10
+  var world = World.new(make_plan(fleet), Release.of(fleet, "new", []), Trouble {}, 1)
+  expect world.run() == :retreated
+}
