@@ -17,3 +17,28 @@
    servers, by more than the operator tolerates.
 6. A retreat is final: neither a crash nor a late message brings the new release back.
 7. Every run ends and says why. It reports that every server is on a release only if that's true.
+
+## Other rules
+- The first wave is a small set of servers that reaches every required kind. Each later one is up to
+  twice the largest so far, within `max_wave`. More kinds, and then less traffic, put a server first.
+- The servers that are a required kind's last old one go in the closing waves, after all the others.
+- The waves are fixed at the start, from the traffic mixes. They don't go around a server that's
+  down, and such a server still counts as a kind's old server.
+- A fleet is refused if no kind is required, or if a required kind has no traffic. If `max_wave` is
+  very tight, the search for a first wave can give up, and says so.
+- A kind's evidence comes from the wave's own servers. If none serves it, it comes from the servers
+  of earlier waves, but still only from requests during this wave.
+- A wave also needs as many requests of each required kind on the unchanged servers, to compare
+  with. A kind with none left is compared with the old release's totals from the earlier waves.
+- Failures are compared over all of the upgraded servers. A kind that's over the tolerance holds the
+  wave. If the odds against chance reach a million to one, the controller retreats at once.
+- A kind whose `evidence` is 0 isn't required. It isn't steered, keeps no old server and holds no
+  wave, but it causes a retreat if it clearly fails more than on the old release.
+- A kind is scarce if the wave, or the unchanged servers, wouldn't get its evidence in a quarter of
+  the patience. Until it passes, up to half of it is steered to the wave and as much to the unchanged
+  servers, but only to those that have reported lately.
+- Time that the controller is down doesn't count against a wave's patience.
+- A retreat takes back every wave. The controller keeps asking, but the simulation stops waiting
+  after one patience, counted from the retreat or the end of the latest listed outage.
+- A request that crashes a server counts as a failure, and the server is down for 10 seconds.
+  Requests to a server or a router that's down go unanswered, and count as neither.

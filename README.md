@@ -1,4 +1,108 @@
 # Evidence Before Each Wave
 
 `waves` simulates a release that goes out to servers in waves, and advances only on enough fresh
-evidence from every kind of client.
+evidence from every kind of client. A controller picks small waves, has a router steer scarce kinds
+of traffic toward them, and compares their failures with those of the unchanged servers. Nodes
+crash, and the network loses, repeats and delays messages. The rollout finishes or retreats, and
+says why.
+
+## Running it
+
+    stet build
+    tmp/main plan examples/fleet.json
+    tmp/main run examples/fleet.json examples/breaks-notaries.json
+    tmp/main run examples/fleet.json examples/sound.json --trouble examples/storm.json --seed 2
+    tmp/main sweep examples/fleet.json examples/slow-leak.json --runs 50
+
+`plan` shows the waves, `run` tells the story of one rollout, and `sweep` counts the outcomes of
+many seeds. In the first `run`, the release looks fine overall, but breaks a rare kind of client:
+
+    0:00:00  Wave 1 of 4 begins on tartu-1, narva-1.
+    0:00:05  e-resident is scarce, so 50% of it is steered to narva-1.
+    0:00:05  notary is scarce, so 50% of it is steered to tartu-1.
+    0:04:35  Wave 1 does harm, so the controller retreats.
+             client      successes  needed    failed on 4.2     failed on 4.1
+             smart-id        3,104   1,000  11/3,115 (0.4%)  63/24,425 (0.3%)  ok
+             mobile-id         710     500     3/713 (0.4%)   39/7,572 (0.5%)  ok
+             id-card           931     500     4/935 (0.4%)   18/3,655 (0.5%)  ok
+             e-resident        111     200     1/112 (0.9%)      1/115 (0.9%)  too few successes
+             notary             25     100    13/38 (34.2%)       0/63 (0.0%)  CLEARLY FAILS MORE
+    0:04:40  Every upgraded server confirms that it's back on 4.1.
+
+    What really happened, which the controller can't see:
+    client         failed on 4.2      failed on 4.1  unanswered  hidden faults
+    smart-id     11/3,168 (0.3%)   65/25,494 (0.3%)           0  -
+    mobile-id       3/729 (0.4%)    43/7,893 (0.5%)           0  -
+    id-card         4/951 (0.4%)    19/3,826 (0.5%)           0  -
+    e-resident      1/113 (0.9%)       1/121 (0.8%)           0  -
+    notary         14/39 (35.9%)        0/64 (0.0%)           0  40% fail
+    all clients  33/5,000 (0.7%)  128/37,398 (0.3%)           0
+    Of 1,413 messages, the network lost 0 and repeated 0.
+
+    RETREATED in wave 1: every server runs 4.1.
+    - notary failed 13/38 (34.2%) of its requests on 4.2, against 0/63 (0.0%) on 4.1.
+
+`run` exits with 0 if the rollout finished, 1 if it retreated, and 3 if it's stranded, which means
+that some server never confirmed the retreat. Every command exits with 2 for input that it can't
+use. The same files and seed give the same run. Each second and each request is simulated: the
+examples take a blink, 1,000 servers a second or two, and 10,000 about 40 seconds.
+
+## The files
+
+They're JSON, and examples/ has some of each. Defaults are in parentheses, and a percentage can have
+two decimal places.
+
+| File | Field | Meaning |
+|-|-|-|
+| fleet | `release` | What the servers run now |
+| | `clients` | Each has a `name`, the `evidence` (successful requests) that every wave needs, and a `usual_failure_percent` (0) on any release |
+| | `servers` | Each has a `name`, and `traffic` in requests a minute by client kind. It can serve only the kinds that it lists, even at 0 |
+| | `policy.max_wave` | The most servers in a wave |
+| | `policy.tolerance_percent` (1) | How many points more often a kind may fail on the new release |
+| | `policy.patience_seconds` (1800) | How long a wave may wait for its evidence |
+| | `policy.fresh_seconds` (60) | How long a report shows that its server is alive |
+| release | `name` | The new release, which is all that the controller is told |
+| | `faults` (none) | Each hits a `percent` of one `client` kind's requests, with an `effect` of `"error"` (the default) or `"crash"`, starting `after_seconds` (0) from the install |
+| trouble | `network` | `loss_percent` (0), `repeat_percent` (0), `max_delay_seconds` (1), and `late_percent` (0) of messages that take up to `max_late_seconds` (300) |
+| | `crashes` | Each node crashes `per_hour` (0) times, for up to `max_seconds` (60) |
+| | `outages` (none) | Each takes a `node` (a server, `"router"` or `"controller"`) down `at_second`, for `seconds`. Without `seconds`, a server or the router never comes back |
+| | `failed_install_percent` (0) | How often an attempt to change a server's release fails |
+
+## The nodes
+
+- **The controller** (src/controller.stet) sends every server an order every 5 seconds: run this
+  release, and report. It saves its decisions, and after a crash it learns the evidence again.
+- **A server** (src/server.stet) ignores orders from earlier waves. It answers with running totals
+  for this wave and the release that it really runs, and saves them before it sends them.
+- **The router** (src/router.stet) steers as it was last told, and stops if it hears nothing for a
+  minute.
+
+src/gate.stet says when a wave passes, and src/world.stet runs the nodes against each other.
+
+## What's proved
+
+These hold for each node, whatever messages it gets and whenever it crashes:
+
+- A wave advances, or finishes the rollout, only if this wave's reports show enough successes of
+  every required kind on exactly the new release, and a failure rate within the tolerance.
+- It also needs a fresh report from every upgraded server, saying that it runs that release. A
+  silent server adds nothing to any count.
+- A server's report replaces its last one. A report that the controller has already seen changes
+  nothing, unless a crash has wiped its counts.
+- A server never reports more successes than it counted in that wave, on that release.
+- Until the first wave has passed, every required kind has a server that's told to keep the old
+  release. This rests on a check that each plan passes as it's made.
+- The controller never goes back on a retreat, and calls it done only when every upgraded server has
+  reported the old release. A server never obeys an order from an earlier step.
+- Each poll that leaves a wave undecided uses up some of its patience, and none does once that's gone.
+
+## What's only tested
+
+- That the nodes keep those rules together. Generated rollouts, with crashes and a bad network, are
+  checked each second against what the servers really ran and served.
+- That every run ends, that sound releases finish, and that the outcome it reports is true.
+- The choice of waves, steering, the early retreat, the baseline that's carried to the last waves,
+  reading the files and the wording of the story.
+
+Evidence is a sample. A fault that's too rare for the evidence you ask for, or that starts after the
+last wave, gets through, and bad luck can turn back a sound release. `sweep` shows how often.
