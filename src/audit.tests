@@ -1,12 +1,12 @@
-// Checks the rules in NOTES.md against what really happens in generated rollouts. It looks at the
-// servers and the simulation's own counts, and takes the controller's word for nothing.
+// Generates rollouts, in all kinds of trouble, for the auditor to check.
+import ./auditor { audit }
 import ./fleet { Fleet, Percent }
 import ./network { Weather }
 import ./planner { make_plan }
 import ./release { Effect, Fault, Release }
 import ./samples { fleet_of }
 import ./trouble { Crashes, Outage, Trouble, all_nodes }
-import ./world { Outcome, World }
+import ./world { World }
 
 table Layout | servers: Str {
   pair       | "ab ab"
@@ -86,46 +86,6 @@ fn Scene.world(self) -> World {
 
 fn releases(world: World) -> List<Text> { world.servers.map(server => server.saved.release) }
 
-fn expect_old_server_for_each_kind(world: World) {
-  hosts = world.controller.rollout.plan.fleet.hosts
-  for kind in 0..world.truth.size {
-    expect any at in 0..hosts.size { hosts[at].traffic.has(kind) and releases(world)[at] == "old" }
-  }
-}
-
-// Runs the world to its end, and checks it after each second.
-fn audit(edit world: World) -> Outcome {
-  plan = copy world.controller.rollout.plan
-  var at_opening = copy world.truth, waves_passed = 0, seen = 0
-  loop {
-    if world.outcome() is some(outcome) { return outcome }
-    expect world.now < 5000
-    world.tick()
-    for (now, event) in world.events[seen..] {
-      :decided(:passed(wave, review)) = event else continue
-      waves_passed += 1
-      expect wave == waves_passed
-      for kind, finding in review.findings {
-        real = world.truth[kind].on_new.succeeded - at_opening[kind].on_new.succeeded
-        expect 10 <= finding.successes <= real
-      }
-
-      for at, server in world.servers {
-        if plan.wave_of[at] > wave { continue }
-        expect server.saved.release == "new" and server.saved.asked_at >= now - 60
-      }
-
-      at_opening = world.truth
-    }
-
-    seen = world.events.size
-    if waves_passed == 0 { expect_old_server_for_each_kind(world) }
-    for at, server in world.servers {
-      expect server.saved.release == "old" or plan.wave_of[at] <= waves_passed + 1
-    }
-  }
-}
-
 test "the rules hold, whatever crashes and whatever the network does" (scene: Scene) {
   set_time_limit(120s)
   var world = scene.world()
@@ -144,7 +104,7 @@ test "the rules hold, whatever crashes and whatever the network does" (scene: Sc
   reported = if outcome is :finished { "new" } else { "old" }
   for _ in 0..=120 {
     expect releases(world).all(release => release == reported)
-    world.tick()
+    world.tick(_ => {})
   }
 }
 

@@ -2,6 +2,9 @@
 // so a crash loses only requests that nobody has been told about.
 import ./messages { Order, Report, Tally }
 
+// How a request ended.
+pub type Answer = success | failure | crash
+
 pub data Success { step: Int, release: Text, kind: Int }
 
 pub type Server {

@@ -9,7 +9,7 @@ import ./network { Network }
 import ./plan { Plan }
 import ./release { Release }
 import ./router { Router }
-import ./server { Server }
+import ./server { Answer, Server }
 import ./trouble { Node, Trouble, all_nodes }
 
 // How long a server is down after the release crashes it.
@@ -21,6 +21,12 @@ pub type Event =
   | decided(Decision)
   | steered(kind: Int, Route)
   | crashed(Node, seconds: Int?)  // none if it never comes back
+
+// These are too many to keep, so each is only shown to whoever watches a tick.
+pub type Action =
+  | answered(server: Int, kind: Int, Answer)
+  | reported(read Report)  // a server sent it
+  | heard(read Report)     // it reached the controller
 
 // What really happened to one kind's requests, whatever the controller heard.
 pub data Truth { on_old: Tally = Tally {}, on_new: Tally = Tally {}, unanswered: Int = 0 }
@@ -114,23 +120,27 @@ fn World.make_trouble(edit self) {
   }
 }
 
-fn World.deliver_order(edit self, server: Int, order: Order) {
+fn World.deliver_order(edit self, server: Int, order: Order, watch: fn(Action)) {
   can_install = not happens(edit @trouble_rng, @trouble.failed_install_percent)
   report = @servers[server].obey(order, can_install) else return
   is_new = report.release == @release.name
   @installed_at[server] = if is_new { @installed_at[server] else @now } else { none }
+  watch(:reported(report))
   @network.send(@now, :report(report))
 }
 
-fn World.deliver(edit self, message: Message) {
+fn World.deliver(edit self, message: Message, watch: fn(Action)) {
   match message {
-    :order(server, order) => if @is_up(:server(server)) { @deliver_order(server, order) }
-    :report(report) => if @is_up(:controller) { @controller.receive(report) }
+    :order(server, order) => if @is_up(:server(server)) { @deliver_order(server, order, watch) }
+    :report(report) => if @is_up(:controller) {
+      watch(:heard(report))
+      @controller.receive(report)
+    }
     :steering(steering) => if @is_up(:router) { @router.obey(steering, @now) }
   }
 }
 
-fn World.serve(edit self, kind: Int) {
+fn World.serve(edit self, kind: Int, watch: fn(Action)) {
   server = @router.route(kind, @now, edit @traffic_rng)
   if not @is_up(:router) or not @is_up(:server(server)) {
     @truth[kind].unanswered += 1
@@ -145,18 +155,19 @@ fn World.serve(edit self, kind: Int) {
   }
 
   usual = @controller.rollout.plan.fleet.kinds[kind].usual_failure_percent
-  edit tally = if installed_at is none { @truth[kind].on_old } else { @truth[kind].on_new }
-  if fault is none and not happens(edit @traffic_rng, usual) {
-    tally.succeeded += 1
-    @servers[server].count_success(kind)
-    return
+  answer: Answer = match fault {
+    some(:crash) => :crash
+    some(:error) => :failure
+    none => if happens(edit @traffic_rng, usual) { :failure } else { :success }
   }
 
-  tally.failed += 1
-  if fault is some(:crash) {
-    @crash(:server(server), reboot_seconds, serving: kind)
-  } else {
-    @servers[server].count_failure(kind)
+  watch(:answered(server, kind, answer))
+  edit tally = if installed_at is none { @truth[kind].on_old } else { @truth[kind].on_new }
+  if answer is :success { tally.succeeded += 1 } else { tally.failed += 1 }
+  match answer {
+    :success => @servers[server].count_success(kind)
+    :failure => @servers[server].count_failure(kind)
+    :crash => @crash(:server(server), reboot_seconds, serving: kind)
   }
 }
 
@@ -179,11 +190,11 @@ fn World.poll(edit self) {
   @network.send(@now, :steering(steering))
 }
 
-pub fn World.tick(edit self) {
+pub fn World.tick(edit self, watch: fn(Action)) {
   @make_trouble()
-  for message in @network.arrivals(@now) { @deliver(message) }
+  for message in @network.arrivals(@now) { @deliver(message, watch) }
   for kind in 0..@rates.size {
-    for _ in 0..arrivals(edit @traffic_rng, @rates[kind]) { @serve(kind) }
+    for _ in 0..arrivals(edit @traffic_rng, @rates[kind]) { @serve(kind, watch) }
   }
 
   if @now % poll_seconds == 0 and @is_up(:controller) { @poll() }
@@ -205,6 +216,6 @@ pub fn World.ended_at(self) -> Int { @now - 1 }
 pub fn World.run(edit self) -> Outcome {
   loop {
     if @outcome() is some(outcome) { return outcome }
-    @tick()
+    @tick(_ => {})
   }
 }

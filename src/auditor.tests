@@ -1,0 +1,180 @@
+// Runs a rollout, and checks the rules in NOTES.md each second against what really happened. Every
+// number that the controller decides on has to equal the ledger's.
+import ./controller { Decision }
+import ./fleet { Fleet }
+import ./gate { Review }
+import ./ledger { Ledger }
+import ./messages { Tally }
+import ./world { Action, Outcome, World }
+
+type Auditor {
+  fleet: Fleet,
+  wave_of: List<Int>,
+  ledger: Ledger,
+  earlier: List<Tally>,  // each kind on the old release, in the waves that passed
+  wave: Int = 1,
+  polls: Int = 0,  // that left this wave undecided
+  is_rolling: Bool = true,
+}
+
+fn Auditor.watch(edit self, action: Action, now: Int) {
+  match action {
+    :answered(server, kind, answer) => {
+      expect @ledger.is_up(:router, now) and @ledger.is_up(:server(server), now)
+      expect @fleet.hosts[server].traffic.has(kind)
+      @ledger.note_answer(server, kind, answer)
+    }
+    :reported(report) => {
+      expect @ledger.is_up(:server(report.server), now) and report.asked_at < now
+      @ledger.note_report(report.server, report.step, report.release, now)
+    }
+    :heard(report) => {
+      expect @ledger.is_up(:controller, now)
+      @ledger.note_arrival(report.server, report.serial)
+    }
+  }
+}
+
+fn Auditor.servers(self, kind: Int, is_wanted_wave: fn(Int) -> Bool) -> List<Int> {
+  var servers = List<Int>()
+  for server, wave in @wave_of {
+    if @fleet.hosts[server].traffic.has(kind) and is_wanted_wave(wave) { servers.push(server) }
+  }
+
+  servers
+}
+
+fn Auditor.trial(self, kind: Int) -> Tally {
+  @ledger.tally(@servers(kind, wave => wave <= @wave), @wave, "new", kind)
+}
+
+fn Auditor.successes(self, kind: Int) -> Int {
+  own = @servers(kind, wave => wave == @wave)
+  if own.is_empty() { return @trial(kind).succeeded }
+  @ledger.tally(own, @wave, "new", kind).succeeded
+}
+
+fn Auditor.control(self, kind: Int) -> Tally? {
+  unchanged = @servers(kind, wave => wave > @wave)
+  if unchanged.is_empty() { none } else { @ledger.tally(unchanged, @wave, "old", kind) }
+}
+
+fn Auditor.baseline(self, kind: Int) -> Tally { @control(kind) else @earlier[kind] }
+
+fn Auditor.is_over_tolerance(self, kind: Int) -> Bool {
+  trial = @trial(kind)
+  baseline = @baseline(kind)
+  gap = trial.failed * baseline.succeeded - baseline.failed * trial.succeeded
+  10_000 * gap > @fleet.policy.tolerance_percent.units * trial.total() * baseline.total()
+}
+
+// Rules 1 and 5.
+fn Auditor.is_satisfied(self, kind: Int) -> Bool {
+  needed = @fleet.kinds[kind].evidence
+  has_enough = @successes(kind) >= needed and @baseline(kind).total() >= needed
+  needed == 0 or (has_enough and not @is_over_tolerance(kind))
+}
+
+fn Auditor.check_review(self, review: Review) {
+  expect review.findings.size == @fleet.kinds.size
+  for kind, finding in review.findings {
+    expect finding.successes == @successes(kind)
+    expect finding.trial == @trial(kind)
+    expect finding.baseline == @baseline(kind)
+    if finding.standing is :worse {
+      expect @is_over_tolerance(kind)
+    } else {
+      expect (finding.standing is :passed) == @is_satisfied(kind)
+    }
+  }
+}
+
+fn Auditor.pass_wave(edit self, world: World, now: Int) {
+  for kind in 0..@fleet.kinds.size {
+    expect @is_satisfied(kind)
+    control = @control(kind) else continue
+    @earlier[kind].succeeded += control.succeeded
+    @earlier[kind].failed += control.failed
+  }
+
+  // Rule 3, by when each report was really made.
+  since = now - @fleet.policy.fresh_seconds
+  for at, server in world.servers {
+    if @wave_of[at] > @wave { continue }
+    expect server.saved.release == "new" and server.saved.asked_at >= since
+    expect @ledger.heard_from(at, @wave, "new") is some(statement) and statement.made_at >= since
+  }
+
+  @is_rolling = @wave_of.any(wave => wave > @wave)
+  if @is_rolling { @wave += 1 }
+  @polls = 0
+}
+
+fn Auditor.check_decision(edit self, decision: Decision, world: World, now: Int) {
+  expect @is_rolling == (decision is not :restored)
+  :passed(wave, review) | :harmed(wave, review) | :timed_out(wave, review) = decision else return
+  expect wave == @wave
+  @check_review(review)
+  expect (decision is :harmed(_, _)) == review.findings.any(finding => finding.standing is :worse)
+  if decision is :timed_out(_, _) { expect 5 * @polls >= @fleet.policy.patience_seconds }
+  if decision is :passed(_, _) { @pass_wave(world, now) } else { @is_rolling = false }
+}
+
+fn Auditor.check_releases(self, world: World) {
+  for at, server in world.servers {
+    expect server.saved.release == "old" or @wave_of[at] <= @wave
+  }
+
+  if @wave > 1 { return }
+  for kind in 0..@fleet.kinds.size {
+    expect @servers(kind, _ => true).any(at => world.servers[at].saved.release == "old")
+  }
+}
+
+fn Auditor.run_second(edit self, edit world: World) {
+  now = world.now
+  seen = world.events.size
+  world.tick(action => @watch(action, now))
+  var has_decided = false
+  for (_, event) in world.events[seen..] {
+    match event {
+      :crashed(node, seconds) => @ledger.note_crash(node, seconds, now)
+      :decided(decision) => {
+        @check_decision(decision, world, now)
+        has_decided = true
+      }
+      :steered(kind, _) => expect @fleet.kinds[kind].evidence > 0
+    }
+  }
+
+  if @is_rolling and not has_decided and now % 5 == 0 and @ledger.is_up(:controller, now) {
+    expect 5 * @polls < @fleet.policy.patience_seconds
+    @polls += 1
+  }
+
+  @check_releases(world)
+}
+
+// Runs a new world, whose releases are named "old" and "new", to its end.
+pub fn audit(edit world: World) -> Outcome {
+  plan = copy world.controller.rollout.plan
+  var auditor = Auditor {
+    fleet: plan.fleet,
+    wave_of: plan.wave_of,
+    ledger: Ledger.new(plan.fleet),
+    earlier: List.filled(plan.fleet.kinds.size, Tally {}),
+  }
+
+  while world.outcome() is none {
+    expect world.now < 5000
+    auditor.run_second(edit world)
+  }
+
+  // The story prints these as what really happened.
+  for kind, truth in world.truth {
+    expect truth.on_old == (auditor.ledger.totals.get(("old", kind)) else Tally {})
+    expect truth.on_new == (auditor.ledger.totals.get(("new", kind)) else Tally {})
+  }
+
+  world.run()
+}

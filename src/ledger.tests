@@ -1,0 +1,80 @@
+// The audit's own books, kept from each request, report and crash as it happens. They take no count
+// and no time from a report, and use none of the helpers that the nodes use.
+import ./fleet { Fleet }
+import ./messages { Tally }
+import ./server { Answer }
+import ./trouble { Node }
+
+// What one server had really done in one step and on one release, when it made a report.
+pub data Statement { made_at: Int, step: Int, release: Text, tallies: List<Tally> }
+
+data Book {
+  statements: List<Statement>,      // by serial number
+  unreported: List<(Int, Answer)>,  // each request since the last one, and its kind
+}
+
+pub type Ledger {
+  books: List<Book>,
+  heard: Map<Int, Int> = Map(),  // the latest serial that the controller has had from each server
+  down_until: Map<Node, Int> = Map(),
+  pub readonly totals: Map<(Text, Int), Tally> = Map(),  // of the whole run, by release and kind
+}
+
+fn add(edit tally: Tally, answer: Answer) {
+  if answer is :success { tally.succeeded += 1 } else { tally.failed += 1 }
+}
+
+pub fn Ledger.new(fleet: Fleet) -> Ledger {
+  tallies = List.filled(fleet.kinds.size, Tally {})
+  opening = Statement { made_at: 0, step: 0, release: fleet.release, tallies }
+  Ledger { books: List.filled(fleet.hosts.size, Book { statements: [opening], unreported: [] }) }
+}
+
+pub fn Ledger.is_up(self, node: Node, now: Int) -> Bool { now >= (@down_until.get(node) else 0) }
+
+fn Book.latest(self) -> read Statement { @statements[@statements.size - 1] }
+
+pub fn Ledger.note_answer(edit self, server: Int, kind: Int, answer: Answer) {
+  @books[server].unreported.push((kind, answer))
+  add(edit @totals.get_or_insert((@books[server].latest().release, kind), Tally {}), answer)
+}
+
+pub fn Ledger.note_report(edit self, server: Int, step: Int, release: Str, now: Int) {
+  edit book = @books[server]
+  var tallies = book.latest().tallies
+  for (kind, answer) in book.unreported { add(edit tallies[kind], answer) }
+  if step != book.latest().step or release != book.latest().release {
+    tallies = List.filled(tallies.size, Tally {})
+  }
+
+  book.statements.push(Statement { made_at: now, step, release, tallies })
+  book.unreported.clear()
+}
+
+pub fn Ledger.note_arrival(edit self, server: Int, serial: Int) {
+  @heard[server] = max(serial, @heard.get(server) else 0)
+}
+
+pub fn Ledger.note_crash(edit self, node: Node, seconds: Int?, now: Int) {
+  until = if seconds is some(length) { now + length } else { Int.max_value() }
+  @down_until[node] = max(until, @down_until.get(node) else 0)
+  match node {
+    :controller => @heard.clear()
+    :server(server) => @books[server].unreported.retain(((_, answer)) => answer is :crash)
+    :router => {}
+  }
+}
+
+// What lay behind the latest report of this step and release that reached the controller.
+pub fn Ledger.heard_from(self, server: Int, step: Int, release: Str) -> read Statement? {
+  statement = @books[server].statements[try @heard.get(server)]
+  if statement.step == step and statement.release == release { statement } else { none }
+}
+
+pub fn Ledger.tally(self, servers: [Int], step: Int, release: Str, kind: Int) -> Tally {
+  tallies = servers.filter_map(server => @heard_from(server, step, release)?.tallies[kind])
+  Tally {
+    succeeded: tallies.sum(tally => tally.succeeded),
+    failed: tallies.sum(tally => tally.failed),
+  }
+}
