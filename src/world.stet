@@ -205,7 +205,8 @@ pub fn World.outcome(self) -> Outcome? {
   match @controller.stage {
     :finished => :finished
     :retreated => :retreated
-    :retreating if @now > @watch_until => :stranded
+    // With no stragglers left, the next poll ends the retreat.
+    :retreating if @now > @watch_until and not @controller.stragglers().is_empty() => :stranded
     :rolling | :retreating => none
   }
 }

@@ -58,6 +58,13 @@ test "a server that never comes back is named, and not taken to have retreated" 
   expect world.run() == :stranded and world.controller.stragglers() == [0]
 }
 
+test "a retreat isn't stranded if its last confirmation comes after the last poll in time" {
+  var fleet = fleet_of("ab ab")
+  fleet.policy.patience_seconds = 3
+  var world = World.new(make_plan(fleet), Release.of(fleet, "new", []), Trouble {}, 1)
+  expect world.run() == :retreated and world.all_run("old")
+}
+
 test "a release that never installs gets no credit for the old one's successes" {
   var world = world_of("Ab Ab", [], Trouble { failed_install_percent: 100 })
   expect world.run() == :retreated and world.controller.wave == 1
