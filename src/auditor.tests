@@ -120,14 +120,24 @@ fn Auditor.check_decision(edit self, decision: Decision, world: World, now: Int)
   if decision is :passed(_, _) { @pass_wave(world, now) } else { @is_rolling = false }
 }
 
+// Whether each server that was still old when this wave began was some required kind's last.
+fn Auditor.is_closing(self, required: [Int]) -> Bool {
+  every server, its_wave in @wave_of {
+    its_wave < @wave or required.any(kind => @servers(kind, wave => wave >= @wave) == [server])
+  }
+}
+
+// No server runs ahead of its wave, and (rule 4) a required kind keeps an old server until the
+// closing waves, which never include the first.
 fn Auditor.check_releases(self, world: World) {
   for at, server in world.servers {
     expect server.saved.release == "old" or @wave_of[at] <= @wave
   }
 
-  if @wave > 1 { return }
-  for kind in 0..@fleet.kinds.size {
-    expect @servers(kind, _ => true).any(at => world.servers[at].saved.release == "old")
+  required = @fleet.all_kinds().filter(kind => @fleet.kinds[kind].evidence > 0)
+  for kind in required {
+    has_old = @servers(kind, _ => true).any(at => world.servers[at].saved.release == "old")
+    expect has_old or (@wave > 1 and @is_closing(required))
   }
 }
 
@@ -155,6 +165,17 @@ fn Auditor.run_second(edit self, edit world: World) {
   @check_releases(world)
 }
 
+// Rules 6 and 7: what the run reports is true, and stays true while the late messages come in.
+fn check_outcome(take world: World, outcome: Outcome) {
+  named = if outcome is :stranded { world.controller.stragglers() } else { [] }
+  expect named.is_empty() == (outcome is not :stranded)
+  reported = if outcome is :finished { "new" } else { "old" }
+  for _ in 0..=120 {
+    for at, server in world.servers { expect server.saved.release == reported or named.has(at) }
+    world.tick(_ => {})
+  }
+}
+
 // Runs a new world, whose releases are named "old" and "new", to its end.
 pub fn audit(edit world: World) -> Outcome {
   plan = copy world.controller.rollout.plan
@@ -176,5 +197,7 @@ pub fn audit(edit world: World) -> Outcome {
     expect truth.on_new == (auditor.ledger.totals.get(("new", kind)) else Tally {})
   }
 
-  world.run()
+  outcome = world.run()
+  check_outcome(world, outcome)
+  outcome
 }

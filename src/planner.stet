@@ -108,6 +108,9 @@ fn Draft.fill(edit self, wave: Int, room: Int, required: [Int], edit waiting: Li
 }
 
 pub fn make_plan(fleet: Fleet, search_steps: Int = max_search_steps) -> Plan {
+  // Otherwise the first wave would be empty, and so would each one after it, for ever.
+  require fleet.kinds.any(kind => kind.is_required())
+
   var draft = Draft.new(fleet), steps = search_steps
   required = fleet.required_kinds()
   for kind in required {

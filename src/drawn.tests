@@ -1,0 +1,133 @@
+// Audits rollouts whose fleet, policy, release and trouble are all drawn from a seed. Generating
+// a Fleet by its type would seldom give one that has a plan.
+import random { Rng }
+import ./auditor { audit }
+import ./fleet { Fleet, Host, Kind, Percent, Policy }
+import ./network { Weather }
+import ./plan { Plan }
+import ./planner { make_plan }
+import ./release { Fault, Release }
+import ./trouble { Crashes, Outage, Trouble, all_nodes }
+import ./world { World }
+
+fn pick(edit rng: Rng, choices: [u32]) -> u32 { choices[rng.below(choices.size)] }
+
+fn pick_percent(edit rng: Rng, choices: [u32]) -> Percent {
+  Percent.units(100 * pick(edit rng, choices))
+}
+
+fn draw_fleet(edit rng: Rng) -> Fleet {
+  policy = Policy {
+    max_wave: pick(edit rng, [1, 2, 3, 5, 100]),
+    tolerance_percent: pick_percent(edit rng, [0, 1, 10, 25, 100]),
+    patience_seconds: pick(edit rng, [1, 8, 33, 120, 200, 300, 300, 300]),
+    fresh_seconds: pick(edit rng, [5, 12, 60, 60, 1000]),
+  }
+
+  var fleet = Fleet { release: "old", policy, kinds: [], hosts: [] }
+  for kind in 0..1 + rng.below(5) {
+    fleet.kinds.push(Kind {
+      name: "kind{kind}",
+      evidence: pick(edit rng, [0, 0, 1, 3, 10, 40]),
+      usual_failure_percent: pick_percent(edit rng, [0, 0, 3, 30]),
+    })
+  }
+
+  for server in 0..2 + rng.below(13) {
+    var traffic = Map<Int, u32>()
+    for kind in 0..fleet.kinds.size {
+      if rng.below(2) == 0 { traffic[kind] = pick(edit rng, [0, 5, 60, 60, 200]) }
+    }
+
+    fleet.hosts.push(Host { name: "server{server}", traffic })
+  }
+
+  fleet
+}
+
+// Draws again if the program would refuse the fleet.
+fn draw_plan(edit rng: Rng) -> Plan {
+  loop {
+    fleet = draw_fleet(edit rng)
+    if fleet.required_kinds().is_empty() { continue }
+    return make_plan(fleet) catch _ { continue }
+  }
+}
+
+fn draw_release(edit rng: Rng, fleet: Fleet) -> Release {
+  var faults = List<Fault>()
+  for _ in 0..pick(edit rng, [0, 0, 1, 2]) {
+    faults.push(Fault {
+      client: fleet.kinds[rng.below(fleet.kinds.size)].name,
+      percent: pick_percent(edit rng, [2, 20, 100]),
+      effect: if rng.below(2) == 0 { :error } else { :crash },
+      after_seconds: pick(edit rng, [0, 0, 30, 100]),
+    })
+  }
+
+  Release.of(fleet, "new", faults)
+}
+
+fn draw_trouble(edit rng: Rng, fleet: Fleet) -> Trouble {
+  per_hour = pick(edit rng, [0, 0, 10, 60, 3600])
+  var trouble = Trouble {
+    network: Weather {
+      loss_percent: pick_percent(edit rng, [0, 10, 40]),
+      repeat_percent: pick_percent(edit rng, [0, 30, 100]),
+      max_delay_seconds: pick(edit rng, [1, 3, 12]),
+      late_percent: pick_percent(edit rng, [0, 20]),
+      max_late_seconds: 120,
+    },
+    crashes: Crashes { per_hour, max_seconds: if per_hour == 3600 { 2 } else { 30 } },
+    failed_install_percent: pick_percent(edit rng, [0, 0, 60]),
+  }
+
+  nodes = all_nodes(fleet)
+  for _ in 0..rng.below(4) {
+    node = nodes[rng.below(nodes.size)]
+    is_for_good = node is not :controller and rng.below(6) == 0
+    seconds: u32? = if is_for_good { none } else { pick(edit rng, [1, 20, 90, 400]) }
+    trouble.outages.push(Outage { node, at_second: u32(rng.below(150)), seconds })
+  }
+
+  trouble
+}
+
+fn draw_world(seed: u32) -> World {
+  var rng = random.new(seed)
+  plan = draw_plan(edit rng)
+  release = draw_release(edit rng, plan.fleet)
+  World.new(plan, release, draw_trouble(edit rng, plan.fleet), seed)
+}
+
+test "the rules hold for any fleet, policy and evidence" (seed: u32) {
+  set_time_limit(120s)
+  var world = draw_world(seed)
+  _ = audit(edit world)
+}
+
+test "the drawn rollouts reach the cases that the rules are about" {
+  set_time_limit(120s)
+  var reached = Map<Text, Int>()
+  for seed in 0..1000 {
+    var world = draw_world(u32(seed))
+    reached.increment(audit(edit world).name)
+    plan = world.controller.rollout.plan
+    for (_, event) in world.events {
+      if event is :decided(:harmed(wave, _)) and wave > 1 { reached.increment("late harm") }
+      :decided(:passed(wave, review)) = event else continue
+      if wave == 6 { reached.increment("sixth wave") }
+      for kind, finding in review.findings {
+        if plan.fleet.kinds[kind].evidence == 0 {
+          if finding.trial.failed > 0 { reached.increment("optional kind that fails") }
+        } else if plan.unchanged(kind, wave).is_empty() and finding.baseline.failed > 0 {
+          reached.increment("carried failures")
+        } else if not plan.members(wave).any(at => plan.fleet.hosts[at].serves(kind)) {
+          reached.increment("earlier witnesses")
+        }
+      }
+    }
+  }
+
+  expect reached.size == 8 and reached.all((_, times) => times >= 10)
+}
