@@ -1,0 +1,62 @@
+// The cases in which README.md says that a rule stops. If one changes, so must README.md.
+import ./fleet { parse }
+import ./planner { make_plan }
+import ./release { Release }
+import ./trouble { Trouble }
+import ./world { World }
+
+const fleet_json: [u8] = embed "../examples/fleet.json"
+const notary = 4
+const tartu_1 = 4
+
+fn example_with(outages: Str, seed: u32 = 1) -> World {
+  fleet = parse(fleet_json)
+  trouble = Trouble.parse(`{"outages": ` + outages + "}", fleet)
+  World.new(make_plan(fleet), Release.of(fleet, "4.2", []), trouble, seed)
+}
+
+fn run_until(edit world: World, second: Int) {
+  while world.now < second {
+    world.tick(_ => {})
+  }
+}
+
+test "wave 1 can take a kind's only living server, but then it doesn't pass" {
+  var world =
+    example_with(`[{"node": "tallinn-3", "at_second": 0}, {"node": "parnu-1", "at_second": 0}]`)
+  run_until(edit world, 10)
+  expect world.servers[tartu_1].saved.release == "4.2"
+
+  expect world.run() == :retreated
+  expect world.events.any(((_, event)) => {
+    event is :decided(:timed_out(1, review)) and review.findings[notary].standing is :no_baseline
+  })
+}
+
+test "a fresh report can count successes that are hours old, but only in their own wave" {
+  set_time_limit(120s)
+  outages = `
+    [{"node": "controller", "at_second": 20, "seconds": 40000},
+      {"node": "router", "at_second": 10000}]
+    `
+  var world = example_with(outages, seed: 2)
+  run_until(edit world, 40_000)
+  expect world.controller.wave == 1
+
+  expect world.run() == :retreated
+  expect world.events.any(((_, event)) => {
+    event is :decided(:timed_out(2, review)) and review.findings.all(each => each.successes == 0)
+  })
+}
+
+test "a wave can pass after a kind's old servers have died, on what they reported before" {
+  outages = `
+    [{"node": "tallinn-3", "at_second": 900}, {"node": "parnu-1", "at_second": 900},
+      {"node": "narva-1", "at_second": 0, "seconds": 1000}]
+    `
+  var world = example_with(outages)
+  run_until(edit world, 1000)
+  expect world.controller.wave == 1
+  run_until(edit world, 1800)
+  expect world.controller.wave == 2
+}
