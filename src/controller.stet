@@ -23,10 +23,25 @@ pub type Controller {
   pub readonly wave: Int = 1,
   pub readonly waited: Int = 0,  // seconds in this wave, not counting the controller's downtime
   pub readonly earlier: List<Tally>,  // each kind on the old release, in the waves that passed
+
+  // The evidence on which each wave before this one passed.
+  pub readonly past: ProofOnly<List<Evidence>> = proof_only([]),
 }
   // Its evidence is from the current step alone.
   claim @evidence.step == if @stage is :retreating | :retreated { @wave + 1 } else { @wave }
   claim @wave >= 1
+
+  // The baseline that it carries is just what the unchanged servers reported in those waves.
+  claim @past.size == @wave - 1 and every at, evidence in @past { evidence.step == at + 1 }
+  claim @earlier.size == @rollout.plan.fleet.kinds.size
+  claim every kind, total in @earlier {
+    total.succeeded == @past.sum(evidence => @rollout.old_successes(evidence, kind))
+      and total.failed == @past.sum(evidence => @rollout.old_failures(evidence, kind))
+  }
+
+  claim every method {
+    identical(@past, if @wave == old @wave { old @past } else { old @past + [old @evidence] })
+  }
 
   // Only a decision moves the rollout on, and nothing changes what it's for.
   claim every method except [decide, judge_wave] { @wave == old @wave and @stage == old @stage }
@@ -104,11 +119,19 @@ pub fn Controller.stragglers(self) -> List<Int> {
   })
 }
 
-fn Controller.add_baselines(edit self) {
-  plan = @rollout.plan
-  for kind, edit total in @earlier {
-    total = total.plus(@evidence.tally(plan.unchanged(kind, @wave), kind, plan.fleet.release))
+fn Controller.baselines_so_far(self) -> List<Tally> {
+  claim result.size == @earlier.size
+  claim every kind, total in result {
+    total.succeeded == @earlier[kind].succeeded + @rollout.old_successes(@evidence, kind)
+      and total.failed == @earlier[kind].failed + @rollout.old_failures(@evidence, kind)
   }
+
+  plan = @rollout.plan
+  List.filled_by(@earlier.size, kind => {
+    @earlier[kind].plus(
+      @evidence.tally(plan.unchanged(kind, @evidence.step), kind, plan.fleet.release)
+    )
+  })
 }
 
 fn Controller.judge_wave(edit self, now: Int) -> Decision? {
@@ -120,7 +143,8 @@ fn Controller.judge_wave(edit self, now: Int) -> Decision? {
     if wave == @rollout.plan.last_wave() {
       @stage = :finished
     } else {
-      @add_baselines()
+      @earlier = @baselines_so_far()
+      @past = proof_only(@past + [@evidence])
       @wave += 1
       @waited = 0
       @evidence = Evidence.new(@wave)
@@ -146,6 +170,14 @@ pub fn Controller.decide(edit self, now: Int) -> Decision? {
   claim if @wave != old @wave or (@stage is :finished and old @stage is not :finished) {
     @rollout.is_earned(old @evidence, old @earlier, now)
   }
+
+  // A wave that has earned it does advance, unless an optional kind raises the alarm.
+  claim if old @stage is :rolling and @rollout.is_earned(old @evidence, old @earlier, now) {
+    result is some(:passed(_, _) | :harmed(_, _))
+  }
+
+  claim (result is some(:passed(_, _)))
+    == (@wave != old @wave or (@stage is :finished and old @stage is not :finished))
 
   // It finishes only after the last wave, and calls a retreat done only on each server's word.
   claim if @stage is :finished and old @stage is not :finished {

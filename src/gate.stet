@@ -41,6 +41,17 @@ pub spec fn Rollout.is_heard(self, evidence: Evidence, server: Int, now: Int) ->
     and now - report.asked_at <= @plan.fleet.policy.fresh_seconds
 }
 
+// What the unchanged servers have reported on the old release, in the evidence's wave.
+pub spec fn Rollout.old_successes(self, evidence: Evidence, kind: Int) -> Int {
+  @plan.serving_after(kind, evidence.step)
+    .sum(at => evidence.successes(at, kind, @plan.fleet.release))
+}
+
+pub spec fn Rollout.old_failures(self, evidence: Evidence, kind: Int) -> Int {
+  @plan.serving_after(kind, evidence.step)
+    .sum(at => evidence.failures(at, kind, @plan.fleet.release))
+}
+
 // Rule 5: there are enough old requests to compare with, and the new release does about as well.
 pub spec fn Rollout.compares_well(
   self,
@@ -53,20 +64,9 @@ pub spec fn Rollout.compares_well(
   failed = new_servers.sum(at => evidence.failures(at, kind, @release))
   total = failed + new_servers.sum(at => evidence.successes(at, kind, @release))
 
-  old_servers = @plan.serving_after(kind, evidence.step)
-  old_release = @plan.fleet.release
-  old_failed = if old_servers.size == 0 {
-    earlier.failed
-  } else {
-    old_servers.sum(at => evidence.failures(at, kind, old_release))
-  }
-
-  old_succeeded = if old_servers.size == 0 {
-    earlier.succeeded
-  } else {
-    old_servers.sum(at => evidence.successes(at, kind, old_release))
-  }
-
+  has_old = @plan.serving_after(kind, evidence.step).size > 0
+  old_failed = if has_old { @old_failures(evidence, kind) } else { earlier.failed }
+  old_succeeded = if has_old { @old_successes(evidence, kind) } else { earlier.succeeded }
   old_total = old_failed + old_succeeded
   old_total >= needed
     and is_tolerable(@plan.fleet.policy.tolerance_percent, failed, total, old_failed, old_total)
@@ -107,6 +107,10 @@ fn standing(
 // server, because trouble that's outside the release comes and goes.
 fn Rollout.finding(self, evidence: Evidence, kind: Int, earlier: Tally) -> Finding {
   claim if result.standing is :passed { @is_satisfied(evidence, kind, earlier) }
+  claim if @is_satisfied(evidence, kind, earlier) {
+    result.standing is :passed
+      or (result.standing is :worse and @plan.fleet.kinds[kind].evidence == 0)
+  }
 
   fleet = @plan.fleet
   wave = evidence.step
@@ -136,6 +140,7 @@ fn Rollout.finding(self, evidence: Evidence, kind: Int, earlier: Tally) -> Findi
 // Reviews the wave that the evidence is for.
 pub fn Rollout.review(self, evidence: Evidence, earlier: [Tally], now: Int) -> Review {
   claim if result.passes() { @is_earned(evidence, earlier, now) }
+  claim if @is_earned(evidence, earlier, now) { result.passes() or result.shows_harm() }
 
   fleet = @plan.fleet
   since = now - fleet.policy.fresh_seconds
