@@ -86,6 +86,12 @@ pub fn Controller.receive(edit self, report: Report) {
 
 pub fn Controller.crash(edit self) { @evidence = Evidence.new(@step()) }
 
+// What a server is told to run in a step that has begun. Any step after the wave's is a retreat.
+pub spec fn Controller.release_for(self, server: Int, step: Int) -> Text {
+  is_new = @rollout.plan.wave_of.get(server) is some(wave) and wave <= step <= @wave
+  if is_new { @rollout.release } else { @rollout.plan.fleet.release }
+}
+
 pub fn Controller.order_for(self, server: Int, now: Int) -> Order {
   claim result.step == @evidence.step and result.asked_at == now
   claim result.release
@@ -110,9 +116,20 @@ pub fn Controller.steering(self, now: Int) -> Steering {
   Steering { issued_at: now, routes: routes(@rollout, @evidence, review, now) }
 }
 
+pub spec fn Controller.is_straggler(self, server: Int) -> Bool {
+  @rollout.plan.wave_of.get(server) is some(wave)
+    and wave <= @wave
+    and not (@evidence.reports.get(server) is some(report)
+      and report.release == @rollout.plan.fleet.release)
+}
+
 // During a retreat, the servers that may still have the new release. A report of any age clears
 // one, since a server that has seen the retreat's step obeys no earlier order.
 pub fn Controller.stragglers(self) -> List<Int> {
+  claim every server: Int {
+    if @is_straggler(server) { result.has(server) }
+  }
+
   plan = @rollout.plan
   plan.fleet.all_servers().filter(server => {
     plan.is_upgraded(server, @wave) and not @evidence.confirms(server, plan.fleet.release, 0)

@@ -25,6 +25,8 @@ pub data Route { percent: Int where 0 <= it <= 50, trial: List<Int>, control: Li
 // From the controller to the router: all the routes, by client kind.
 pub data Steering { issued_at: Int, routes: Map<Int, Route> }
 
+pub type Message = order(server: Int, Order) | report(Report) | steering(Steering)
+
 pub fn Tally.total(self) -> Int { @succeeded + @failed }
 
 pub fn Tally.plus(self, other: Tally) -> Tally {

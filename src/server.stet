@@ -20,6 +20,11 @@ pub type Server {
   claim every method { @saved.step >= old @saved.step }
   claim every method except [obey] { @saved.release == old @saved.release }
 
+  claim every method { @saved.server == old @saved.server }
+
+  // Only an order can make it look fresher.
+  claim every method except [obey] { @saved.asked_at == old @saved.asked_at }
+
 pub spec fn is_truthful(
   tallies: Map<Int, Tally>,
   step: Int,
@@ -46,6 +51,7 @@ pub fn Server.obey(edit self, order: Order, can_install: Bool) -> Report? {
   claim if result is some(report) {
     identical(report, @saved)
       and report.step == order.step
+      and report.asked_at == max(order.asked_at, old @saved.asked_at)
       and report.serial > old @saved.serial
       and report.release == if can_install { order.release } else { old @saved.release }
   }

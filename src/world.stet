@@ -1,10 +1,11 @@
 // Runs the nodes against each other, a second at a time. A seed decides everything that happens.
 import random { Rng }
+import ./agreement { follows, is_real, is_real_order, is_settled, was_all_sent }
 import ./chance { arrivals, happens }
 import ./controller { Controller, Decision }
 import ./fleet { poll_seconds }
 import ./gate { Rollout }
-import ./messages { Order, Report, Route, Steering, Tally }
+import ./messages { Message, Order, Report, Route, Tally }
 import ./network { Network }
 import ./plan { Plan }
 import ./release { Release }
@@ -14,8 +15,6 @@ import ./trouble { Node, Trouble, all_nodes }
 
 // How long a server is down after the release crashes it.
 const reboot_seconds = 10
-
-type Message = order(server: Int, Order) | report(Report) | steering(Steering)
 
 pub type Event =
   | decided(Decision)
@@ -62,6 +61,15 @@ pub type World {
   trouble_rng: Rng,
   steered: Set<(Int, Int)> = Set(),  // each wave and kind whose steering has been noted
 }
+  // The nodes agree with each other, and with all that they've ever sent.
+  claim @servers.size == @controller.rollout.plan.wave_of.size
+  claim every at, server in @servers { follows(server, at, @controller, @now) }
+  claim every at, server in @servers {
+    is_settled(server, @controller.rollout.plan.wave_of[at], @controller)
+  }
+  claim every sent in @network.log { sent.at <= @now and is_real(sent, @servers, @controller) }
+  claim was_all_sent(@controller.evidence, @network.log)
+  claim every evidence in @controller.past { was_all_sent(evidence, @network.log) }
 
 pub fn World.new(plan: Plan, release: Release, trouble: Trouble, seed: i128) -> World {
   fleet = plan.fleet
@@ -121,6 +129,8 @@ fn World.make_trouble(edit self) {
 }
 
 fn World.deliver_order(edit self, server: Int, order: Order, watch: fn(Action)) {
+  proved require is_real_order(order, server, @controller, @now)
+
   can_install = not happens(edit @trouble_rng, @trouble.failed_install_percent)
   report = @servers[server].obey(order, can_install) else return
   is_new = report.release == @release.name
@@ -130,6 +140,11 @@ fn World.deliver_order(edit self, server: Int, order: Order, watch: fn(Action)) 
 }
 
 fn World.deliver(edit self, message: Message, watch: fn(Action)) {
+  proved require any sent in @network.log { identical(sent.message, message) }
+  claim every at, sent in old @network.log {
+    at < @network.log.size and identical(@network.log[at], sent)
+  }
+
   match message {
     :order(server, order) => if @is_up(:server(server)) { @deliver_order(server, order, watch) }
     :report(report) => if @is_up(:controller) {
@@ -192,7 +207,15 @@ fn World.poll(edit self) {
 
 pub fn World.tick(edit self, watch: fn(Action)) {
   @make_trouble()
-  for message in @network.arrivals(@now) { @deliver(message, watch) }
+  arrived = @network.arrivals(@now)
+  for message in arrived {
+    invariant every each in arrived {
+      any sent in @network.log { identical(sent.message, each) }
+    }
+
+    @deliver(message, watch)
+  }
+
   for kind in 0..@rates.size {
     for _ in 0..arrivals(edit @traffic_rng, @rates[kind]) { @serve(kind, watch) }
   }
@@ -201,7 +224,23 @@ pub fn World.tick(edit self, watch: fn(Action)) {
   @now += 1
 }
 
+// Rule 7: what an outcome tells the operator about the servers.
+pub spec fn World.bears_out(self, outcome: Outcome) -> Bool {
+  rollout = @controller.rollout
+  match outcome {
+    :finished => every server in @servers { server.saved.release == rollout.release }
+    :retreated => every server in @servers { server.saved.release == rollout.plan.fleet.release }
+    :stranded => every at, server in @servers {
+      server.saved.release == rollout.plan.fleet.release or @controller.is_straggler(at)
+    }
+  }
+}
+
 pub fn World.outcome(self) -> Outcome? {
+  claim if result is some(outcome) { @bears_out(outcome) }
+  claim (result is some(:finished)) == (@controller.stage is :finished)
+  claim (result is some(:retreated)) == (@controller.stage is :retreated)
+
   match @controller.stage {
     :finished => :finished
     :retreated => :retreated
@@ -215,6 +254,8 @@ pub fn World.outcome(self) -> Outcome? {
 pub fn World.ended_at(self) -> Int { @now - 1 }
 
 pub fn World.run(edit self) -> Outcome {
+  claim @bears_out(result)
+
   loop {
     if @outcome() is some(outcome) { return outcome }
     @tick(_ => {})

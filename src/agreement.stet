@@ -1,0 +1,65 @@
+// What stays true between the controller, the servers and every message that was ever sent,
+// whatever crashes and whatever the network does. A World always keeps it. None of this is built.
+import ./controller { Controller }
+import ./evidence { Evidence }
+import ./messages { Message, Order, Report }
+import ./network { Sent }
+import ./server { Server }
+
+// Whether the controller has given this order, by `now`.
+pub spec fn is_real_order(order: Order, server: Int, controller: Controller, now: Int) -> Bool {
+  1 <= order.step <= controller.evidence.step
+    and order.release == controller.release_for(server, order.step)
+    and order.asked_at <= now
+}
+
+// Whether the server has done only what the controller told it to.
+pub spec fn follows(server: Server, at: Int, controller: Controller, now: Int) -> Bool {
+  rollout = controller.rollout
+  server.saved.server == at
+    and server.saved.step <= controller.evidence.step
+    and server.saved.asked_at <= now
+    and (server.saved.release == rollout.plan.fleet.release
+      or (rollout.plan.wave_of.get(at) is some(wave) and wave <= controller.wave))
+}
+
+// Once the rollout has ended, the server has its final release, and no late order can change that.
+pub spec fn is_settled(server: Server, wave: Int, controller: Controller) -> Bool {
+  rollout = controller.rollout
+  is_current = server.saved.step == controller.evidence.step
+  match controller.stage {
+    :finished => server.saved.release == rollout.release and is_current and wave <= controller.wave
+    :retreated =>
+      server.saved.release == rollout.plan.fleet.release and (is_current or wave > controller.wave)
+    :rolling | :retreating => true
+  }
+}
+
+// Whether its server made this report. A server that has said that it runs a step's release still
+// does, for as long as it's in that step.
+pub spec fn is_real_report(report: Report, servers: [Server], controller: Controller) -> Bool {
+  server = servers.get(report.server) else return false
+  was_obeyed = report.release == controller.release_for(report.server, report.step)
+  report.step <= server.saved.step
+    and (if was_obeyed and report.step == server.saved.step {
+      server.saved.release == report.release
+    } else {
+      true
+    })
+}
+
+pub spec fn is_real(sent: Sent<Message>, servers: [Server], controller: Controller) -> Bool {
+  match sent.message {
+    :order(server, order) => is_real_order(order, server, controller, sent.at)
+    :report(report) => is_real_report(report, servers, controller) and report.asked_at <= sent.at
+    :steering(_) => true
+  }
+}
+
+pub spec fn was_sent(report: Report, log: [Sent<Message>]) -> Bool {
+  any sent in log { sent.message is :report(its) and identical(its, report) }
+}
+
+pub spec fn was_all_sent(evidence: Evidence, log: [Sent<Message>]) -> Bool {
+  every _, report in evidence.reports { was_sent(report, log) }
+}
