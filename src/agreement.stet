@@ -19,6 +19,8 @@ pub spec fn follows(server: Server, at: Int, controller: Controller, now: Int) -
   server.saved.server == at
     and server.saved.step <= controller.evidence.step
     and server.saved.asked_at <= now
+    and (server.saved.step < 1
+      or not server.has_left(server.saved.step, controller.release_for(at, server.saved.step)))
     and (server.saved.release == rollout.plan.fleet.release
       or (rollout.plan.wave_of.get(at) is some(wave) and wave <= controller.wave))
 }
@@ -40,12 +42,11 @@ pub spec fn is_settled(server: Server, wave: Int, controller: Controller) -> Boo
 pub spec fn is_real_report(report: Report, servers: [Server], controller: Controller) -> Bool {
   server = servers.get(report.server) else return false
   was_obeyed = report.release == controller.release_for(report.server, report.step)
-  report.step <= server.saved.step
-    and (if was_obeyed and report.step == server.saved.step {
-      server.saved.release == report.release
-    } else {
-      true
-    })
+  server.bears_out(report)
+    and report.step <= server.saved.step
+    and (not was_obeyed
+      or report.step < server.saved.step
+      or server.saved.release == report.release)
 }
 
 pub spec fn is_real(sent: Sent<Message>, servers: [Server], controller: Controller) -> Bool {

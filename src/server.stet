@@ -5,16 +5,35 @@ import ./messages { Order, Report, Tally }
 // How a request ended.
 pub type Answer = success | failure | crash
 
-pub data Success { step: Int, release: Text, kind: Int }
+// `serial` is that of the last report before the request.
+pub data Request { step: Int, release: Text, serial: Int, kind: Int, answer: Answer }
+
+// Every request that a server has answered, each in just one of these lists.
+pub spec data History {
+  saved: List<Request> = [],
+  unsaved: List<Request> = [],  // since the last report or crash
+  lost: List<Request> = [],     // those that were unsaved when it crashed
+}
 
 pub type Server {
   pub readonly saved: Report,             // on disk
   pub readonly tallies: Map<Int, Tally>,  // in memory
-  pub readonly history: ProofOnly<List<Success>> = proof_only([]),
+  pub readonly history: ProofOnly<History> = proof_only(History {}),
 }
-  // It never counts more successes than it really had, in this step and on this exact release.
-  claim is_truthful(@tallies, @saved.step, @saved.release, @history)
-  claim is_truthful(@saved.tallies, @saved.step, @saved.release, @history)
+  // It counts exactly the successes and failures that it had in this step and on this release,
+  // apart from those that a crash lost.
+  claim is_exact(@tallies, @saved.step, @saved.release, @history.saved + @history.unsaved)
+  claim is_exact(@saved.tallies, @saved.step, @saved.release, @history.saved)
+  claim every request in @history.saved {
+    request.step <= @saved.step and request.serial <= @saved.serial
+  }
+  claim every request in @history.unsaved {
+    request == request_after(@saved, request.kind, request.answer)
+  }
+
+  // Only a crash loses a request, and never the one that caused it.
+  claim every method except [crash] { @history.lost == old @history.lost }
+  claim every request in @history.lost + @history.unsaved { request.answer is not :crash }
 
   // It never goes back to an earlier step, and keeps its release unless it's given an order.
   claim every method { @saved.step >= old @saved.step }
@@ -22,19 +41,71 @@ pub type Server {
 
   claim every method { @saved.server == old @saved.server }
 
+  // What lay behind a report never changes.
+  claim every method { @saved.serial >= old @saved.serial }
+  claim every method {
+    every serial: Int {
+      serial > old @saved.serial or @history.saved_by(serial) == (old @history).saved_by(serial)
+    }
+  }
+
   // Only an order can make it look fresher.
   claim every method except [obey] { @saved.asked_at == old @saved.asked_at }
 
-pub spec fn is_truthful(
+pub spec fn successes(requests: [Request], step: Int, release: Str, kind: Int) -> Int {
+  requests.count(request => request.is_of(step, release, kind) and request.answer is :success)
+}
+
+pub spec fn failures(requests: [Request], step: Int, release: Str, kind: Int) -> Int {
+  requests.count(request => request.is_of(step, release, kind) and request.answer is not :success)
+}
+
+pub spec fn Request.is_of(self, step: Int, release: Str, kind: Int) -> Bool {
+  @step == step and @release == release and @kind == kind
+}
+
+pub spec fn History.served(self) -> List<Request> { @saved + @unsaved + @lost }
+
+pub spec fn History.with_unsaved(self, request: Request) -> History {
+  History { ..self, unsaved: @unsaved + [request] }
+}
+
+pub spec fn History.after_crash(self, last: Report, serving: Int?) -> History {
+  saved = if serving is some(kind) { @saved + [request_after(last, kind, :crash)] } else { @saved }
+  History { saved, lost: @lost + @unsaved }
+}
+
+pub spec fn History.saved_by(self, serial: Int) -> List<Request> {
+  @saved.filter(request => request.serial < serial)
+}
+
+pub spec fn is_exact(
   tallies: Map<Int, Tally>,
   step: Int,
   release: Str,
-  history: [Success],
+  requests: [Request],
 ) -> Bool {
-  every kind, tally in tallies {
-    tally.succeeded
-      <= history.count(s => s.step == step and s.release == release and s.kind == kind)
+  every kind: Int {
+    (tallies.get(kind)?.succeeded else 0) == successes(requests, step, release, kind)
+      and (tallies.get(kind)?.failed else 0) == failures(requests, step, release, kind)
   }
+}
+
+pub spec fn request_after(last: Report, kind: Int, answer: Answer) -> Request {
+  Request { step: last.step, release: last.release, serial: last.serial, kind, answer }
+}
+
+// Whether it has served on this release during this step, and then changed to another.
+pub spec fn Server.has_left(self, step: Int, release: Str) -> Bool {
+  step == @saved.step
+    and release != @saved.release
+    and any request in @history.saved { request.step == step and request.release == release }
+}
+
+// Whether the report has exactly what this server had saved when it reached that serial number.
+pub spec fn Server.bears_out(self, report: Report) -> Bool {
+  report.serial <= @saved.serial
+    and is_exact(report.tallies, report.step, report.release, @history.saved_by(report.serial))
 }
 
 pub fn Server.new(server: Size, release: Str) -> Server {
@@ -46,6 +117,9 @@ pub fn Server.new(server: Size, release: Str) -> Server {
 
 // Returns the report to send. If the install fails, the next order tries it again.
 pub fn Server.obey(edit self, order: Order, can_install: Bool) -> Report? {
+  // It counts from nothing on each release, so a step mustn't send it back to one that it has left.
+  proved require not @has_left(order.step, order.release)
+
   claim (result is none) == (order.step < old @saved.step)
   claim if result is none { identical(self, old self) }
   claim if result is some(report) {
@@ -54,6 +128,11 @@ pub fn Server.obey(edit self, order: Order, can_install: Bool) -> Report? {
       and report.asked_at == max(order.asked_at, old @saved.asked_at)
       and report.serial > old @saved.serial
       and report.release == if can_install { order.release } else { old @saved.release }
+  }
+
+  claim if result is some(report) { @bears_out(report) }
+  claim if result is not none {
+    @history.saved == old @history.saved + old @history.unsaved and @history.unsaved.size == 0
   }
 
   if order.step < @saved.step { return none }
@@ -68,21 +147,30 @@ pub fn Server.obey(edit self, order: Order, can_install: Bool) -> Report? {
     tallies: @tallies,
   }
 
+  @history = proof_only(History { saved: @history.saved + @history.unsaved, lost: @history.lost })
   @saved
 }
 
 pub fn Server.count_success(edit self, kind: Int) {
+  claim @history == (old @history).with_unsaved(request_after(@saved, kind, :success))
+
   @tallies.get_or_insert(kind, Tally {}).succeeded += 1
-  @history = proof_only(@history + [Success { step: @saved.step, release: @saved.release, kind }])
+  @history = proof_only(@history.with_unsaved(request_after(@saved, kind, :success)))
 }
 
 pub fn Server.count_failure(edit self, kind: Int) {
+  claim @history == (old @history).with_unsaved(request_after(@saved, kind, :failure))
+
   @tallies.get_or_insert(kind, Tally {}).failed += 1
+  @history = proof_only(@history.with_unsaved(request_after(@saved, kind, :failure)))
 }
 
 // If a request caused the crash, its kind is in the crash dump, and it counts as a failure. A
 // release that crashes could otherwise report nothing but successes.
 pub fn Server.crash(edit self, serving: Int? = none) {
+  claim @history == (old @history).after_crash(old @saved, serving)
+
+  @history = proof_only(@history.after_crash(@saved, serving))
   if serving is some(kind) { @saved.tallies.get_or_insert(kind, Tally {}).failed += 1 }
   @tallies = @saved.tallies
 }
