@@ -57,10 +57,12 @@ pub spec fn is_real(sent: Sent<Message>, servers: [Server], controller: Controll
   }
 }
 
-pub spec fn was_sent(report: Report, log: [Sent<Message>]) -> Bool {
-  any sent in log { sent.message is :report(its) and identical(its, report) }
+pub spec fn was_sent(report: Report, log: [Sent<Message>], until: Int) -> Bool {
+  any sent in log {
+    sent.message is :report(its) and identical(its, report) and sent.at <= until
+  }
 }
 
-pub spec fn was_all_sent(evidence: Evidence, log: [Sent<Message>]) -> Bool {
-  every _, report in evidence.reports { was_sent(report, log) }
+pub spec fn was_all_sent(evidence: Evidence, log: [Sent<Message>], until: Int) -> Bool {
+  every _, report in evidence.reports { was_sent(report, log, until) }
 }

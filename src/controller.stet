@@ -14,6 +14,9 @@ pub type Decision =
   | timed_out(wave: Int, Review)  // retreats, because the evidence didn't come
   | restored
 
+// When a wave passed, and on what.
+pub data Passing { at: Int, evidence: Evidence, earlier: List<Tally> }
+
 pub type Controller {
   pub readonly rollout: Rollout,
   pub readonly evidence: Evidence,  // in memory, since the next reports bring it all back
@@ -23,25 +26,23 @@ pub type Controller {
   pub readonly wave: Int = 1,
   pub readonly waited: Int = 0,  // seconds in this wave, not counting the controller's downtime
   pub readonly earlier: List<Tally>,  // each kind on the old release, in the waves that passed
-
-  // The evidence on which each wave before this one passed.
-  pub readonly past: ProofOnly<List<Evidence>> = proof_only([]),
+  pub readonly past: ProofOnly<List<Passing>> = proof_only([]),
 }
   // Its evidence is from the current step alone.
   claim @evidence.step == if @stage is :retreating | :retreated { @wave + 1 } else { @wave }
   claim @wave >= 1
 
-  // The baseline that it carries is just what the unchanged servers reported in those waves.
-  claim @past.size == @wave - 1 and every at, evidence in @past { evidence.step == at + 1 }
-  claim @earlier.size == @rollout.plan.fleet.kinds.size
-  claim every kind, total in @earlier {
-    total.succeeded == @past.sum(evidence => @rollout.old_successes(evidence, kind))
-      and total.failed == @past.sum(evidence => @rollout.old_failures(evidence, kind))
+  // Each wave that has passed earned it, with the baseline carried from the waves before it.
+  claim @past.size == if @stage is :finished { @wave } else { @wave - 1 }
+  claim every at, passing in @past {
+    passing.evidence.step == at + 1
+      and @rollout.is_earned(passing.evidence, passing.earlier, passing.at)
+      and is_carried_from(passing.earlier, @past[..at], @rollout)
   }
 
-  claim every method {
-    identical(@past, if @wave == old @wave { old @past } else { old @past + [old @evidence] })
-  }
+  claim @earlier.size == @rollout.plan.fleet.kinds.size
+  claim is_carried_from(@earlier, @past, @rollout)
+  claim every method except [decide, judge_wave] { identical(@past, old @past) }
 
   // Only a decision moves the rollout on, and nothing changes what it's for.
   claim every method except [decide, judge_wave] { @wave == old @wave and @stage == old @stage }
@@ -59,6 +60,14 @@ pub type Controller {
         and (@stage == old @stage or (old @stage is :retreating and @stage is :retreated))
     }
   }
+
+// Whether the totals are just what the unchanged servers reported in these waves.
+pub spec fn is_carried_from(totals: [Tally], past: [Passing], rollout: Rollout) -> Bool {
+  every kind, total in totals {
+    total.succeeded == past.sum(passing => rollout.old_successes(passing.evidence, kind))
+      and total.failed == past.sum(passing => rollout.old_failures(passing.evidence, kind))
+  }
+}
 
 pub fn Controller.new(rollout: Rollout) -> Controller {
   claim result.wave == 1 and result.stage is :rolling and result.evidence.reports.is_empty()
@@ -157,11 +166,12 @@ fn Controller.judge_wave(edit self, now: Int) -> Decision? {
   wave = @wave
   review = @rollout.review(@evidence, @earlier, now)
   if review.passes() {
+    baselines = @baselines_so_far()
+    @past = proof_only(@past + [Passing { at: now, evidence: @evidence, earlier: @earlier }])
+    @earlier = baselines
     if wave == @rollout.plan.last_wave() {
       @stage = :finished
     } else {
-      @earlier = @baselines_so_far()
-      @past = proof_only(@past + [@evidence])
       @wave += 1
       @waited = 0
       @evidence = Evidence.new(@wave)
@@ -195,6 +205,15 @@ pub fn Controller.decide(edit self, now: Int) -> Decision? {
 
   claim (result is some(:passed(_, _)))
     == (@wave != old @wave or (@stage is :finished and old @stage is not :finished))
+
+  claim if result is some(:passed(_, _)) {
+    identical(
+      @past,
+      old @past + [Passing { at: now, evidence: old @evidence, earlier: old @earlier }],
+    )
+  } else {
+    identical(@past, old @past)
+  }
 
   // It finishes only after the last wave, and calls a retreat done only on each server's word.
   claim if @stage is :finished and old @stage is not :finished {

@@ -1,6 +1,103 @@
 // The rules of NOTES.md, proved of the whole simulation at any moment. They follow from the claims
 // on World, and are about what the servers really run and serve.
+import ./evidence { Evidence }
+import ./server { Request, failures, successes }
 import ./world { World }
+
+spec fn served_by(world: World, server: Int) -> List<Request> {
+  if world.servers.get(server) is some(found) { found.history.served() } else { [] }
+}
+
+// What the server had served when it made the report that's in the evidence, less what crashes had
+// lost. It's nothing if there's no report on this release.
+spec fn reported_by(world: World, server: Int, evidence: Evidence, release: Str) -> List<Request> {
+  report = evidence.reports.get(server) else return []
+  sender = world.servers.get(server) else return []
+  if report.release == release { sender.history.saved_by(report.serial) } else { [] }
+}
+
+// Rules 2, 3 and 5: each number on which a wave passed is an exact count of real requests. So
+// repeats and silence added nothing, and no failure was left out of the comparison or the carried
+// baseline.
+pub proof fn counts_are_real(world: World, wave: Int, server: Int, kind: Int, release: Str) {
+  require 1 <= wave <= world.controller.past.size
+
+  spec evidence = world.controller.past[wave - 1].evidence
+  spec requests = reported_by(world, server, evidence, release)
+  claim evidence.successes(server, kind, release) == successes(requests, wave, release, kind)
+  claim evidence.failures(server, kind, release) == failures(requests, wave, release, kind)
+
+  spec served = served_by(world, server)
+  claim evidence.successes(server, kind, release) <= successes(served, wave, release, kind)
+  claim evidence.failures(server, kind, release) <= failures(served, wave, release, kind)
+}
+
+spec fn real_successes(world: World, servers: [Int], wave: Int, release: Str, kind: Int) -> Int {
+  servers.sum(at => successes(served_by(world, at), wave, release, kind))
+}
+
+spec fn real_failures(world: World, servers: [Int], wave: Int, release: Str, kind: Int) -> Int {
+  servers.sum(at => failures(served_by(world, at), wave, release, kind))
+}
+
+proof fn totals_are_real(world: World, servers: [Int], wave: Int, release: Str, kind: Int) {
+  require 1 <= wave <= world.controller.past.size
+
+  spec evidence = world.controller.past[wave - 1].evidence
+  claim servers.sum(at => evidence.successes(at, kind, release))
+    <= real_successes(world, servers, wave, release, kind)
+  claim servers.sum(at => evidence.failures(at, kind, release))
+    <= real_failures(world, servers, wave, release, kind)
+
+  if servers.last() is some(last) {
+    counts_are_real(world, wave, last, kind, release)
+    totals_are_real(world, servers[..servers.size - 1], wave, release, kind)
+  }
+}
+
+proof fn was_satisfied(world: World, wave: Int, kind: Int) {
+  spec rollout = world.controller.rollout
+
+  require 1 <= wave <= world.controller.past.size, 0 <= kind < rollout.plan.fleet.kinds.size
+
+  spec passing = world.controller.past[wave - 1]
+  claim passing.evidence.step == wave
+  claim passing.earlier.get(kind) is some(earlier)
+    and rollout.is_satisfied(passing.evidence, kind, earlier)
+}
+
+// Rule 1: a wave that passed had enough successes that its witnesses really served, in that wave
+// and on that exact release.
+pub proof fn had_enough_successes(world: World, wave: Int, kind: Int) {
+  spec rollout = world.controller.rollout
+
+  require 1 <= wave <= world.controller.past.size, 0 <= kind < rollout.plan.fleet.kinds.size
+
+  spec witnesses = rollout.plan.vouching(kind, wave)
+  spec needed = rollout.plan.fleet.kinds[kind].evidence
+  claim real_successes(world, witnesses, wave, rollout.release, kind) >= needed
+
+  was_satisfied(world, wave, kind)
+  totals_are_real(world, witnesses, wave, rollout.release, kind)
+}
+
+// Rule 3: shortly before a wave passed, each upgraded server really sent word that it ran the
+// release.
+pub proof fn was_heard_lately(world: World, wave: Int, server: Int) {
+  spec rollout = world.controller.rollout
+
+  require 1 <= wave <= world.controller.past.size
+  require 0 <= server < world.servers.size and rollout.plan.wave_of[server] <= wave
+
+  spec passed_at = world.controller.past[wave - 1].at
+  claim any sent in world.network.log {
+    0 <= passed_at - sent.at <= rollout.plan.fleet.policy.fresh_seconds
+      and sent.message is :report(report)
+      and report.server == server
+      and report.step == wave
+      and report.release == rollout.release
+  }
+}
 
 // No server runs ahead of its wave.
 pub proof fn later_waves_are_untouched(world: World) {
@@ -19,4 +116,20 @@ pub proof fn keeps_an_old_server(world: World, kind: Int) {
   claim world.controller.wave > 1 or any at in 0..world.servers.size {
     fleet.hosts[at].traffic.has(kind) and world.servers[at].saved.release == fleet.release
   }
+}
+
+// But a wave that leaves a kind some old servers doesn't pass unless they really answered it.
+pub proof fn old_servers_answered(world: World, wave: Int, kind: Int) {
+  spec plan = world.controller.rollout.plan
+  spec release = plan.fleet.release
+
+  require 1 <= wave <= world.controller.past.size, 0 <= kind < plan.fleet.kinds.size
+
+  spec unchanged = plan.serving_after(kind, wave)
+  spec answered = real_successes(world, unchanged, wave, release, kind)
+    + real_failures(world, unchanged, wave, release, kind)
+  claim unchanged.size == 0 or answered >= plan.fleet.kinds[kind].evidence
+
+  was_satisfied(world, wave, kind)
+  totals_are_real(world, unchanged, wave, release, kind)
 }

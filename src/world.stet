@@ -68,8 +68,10 @@ pub type World {
     is_settled(server, @controller.rollout.plan.wave_of[at], @controller)
   }
   claim every sent in @network.log { sent.at <= @now and is_real(sent, @servers, @controller) }
-  claim was_all_sent(@controller.evidence, @network.log)
-  claim every evidence in @controller.past { was_all_sent(evidence, @network.log) }
+  claim was_all_sent(@controller.evidence, @network.log, @now)
+  claim every passing in @controller.past {
+    was_all_sent(passing.evidence, @network.log, passing.at)
+  }
 
 pub fn World.new(plan: Plan, release: Release, trouble: Trouble, seed: i128) -> World {
   fleet = plan.fleet
@@ -187,6 +189,11 @@ fn World.serve(edit self, kind: Int, watch: fn(Action)) {
 }
 
 fn World.poll(edit self) {
+  // The controller is told the real time.
+  claim every at, passing in @controller.past {
+    at < old @controller.past.size or passing.at == @now
+  }
+
   if @controller.decide(@now) is some(decision) {
     if decision is :harmed(_, _) | :timed_out(_, _) { @keep_watching(from: @now) }
     @note(:decided(decision))
