@@ -66,13 +66,20 @@ pub spec fn Request.is_of(self, step: Int, release: Str, kind: Int) -> Bool {
 
 pub spec fn History.served(self) -> List<Request> { @saved + @unsaved + @lost }
 
-pub spec fn History.with_unsaved(self, request: Request) -> History {
-  History { ..self, unsaved: @unsaved + [request] }
+pub spec fn History.all_successes(self, kind: Int) -> Int {
+  @served().count(request => request.kind == kind and request.answer is :success)
 }
 
-pub spec fn History.after_crash(self, last: Report, serving: Int?) -> History {
-  saved = if serving is some(kind) { @saved + [request_after(last, kind, :crash)] } else { @saved }
-  History { saved, lost: @lost + @unsaved }
+pub spec fn History.all_failures(self, kind: Int) -> Int {
+  @served().count(request => request.kind == kind and request.answer is not :success)
+}
+
+pub spec fn History.plus(self, request: Request) -> History {
+  if request.answer is :crash {
+    History { ..self, saved: @saved + [request] }
+  } else {
+    History { ..self, unsaved: @unsaved + [request] }
+  }
 }
 
 pub spec fn History.saved_by(self, serial: Int) -> List<Request> {
@@ -151,26 +158,38 @@ pub fn Server.obey(edit self, order: Order, can_install: Bool) -> Report? {
   @saved
 }
 
-pub fn Server.count_success(edit self, kind: Int) {
-  claim @history == (old @history).with_unsaved(request_after(@saved, kind, :success))
+// If a request causes a crash, its kind is in the crash dump, so it's saved as a failure. A release
+// that crashes could otherwise report nothing but successes.
+pub fn Server.count(edit self, kind: Int, answer: Answer) {
+  claim @history == (old @history).plus(request_after(@saved, kind, answer))
+  claim every other: Int {
+    @history.all_successes(other) - (old @history).all_successes(other)
+      == if other == kind and answer is :success { 1 } else { 0 }
+  }
 
-  @tallies.get_or_insert(kind, Tally {}).succeeded += 1
-  @history = proof_only(@history.with_unsaved(request_after(@saved, kind, :success)))
+  claim every other: Int {
+    @history.all_failures(other) - (old @history).all_failures(other)
+      == if other == kind and answer is not :success { 1 } else { 0 }
+  }
+
+  edit tally = @tallies.get_or_insert(kind, Tally {})
+  if answer is :success { tally.succeeded += 1 } else { tally.failed += 1 }
+  if answer is :crash { @saved.tallies.get_or_insert(kind, Tally {}).failed += 1 }
+
+  spec request = request_after(@saved, kind, answer)
+  prove is_exact(
+    @tallies,
+    @saved.step,
+    @saved.release,
+    @history.saved + @history.unsaved + [request],
+  )
+  @history = proof_only(@history.plus(request))
 }
 
-pub fn Server.count_failure(edit self, kind: Int) {
-  claim @history == (old @history).with_unsaved(request_after(@saved, kind, :failure))
+pub fn Server.crash(edit self) {
+  claim @history.saved == old @history.saved and @history.unsaved.size == 0
+  claim @history.lost == old @history.lost + old @history.unsaved
 
-  @tallies.get_or_insert(kind, Tally {}).failed += 1
-  @history = proof_only(@history.with_unsaved(request_after(@saved, kind, :failure)))
-}
-
-// If a request caused the crash, its kind is in the crash dump, and it counts as a failure. A
-// release that crashes could otherwise report nothing but successes.
-pub fn Server.crash(edit self, serving: Int? = none) {
-  claim @history == (old @history).after_crash(old @saved, serving)
-
-  @history = proof_only(@history.after_crash(@saved, serving))
-  if serving is some(kind) { @saved.tallies.get_or_insert(kind, Tally {}).failed += 1 }
   @tallies = @saved.tallies
+  @history = proof_only(History { saved: @history.saved, lost: @history.lost + @history.unsaved })
 }

@@ -5,7 +5,7 @@ fn Server.ask(edit self, step: Int, release: Str, can_install: Bool = true) -> R
 fn upgraded_server() -> Server {
   var server = Server.new(0, "old")
   _ = server.ask(1, "new")
-  server.count_success(0)
+  server.count(0, :success)
   server
 }
 
@@ -24,7 +24,7 @@ test "each step counts from nothing" {
 test "requests before a late install don't count for the new release" {
   var server = Server.new(0, "old")
   expect server.ask(1, "new", can_install: false).release == "old"
-  server.count_success(0)
+  server.count(0, :success)
   expect server.ask(1, "new").tally(0) == Tally {}
 }
 
@@ -39,8 +39,9 @@ test "a late order can't undo a retreat, even after a crash" {
 test "a crash loses only what wasn't reported, and counts the request that caused it" {
   var server = upgraded_server()
   _ = server.ask(1, "new")
-  server.count_success(0)
-  server.crash(serving: 0)
+  server.count(0, :success)
+  server.count(0, :crash)
+  server.crash()
   server.crash()
   expect server.ask(1, "new").tally(0) == Tally { succeeded: 1, failed: 1 }
 }

@@ -73,7 +73,25 @@ pub type World {
     was_all_sent(passing.evidence, @network.log, passing.at)
   }
 
+  // The servers' histories have just the successes and the failures that the story calls real.
+  claim every kind, truth in @truth {
+    truth.on_old.succeeded + truth.on_new.succeeded
+        == @servers.sum(server => server.history.all_successes(kind))
+      and truth.on_old.failed + truth.on_new.failed
+        == @servers.sum(server => server.history.all_failures(kind))
+  }
+
+  // Rule 6: nothing here goes behind the controller's back to undo a retreat or an ending.
+  claim every method { identical(@controller.rollout, old @controller.rollout) }
+  claim every method {
+    old @controller.stage is :rolling
+      or @controller.stage == old @controller.stage
+      or (old @controller.stage is :retreating and @controller.stage is :retreated)
+  }
+
 pub fn World.new(plan: Plan, release: Release, trouble: Trouble, seed: i128) -> World {
+  claim identical(result.controller.rollout, Rollout { plan, release: release.name })
+
   fleet = plan.fleet
   World {
     controller: Controller.new(Rollout { plan, release: release.name }),
@@ -100,12 +118,12 @@ fn World.keep_watching(edit self, from: Int) {
   @watch_until = max(@watch_until, from + @controller.rollout.plan.fleet.policy.patience_seconds)
 }
 
-// Wipes the node's memory, and keeps it down. `serving` is the kind whose request brought it down.
-fn World.crash(edit self, node: Node, seconds: Int?, serving: Int? = none) {
+// Wipes the node's memory, and keeps it down.
+fn World.crash(edit self, node: Node, seconds: Int?) {
   match node {
     :controller => @controller.crash()
     :router => @router.crash()
-    :server(server) => @servers[server].crash(serving)
+    :server(server) => @servers[server].crash()
   }
 
   until = if seconds is some(length) { @now + length } else { Int.max_value() }
@@ -157,6 +175,12 @@ fn World.deliver(edit self, message: Message, watch: fn(Action)) {
   }
 }
 
+fn World.count(edit self, server: Int, kind: Int, answer: Answer) {
+  edit tally = if @installed_at[server] is none { @truth[kind].on_old } else { @truth[kind].on_new }
+  if answer is :success { tally.succeeded += 1 } else { tally.failed += 1 }
+  @servers[server].count(kind, answer)
+}
+
 fn World.serve(edit self, kind: Int, watch: fn(Action)) {
   server = @router.route(kind, @now, edit @traffic_rng)
   if not @is_up(:router) or not @is_up(:server(server)) {
@@ -164,8 +188,7 @@ fn World.serve(edit self, kind: Int, watch: fn(Action)) {
     return
   }
 
-  installed_at = @installed_at[server]
-  fault = if installed_at is some(at) {
+  fault = if @installed_at[server] is some(at) {
     @release.strike(kind, @now - at, edit @traffic_rng)
   } else {
     none
@@ -179,13 +202,8 @@ fn World.serve(edit self, kind: Int, watch: fn(Action)) {
   }
 
   watch(:answered(server, kind, answer))
-  edit tally = if installed_at is none { @truth[kind].on_old } else { @truth[kind].on_new }
-  if answer is :success { tally.succeeded += 1 } else { tally.failed += 1 }
-  match answer {
-    :success => @servers[server].count_success(kind)
-    :failure => @servers[server].count_failure(kind)
-    :crash => @crash(:server(server), reboot_seconds, serving: kind)
-  }
+  @count(server, kind, answer)
+  if answer is :crash { @crash(:server(server), reboot_seconds) }
 }
 
 fn World.poll(edit self) {
