@@ -5,6 +5,7 @@ import ./fleet { Fleet }
 import ./gate { Review }
 import ./ledger { Ledger }
 import ./messages { Tally }
+import ./story { describe_run }
 import ./world { Action, Outcome, World }
 
 type Auditor {
@@ -176,6 +177,32 @@ fn check_outcome(take world: World, outcome: Outcome) {
   }
 }
 
+// Rule 7: the story ends with the outcome, and then names each kind and server that caused a
+// retreat.
+fn check_story(world: World, outcome: Outcome) {
+  fleet = world.controller.rollout.plan.fleet
+  var causes = List<Text>()
+  for (_, event) in world.events {
+    :decided(:harmed(_, review) | :timed_out(_, review)) = event else continue
+    is_late = event is :decided(:timed_out(_, _))
+    for kind, finding in review.findings {
+      if finding.standing is :worse or (is_late and finding.standing is not :passed) {
+        causes.push(fleet.kinds[kind].name)
+      }
+    }
+
+    if is_late {
+      for at in review.unconfirmed { causes.push(fleet.hosts[at].name) }
+    }
+  }
+
+  story = describe_run(world, outcome)
+  ending = (story.split_text("\n\n").last() else "").lines()
+  expect ending[0].starts_with(outcome.name.upper_ascii())
+  expect ending[1..].map(line => "{line.words().get(1) else ""}") == causes
+  expect causes.is_empty() == (outcome is :finished)
+}
+
 // Runs a new world, whose releases are named "old" and "new", to its end.
 pub fn audit(edit world: World) -> Outcome {
   plan = copy world.controller.rollout.plan
@@ -198,6 +225,7 @@ pub fn audit(edit world: World) -> Outcome {
   }
 
   outcome = world.run()
+  check_story(world, outcome)
   check_outcome(world, outcome)
   outcome
 }
