@@ -22,6 +22,8 @@ pub type Plan {
 pub fn Plan.of(fleet: Fleet, wave_of: [Int]) -> Plan? {
   require wave_of.size == fleet.hosts.size
 
+  claim if result is some(plan) { identical(plan.fleet, fleet) and plan.wave_of == wave_of }
+
   is_safe = every kind in 0..fleet.kinds.size {
     not fleet.kinds[kind].is_required()
       or any server in 0..wave_of.size { fleet.hosts[server].serves(kind) and wave_of[server] > 1 }

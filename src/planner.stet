@@ -111,6 +111,9 @@ pub fn make_plan(fleet: Fleet, search_steps: Int = max_search_steps) -> Plan {
   // Otherwise the first wave would be empty, and so would each one after it, for ever.
   require fleet.kinds.any(kind => kind.is_required())
 
+  // Every rule reads its limits from the plan's fleet, so that has to be the operator's.
+  claim if succeeds { identical(result.fleet, fleet) }
+
   var draft = Draft.new(fleet), steps = search_steps
   required = fleet.required_kinds()
   for kind in required {

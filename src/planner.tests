@@ -12,6 +12,10 @@ test "the search goes back on a choice that leaves no way to finish" {
   expect make_plan(fleet_of("abcd abe cdf abe cdf")).members(1) == [1, 2]
 }
 
+test "the first wave drops a server that later choices made needless" {
+  expect make_plan(fleet_of("ab ac bd A B C C C D D D", 3)).members(1) == [1, 2]
+}
+
 test "a fleet that can't be rolled out safely is refused" {
   expect make_plan(fleet_of("ab a")) fails Refusal.one_server(1)
   expect make_plan(fleet_of("b b")) fails Refusal.no_traffic(0)
