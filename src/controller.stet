@@ -85,6 +85,7 @@ fn Controller.step(self) -> Int {
 }
 
 pub fn Controller.receive(edit self, report: Report) {
+  claim if report.step == @evidence.step { @evidence.has_seen(report) }
   claim if (old @evidence).has_seen(report) { identical(self, old self) }
   claim every server, held in @evidence.reports {
     identical(held, report) or identical((old @evidence.reports).get(server), held)
