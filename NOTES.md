@@ -6,6 +6,12 @@
   last wave", no kind could give up its last old server, and no rollout could finish.
 - **What if no first wave can reach every required kind and leave each an old server,** as when a
   kind has only one server? We refuse to start, and say why.
+- **Does a kind's old server have to be up?** We take it that it doesn't, so wave 1 can take a kind's
+  only living server. To prevent that, the controller would have to hear from the old servers before
+  it began a wave, and one could still die afterward.
+- **How old may "fresh" evidence be?** We take any request of the current wave, in a fresh report.
+  After a long outage of the controller, a wave can pass on successes that are hours old. A limit on
+  their age would need a new setting, since a rare kind's evidence takes longer than `fresh_seconds`.
 
 ## Rules that must always hold
 1. A wave advances only when every required client kind has had enough successful requests on that
@@ -39,6 +45,7 @@
   servers, but only to those that have reported lately.
 - Time that the controller is down doesn't count against a wave's patience.
 - A retreat takes back every wave. The controller keeps asking, but the simulation stops waiting
-  after one patience, counted from the retreat or the end of the latest listed outage.
+  after one patience, counted from the retreat or the end of the latest listed outage. The run is
+  stranded only if it can then name a server whose confirmation the controller lacks.
 - A request that crashes a server counts as a failure, and the server is down for 10 seconds.
   Requests to a server or a router that's down go unanswered, and count as neither.

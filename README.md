@@ -81,28 +81,62 @@ src/gate.stet says when a wave passes, and src/world.stet runs the nodes against
 
 ## What's proved
 
-These hold for each node, whatever messages it gets and whenever it crashes:
+These hold for the nodes together, in every run, whatever crashes and whatever the network loses,
+repeats or delays. They're stated in src/guarantees.stet, and on World, Controller and Server.
 
-- A wave advances, or finishes the rollout, only if this wave's reports show enough successes of
-  every required kind on exactly the new release, and a failure rate within the tolerance.
-- It also needs a fresh report from every upgraded server, saying that it runs that release. A
-  silent server adds nothing to any count.
-- A server's report replaces its last one. A report that the controller has already seen changes
-  nothing, unless a crash has wiped its counts.
-- A server never reports more successes than it counted in that wave, on that release.
-- Until the first wave has passed, every required kind has a server that's told to keep the old
-  release. This rests on a check that each plan passes as it's made.
-- The controller never goes back on a retreat, and calls it done only when every upgraded server has
-  reported the old release. A server never obeys an order from an earlier step.
-- Each poll that leaves a wave undecided uses up some of its patience, and none does once that's gone.
+- **Enough successes.** For each required kind, a wave that passed had enough successes that its own
+  servers really served, in that wave and on exactly the new release. If none of them serves the
+  kind, the servers of earlier waves stand in. No wave is skipped, and no server runs ahead of its wave.
+- **Exact counts.** Each count of successes or failures on which a wave passed is exactly what its
+  server had served when it made that report, less what a crash had wiped. So repeats and silence add
+  nothing. A report that the controller has already seen changes nothing, unless it has crashed since.
+- **The comparison.** By those counts, each required kind's failures were within the tolerance,
+  against enough requests on the old release. The baseline that's carried to the closing waves is
+  exactly the sum of the unchanged servers' counts in the waves before.
+- **Fresh reports.** Within `fresh_seconds` before a wave passed, each upgraded server really sent a
+  report that it ran the new release.
+- **An old server.** Until the first wave has passed, each required kind has a server that really has
+  the old release. This rests on a check that each plan passes as it's made. A wave that leaves a
+  required kind some old servers passes only if they really answered enough of it in that wave.
+- **The outcome.** If a run ends as finished or retreated, every server has that release, and no
+  crash or late message changes that. If it's stranded, each server that may have the new release is
+  on the controller's list. A retreat is never undone, and no server obeys an earlier step's order.
+- **No needless wait.** Once the reports that the controller holds are enough, its next decision is
+  to pass the wave or to retreat for harm. Each poll that leaves a wave undecided uses up some of its
+  patience, and none does once that's gone.
+
+## Where the proofs stop
+
+- **The old server may be down.** Waves are fixed before anything is heard from the servers. With
+  examples/fleet.json, and tallinn-3 and parnu-1 down for good from second 0, wave 1 takes the
+  notaries' only living server. They have only the new release until the wave runs out of patience
+  and retreats. If a kind's old servers die after they've reported enough, the wave can even pass.
+- **The old server is proved only through wave 1.** That a kind keeps it until the closing waves is
+  only tested.
+- **A report is fresh, but the requests in it may not be.** They're from this wave, which can last
+  for hours if the controller is down. With examples/fleet.json, examples/sound.json and seed 2, the
+  controller down from second 20 for 40,000 seconds, and the router down for good from second 10,000,
+  wave 1 passes on successes that are all over eight hours old. The unchanged servers' reports don't
+  have to be fresh at all, and a carried baseline is as old as its waves.
+- **The controller doesn't see every failure.** It misses the requests since the last report that it
+  got. A server's crash wipes the successes and the failures since its last report, apart from a
+  request that caused the crash.
+- **Nothing proves that a run ends, or that the program never panics.**
+
+src/boundaries.tests runs the cases above of dead old servers and of old successes.
 
 ## What's only tested
 
-- That the nodes keep those rules together. Generated rollouts, with crashes and a bad network, are
-  checked each second against what the servers really ran and served.
-- That every run ends, that sound releases finish, and that the outcome it reports is true.
-- The choice of waves, steering, the early retreat, the baseline that's carried to the last waves,
-  reading the files and the wording of the story.
+An audit watches each request, report and crash of a rollout, and keeps its own books. Every count
+behind a decision has to equal them, and it checks the servers' releases each second. It runs on over
+1,000 drawn rollouts, with up to 14 servers and 5 kinds, some optional, and with varied evidence,
+policies, faults and trouble. The audit and the other tests are all that cover these:
+
+- That every run ends, and that sound releases finish.
+- The choice of waves, steering, and the early retreat for harm.
+- The simulation itself: that a node that's down does nothing, and that traffic and faults come at
+  the rates in the files.
+- Reading the files, and the story that's printed, with its outcome, names and reasons.
 
 Evidence is a sample. A fault that's too rare for the evidence you ask for, or that starts after the
 last wave, gets through, and bad luck can turn back a sound release. `sweep` shows how often.
