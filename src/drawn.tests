@@ -61,7 +61,7 @@ fn draw_release(edit rng: Rng, fleet: Fleet) -> Release {
       client: fleet.kinds[rng.below(fleet.kinds.size)].name,
       percent: pick_percent(edit rng, [2, 20, 100]),
       effect: if rng.below(2) == 0 { :error } else { :crash },
-      after_seconds: pick(edit rng, [0, 0, 30, 100]),
+      after_seconds: pick(edit rng, [0, 0, 30, 100]) + pick(edit rng, [0, 0, 1, 2, 3, 4]),
     })
   }
 
@@ -104,6 +104,25 @@ test "the rules hold for any fleet, policy and evidence" (seed: u32) {
   set_time_limit(120s)
   var world = draw_world(seed)
   _ = audit(edit world)
+}
+
+test "with no other trouble, no release can keep a server from retreating" (seed: u32) {
+  set_time_limit(120s)
+  var rng = random.new(seed)
+  var fleet = draw_plan(edit rng).fleet
+
+  // The wait for a retreat has to be long enough for a server to restart and answer.
+  fleet.policy.patience_seconds = max(fleet.policy.patience_seconds, 20)
+
+  // A busy server meets a fault again in its first second back.
+  for edit host in fleet.hosts {
+    for kind in host.traffic.keys() { host.traffic[kind] *= 10 }
+  }
+
+  for _ in 0..5 {
+    var world = World.new(make_plan(fleet), draw_release(edit rng, fleet), Trouble {}, seed)
+    expect world.run() != :stranded
+  }
 }
 
 test "the drawn rollouts reach the cases that the rules are about" {
