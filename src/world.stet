@@ -16,6 +16,10 @@ import ./trouble { Node, Trouble, all_nodes }
 // How long a server is down after the release crashes it.
 const reboot_seconds = 10
 
+// Then it only listens, for long enough to get an order. If it took requests at once, it could
+// crash again and again between two orders, and neither report that nor hear of a retreat.
+const listen_seconds = poll_seconds
+
 pub type Event =
   | decided(Decision)
   | steered(kind: Int, Route)
@@ -53,6 +57,7 @@ pub type World {
   router: Router,
   rates: List<Int>,          // each kind's requests a minute
   installed_at: List<Int?>,  // for each server, while it has the new release
+  serves_from: List<Int>,    // for each server, the first second in which it takes requests
   trouble: Trouble,
   nodes: List<Node>,
   down_until: Map<Node, Int> = Map(),
@@ -102,6 +107,7 @@ pub fn World.new(plan: Plan, release: Release, trouble: Trouble, seed: i128) -> 
     router: Router.new(fleet),
     rates: fleet.all_kinds().map(kind => fleet.rate(kind)),
     installed_at: List.filled<Int?>(fleet.hosts.size, none),
+    serves_from: List.filled(fleet.hosts.size, 0),
     trouble,
     nodes: all_nodes(fleet),
     traffic_rng: random.stream(seed, 1),
@@ -183,7 +189,7 @@ fn World.count(edit self, server: Int, kind: Int, answer: Answer) {
 
 fn World.serve(edit self, kind: Int, watch: fn(Action)) {
   server = @router.route(kind, @now, edit @traffic_rng)
-  if not @is_up(:router) or not @is_up(:server(server)) {
+  if not @is_up(:router) or not @is_up(:server(server)) or @now < @serves_from[server] {
     @truth[kind].unanswered += 1
     return
   }
@@ -203,7 +209,10 @@ fn World.serve(edit self, kind: Int, watch: fn(Action)) {
 
   watch(:answered(server, kind, answer))
   @count(server, kind, answer)
-  if answer is :crash { @crash(:server(server), reboot_seconds) }
+  if answer is :crash {
+    @crash(:server(server), reboot_seconds)
+    @serves_from[server] = @now + reboot_seconds + listen_seconds
+  }
 }
 
 fn World.poll(edit self) {
