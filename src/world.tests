@@ -1,6 +1,6 @@
 import ./planner { make_plan }
 import ./release { Fault }
-import ./samples { fleet_of }
+import ./samples { fleet_of, report_of }
 import ./trouble { Outage }
 
 fn world_of(servers: Str, faults: [Fault], trouble: Trouble = Trouble {}) -> World {
@@ -63,6 +63,41 @@ test "a server that's down for too long causes a retreat, and follows it when it
 test "a server that never comes back is named, and not taken to have retreated" {
   var world = world_of("ab ab", [], outage(:server(0), 3, none))
   expect world.run() == :stranded and world.controller.stragglers() == [0]
+}
+
+test "a repeat after the controller's crash can't hide failures that it has heard of" {
+  var world = world_of("ab ab", [])
+  early = [report_of(0, 1, "new", 10), report_of(1, 1, "old", 10)]
+  for report in early[..] + [report_of(0, 1, "new", 10, 3)] { world.controller.receive(report) }
+  expect world.controller.decide(5) is none
+
+  world.crash(:controller, 1)
+  for report in early { world.controller.receive(report) }
+  expect world.controller.decide(10) is none
+}
+
+test "the controller's crash doesn't put the blame on healthy servers and kinds" {
+  var trouble = outage(:server(1), 0, none)
+  trouble.outages.push(Outage { node: :controller, at_second: 297, seconds: 2 })
+  var world = world_of("ab ab a", [], trouble)
+  expect world.run() == :retreated
+  expect world.events.any(((_, event)) => {
+    event is :decided(:timed_out(1, review))
+      and review.unconfirmed.is_empty()
+      and review.findings.map(finding => finding.standing) == [:passed, :no_baseline]
+  })
+}
+
+test "a server that has confirmed the retreat isn't called stranded after the controller's crash" {
+  // The retreat begins at second 300. Server 0 confirms it and then dies, and server 1 is late.
+  outages = [
+    Outage { node: :server(1), at_second: 3, seconds: 400 },
+    Outage { node: :server(0), at_second: 320, seconds: none },
+    Outage { node: :controller, at_second: 340, seconds: 2 },
+  ]
+
+  var world = world_of("a b A B", [], Trouble { outages })
+  expect world.run() == :retreated and world.all_run("old")
 }
 
 test "a retreat isn't stranded if its last confirmation comes after the last poll in time" {
