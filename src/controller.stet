@@ -53,6 +53,11 @@ pub type Controller {
     identical(@evidence, old @evidence) or @evidence.reports.is_empty()
   }
 
+  // Rule 2: within a step, a report that it has seen stays seen, so a repeat is never news.
+  claim every method {
+    @evidence.step > old @evidence.step or @evidence.has_seen_all(old @evidence)
+  }
+
   // A retreat is final, and so is a finish.
   claim every method {
     if old @stage is not :rolling {

@@ -15,6 +15,10 @@ pub spec fn Evidence.has_seen(self, report: Report) -> Bool {
   @reports.get(report.server) is some(held) and held.serial >= report.serial
 }
 
+pub spec fn Evidence.has_seen_all(self, other: Evidence) -> Bool {
+  every _, report in other.reports { @has_seen(report) }
+}
+
 pub fn Evidence.record(edit self, report: Report) {
   // A report that has been seen stays seen, and changes nothing when it comes again.
   claim if report.step == @step { @has_seen(report) }

@@ -59,9 +59,8 @@ pub fn Ledger.note_crash(edit self, node: Node, seconds: Int?, now: Int) {
   until = if seconds is some(length) { now + length } else { Int.max_value() }
   @down_until[node] = max(until, @down_until.get(node) else 0)
   match node {
-    :controller => @heard.clear()
     :server(server) => @books[server].unreported.retain(((_, answer)) => answer is :crash)
-    :router => {}
+    :controller | :router => {}
   }
 }
 

@@ -86,6 +86,13 @@ pub type World {
         == @servers.sum(server => server.history.all_failures(kind))
   }
 
+  // Rule 2: no crash makes the controller forget a report of the current step.
+  claim every method {
+    @controller.evidence.step > old @controller.evidence.step
+      or (@controller.evidence.step == old @controller.evidence.step
+        and @controller.evidence.has_seen_all(old @controller.evidence))
+  }
+
   // Rule 6: nothing here goes behind the controller's back to undo a retreat or an ending.
   claim every method { identical(@controller.rollout, old @controller.rollout) }
   claim every method {
