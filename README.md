@@ -71,7 +71,7 @@ two decimal places.
 ## The nodes
 
 - **The controller** (src/controller.stet) sends every server an order every 5 seconds: run this
-  release, and report. It saves its decisions, and after a crash it learns the evidence again.
+  release, and report. It saves each report and decision, so a crash costs it only time.
 - **A server** (src/server.stet) ignores orders from earlier waves. It answers with running totals
   for this wave and the release that it really runs, and saves them before it sends them.
 - **The router** (src/router.stet) steers as it was last told, and stops if it hears nothing for a
@@ -89,7 +89,7 @@ repeats or delays. They're stated in src/guarantees.stet, and on World, Controll
   kind, the servers of earlier waves stand in. No wave is skipped, and no server runs ahead of its wave.
 - **Exact counts.** Each count of successes or failures on which a wave passed is exactly what its
   server had served when it made that report, less what a crash had wiped. So repeats and silence add
-  nothing. A report that the controller has already seen changes nothing, unless it has crashed since.
+  nothing. A report that the controller has already seen changes nothing, even after a crash.
 - **The comparison.** By those counts, each required kind's failures were within the tolerance,
   against enough requests on the old release. The baseline that's carried to the closing waves is
   exactly the sum of the unchanged servers' counts in the waves before.

@@ -1,5 +1,6 @@
 // The rules that the controller follows. Every few seconds it decides, saves what it decided, and
 // then sends each server its order. Orders are repeated at every poll, so none needs a retry.
+// It also saves each report as it comes, so a crash costs it only time.
 import ./evidence { Evidence }
 import ./fleet { poll_seconds }
 import ./gate { Review, Rollout }
@@ -19,9 +20,7 @@ pub data Passing { at: Int, evidence: Evidence, earlier: List<Tally> }
 
 pub type Controller {
   pub readonly rollout: Rollout,
-  pub readonly evidence: Evidence,  // in memory, since the next reports bring it all back
-
-  // The rest is on disk.
+  pub readonly evidence: Evidence,
   pub readonly stage: Stage = :rolling,
   pub readonly wave: Int = 1,
   pub readonly waited: Int = 0,  // seconds in this wave, not counting the controller's downtime
@@ -98,8 +97,6 @@ pub fn Controller.receive(edit self, report: Report) {
 
   @evidence.record(report)
 }
-
-pub fn Controller.crash(edit self) { @evidence = Evidence.new(@step()) }
 
 // What a server is told to run in a step that has begun. Any step after the wave's is a retreat.
 pub spec fn Controller.release_for(self, server: Int, step: Int) -> Text {

@@ -37,17 +37,15 @@ test "silence ends in a retreat, once the patience is used up" {
 test "the controller's own downtime doesn't use up the patience" {
   var controller = two_waves()
   controller.hear_good_first_wave()
-  controller.crash()
   expect controller.decide(9000) is none and controller.wave == 1
 }
 
-test "a retreat outlasts a crash and good news, and ends when the servers confirm it" {
+test "a retreat outlasts good news, and ends when the servers confirm it" {
   var controller = two_waves()
   controller.receive(report_of(0, 1, "new", 0, 50))
   controller.receive(report_of(1, 1, "old", 50))
   expect controller.decide(5) is some(:harmed(1, _))
 
-  controller.crash()
   controller.hear_good_first_wave()
   controller.receive(report_of(0, 2, "new", 0))
   expect controller.decide(10) is none and controller.stragglers() == [0]

@@ -134,7 +134,7 @@ fn World.keep_watching(edit self, from: Int) {
 // Wipes the node's memory, and keeps it down.
 fn World.crash(edit self, node: Node, seconds: Int?) {
   match node {
-    :controller => @controller.crash()
+    :controller => {}  // all that it knows is on disk
     :router => @router.crash()
     :server(server) => @servers[server].crash()
   }
