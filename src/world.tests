@@ -133,6 +133,15 @@ test "a kind that fails as often on the old release doesn't stop the new one" {
   expect world.run() == :finished
 }
 
+test "a release that fails more, but within the tolerance, isn't taken for harmful" {
+  var fleet = fleet_of("A A A")
+  fleet.policy.tolerance_percent = 10
+  fleet.kinds[0].evidence = 1500
+  release = Release.of(fleet, "new", [Fault { client: "kind0", percent: 7 }])
+  var world = World.new(make_plan(fleet), release, Trouble {}, each(1..=20))
+  expect world.run() == :finished
+}
+
 test "the largest evidence that a file can ask for ends in a retreat" {
   var fleet = fleet_of("ab ab")
   fleet.kinds[0].evidence = 4_294_967_295
