@@ -37,7 +37,8 @@
 - A wave also needs as many requests of each required kind on the unchanged servers, to compare
   with. A kind with none left is compared with the old release's totals from the earlier waves.
 - Failures are compared over all of the upgraded servers. A kind that's over the tolerance holds the
-  wave. If the odds against chance reach a million to one, the controller retreats at once.
+  wave. If the odds reach a million to one that it's really over, and not just by chance, the
+  controller retreats at once.
 - A kind whose `evidence` is 0 isn't required. It isn't steered, keeps no old server and holds no
   wave, but it causes a retreat if it clearly fails more than on the old release.
 - A kind is scarce if the wave, or the unchanged servers, wouldn't get its evidence in a quarter of

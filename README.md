@@ -20,27 +20,27 @@ many seeds. In the first `run`, the release looks fine overall, but breaks a rar
     0:00:00  Wave 1 of 4 begins on tartu-1, narva-1.
     0:00:05  e-resident is scarce, so 50% of it is steered to narva-1.
     0:00:05  notary is scarce, so 50% of it is steered to tartu-1.
-    0:04:35  Wave 1 does harm, so the controller retreats.
+    0:04:40  Wave 1 does harm, so the controller retreats.
              client      successes  needed    failed on 4.2     failed on 4.1
-             smart-id        3,104   1,000  11/3,115 (0.4%)  63/24,425 (0.3%)  ok
-             mobile-id         710     500     3/713 (0.4%)   39/7,572 (0.5%)  ok
-             id-card           931     500     4/935 (0.4%)   18/3,655 (0.5%)  ok
-             e-resident        111     200     1/112 (0.9%)      1/115 (0.9%)  too few successes
-             notary             25     100    13/38 (34.2%)       0/63 (0.0%)  CLEARLY FAILS MORE
-    0:04:40  Every upgraded server confirms that it's back on 4.1.
+             smart-id        3,157   1,000  11/3,168 (0.3%)  65/24,882 (0.3%)  ok
+             mobile-id         726     500     3/729 (0.4%)   39/7,710 (0.5%)  ok
+             id-card           947     500     4/951 (0.4%)   18/3,724 (0.5%)  ok
+             e-resident        112     200     1/113 (0.9%)      1/118 (0.8%)  too few successes
+             notary             25     100    14/39 (35.9%)       0/64 (0.0%)  CLEARLY FAILS MORE
+    0:04:45  Every upgraded server confirms that it's back on 4.1.
 
     What really happened, which the controller can't see:
     client         failed on 4.2      failed on 4.1  unanswered  hidden faults
-    smart-id     11/3,168 (0.3%)   65/25,494 (0.3%)           0  -
-    mobile-id       3/729 (0.4%)    43/7,893 (0.5%)           0  -
-    id-card         4/951 (0.4%)    19/3,826 (0.5%)           0  -
-    e-resident      1/113 (0.9%)       1/121 (0.8%)           0  -
-    notary         14/39 (35.9%)        0/64 (0.0%)           0  40% fail
-    all clients  33/5,000 (0.7%)  128/37,398 (0.3%)           0
-    Of 1,413 messages, the network lost 0 and repeated 0.
+    smart-id     11/3,220 (0.3%)   66/25,952 (0.3%)           0  -
+    mobile-id       3/745 (0.4%)    40/8,032 (0.5%)           0  -
+    id-card         4/969 (0.4%)    18/3,893 (0.5%)           0  -
+    e-resident      1/115 (0.9%)       1/122 (0.8%)           0  -
+    notary         14/39 (35.9%)        0/65 (0.0%)           0  40% fail
+    all clients  33/5,088 (0.6%)  125/38,064 (0.3%)           0
+    Of 1,438 messages, the network lost 0 and repeated 0.
 
     RETREATED in wave 1: every server runs 4.1.
-    - notary failed 13/38 (34.2%) of its requests on 4.2, against 0/63 (0.0%) on 4.1.
+    - notary failed 14/39 (35.9%) of its requests on 4.2, against 0/64 (0.0%) on 4.1.
 
 `run` exits with 0 if the rollout finished, 1 if it retreated, and 3 if it's stranded, which means
 that some server never confirmed the retreat. Every command exits with 2 for input that it can't

@@ -5,6 +5,9 @@ import ./messages { Tally }
 // The controller looks again at every poll, so it needs long odds to avoid false alarms.
 const alarm_odds = 1_000_000.0
 
+// Enough to find a failure rate to seven places.
+const search_steps = 40
+
 // failed / total <= old_failed / old_total + tolerance, with the fractions multiplied out.
 pub spec fn is_tolerable(
   tolerance: Percent,
@@ -29,19 +32,43 @@ pub fn is_within(tolerance: Percent, trial: Tally, baseline: Tally) -> Bool {
   excess * units_in_whole <= i128(trial.total()) * baseline.total() * tolerance.units
 }
 
-// The log of a tally's probability, at the failure rate that fits it best.
-fn log_likelihood(tally: Tally) -> F64 {
-  [tally.succeeded, tally.failed].sum(count => {
-    if count == 0 { 0.0 } else { F64(count) * (F64(count) / F64(tally.total())).ln() }
+fn share_failed(tally: Tally) -> F64 { F64(tally.failed) / F64(tally.total()) }
+
+// The log of a tally's probability, if each request fails with this chance.
+fn log_likelihood(tally: Tally, rate: F64) -> F64 {
+  [(tally.succeeded, 1.0 - rate), (tally.failed, rate)].sum(((count, chance)) => {
+    if count == 0 { 0.0 } else { F64(count) * chance.ln() }
   })
 }
 
-// Whether the trial is over the tolerance, and chance can't explain the gap. This is a likelihood
+// How well a trial that's over the tolerance can be explained by a release that's within it. The
+// best such fit has the two rates just the tolerance apart, so this searches for the old one.
+fn best_tolerable_fit(tolerance: Percent, trial: Tally, baseline: Tally) -> F64 {
+  gap = F64(tolerance.units) / F64(units_in_whole)
+  var low = share_failed(baseline), high = share_failed(trial) - gap
+  for _ in 0..search_steps {
+    third = (high - low) / 3.0
+    if joint_fit(trial, baseline, low + third, gap)
+        < joint_fit(trial, baseline, high - third, gap) {
+      low += third
+    } else {
+      high -= third
+    }
+  }
+
+  joint_fit(trial, baseline, (low + high) / 2.0, gap)
+}
+
+fn joint_fit(trial: Tally, baseline: Tally, old_rate: F64, gap: F64) -> F64 {
+  log_likelihood(trial, old_rate + gap) + log_likelihood(baseline, old_rate)
+}
+
+// Whether the trial is over the tolerance by more than chance can explain. This is a likelihood
 // ratio test, since a z-test would raise the alarm over one failure of a rare client.
 pub fn is_clearly_worse(tolerance: Percent, trial: Tally, baseline: Tally) -> Bool {
-  apart = log_likelihood(trial) + log_likelihood(baseline)
-  together = log_likelihood(trial.plus(baseline))
-  not is_within(tolerance, trial, baseline) and apart - together >= alarm_odds.ln()
+  if is_within(tolerance, trial, baseline) { return false }
+  best_fit = [trial, baseline].sum(tally => log_likelihood(tally, share_failed(tally)))
+  best_fit - best_tolerable_fit(tolerance, trial, baseline) >= alarm_odds.ln()
 }
 
 fn failing(failed: Size, of: Size) -> Tally { Tally { succeeded: of - failed, failed } }
