@@ -69,6 +69,17 @@ test "a run says how it ended, and why" with scenarios {
   })
 }
 
+test "a kind that needs no evidence isn't called ok" with scenarios {
+  with_tool(() => {
+    // Only the first wave's server has the card, so there's nothing to compare it with.
+    optional = pair_json.replace(`"evidence": 5`, `"evidence": 0`)
+    write_file("optional", optional.replace(`"app": 100, "card": 1}}]`, `"app": 900}}]`))
+    rows =
+      run_command("run optional broken").stdout.lines().filter(line => line.contains("  card "))
+    expect rows.size == 2 and rows.all(row => row.ends_with("  not required"))
+  })
+}
+
 test "the seed decides the run" with scenarios {
   with_tool(() => {
     expect run_command("run pair sound --seed 7") == run_command("run pair sound --seed 7")
