@@ -16,6 +16,7 @@ type Auditor {
   wave: Int = 1,
   polls: Int = 0,  // that left this wave undecided
   is_rolling: Bool = true,
+  vouched_for: List<Text> = [],  // the kinds that had earned an "ok", at each decision in turn
 }
 
 fn Auditor.watch(edit self, action: Action, now: Int) {
@@ -76,7 +77,7 @@ fn Auditor.is_satisfied(self, kind: Int) -> Bool {
   needed == 0 or (has_enough and not @is_over_tolerance(kind))
 }
 
-fn Auditor.check_review(self, review: Review) {
+fn Auditor.check_review(edit self, review: Review) {
   expect review.findings.size == @fleet.kinds.size
   for kind, finding in review.findings {
     expect finding.successes == @successes(kind)
@@ -87,6 +88,9 @@ fn Auditor.check_review(self, review: Review) {
     } else {
       expect (finding.standing is :passed) == @is_satisfied(kind)
     }
+
+    client = @fleet.kinds[kind]
+    if client.evidence > 0 and @is_satisfied(kind) { @vouched_for.push(client.name) }
   }
 }
 
@@ -178,8 +182,8 @@ fn check_outcome(take world: World, outcome: Outcome) {
 }
 
 // Rule 7: the story ends with the outcome, and then names each kind and server that caused a
-// retreat.
-fn check_story(world: World, outcome: Outcome) {
+// retreat. Its tables call a kind ok only on evidence.
+fn Auditor.check_story(self, world: World, outcome: Outcome) {
   fleet = world.controller.rollout.plan.fleet
   var causes = List<Text>()
   for (_, event) in world.events {
@@ -201,6 +205,9 @@ fn check_story(world: World, outcome: Outcome) {
   expect ending[0].starts_with(outcome.name.upper_ascii())
   expect ending[1..].map(line => "{line.words().get(1) else ""}") == causes
   expect causes.is_empty() == (outcome is :finished)
+
+  ok_rows = story.lines().filter(line => line.ends_with(" ok"))
+  expect ok_rows.map(row => "{row.words().first() else ""}") == @vouched_for
 }
 
 // Runs a new world, whose releases are named "old" and "new", to its end.
@@ -225,7 +232,7 @@ pub fn audit(edit world: World) -> Outcome {
   }
 
   outcome = world.run()
-  check_story(world, outcome)
+  auditor.check_story(world, outcome)
   check_outcome(world, outcome)
   outcome
 }
