@@ -40,7 +40,8 @@
   wave. If the odds reach a million to one that it's really over, and not just by chance, the
   controller retreats at once.
 - A kind whose `evidence` is 0 isn't required. It isn't steered, keeps no old server and holds no
-  wave, but it causes a retreat if it clearly fails more than on the old release.
+  wave, but it causes a retreat if it clearly fails more than on the old release. Otherwise the
+  story marks it "not required", and never "ok".
 - A kind is scarce if the wave, or the unchanged servers, wouldn't get its evidence in a quarter of
   the patience. Until it passes, up to half of it is steered to the wave and as much to the unchanged
   servers, but only to those that have reported lately.

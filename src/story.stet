@@ -61,12 +61,13 @@ fn failure_rate(tally: Tally) -> Text {
   "{tally.failed.with_commas()}/{tally.total().with_commas()} ({percent.to_fixed(1)}%)"
 }
 
-table remark(standing: Standing) -> Str {
-  :passed      => "ok"
-  :short       => "too few successes"
-  :no_baseline => "too few old requests"
-  :doubtful    => "fails more"
-  :worse       => "CLEARLY FAILS MORE"
+table remark(standing: Standing, is_required: Bool) -> Str {
+  :passed      | true  => "ok"
+  :passed      | false => "not required"
+  :short       | _     => "too few successes"
+  :no_baseline | _     => "too few old requests"
+  :doubtful    | _     => "fails more"
+  :worse       | _     => "CLEARLY FAILS MORE"
 }
 
 fn findings_table(rollout: Rollout, review: Review) -> Text {
@@ -82,7 +83,7 @@ fn findings_table(rollout: Rollout, review: Review) -> Text {
       Int(fleet.kinds[at].evidence).with_commas(),
       failure_rate(finding.trial),
       failure_rate(finding.baseline),
-      remark(finding.standing),
+      remark(finding.standing, fleet.kinds[at].is_required()),
     ])
   }
 
