@@ -34,6 +34,14 @@ test "silence ends in a retreat, once the patience is used up" {
   expect controller.releases() == ["old", "old"]
 }
 
+test "a later wave gets no more than the patience either" {
+  var controller = two_waves()
+  controller.hear_good_first_wave()
+  expect controller.decide(0) is some(:passed(1, _))
+  for now in 5..300 by 5 { expect controller.decide(now) is none }
+  expect controller.decide(300) is some(:timed_out(2, _))
+}
+
 test "the controller's own downtime doesn't use up the patience" {
   var controller = two_waves()
   controller.hear_good_first_wave()
