@@ -14,7 +14,8 @@ type Auditor {
   ledger: Ledger,
   earlier: List<Tally>,  // each kind on the old release, in the waves that passed
   wave: Int = 1,
-  polls: Int = 0,  // that left this wave undecided
+  waited: Int = 0,  // by the clock, since this wave began, less the controller's time off
+  is_at_work: Bool = true,
   is_rolling: Bool = true,
   vouched_for: List<Text> = [],  // the kinds that had earned an "ok", at each decision in turn
 }
@@ -112,7 +113,7 @@ fn Auditor.pass_wave(edit self, world: World, now: Int) {
 
   @is_rolling = @wave_of.any(wave => wave > @wave)
   if @is_rolling { @wave += 1 }
-  @polls = 0
+  @waited = 0
 }
 
 fn Auditor.check_decision(edit self, decision: Decision, world: World, now: Int) {
@@ -121,7 +122,7 @@ fn Auditor.check_decision(edit self, decision: Decision, world: World, now: Int)
   expect wave == @wave
   @check_review(review)
   expect (decision is :harmed(_, _)) == review.findings.any(finding => finding.standing is :worse)
-  if decision is :timed_out(_, _) { expect 5 * @polls >= @fleet.policy.patience_seconds }
+  if decision is :timed_out(_, _) { expect @waited >= @fleet.policy.patience_seconds }
   if decision is :passed(_, _) { @pass_wave(world, now) } else { @is_rolling = false }
 }
 
@@ -150,21 +151,19 @@ fn Auditor.run_second(edit self, edit world: World) {
   now = world.now
   seen = world.events.size
   world.tick(action => @watch(action, now))
-  var has_decided = false
   for (_, event) in world.events[seen..] {
     match event {
       :crashed(node, seconds) => @ledger.note_crash(node, seconds, now)
-      :decided(decision) => {
-        @check_decision(decision, world, now)
-        has_decided = true
-      }
+      :decided(decision) => @check_decision(decision, world, now)
       :steered(kind, _) => expect @fleet.kinds[kind].evidence > 0
     }
   }
 
-  if @is_rolling and not has_decided and now % 5 == 0 and @ledger.is_up(:controller, now) {
-    expect 5 * @polls < @fleet.policy.patience_seconds
-    @polls += 1
+  // The controller is at work from each poll that it makes until the next is due.
+  if now % 5 == 0 { @is_at_work = @ledger.is_up(:controller, now) }
+  if @is_rolling and @is_at_work {
+    if now % 5 == 0 { expect @waited < @fleet.policy.patience_seconds }
+    @waited += 1
   }
 
   @check_releases(world)
