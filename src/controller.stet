@@ -23,7 +23,7 @@ pub type Controller {
   pub readonly evidence: Evidence,
   pub readonly stage: Stage = :rolling,
   pub readonly wave: Int = 1,
-  pub readonly waited: Int = 0,  // seconds in this wave, not counting the controller's downtime
+  pub readonly waited: Int = 0,  // seconds in this wave by the next poll, less its own downtime
   pub readonly earlier: List<Tally>,  // each kind on the old release, in the waves that passed
   pub readonly past: ProofOnly<List<Passing>> = proof_only([]),
 }
@@ -176,7 +176,7 @@ fn Controller.judge_wave(edit self, now: Int) -> Decision? {
       @stage = :finished
     } else {
       @wave += 1
-      @waited = 0
+      @waited = poll_seconds  // this poll sends the new wave its first orders
       @evidence = Evidence.new(@wave)
     }
 
