@@ -8,6 +8,17 @@ test "a fault strikes only its own kind, and only after its delay" {
   expect release.strike(1, 29, edit rng) is none and release.strike(0, 30, edit rng) is none
 }
 
+test "a fault that crashes isn't hidden by one that's listed before it" {
+  release = Release.of(fleet_of("a"), "new", [
+    Fault { client: "kind0", percent: 100 },
+    Fault { client: "kind0", percent: 100, effect: :crash, after_seconds: 30 },
+  ])
+
+  var rng = random.new(1)
+  expect release.strike(0, 29, edit rng) == Effect.error
+  expect release.strike(0, 30, edit rng) == Effect.crash
+}
+
 test "a release needs a new name, and faults of known kinds" {
   expect Release.of(fleet_of("a"), "old", []) fails Invalid {
     message: "the fleet already runs old",
