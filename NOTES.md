@@ -49,6 +49,7 @@
 - A retreat takes back every wave. The controller keeps asking, but the simulation stops waiting
   after one patience, counted from the retreat or the end of the latest listed outage. The run is
   stranded only if it can then name a server whose confirmation the controller lacks.
+- Faults hit independently, whatever their order. If a crash and an error both hit, it's a crash.
 - A request that crashes a server counts as a failure, and the server is down for 10 seconds. For 5
   more it takes orders but no requests, so that it can report and retreat before it crashes again.
   Requests that a server doesn't take, or that meet a router that's down, go unanswered, and count

@@ -32,9 +32,11 @@ pub fn Release.parse(source: [u8], fleet: Fleet) -> Release {
 
 // What goes wrong with one request, on a server that installed the release `age` seconds ago.
 pub fn Release.strike(self, kind: Int, age: Int, edit rng: Rng) -> Effect? {
+  var worst: Effect? = none
   for fault in @faults[kind] {
-    if age >= fault.after_seconds and happens(edit rng, fault.percent) { return fault.effect }
+    is_hit = age >= fault.after_seconds and happens(edit rng, fault.percent)
+    if is_hit and worst is not some(:crash) { worst = fault.effect }
   }
 
-  none
+  worst
 }
