@@ -1,3 +1,5 @@
+import random
+import ./fleet { Host, Kind, Policy }
 import ./samples { fleet_of }
 
 test "waves start with the lightest server, double, and end with the last old server" {
@@ -31,6 +33,23 @@ test "a plan can't put all of a required kind's servers first" {
 test "a wave's own servers are its witnesses, unless none serves the kind" {
   plan = Plan.of(fleet_of("ab a ab"), [1, 2, 3]) else panic("that's safe")
   expect plan.witnesses(0, 2) == [1] and plan.witnesses(1, 2) == [0]
+}
+
+// Each pair of servers shares a kind that's theirs alone. A wave can be of any size.
+fn fleet_of_pairs(servers: Size, pairs: [(Int, Int)]) -> Fleet {
+  var hosts = List.filled_by(servers, at => Host { name: "server{at}", traffic: Map() })
+  for kind, (one, other) in pairs {
+    for server in [one, other] { hosts[server].traffic[kind] = 60 }
+  }
+
+  kinds = List.filled_by(pairs.size, kind => Kind { name: "kind{kind}", evidence: 10 })
+  Fleet { release: "old", policy: Policy { max_wave: 1000 }, kinds, hosts }
+}
+
+test "a ring of servers, each sharing a kind with the next, starts with every other one" {
+  var pairs = List.filled_by(200, server => (server, (server + 1) % 200)), rng = random.new(1)
+  rng.shuffle(edit pairs)
+  expect make_plan(fleet_of_pairs(200, pairs)).members(1).size == 100
 }
 
 // Tries every set of servers as the first wave.
