@@ -52,6 +52,17 @@ test "a ring of servers, each sharing a kind with the next, starts with every ot
   expect make_plan(fleet_of_pairs(200, pairs)).members(1).size == 100
 }
 
+test "kinds with two servers each need no long search, if they have a first wave" (seed: u32) {
+  // Each kind has an even server and an odd one, so the even ones make a first wave.
+  var rng = random.new(seed)
+  half = 1 + rng.below(50)
+  pairs = List.filled_by(1 + rng.below(100), _ => (2 * rng.below(half), 2 * rng.below(half) + 1))
+
+  // That's one look at each server for each kind.
+  plan = make_plan(fleet_of_pairs(2 * half, pairs), search_steps: 2 * half * pairs.size)
+  expect pairs.all(((one, other)) => (plan.wave_of[one] == 1) != (plan.wave_of[other] == 1))
+}
+
 // Tries every set of servers as the first wave.
 fn has_first_wave(fleet: Fleet) -> Bool {
   servers = fleet.all_servers()
