@@ -30,8 +30,8 @@
 - The servers that are a required kind's last old one go in the closing waves, after all the others.
 - The waves are fixed at the start, from the traffic mixes. They don't go around a server that's
   down, and such a server still counts as a kind's old server.
-- A fleet is refused if no kind is required, or if a required kind has no traffic. If `max_wave` is
-  very tight, the search for a first wave can give up, and says so.
+- A fleet is refused if no kind is required, or if a required kind has no traffic. The search for a
+  first wave can give up, and says so, if `max_wave` is very tight or many kinds have few servers.
 - A kind's evidence comes from the wave's own servers. If none serves it, it comes from the servers
   of earlier waves, but still only from requests during this wave.
 - A wave also needs as many requests of each required kind on the unchanged servers, to compare

@@ -6,7 +6,7 @@ import ./plan { Plan }
 pub type Refusal = no_traffic(kind: Int) | one_server(kind: Int) | no_first_wave | search_too_long
 
 // Finding a first wave is a set cover problem, so a contrived fleet could take years. A step is
-// a look at one server, and this many take under a minute.
+// a look at one server, and this many take under a minute unless each has dozens of kinds.
 const max_search_steps = 100_000_000
 
 const unassigned = 0
@@ -57,10 +57,21 @@ fn Draft.rank(self, server: Int, unmet: Set<Int>) -> (Int, Int) {
   (-@gain(server, unmet), @load[server])
 }
 
+// The kind that the fewest candidates serve. Meeting it first makes a forced choice before other
+// choices are built on top of a wrong one.
+fn Draft.rarest(self, unmet: Set<Int>, candidates: [Int]) -> Int {
+  var choices = List.filled(@servers_of.size, 0)
+  for server in candidates {
+    for kind in @kinds_of[server] { choices[kind] += 1 }
+  }
+
+  unmet.keys().min_by(kind => choices[kind]) else panic("some kind is unmet")
+}
+
 // Adds up to `room` of the candidates to the first wave, so that it meets the `unmet` kinds. If
 // that can't be done, it changes nothing and returns false.
 fn Draft.cover(edit self, unmet: Set<Int>, candidates: [Int], room: Int, edit steps: Int) -> Bool {
-  rarest = unmet.keys().min_by(kind => @old_left[kind]) else return true
+  if unmet.is_empty() { return true }
   if steps < candidates.size { fail Refusal.search_too_long }
   steps -= candidates.size
 
@@ -69,6 +80,7 @@ fn Draft.cover(edit self, unmet: Set<Int>, candidates: [Int], room: Int, edit st
   best = left.first() else return false
   if @gain(best, unmet) * room < unmet.size { return false }
 
+  rarest = @rarest(unmet, left)
   while left.first_where(server => @kinds_of[server].has(rarest)) is some(server) {
     @assign(server, 1)
     if @cover(unmet.difference(Set.of(@kinds_of[server])), left, room - 1, edit steps) {
