@@ -169,6 +169,15 @@ fn Auditor.run_second(edit self, edit world: World) {
   @check_releases(world)
 }
 
+// A stranded run names just the upgraded servers whose confirmation never reached the controller.
+fn Auditor.check_stragglers(self, world: World) {
+  unconfirmed = @fleet.all_servers().filter(at => {
+    @wave_of[at] <= @wave and @ledger.heard_from(at, @wave + 1, "old") is none
+  })
+
+  expect world.controller.stragglers() == unconfirmed
+}
+
 // Rules 6 and 7: what the run reports is true, and stays true while the late messages come in.
 fn check_outcome(take world: World, outcome: Outcome) {
   named = if outcome is :stranded { world.controller.stragglers() } else { [] }
@@ -232,6 +241,7 @@ pub fn audit(edit world: World) -> Outcome {
 
   outcome = world.run()
   auditor.check_story(world, outcome)
+  if outcome is :stranded { auditor.check_stragglers(world) }
   check_outcome(world, outcome)
   outcome
 }
