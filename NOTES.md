@@ -1,6 +1,10 @@
 # Notes
 
 ## Open questions about the spec
+- **Should a release that crashes servers be turned back, even within the tolerance?** We count only
+  the request that caused a crash, and not those that go unanswered while the server is away. So a
+  release can finish while it drops over a quarter of its servers' requests. The controller could
+  retreat on any such crash, or count the unanswered requests, which the router would have to report.
 - **When is a client kind's evidence "complete"?** We take it to be complete once a wave has passed,
   since a wave passes only with enough evidence from every required kind. If it meant "after the
   last wave", no kind could give up its last old server, and no rollout could finish.
@@ -11,7 +15,11 @@
   it began a wave, and one could still die afterward.
 - **How old may "fresh" evidence be?** We take any request of the current wave, in a fresh report.
   After a long outage of the controller, a wave can pass on successes that are hours old. A limit on
-  their age would need a new setting, since a rare kind's evidence takes longer than `fresh_seconds`.
+  their age can't be `fresh_seconds`, since a rare kind's evidence takes longer. It could be a new
+  setting, or the wave could start again after an outage that's longer than its patience.
+- **Should a kind that needs no evidence keep an old server?** We take it that it needn't. If wave 1
+  takes all of its servers, there's nothing to compare it with, and a release that fails every one
+  of its requests finishes.
 
 ## Rules that must always hold
 1. A wave advances only when every required client kind has had enough successful requests on that
@@ -45,10 +53,11 @@
 - A kind is scarce if the wave, or the unchanged servers, wouldn't get its evidence in a quarter of
   the patience. Until it passes, up to half of it is steered to the wave and as much to the unchanged
   servers, but only to those that have reported lately.
-- Time that the controller is down doesn't count against a wave's patience.
+- Time that the controller is down doesn't count against a wave's patience. But reports go stale in
+  it, so a wave that runs out of time at the first poll afterward can name healthy servers as silent.
 - A retreat takes back every wave. The controller keeps asking, but the simulation stops waiting
-  after one patience, counted from the retreat or the end of the latest listed outage. The run is
-  stranded only if it can then name a server whose confirmation the controller lacks.
+  after one patience, counted from the retreat or the end of the latest listed outage that has begun.
+  The run is stranded only if it can then name a server whose confirmation never reached the controller.
 - Faults hit independently, whatever their order. If a crash and an error both hit, it's a crash.
 - A request that crashes a server counts as a failure, and the server is down for 10 seconds. For 5
   more it takes orders but no requests, so that it can report and retreat before it crashes again.

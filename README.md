@@ -43,9 +43,9 @@ many seeds. In the first `run`, the release looks fine overall, but breaks a rar
     - notary failed 14/39 (35.9%) of its requests on 4.2, against 0/64 (0.0%) on 4.1.
 
 `run` exits with 0 if the rollout finished, 1 if it retreated, and 3 if it's stranded, which means
-that some server never confirmed the retreat. Every command exits with 2 for input that it can't
-use. The same files and seed give the same run. Each second and each request is simulated: the
-examples take a blink, 1,000 servers a second or two, and 10,000 about 40 seconds.
+that some server's confirmation of the retreat never came. Every command exits with 2 for input that
+it can't use. The same files and seed give the same run. Each second and each request is simulated:
+the examples take a blink, 1,000 servers a second or two, and 10,000 about 40 seconds.
 
 ## The files
 
@@ -121,9 +121,15 @@ repeats or delays. They're stated in src/guarantees.stet, and on World, Controll
 - **The controller doesn't see every failure.** It misses the requests since the last report that it
   got. A server's crash wipes the successes and the failures since its last report, apart from a
   request that caused the crash.
+- **Unanswered requests aren't failures.** With examples/fleet.json, a release that crashes its
+  server on 0.3% of smart-id's requests is within the tolerance, and finishes. Over a quarter of the
+  upgraded servers' requests go unanswered.
+- **Nothing is proved of a kind that needs no evidence.** If wave 1 takes all of its servers, a
+  release that fails every one of its requests finishes.
 - **Nothing proves that a run ends, or that the program never panics.**
 
-src/boundaries.tests runs the cases above of dead old servers and of old successes.
+src/boundaries.tests runs the cases above of dead old servers, old successes, unanswered requests and
+a kind that needs no evidence.
 
 ## What's only tested
 
@@ -132,11 +138,15 @@ behind a decision has to equal them, and it checks the servers' releases each se
 1,000 drawn rollouts, with up to 14 servers and 5 kinds, some optional, and with varied evidence,
 policies, faults and trouble. The audit and the other tests are all that cover these:
 
-- That every run ends, and that sound releases finish.
-- The choice of waves, steering, and the early retreat for harm.
+- That every run ends, that sound releases finish, and that a wave gets just its patience.
+- That a server which keeps crashing still retreats, and that a stranded run names no server whose
+  confirmation came.
+- The choice of waves, steering, and the early retreat for harm, with its odds.
 - The simulation itself: that a node that's down does nothing, and that traffic and faults come at
   the rates in the files.
 - Reading the files, and the story that's printed, with its outcome, names and reasons.
 
 Evidence is a sample. A fault that's too rare for the evidence you ask for, or that starts after the
-last wave, gets through, and bad luck can turn back a sound release. `sweep` shows how often.
+last wave, gets through, and bad luck can turn back a sound release. A fault that's just over the
+tolerance can pass some waves by luck, and is usually turned back only when a wave runs out of time.
+`sweep` shows how often.

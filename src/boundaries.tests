@@ -1,7 +1,8 @@
 // The cases in which README.md says that a rule stops. If one changes, so must README.md.
 import ./fleet { parse }
 import ./planner { make_plan }
-import ./release { Release }
+import ./release { Fault, Release }
+import ./samples { fleet_of }
 import ./trouble { Trouble }
 import ./world { World }
 
@@ -59,4 +60,36 @@ test "a wave can pass after a kind's old servers have died, on what they reporte
   expect world.controller.wave == 1
   run_until(edit world, 1800)
   expect world.controller.wave == 2
+}
+
+test "a release that crashes within the tolerance finishes, whatever goes unanswered" {
+  set_time_limit(120s)
+  fleet = parse(fleet_json)
+  release = Release.of(fleet, "4.2", [Fault { client: "smart-id", percent: 0.3, effect: :crash }])
+  var world = World.new(make_plan(fleet), release, Trouble {}, 1)
+  expect world.run() == :finished
+
+  unanswered = world.truth.sum(truth => truth.unanswered)
+  expect 4 * unanswered > unanswered + world.truth.sum(truth => truth.on_new.total())
+}
+
+test "a kind that needs no evidence can fail every request, if wave 1 takes all of its servers" {
+  var fleet = fleet_of("ab A")
+  fleet.kinds[1].evidence = 0
+  release = Release.of(fleet, "new", [Fault { client: "kind1", percent: 100 }])
+  var world = World.new(make_plan(fleet), release, Trouble {}, 1)
+  expect world.run() == :finished
+  expect world.truth[1].on_new.failed > 0 and world.truth[1].on_new.succeeded == 0
+}
+
+test "a wave that runs out of time just after the controller's long outage has no fresh report" {
+  outages = `
+    [{"node": "narva-1", "at_second": 120},
+      {"node": "controller", "at_second": 1797, "seconds": 200}]
+    `
+  var world = example_with(outages)
+  _ = world.run()
+  expect world.events.any(((_, event)) => {
+    event is :decided(:timed_out(1, review)) and review.unconfirmed.has(tartu_1)
+  })
 }
