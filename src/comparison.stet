@@ -5,8 +5,8 @@ import ./messages { Tally }
 // The controller looks again at every poll, so it needs long odds to avoid false alarms.
 const alarm_odds = 1_000_000.0
 
-// Enough to find a failure rate to seven places.
-const search_steps = 40
+// Enough to find a failure rate to 14 places, since each old request multiplies the error.
+const search_steps = 80
 
 // failed / total <= old_failed / old_total + tolerance, with the fractions multiplied out.
 pub spec fn is_tolerable(

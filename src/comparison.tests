@@ -51,3 +51,7 @@ test "a release that's far over the tolerance nearly always raises the alarm" {
   sample = Sample { new_percent, old_percent, new_requests: 100, old_requests: 100 }
   expect sample.chance_of_alarm(tolerance) > 0.99
 }
+
+test "one failure raises no alarm, however long the old release has gone without any" {
+  expect not is_clearly_worse(1, failing(1, of: 1), failing(0, of: 10.pow(each(3..=12))))
+}
