@@ -1,0 +1,37 @@
+// What the operator is told at the end of a run.
+import ./fleet { parse }
+import ./planner { make_plan }
+import ./release { Release }
+import ./samples { fleet_of }
+import ./trouble { Trouble }
+
+const fleet_json: [u8] = embed "../examples/fleet.json"
+
+fn story_of(fleet: Fleet, faults: [Fault] = [], outages: Str = "[]", seed: u32 = 1) -> Text {
+  trouble = Trouble.parse(`{"outages": ` + outages + "}", fleet)
+  var world = World.new(make_plan(fleet), Release.of(fleet, "4.2", faults), trouble, seed)
+  outcome = world.run()
+  describe_run(world, outcome)
+}
+
+// The outcome, and then the reasons.
+fn ending(story: Str) -> List<Text> {
+  (story.split_text("\n\n").last() else "").lines().map(line => "{line}")
+}
+
+test "a release that crashes servers is turned back, even within the tolerance" {
+  set_time_limit(120s)
+  story = story_of(parse(fleet_json), [Fault { client: "smart-id", percent: 0.3, effect: :crash }])
+  expect story.contains("Wave 1 does harm")
+  expect ending(story)
+    == ["RETREATED in wave 1: every server runs 4.1.", "- smart-id crashed tartu-1 on 4.2."]
+}
+
+test "a crash counts in the next wave, even from a kind that needs no evidence" {
+  var fleet = fleet_of("AB AB")
+  fleet.policy.tolerance_percent = 100
+  fleet.kinds[1].evidence = 0
+  fault = Fault { client: "kind1", percent: 100, effect: :crash, after_seconds: 7 }
+  expect ending(story_of(fleet, [fault]))
+    == ["RETREATED in wave 2: every server runs old.", "- kind1 crashed server0 on 4.2."]
+}
