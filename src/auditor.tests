@@ -18,6 +18,7 @@ type Auditor {
   is_at_work: Bool = true,
   is_rolling: Bool = true,
   vouched_for: List<Text> = [],  // the kinds that had earned an "ok", at each decision in turn
+  reasons: List<Text> = [],      // how each reason for the retreat has to begin
 }
 
 fn Auditor.watch(edit self, action: Action, now: Int) {
@@ -116,14 +117,53 @@ fn Auditor.pass_wave(edit self, world: World, now: Int) {
   @waited = 0
 }
 
+fn Auditor.crashes_heard(self) -> List<Text> {
+  var lines = List<Text>()
+  for kind, client in @fleet.kinds {
+    for at, host in @fleet.hosts {
+      if @ledger.has_heard_of_crash(at, kind) {
+        lines.push("{client.name} crashed {host.name} on new.")
+      }
+    }
+  }
+
+  lines
+}
+
+fn Auditor.harms(self, review: Review) -> List<Text> {
+  var lines = @crashes_heard()
+  for kind, finding in review.findings {
+    if finding.standing is :worse { lines.push("{@fleet.kinds[kind].name} failed ") }
+  }
+
+  lines
+}
+
+fn Auditor.holdups(self, review: Review) -> List<Text> {
+  kinds = @fleet.all_kinds().filter(kind => not @is_satisfied(kind))
+  kinds.map(kind => "{@fleet.kinds[kind].name} ")
+    + review.unconfirmed.map(at => "{@fleet.hosts[at].name} ")
+}
+
 fn Auditor.check_decision(edit self, decision: Decision, world: World, now: Int) {
   expect @is_rolling == (decision is not :restored)
   :passed(wave, review) | :harmed(wave, review) | :timed_out(wave, review) = decision else return
   expect wave == @wave
   @check_review(review)
-  expect (decision is :harmed(_, _)) == review.findings.any(finding => finding.standing is :worse)
-  if decision is :timed_out(_, _) { expect @waited >= @fleet.policy.patience_seconds }
+  @reasons = @harms(review)
+  expect (decision is :harmed(_, _)) == not @reasons.is_empty()
+  if decision is :timed_out(_, _) {
+    expect @waited >= @fleet.policy.patience_seconds
+    @reasons = @holdups(review)
+  }
+
   if decision is :passed(_, _) { @pass_wave(world, now) } else { @is_rolling = false }
+}
+
+// The controller has polled, and the rollout goes on.
+fn Auditor.check_going_on(self) {
+  expect @waited < @fleet.policy.patience_seconds
+  expect @crashes_heard().is_empty()
 }
 
 // Whether each server that was still old when this wave began was some required kind's last.
@@ -162,7 +202,7 @@ fn Auditor.run_second(edit self, edit world: World) {
   // The controller is at work from each poll that it makes until the next is due.
   if now % 5 == 0 { @is_at_work = @ledger.is_up(:controller, now) }
   if @is_rolling and @is_at_work {
-    if now % 5 == 0 { expect @waited < @fleet.policy.patience_seconds }
+    if now % 5 == 0 { @check_going_on() }
     @waited += 1
   }
 
@@ -192,27 +232,12 @@ fn check_outcome(take world: World, outcome: Outcome) {
 // Rule 7: the story ends with the outcome, and then names each kind and server that caused a
 // retreat. Its tables call a kind ok only on evidence.
 fn Auditor.check_story(self, world: World, outcome: Outcome) {
-  fleet = world.controller.rollout.plan.fleet
-  var causes = List<Text>()
-  for (_, event) in world.events {
-    :decided(:harmed(_, review) | :timed_out(_, review)) = event else continue
-    is_late = event is :decided(:timed_out(_, _))
-    for kind, finding in review.findings {
-      if finding.standing is :worse or (is_late and finding.standing is not :passed) {
-        causes.push(fleet.kinds[kind].name)
-      }
-    }
-
-    if is_late {
-      for at in review.unconfirmed { causes.push(fleet.hosts[at].name) }
-    }
-  }
-
   story = describe_run(world, outcome)
   ending = (story.split_text("\n\n").last() else "").lines()
   expect ending[0].starts_with(outcome.name.upper_ascii())
-  expect ending[1..].map(line => "{line.words().get(1) else ""}") == causes
-  expect causes.is_empty() == (outcome is :finished)
+  expect ending.size == 1 + @reasons.size
+  for at, reason in @reasons { expect ending[1 + at].starts_with("- {reason}") }
+  expect @reasons.is_empty() == (outcome is :finished)
 
   ok_rows = story.lines().filter(line => line.ends_with(" ok"))
   expect ok_rows.map(row => "{row.words().first() else ""}") == @vouched_for

@@ -9,8 +9,9 @@ import ./trouble { Node }
 pub data Statement { made_at: Int, step: Int, release: Text, tallies: List<Tally> }
 
 data Book {
-  statements: List<Statement>,      // by serial number
-  unreported: List<(Int, Answer)>,  // each request since the last one, and its kind
+  statements: List<Statement>,         // by serial number
+  unreported: List<(Int, Answer)>,     // each request since the last one, and its kind
+  first_crash: Map<Int, Int> = Map(),  // by kind, the serial number of the report that followed it
 }
 
 pub type Ledger {
@@ -35,8 +36,12 @@ pub fn Ledger.is_up(self, node: Node, now: Int) -> Bool { now >= (@down_until.ge
 fn Book.latest(self) -> read Statement { @statements[@statements.size - 1] }
 
 pub fn Ledger.note_answer(edit self, server: Int, kind: Int, answer: Answer) {
-  @books[server].unreported.push((kind, answer))
-  add(edit @totals.get_or_insert((@books[server].latest().release, kind), Tally {}), answer)
+  edit book = @books[server]
+  book.unreported.push((kind, answer))
+  add(edit @totals.get_or_insert((book.latest().release, kind), Tally {}), answer)
+  if answer is :crash and not book.first_crash.has(kind) {
+    book.first_crash[kind] = book.statements.size
+  }
 }
 
 pub fn Ledger.note_report(edit self, server: Int, step: Int, release: Str, now: Int) {
@@ -68,6 +73,13 @@ pub fn Ledger.note_crash(edit self, node: Node, seconds: Int?, now: Int) {
 pub fn Ledger.heard_from(self, server: Int, step: Int, release: Str) -> read Statement? {
   statement = @books[server].statements[try @heard.get(server)]
   if statement.step == step and statement.release == release { statement } else { none }
+}
+
+// Whether the controller has had a report that the server made after this kind crashed it.
+pub fn Ledger.has_heard_of_crash(self, server: Int, kind: Int) -> Bool {
+  @books[server].first_crash.get(kind) is some(first)
+    and @heard.get(server) is some(latest)
+    and first <= latest
 }
 
 pub fn Ledger.tally(self, servers: [Int], step: Int, release: Str, kind: Int) -> Tally {
