@@ -1,10 +1,6 @@
 # Notes
 
 ## Open questions about the spec
-- **Should a release that crashes servers be turned back, even within the tolerance?** We count only
-  the request that caused a crash, and not those that go unanswered while the server is away. So a
-  release can finish while it drops over a quarter of its servers' requests. The controller could
-  retreat on any such crash, or count the unanswered requests, which the router would have to report.
 - **When is a client kind's evidence "complete"?** We take it to be complete once a wave has passed,
   since a wave passes only with enough evidence from every required kind. If it meant "after the
   last wave", no kind could give up its last old server, and no rollout could finish.
@@ -31,6 +27,7 @@
    servers, by more than the operator tolerates.
 6. A retreat is final: neither a crash nor a late message brings the new release back.
 7. Every run ends and says why. It reports that every server is on a release only if that's true.
+8. No wave passes once the controller has heard that the new release crashed a server.
 
 ## Other rules
 - The first wave is a small set of servers that reaches every required kind. Each later one is up to
@@ -59,6 +56,10 @@
   after one patience, counted from the retreat or the end of the latest listed outage that has begun.
   The run is stranded only if it can then name a server whose confirmation never reached the controller.
 - Faults hit independently, whatever their order. If a crash and an error both hit, it's a crash.
+- The controller retreats for harm at its first poll after hearing that a request crashed a server
+  on the new release, in any wave, whatever the tolerance, the baseline or the kind. The trouble
+  file's crashes never count. The first reasons name each pair that it had heard of by that poll, by
+  kind and then server, in the fleet's order.
 - A request that crashes a server counts as a failure, and the server is down for 10 seconds. For 5
   more it takes orders but no requests, so that it can report and retreat before it crashes again.
   Requests that a server doesn't take, or that meet a router that's down, go unanswered, and count

@@ -121,14 +121,13 @@ repeats or delays. They're stated in src/guarantees.stet, and on World, Controll
 - **The controller doesn't see every failure.** It misses the requests since the last report that it
   got. A server's crash wipes the successes and the failures since its last report, apart from a
   request that caused the crash.
-- **Unanswered requests aren't failures.** With examples/fleet.json, a release that crashes its
-  server on 0.3% of smart-id's requests is within the tolerance, and finishes. Over a quarter of the
-  upgraded servers' requests go unanswered.
+- **A crash can go unheard before the finish.** The last wave can pass on a report that a server made
+  just before the release crashed it.
 - **Nothing is proved of a kind that needs no evidence.** If wave 1 takes all of its servers, a
   release that fails every one of its requests finishes.
 - **Nothing proves that a run ends, or that the program never panics.**
 
-src/boundaries.tests runs the cases above of dead old servers, old successes, unanswered requests and
+src/boundaries.tests runs the cases above of dead old servers, old successes, an unheard crash and
 a kind that needs no evidence.
 
 ## What's only tested

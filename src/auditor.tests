@@ -147,11 +147,11 @@ fn Auditor.holdups(self, review: Review) -> List<Text> {
 
 fn Auditor.check_decision(edit self, decision: Decision, world: World, now: Int) {
   expect @is_rolling == (decision is not :restored)
-  :passed(wave, review) | :harmed(wave, review) | :timed_out(wave, review) = decision else return
+  :passed(wave, review) | :harmed(wave, review, _) | :timed_out(wave, review) = decision else return
   expect wave == @wave
   @check_review(review)
   @reasons = @harms(review)
-  expect (decision is :harmed(_, _)) == not @reasons.is_empty()
+  expect (decision is :harmed(_, _, _)) == not @reasons.is_empty()
   if decision is :timed_out(_, _) {
     expect @waited >= @fleet.policy.patience_seconds
     @reasons = @holdups(review)

@@ -62,17 +62,6 @@ test "a wave can pass after a kind's old servers have died, on what they reporte
   expect world.controller.wave == 2
 }
 
-test "a release that crashes within the tolerance finishes, whatever goes unanswered" {
-  set_time_limit(120s)
-  fleet = parse(fleet_json)
-  release = Release.of(fleet, "4.2", [Fault { client: "smart-id", percent: 0.3, effect: :crash }])
-  var world = World.new(make_plan(fleet), release, Trouble {}, 1)
-  expect world.run() == :finished
-
-  unanswered = world.truth.sum(truth => truth.unanswered)
-  expect 4 * unanswered > unanswered + world.truth.sum(truth => truth.on_new.total())
-}
-
 test "a kind that needs no evidence can fail every request, if wave 1 takes all of its servers" {
   var fleet = fleet_of("ab A")
   fleet.kinds[1].evidence = 0
@@ -92,4 +81,11 @@ test "a wave that runs out of time just after the controller's long outage has n
   expect world.events.any(((_, event)) => {
     event is :decided(:timed_out(1, review)) and review.unconfirmed.has(tartu_1)
   })
+}
+
+test "a crash after the last wave's last report goes unheard" {
+  fleet = fleet_of("A A")
+  fault = Fault { client: "kind0", percent: 100, effect: :crash, after_seconds: 17 }
+  var world = World.new(make_plan(fleet), Release.of(fleet, "new", [fault]), Trouble {}, 1)
+  expect world.run() == :finished and world.truth[0].on_new.failed == 1
 }

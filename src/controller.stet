@@ -9,10 +9,13 @@ import ./steering { routes }
 
 pub type Stage = rolling | finished | retreating | retreated
 
+// Each client kind and server such that the kind crashed the server on the new release.
+pub type Crashes = Set<(Int, Int)>
+
 pub type Decision =
   | passed(wave: Int, Review)
-  | harmed(wave: Int, Review)     // retreats, because a kind clearly fails more
-  | timed_out(wave: Int, Review)  // retreats, because the evidence didn't come
+  | harmed(wave: Int, Review, Crashes)  // retreats, for a crash or a kind that clearly fails more
+  | timed_out(wave: Int, Review)        // retreats, because the evidence didn't come
   | restored
 
 // When a wave passed, and on what.
@@ -25,6 +28,7 @@ pub type Controller {
   pub readonly wave: Int = 1,
   pub readonly waited: Int = 0,  // seconds in this wave by the next poll, less its own downtime
   pub readonly earlier: List<Tally>,  // each kind on the old release, in the waves that passed
+  pub readonly crashes: Crashes = Set(),
   pub readonly past: ProofOnly<List<Passing>> = proof_only([]),
 }
   // Its evidence is from the current step alone.
@@ -57,6 +61,13 @@ pub type Controller {
     @evidence.step > old @evidence.step or @evidence.has_seen_all(old @evidence)
   }
 
+  // Rule 8: it never forgets a crash, and once it has heard of one, no wave passes.
+  claim every method {
+    every crash in old @crashes { @crashes.has(crash) }
+  }
+  claim every method { (old @crashes).is_empty() or @past.size == old @past.size }
+  claim every method except [receive] { identical(@crashes, old @crashes) }
+
   // A retreat is final, and so is a finish.
   claim every method {
     if old @stage is not :rolling {
@@ -88,14 +99,30 @@ fn Controller.step(self) -> Int {
   if @has_turned_back() { @wave + 1 } else { @wave }
 }
 
+pub spec fn Controller.knows_crashes_in(self, report: Report) -> Bool {
+  every crash in report.crashes {
+    crash.release != @rollout.release or @crashes.has((crash.kind, report.server))
+  }
+}
+
 pub fn Controller.receive(edit self, report: Report) {
   claim if report.step == @evidence.step { @evidence.has_seen(report) }
-  claim if (old @evidence).has_seen(report) { identical(self, old self) }
+  claim if (old @evidence).has_seen(report) {
+    identical(self, Controller { ..old self, crashes: @crashes })
+  }
+
   claim every server, held in @evidence.reports {
     identical(held, report) or identical((old @evidence.reports).get(server), held)
   }
 
+  // A crash counts whatever the report's step, and only once.
+  claim @knows_crashes_in(report)
+  claim if (old self).knows_crashes_in(report) { identical(@crashes, old @crashes) }
+
   @evidence.record(report)
+  for crash in report.crashes {
+    if crash.release == @rollout.release { @crashes.add((crash.kind, report.server)) }
+  }
 }
 
 // What a server is told to run in a step that has begun. Any step after the wave's is a retreat.
@@ -168,7 +195,8 @@ fn Controller.judge_wave(edit self, now: Int) -> Decision? {
 
   wave = @wave
   review = @rollout.review(@evidence, @earlier, now)
-  if review.passes() {
+  is_harmed = not @crashes.is_empty() or review.shows_harm()
+  if review.passes() and not is_harmed {
     baselines = @baselines_so_far()
     @past = proof_only(@past + [Passing { at: now, evidence: @evidence, earlier: @earlier }])
     @earlier = baselines
@@ -183,14 +211,14 @@ fn Controller.judge_wave(edit self, now: Int) -> Decision? {
     return :passed(wave, review)
   }
 
-  if not review.shows_harm() and @waited < @rollout.plan.fleet.policy.patience_seconds {
+  if not is_harmed and @waited < @rollout.plan.fleet.policy.patience_seconds {
     @waited += poll_seconds
     return none
   }
 
   @stage = :retreating
   @evidence = Evidence.new(wave + 1)
-  if review.shows_harm() { :harmed(wave, review) } else { :timed_out(wave, review) }
+  if is_harmed { :harmed(wave, review, @crashes) } else { :timed_out(wave, review) }
 }
 
 // Call this at each poll, before sending the orders.
@@ -201,9 +229,14 @@ pub fn Controller.decide(edit self, now: Int) -> Decision? {
     @rollout.is_earned(old @evidence, old @earlier, now)
   }
 
-  // A wave that has earned it does advance, unless an optional kind raises the alarm.
+  // It retreats as soon as it has heard of a crash, and names each one.
+  claim if old @stage is :rolling and not @crashes.is_empty() {
+    @stage is :retreating and result is some(:harmed(_, _, named)) and identical(named, @crashes)
+  }
+
+  // A wave that has earned it does advance, unless a crash or an optional kind raises the alarm.
   claim if old @stage is :rolling and @rollout.is_earned(old @evidence, old @earlier, now) {
-    result is some(:passed(_, _) | :harmed(_, _))
+    result is some(:passed(_, _) | :harmed(_, _, _))
   }
 
   claim (result is some(:passed(_, _)))

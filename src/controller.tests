@@ -1,3 +1,4 @@
+import ./messages { Crash }
 import ./plan { Plan }
 import ./samples { fleet_of, report_of }
 
@@ -52,7 +53,7 @@ test "a retreat outlasts good news, and ends when the servers confirm it" {
   var controller = two_waves()
   controller.receive(report_of(0, 1, "new", 0, 50))
   controller.receive(report_of(1, 1, "old", 50))
-  expect controller.decide(5) is some(:harmed(1, _))
+  expect controller.decide(5) is some(:harmed(1, _, _))
 
   controller.hear_good_first_wave()
   controller.receive(report_of(0, 2, "new", 0))
@@ -60,4 +61,15 @@ test "a retreat outlasts good news, and ends when the servers confirm it" {
 
   controller.receive(Report { ..report_of(0, 2, "old", 0), serial: 99 })
   expect controller.decide(15) is some(:restored) and controller.releases() == ["old", "old"]
+}
+
+test "a late report from an earlier wave still tells of its crash" {
+  var controller = two_waves()
+  controller.hear_good_first_wave()
+  expect controller.decide(5) is some(:passed(1, _))
+
+  for server in 0..2 { controller.receive(report_of(server, 2, "new", 20)) }
+  crashes = [Crash { kind: 1, release: "new" }]
+  controller.receive(Report { ..report_of(0, 1, "new", 10, 1), crashes })
+  expect controller.decide(10) is some(:harmed(2, _, named)) and named.keys() == [(1, 0)]
 }

@@ -133,7 +133,7 @@ test "the drawn rollouts reach the cases that the rules are about" {
     reached.increment(audit(edit world).name)
     plan = world.controller.rollout.plan
     for (_, event) in world.events {
-      if event is :decided(:harmed(wave, _)) and wave > 1 { reached.increment("late harm") }
+      if event is :decided(:harmed(wave, _, _)) and wave > 1 { reached.increment("late harm") }
       :decided(:passed(wave, review)) = event else continue
       if wave == 6 { reached.increment("sixth wave") }
       for kind, finding in review.findings {

@@ -7,15 +7,19 @@ pub data Tally { succeeded: Size = 0, failed: Size = 0 }
 // retreat. Steps only go up, so a server can tell that an order is out of date.
 pub data Order { step: Int, release: Text, asked_at: Int }
 
+// A request of this client kind crashed a server that ran this release.
+pub data Crash { kind: Int, release: Text }
+
 // A server's running totals for one step and one release. They're totals and not increments, so a
 // later report replaces an earlier one, and a lost one doesn't matter.
 pub data Report {
   server: Size,
   serial: Int,  // goes up with each of this server's reports
   step: Int,
-  release: Text,             // what the server really runs, which may not be what it was told to
-  asked_at: Int,             // the server was alive at some time after this
-  tallies: Map<Int, Tally>,  // by client kind
+  release: Text,              // what the server really runs, which may not be what it was told to
+  asked_at: Int,              // the server was alive at some time after this
+  tallies: Map<Int, Tally>,   // by client kind
+  crashes: List<Crash> = [],  // from every step, since a wave may pass before one is heard of
 }
 
 // Sends `percent` of a kind's requests to the trial servers, and as many to the control servers, if

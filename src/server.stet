@@ -1,6 +1,6 @@
 // The rules that a server follows. It counts in memory, and saves each report before it sends it,
 // so a crash loses only requests that nobody has been told about.
-import ./messages { Order, Report, Tally }
+import ./messages { Crash, Order, Report, Tally }
 
 // How a request ended.
 pub type Answer = success | failure | crash
@@ -34,6 +34,9 @@ pub type Server {
   // Only a crash loses a request, and never the one that caused it.
   claim every method except [crash] { @history.lost == old @history.lost }
   claim every request in @history.lost + @history.unsaved { request.answer is not :crash }
+
+  // It reports every crash that a request has ever caused, and no other.
+  claim every crash: Crash { @saved.crashes.has(crash) == @history.has_crash(crash) }
 
   // It never goes back to an earlier step, and keeps its release unless it's given an order.
   claim every method { @saved.step >= old @saved.step }
@@ -72,6 +75,12 @@ pub spec fn History.all_successes(self, kind: Int) -> Int {
 
 pub spec fn History.all_failures(self, kind: Int) -> Int {
   @served().count(request => request.kind == kind and request.answer is not :success)
+}
+
+pub spec fn History.has_crash(self, crash: Crash) -> Bool {
+  any request in @saved {
+    request.answer is :crash and request.kind == crash.kind and request.release == crash.release
+  }
 }
 
 pub spec fn History.plus(self, request: Request) -> History {
@@ -152,14 +161,15 @@ pub fn Server.obey(edit self, order: Order, can_install: Bool) -> Report? {
     release,
     asked_at: max(@saved.asked_at, order.asked_at),
     tallies: @tallies,
+    crashes: @saved.crashes,
   }
 
   @history = proof_only(History { saved: @history.saved + @history.unsaved, lost: @history.lost })
   @saved
 }
 
-// If a request causes a crash, its kind is in the crash dump, so it's saved as a failure. A release
-// that crashes could otherwise report nothing but successes.
+// If a request causes a crash, its kind is in the crash dump, so it's saved, as a crash and as a
+// failure. A release that crashes could otherwise report nothing but successes.
 pub fn Server.count(edit self, kind: Int, answer: Answer) {
   claim @history == (old @history).plus(request_after(@saved, kind, answer))
   claim every other: Int {
@@ -174,7 +184,10 @@ pub fn Server.count(edit self, kind: Int, answer: Answer) {
 
   edit tally = @tallies.get_or_insert(kind, Tally {})
   if answer is :success { tally.succeeded += 1 } else { tally.failed += 1 }
-  if answer is :crash { @saved.tallies.get_or_insert(kind, Tally {}).failed += 1 }
+  if answer is :crash {
+    @saved.tallies.get_or_insert(kind, Tally {}).failed += 1
+    @saved.crashes.push_unique(Crash { kind, release: @saved.release })
+  }
 
   spec request = request_after(@saved, kind, answer)
   prove is_exact(

@@ -1,6 +1,6 @@
 // Puts plans, decisions and their reasons into words.
 import unicode
-import ./controller { Decision }
+import ./controller { Crashes, Decision }
 import ./fleet { Fleet }
 import ./gate { Finding, Review, Rollout, Standing }
 import ./messages { Tally }
@@ -106,15 +106,28 @@ fn objection(rollout: Rollout, kind: Int, finding: Finding) -> Text? {
   }
 }
 
-// The reasons for a retreat, a line for each.
-fn reasons(rollout: Rollout, review: Review) -> List<Text> {
-  var lines = List<Text>()
+fn harms(rollout: Rollout, review: Review, crashes: Crashes) -> List<Text> {
+  fleet = rollout.plan.fleet
+  var lines = crashes.keys().sorted().map(((kind, server)) => {
+    "{fleet.kinds[kind].name} crashed {fleet.hosts[server].name} on {rollout.release}."
+  })
+
   for kind, finding in review.findings {
-    is_cause = finding.standing is :worse or not review.shows_harm()
-    if is_cause and objection(rollout, kind, finding) is some(line) { lines.push(line) }
+    if finding.standing is :worse and objection(rollout, kind, finding) is some(line) {
+      lines.push(line)
+    }
   }
 
-  if review.shows_harm() { return lines }
+  lines
+}
+
+// What a wave was still waiting for when it ran out of time.
+fn holdups(rollout: Rollout, review: Review) -> List<Text> {
+  var lines = List<Text>()
+  for kind, finding in review.findings {
+    if objection(rollout, kind, finding) is some(line) { lines.push(line) }
+  }
+
   for server in review.unconfirmed {
     name = rollout.plan.fleet.hosts[server].name
     lines.push(
@@ -129,6 +142,15 @@ fn reasons(rollout: Rollout, review: Review) -> List<Text> {
   lines
 }
 
+// The reasons for a retreat, a line for each.
+fn reasons(rollout: Rollout, decision: Decision) -> List<Text> {
+  match decision {
+    :harmed(_, review, crashes) => harms(rollout, review, crashes)
+    :timed_out(_, review) => holdups(rollout, review)
+    :passed(_, _) | :restored => []
+  }
+}
+
 fn opening(plan: Plan, wave: Int) -> Text {
   "Wave {wave} of {plan.last_wave()} begins on {server_names(plan.fleet, plan.members(wave))}."
 }
@@ -136,7 +158,7 @@ fn opening(plan: Plan, wave: Int) -> Text {
 fn describe_decision(rollout: Rollout, decision: Decision) -> Text {
   match decision {
     :passed(wave, review) => "Wave {wave} passes.\n{findings_table(rollout, review)}"
-    :harmed(wave, review) =>
+    :harmed(wave, review, _) =>
       "Wave {wave} does harm, so the controller retreats.\n" + findings_table(rollout, review)
     :timed_out(wave, review) =>
       "Wave {wave} is out of time, so the controller retreats.\n" + findings_table(rollout, review)
@@ -233,8 +255,8 @@ fn conclusion(world: World, outcome: Outcome) -> Text {
   }
 
   for (_, event) in world.events {
-    if event is :decided(:harmed(_, review) | :timed_out(_, review)) {
-      for line in reasons(rollout, review) { text.add("- {line}\n") }
+    if event is :decided(decision) {
+      for line in reasons(rollout, decision) { text.add("- {line}\n") }
     }
   }
 

@@ -22,14 +22,14 @@ test "a release that breaks only the rare kind gets no further than the first wa
     Fault { client: "kind1", percent: 100, effect: each(:error, :crash) },
   ])
   expect world.run() == :retreated and world.all_run("old") and world.controller.wave == 1
-  expect world.events.any(((_, event)) => event is :decided(:harmed(1, _)))
+  expect world.events.any(((_, event)) => event is :decided(:harmed(1, _, _)))
 }
 
 test "a server that crashes again as soon as it's back still follows the retreat" {
   fault = Fault { client: "kind0", percent: 100, effect: :crash, after_seconds: u32(each(0..5)) }
   var world = world_of("Ab Ab", [fault])
   expect world.run() == :retreated and world.all_run("old")
-  expect world.events.any(((_, event)) => event is :decided(:harmed(1, _)))
+  expect world.events.any(((_, event)) => event is :decided(:harmed(1, _, _)))
 }
 
 test "a fault that takes time to show is caught in a later wave" {

@@ -35,7 +35,7 @@ expect_exit 1 run "$examples/fleet.json" "$examples/breaks-notaries.json"
 expect_text '- notary failed'
 
 expect_exit 1 run "$examples/fleet.json" "$examples/slow-leak.json"
-expect_text '- e-resident failed'
+expect_text '- e-resident crashed narva-1 on 4.2.'
 
 expect_exit 3 run "$examples/fleet.json" "$examples/sound.json" --trouble "$examples/lost-server.json"
 expect_text 'narva-1 may still have 4.2'
