@@ -35,3 +35,31 @@ test "a crash counts in the next wave, even from a kind that needs no evidence" 
   expect ending(story_of(fleet, [fault]))
     == ["RETREATED in wave 2: every server runs old.", "- kind1 crashed server0 on 4.2."]
 }
+
+test "wave 1 doesn't take a kind's only living server" {
+  set_time_limit(120s)
+  outages = `[{"node": "tallinn-3", "at_second": 0}, {"node": "parnu-1", "at_second": 0}]`
+  story = story_of(parse(fleet_json), [Fault { client: "notary", percent: 100 }], outages)
+  expect ending(story) == [
+    "RETREATED in wave 1: every server runs 4.1.",
+    "- notary has no old server with a fresh report.",
+  ]
+
+  expect not story.contains("begins")
+}
+
+test "wave 1 doesn't pass on what a kind's old servers reported before they died" {
+  set_time_limit(120s)
+  outages = `
+    [{"node": "tallinn-3", "at_second": 900}, {"node": "parnu-1", "at_second": 900},
+      {"node": "narva-1", "at_second": 0, "seconds": 1000}]
+    `
+  expect ending(story_of(parse(fleet_json), [], outages)) == [
+    "RETREATED in wave 1: every server runs 4.1.",
+    "- notary has no old server with a fresh report.",
+  ]
+}
+
+test "on a calm network, wave 1 begins at the second poll" {
+  expect story_of(fleet_of("A A")).lines()[0] == "0:00:05  Wave 1 of 2 begins on server0."
+}
