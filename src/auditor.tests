@@ -13,7 +13,8 @@ type Auditor {
   wave_of: List<Int>,
   ledger: Ledger,
   earlier: List<Tally>,  // each kind on the old release, in the waves that passed
-  wave: Int = 1,
+  answered: Map<Int, Int> = Map(),  // when each server was last asked for a report that arrived
+  wave: Int = 0,  // until wave 1 may begin
   waited: Int = 0,  // by the clock, since this wave began, less the controller's time off
   is_at_work: Bool = true,
   is_rolling: Bool = true,
@@ -35,6 +36,7 @@ fn Auditor.watch(edit self, action: Action, now: Int) {
     :heard(report) => {
       expect @ledger.is_up(:controller, now)
       @ledger.note_arrival(report.server, report.serial)
+      @answered[report.server] = max(report.asked_at, @answered.get(report.server) else 0)
     }
   }
 }
@@ -79,6 +81,18 @@ fn Auditor.is_satisfied(self, kind: Int) -> Bool {
   needed == 0 or (has_enough and not @is_over_tolerance(kind))
 }
 
+// Rule 9. Later waves need no such report.
+fn Auditor.without_old_server(self, now: Int) -> List<Int> {
+  since = now - @fleet.policy.fresh_seconds
+  @fleet.all_kinds().filter(kind => {
+    @wave <= 1
+      and @fleet.kinds[kind].evidence > 0
+      and not @servers(kind, wave => wave > 1).any(at => {
+        @answered.get(at) is some(asked_at) and asked_at >= since
+      })
+  })
+}
+
 fn Auditor.check_review(edit self, review: Review) {
   expect review.findings.size == @fleet.kinds.size
   for kind, finding in review.findings {
@@ -97,6 +111,7 @@ fn Auditor.check_review(edit self, review: Review) {
 }
 
 fn Auditor.pass_wave(edit self, world: World, now: Int) {
+  expect @without_old_server(now).is_empty()
   for kind in 0..@fleet.kinds.size {
     expect @is_satisfied(kind)
     control = @control(kind) else continue
@@ -139,6 +154,12 @@ fn Auditor.harms(self, review: Review) -> List<Text> {
   lines
 }
 
+fn Auditor.missing_old_servers(self, now: Int) -> List<Text> {
+  @without_old_server(now).map(kind => {
+    "{@fleet.kinds[kind].name} has no old server with a fresh report."
+  })
+}
+
 fn Auditor.holdups(self, review: Review) -> List<Text> {
   kinds = @fleet.all_kinds().filter(kind => not @is_satisfied(kind))
   kinds.map(kind => "{@fleet.kinds[kind].name} ")
@@ -154,14 +175,19 @@ fn Auditor.check_decision(edit self, decision: Decision, world: World, now: Int)
   expect (decision is :harmed(_, _, _)) == not @reasons.is_empty()
   if decision is :timed_out(_, _) {
     expect @waited >= @fleet.policy.patience_seconds
-    @reasons = @holdups(review)
+    @reasons = @missing_old_servers(now) + @holdups(review)
   }
 
   if decision is :passed(_, _) { @pass_wave(world, now) } else { @is_rolling = false }
 }
 
 // The controller has polled, and the rollout goes on.
-fn Auditor.check_going_on(self) {
+fn Auditor.check_going_on(edit self, now: Int) {
+  if @wave == 0 and @without_old_server(now).is_empty() {
+    @wave = 1
+    @waited = 0
+  }
+
   expect @waited < @fleet.policy.patience_seconds
   expect @crashes_heard().is_empty()
 }
@@ -202,10 +228,11 @@ fn Auditor.run_second(edit self, edit world: World) {
   // The controller is at work from each poll that it makes until the next is due.
   if now % 5 == 0 { @is_at_work = @ledger.is_up(:controller, now) }
   if @is_rolling and @is_at_work {
-    if now % 5 == 0 { @check_going_on() }
+    if now % 5 == 0 { @check_going_on(now) }
     @waited += 1
   }
 
+  expect world.controller.wave == @wave
   @check_releases(world)
 }
 
