@@ -6,9 +6,6 @@
   last wave", no kind could give up its last old server, and no rollout could finish.
 - **What if no first wave can reach every required kind and leave each an old server,** as when a
   kind has only one server? We refuse to start, and say why.
-- **Does a kind's old server have to be up?** We take it that it doesn't, so wave 1 can take a kind's
-  only living server. To prevent that, the controller would have to hear from the old servers before
-  it began a wave, and one could still die afterward.
 - **How old may "fresh" evidence be?** We take any request of the current wave, in a fresh report.
   After a long outage of the controller, a wave can pass on successes that are hours old. A limit on
   their age can't be `fresh_seconds`, since a rare kind's evidence takes longer. It could be a new
@@ -28,13 +25,21 @@
 6. A retreat is final: neither a crash nor a late message brings the new release back.
 7. Every run ends and says why. It reports that every server is on a release only if that's true.
 8. No wave passes once the controller has heard that the new release crashed a server.
+9. No server gets the new release until every required kind has had a fresh report from an old
+   server that wave 1 leaves it.
 
 ## Other rules
 - The first wave is a small set of servers that reaches every required kind. Each later one is up to
   twice the largest so far, within `max_wave`. More kinds, and then less traffic, put a server first.
 - The servers that are a required kind's last old one go in the closing waves, after all the others.
 - The waves are fixed at the start, from the traffic mixes. They don't go around a server that's
-  down, and such a server still counts as a kind's old server.
+  down.
+- Wave 1 neither begins nor passes unless each required kind has a fresh report from one of its
+  servers outside that wave. Later waves don't need one. The controller first calls the roll, and
+  wave 1's patience and evidence count from the first poll at which that holds.
+- The roll call has one patience of its own, and then the run ends at once, as retreated in wave 1.
+  If it or wave 1 runs out of time, the first reasons name the kinds that have no such report. An
+  answer to the roll call counts for as long as it's fresh.
 - A fleet is refused if no kind is required, or if a required kind has no traffic. The search for a
   first wave can give up, and says so, if `max_wave` is very tight or many kinds have few servers.
 - A kind's evidence comes from the wave's own servers. If none serves it, it comes from the servers

@@ -107,10 +107,8 @@ repeats or delays. They're stated in src/guarantees.stet, and on World, Controll
 
 ## Where the proofs stop
 
-- **The old server may be down.** Waves are fixed before anything is heard from the servers. With
-  examples/fleet.json, and tallinn-3 and parnu-1 down for good from second 0, wave 1 takes the
-  notaries' only living server. They have only the new release until the wave runs out of patience
-  and retreats. If a kind's old servers die after they've reported enough, the wave can even pass.
+- **An old server can die after its report.** Wave 1 can begin or pass for as long as that report is
+  fresh, and so it can still take a kind's only living server. Later waves ask for no such report.
 - **The old server is proved only through wave 1.** That a kind keeps it until the closing waves is
   only tested.
 - **A report is fresh, but the requests in it may not be.** They're from this wave, which can last

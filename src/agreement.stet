@@ -8,7 +8,7 @@ import ./server { Server }
 
 // Whether the controller has given this order, by `now`.
 pub spec fn is_real_order(order: Order, server: Int, controller: Controller, now: Int) -> Bool {
-  1 <= order.step <= controller.evidence.step
+  0 <= order.step <= controller.evidence.step
     and order.release == controller.release_for(server, order.step)
     and order.asked_at <= now
 }
@@ -19,8 +19,7 @@ pub spec fn follows(server: Server, at: Int, controller: Controller, now: Int) -
   server.saved.server == at
     and server.saved.step <= controller.evidence.step
     and server.saved.asked_at <= now
-    and (server.saved.step < 1
-      or not server.has_left(server.saved.step, controller.release_for(at, server.saved.step)))
+    and not server.has_left(server.saved.step, controller.release_for(at, server.saved.step))
     and (server.saved.release == rollout.plan.fleet.release
       or (rollout.plan.wave_of.get(at) is some(wave) and wave <= controller.wave))
 }

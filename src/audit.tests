@@ -89,7 +89,7 @@ test "the rules hold, whatever crashes and whatever the network does" (scene: Sc
   var world = scene.world()
   outcome = audit(edit world)
   if scene.flaw is :fatal or scene.sky is :cut_off {
-    expect outcome != :finished and world.controller.wave == 1
+    expect outcome != :finished and world.controller.shown_wave() == 1
   }
 }
 

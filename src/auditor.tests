@@ -14,7 +14,7 @@ type Auditor {
   ledger: Ledger,
   earlier: List<Tally>,  // each kind on the old release, in the waves that passed
   answered: Map<Int, Int> = Map(),  // when each server was last asked for a report that arrived
-  wave: Int = 0,  // until wave 1 may begin
+  wave: Int = 0,  // until wave 1 begins
   waited: Int = 0,  // by the clock, since this wave began, less the controller's time off
   is_at_work: Bool = true,
   is_rolling: Bool = true,
@@ -87,9 +87,8 @@ fn Auditor.without_old_server(self, now: Int) -> List<Int> {
   @fleet.all_kinds().filter(kind => {
     @wave <= 1
       and @fleet.kinds[kind].evidence > 0
-      and not @servers(kind, wave => wave > 1).any(at => {
-        @answered.get(at) is some(asked_at) and asked_at >= since
-      })
+      and not @servers(kind, wave => wave > 1)
+        .any(at => { @answered.get(at) is some(asked_at) and asked_at >= since })
   })
 }
 
@@ -166,8 +165,21 @@ fn Auditor.holdups(self, review: Review) -> List<Text> {
     + review.unconfirmed.map(at => "{@fleet.hosts[at].name} ")
 }
 
+fn Auditor.check_roll_call(edit self, decision: Decision, now: Int) {
+  expect @wave == 0 and (decision is :began) == @without_old_server(now).is_empty()
+  if decision is :began {
+    @wave = 1
+    @waited = 0
+  } else {
+    expect @waited >= @fleet.policy.patience_seconds
+    @reasons = @missing_old_servers(now)
+    @is_rolling = false
+  }
+}
+
 fn Auditor.check_decision(edit self, decision: Decision, world: World, now: Int) {
   expect @is_rolling == (decision is not :restored)
+  if decision is :began | :called_off(_) { @check_roll_call(decision, now) }
   :passed(wave, review) | :harmed(wave, review, _) | :timed_out(wave, review) = decision else return
   expect wave == @wave
   @check_review(review)
@@ -182,12 +194,8 @@ fn Auditor.check_decision(edit self, decision: Decision, world: World, now: Int)
 }
 
 // The controller has polled, and the rollout goes on.
-fn Auditor.check_going_on(edit self, now: Int) {
-  if @wave == 0 and @without_old_server(now).is_empty() {
-    @wave = 1
-    @waited = 0
-  }
-
+fn Auditor.check_going_on(self, now: Int) {
+  expect @wave >= 1 or not @without_old_server(now).is_empty()
   expect @waited < @fleet.policy.patience_seconds
   expect @crashes_heard().is_empty()
 }

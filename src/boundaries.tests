@@ -7,7 +7,6 @@ import ./trouble { Trouble }
 import ./world { World }
 
 const fleet_json: [u8] = embed "../examples/fleet.json"
-const notary = 4
 const tartu_1 = 4
 
 fn example_with(outages: Str, seed: u32 = 1) -> World {
@@ -20,18 +19,6 @@ fn run_until(edit world: World, second: Int) {
   while world.now < second {
     world.tick(_ => {})
   }
-}
-
-test "wave 1 can take a kind's only living server, but then it doesn't pass" {
-  var world =
-    example_with(`[{"node": "tallinn-3", "at_second": 0}, {"node": "parnu-1", "at_second": 0}]`)
-  run_until(edit world, 10)
-  expect world.servers[tartu_1].saved.release == "4.2"
-
-  expect world.run() == :retreated
-  expect world.events.any(((_, event)) => {
-    event is :decided(:timed_out(1, review)) and review.findings[notary].standing is :no_baseline
-  })
 }
 
 test "a fresh report can count successes that are hours old, but only in their own wave" {
@@ -50,16 +37,17 @@ test "a fresh report can count successes that are hours old, but only in their o
   })
 }
 
-test "a wave can pass after a kind's old servers have died, on what they reported before" {
-  outages = `
-    [{"node": "tallinn-3", "at_second": 900}, {"node": "parnu-1", "at_second": 900},
-      {"node": "narva-1", "at_second": 0, "seconds": 1000}]
-    `
-  var world = example_with(outages)
-  run_until(edit world, 1000)
-  expect world.controller.wave == 1
-  run_until(edit world, 1800)
+test "wave 1 can begin and pass after a kind's old server has died, while its report is fresh" {
+  fleet = fleet_of("A A")
+  trouble = Trouble.parse(`{"outages": [{"node": "server1", "at_second": 12}]}`, fleet)
+  var world = World.new(make_plan(fleet), Release.of(fleet, "new", []), trouble, 1)
+  run_until(edit world, 16)
   expect world.controller.wave == 2
+
+  early = Trouble.parse(`{"outages": [{"node": "server1", "at_second": 2}]}`, fleet)
+  world = World.new(make_plan(fleet), Release.of(fleet, "new", []), early, 1)
+  run_until(edit world, 7)
+  expect world.servers[0].saved.release == "new"
 }
 
 test "a kind that needs no evidence can fail every request, if wave 1 takes all of its servers" {
@@ -74,7 +62,7 @@ test "a kind that needs no evidence can fail every request, if wave 1 takes all 
 test "a wave that runs out of time just after the controller's long outage has no fresh report" {
   outages = `
     [{"node": "narva-1", "at_second": 120},
-      {"node": "controller", "at_second": 1797, "seconds": 200}]
+      {"node": "controller", "at_second": 1802, "seconds": 200}]
     `
   var world = example_with(outages)
   _ = world.run()

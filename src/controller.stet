@@ -1,6 +1,7 @@
 // The rules that the controller follows. Every few seconds it decides, saves what it decided, and
 // then sends each server its order. Orders are repeated at every poll, so none needs a retry.
 // It also saves each report as it comes, so a crash costs it only time.
+// It starts with a roll call, as wave 0, which has no servers and so only asks for reports.
 import ./evidence { Evidence }
 import ./fleet { poll_seconds }
 import ./gate { Review, Rollout }
@@ -13,6 +14,8 @@ pub type Stage = rolling | finished | retreating | retreated
 pub type Crashes = Set<(Int, Int)>
 
 pub type Decision =
+  | began                             // starts wave 1
+  | called_off(uncovered: List<Int>)  // ends before wave 1, because the roll call is out of time
   | passed(wave: Int, Review)
   | harmed(wave: Int, Review, Crashes)  // retreats, for a crash or a kind that clearly fails more
   | timed_out(wave: Int, Review)        // retreats, because the evidence didn't come
@@ -24,8 +27,9 @@ pub data Passing { at: Int, evidence: Evidence, earlier: List<Tally> }
 pub type Controller {
   pub readonly rollout: Rollout,
   pub readonly evidence: Evidence,
+  pub readonly roll_call: Evidence,  // kept, since its reports may still be fresh in wave 1
   pub readonly stage: Stage = :rolling,
-  pub readonly wave: Int = 1,
+  pub readonly wave: Int = 0,
   pub readonly waited: Int = 0,  // seconds in this wave by the next poll, less its own downtime
   pub readonly earlier: List<Tally>,  // each kind on the old release, in the waves that passed
   pub readonly crashes: Crashes = Set(),
@@ -33,10 +37,10 @@ pub type Controller {
 }
   // Its evidence is from the current step alone.
   claim @evidence.step == if @stage is :retreating | :retreated { @wave + 1 } else { @wave }
-  claim @wave >= 1
+  claim @wave >= 0 and @roll_call.step == 0
 
   // Each wave that has passed earned it, with the baseline carried from the waves before it.
-  claim @past.size == if @stage is :finished { @wave } else { @wave - 1 }
+  claim @past.size == if @stage is :finished { @wave } else { max(@wave - 1, 0) }
   claim every at, passing in @past {
     passing.evidence.step == at + 1
       and @rollout.is_earned(passing.evidence, passing.earlier, passing.at)
@@ -48,7 +52,9 @@ pub type Controller {
   claim every method except [decide, judge_wave] { identical(@past, old @past) }
 
   // Only a decision moves the rollout on, and nothing changes what it's for.
-  claim every method except [decide, judge_wave] { @wave == old @wave and @stage == old @stage }
+  claim every method except [decide, judge_roll_call, judge_wave] {
+    @wave == old @wave and @stage == old @stage
+  }
   claim every method { identical(@rollout, old @rollout) }
 
   // Evidence only comes from reports.
@@ -85,15 +91,18 @@ pub spec fn is_carried_from(totals: [Tally], past: [Passing], rollout: Rollout) 
 }
 
 pub fn Controller.new(rollout: Rollout) -> Controller {
-  claim result.wave == 1 and result.stage is :rolling and result.evidence.reports.is_empty()
+  claim result.wave == 0 and result.stage is :rolling and result.evidence.reports.is_empty()
 
   earlier = List.filled(rollout.plan.fleet.kinds.size, Tally {})
-  Controller { rollout, evidence: Evidence.new(1), earlier }
+  Controller { rollout, evidence: Evidence.new(0), roll_call: Evidence.new(0), earlier }
 }
 
 pub fn Controller.has_turned_back(self) -> Bool { @stage is :retreating | :retreated }
 
 pub fn Controller.has_ended(self) -> Bool { @stage is :finished | :retreated }
+
+// The wave that the operator is told of, for whom the roll call is part of wave 1.
+pub fn Controller.shown_wave(self) -> Int { max(@wave, 1) }
 
 fn Controller.step(self) -> Int {
   if @has_turned_back() { @wave + 1 } else { @wave }
@@ -108,11 +117,16 @@ pub spec fn Controller.knows_crashes_in(self, report: Report) -> Bool {
 pub fn Controller.receive(edit self, report: Report) {
   claim if report.step == @evidence.step { @evidence.has_seen(report) }
   claim if (old @evidence).has_seen(report) {
-    identical(self, Controller { ..old self, crashes: @crashes })
+    identical(self, Controller { ..old self, crashes: @crashes, roll_call: @roll_call })
   }
 
   claim every server, held in @evidence.reports {
     identical(held, report) or identical((old @evidence.reports).get(server), held)
+  }
+
+  claim if report.step == 0 { @roll_call.has_seen(report) }
+  claim if report.step != 0 or (old @roll_call).has_seen(report) {
+    identical(@roll_call, old @roll_call)
   }
 
   // A crash counts whatever the report's step, and only once.
@@ -120,6 +134,7 @@ pub fn Controller.receive(edit self, report: Report) {
   claim if (old self).knows_crashes_in(report) { identical(@crashes, old @crashes) }
 
   @evidence.record(report)
+  @roll_call.record(report)
   for crash in report.crashes {
     if crash.release == @rollout.release { @crashes.add((crash.kind, report.server)) }
   }
@@ -190,8 +205,35 @@ fn Controller.baselines_so_far(self) -> List<Tally> {
   })
 }
 
+fn Controller.judge_roll_call(edit self, now: Int) -> Decision? {
+  require @stage is :rolling, @wave == 0
+
+  uncovered = @rollout.uncovered(@evidence, now)
+  if uncovered.is_empty() {
+    @wave = 1
+    @waited = poll_seconds  // this poll sends the wave its first orders
+    @evidence = Evidence.new(1)
+    return :began
+  }
+
+  if @waited < @rollout.plan.fleet.policy.patience_seconds {
+    @waited += poll_seconds
+    return none
+  }
+
+  @stage = :retreated  // no server has anything to undo
+  @evidence = Evidence.new(1)
+  :called_off(uncovered)
+}
+
+// Of the kinds that this step's reports leave uncovered, those that can fairly be blamed.
+fn Controller.kinds_to_blame(self, uncovered: [Int], now: Int) -> List<Int> {
+  absent = Set.of(@rollout.uncovered(@roll_call, now))
+  uncovered.filter(kind => absent.has(kind))
+}
+
 fn Controller.judge_wave(edit self, now: Int) -> Decision? {
-  require @stage is :rolling
+  require @stage is :rolling, @wave >= 1
 
   wave = @wave
   review = @rollout.review(@evidence, @earlier, now)
@@ -218,29 +260,40 @@ fn Controller.judge_wave(edit self, now: Int) -> Decision? {
 
   @stage = :retreating
   @evidence = Evidence.new(wave + 1)
-  if is_harmed { :harmed(wave, review, @crashes) } else { :timed_out(wave, review) }
+  if is_harmed { return :harmed(wave, review, @crashes) }
+  :timed_out(wave, Review { ..review, uncovered: @kinds_to_blame(review.uncovered, now) })
+}
+
+pub spec fn Controller.has_advanced_from(self, before: Controller) -> Bool {
+  @wave != before.wave or (@stage is :finished and before.stage is not :finished)
 }
 
 // Call this at each poll, before sending the orders.
 pub fn Controller.decide(edit self, now: Int) -> Decision? {
   // A wave advances, or ends the rollout, only if it has earned that. No wave is skipped.
   claim @wave == old @wave or @wave == old @wave + 1
-  claim if @wave != old @wave or (@stage is :finished and old @stage is not :finished) {
+  claim if old @wave >= 1 and @has_advanced_from(old self) {
     @rollout.is_earned(old @evidence, old @earlier, now)
   }
 
+  // Wave 1 begins at the first poll at which each required kind has an old server's fresh report.
+  claim if old @wave == 0 and old @stage is :rolling {
+    (@wave == 1) == @rollout.is_all_covered(old @evidence, now) and @stage is :rolling | :retreated
+  }
+
   // It retreats as soon as it has heard of a crash, and names each one.
-  claim if old @stage is :rolling and not @crashes.is_empty() {
+  claim if old @wave >= 1 and old @stage is :rolling and not @crashes.is_empty() {
     @stage is :retreating and result is some(:harmed(_, _, named)) and identical(named, @crashes)
   }
 
   // A wave that has earned it does advance, unless a crash or an optional kind raises the alarm.
-  claim if old @stage is :rolling and @rollout.is_earned(old @evidence, old @earlier, now) {
+  claim if old @wave >= 1
+      and old @stage is :rolling
+      and @rollout.is_earned(old @evidence, old @earlier, now) {
     result is some(:passed(_, _) | :harmed(_, _, _))
   }
 
-  claim (result is some(:passed(_, _)))
-    == (@wave != old @wave or (@stage is :finished and old @stage is not :finished))
+  claim (result is some(:passed(_, _))) == (old @wave >= 1 and @has_advanced_from(old self))
 
   claim if result is some(:passed(_, _)) {
     identical(
@@ -269,7 +322,10 @@ pub fn Controller.decide(edit self, now: Int) -> Decision? {
     old @waited < @rollout.plan.fleet.policy.patience_seconds and @waited > old @waited
   }
 
-  if @stage is :rolling { return @judge_wave(now) }
+  if @stage is :rolling {
+    return if @wave == 0 { @judge_roll_call(now) } else { @judge_wave(now) }
+  }
+
   if @stage is :retreating and @stragglers().is_empty() {
     @stage = :retreated
     return :restored
@@ -280,7 +336,7 @@ pub fn Controller.decide(edit self, now: Int) -> Decision? {
 
 // Until a wave has passed, each required kind has a server that's told to keep the old release.
 pub proof fn keeps_an_old_server(controller: Controller, kind: Int, now: Int) {
-  require controller.wave == 1, 0 <= kind < controller.rollout.plan.fleet.kinds.size
+  require controller.wave <= 1, 0 <= kind < controller.rollout.plan.fleet.kinds.size
   require controller.rollout.plan.fleet.kinds[kind].evidence > 0
 
   claim any server in 0..controller.rollout.plan.fleet.hosts.size {

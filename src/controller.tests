@@ -2,9 +2,17 @@ import ./messages { Crash }
 import ./plan { Plan }
 import ./samples { fleet_of, report_of }
 
-fn two_waves() -> Controller {
+fn at_roll_call() -> Controller {
   plan = Plan.of(fleet_of("ab ab"), [1, 2]) else panic("that's safe")
   Controller.new(Rollout { plan, release: "new" })
+}
+
+// Its first wave began at second 0.
+fn two_waves() -> Controller {
+  var controller = at_roll_call()
+  controller.receive(report_of(1, 0, "old", 0))
+  expect controller.decide(0) is some(:began)
+  controller
 }
 
 fn Controller.releases(self) -> List<Text> { [0, 1].map(server => @order_for(server, 0).release) }
@@ -16,7 +24,7 @@ fn Controller.hear_good_first_wave(edit self) {
 
 test "each wave needs evidence of its own, and the last one finishes the rollout" {
   var controller = two_waves()
-  expect controller.decide(0) is none and controller.releases() == ["new", "old"]
+  expect controller.releases() == ["new", "old"]
   controller.hear_good_first_wave()
   expect controller.decide(5) is some(:passed(1, _)) and controller.releases() == ["new", "new"]
 
@@ -30,7 +38,7 @@ test "each wave needs evidence of its own, and the last one finishes the rollout
 
 test "silence ends in a retreat, once the patience is used up" {
   var controller = two_waves()
-  for now in 0..300 by 5 { expect controller.decide(now) is none }
+  for now in 5..300 by 5 { expect controller.decide(now) is none }
   expect controller.decide(300) is some(:timed_out(1, _))
   expect controller.releases() == ["old", "old"]
 }
@@ -72,4 +80,15 @@ test "a late report from an earlier wave still tells of its crash" {
   crashes = [Crash { kind: 1, release: "new" }]
   controller.receive(Report { ..report_of(0, 1, "new", 10, 1), crashes })
   expect controller.decide(10) is some(:harmed(2, _, named)) and named.keys() == [(1, 0)]
+}
+
+test "a roll call that only wave 1 answers is called off, and no server is given the release" {
+  var controller = at_roll_call()
+  for now in 0..300 by 5 {
+    controller.receive(Report { ..report_of(0, 0, "old", 0), serial: now, asked_at: now })
+    expect controller.decide(now) is none and controller.releases() == ["old", "old"]
+  }
+
+  expect controller.decide(300) is some(:called_off([0, 1])) and controller.stage == :retreated
+  expect controller.releases() == ["old", "old"]
 }

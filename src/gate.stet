@@ -24,6 +24,7 @@ pub data Review {
   findings: List<Finding>,   // for each kind
   unconfirmed: List<Int>,    // the servers that haven't lately said that they run the release
   not_installed: List<Int>,  // those of them that last said that they run another
+  uncovered: List<Int>,      // in wave 1, the required kinds with no fresh word from an old server
 }
 
 // What a rollout is to do.
@@ -39,6 +40,21 @@ pub spec fn Rollout.is_heard(self, evidence: Evidence, server: Int, now: Int) ->
   evidence.reports.get(server) is some(report)
     and report.release == @release
     and now - report.asked_at <= @plan.fleet.policy.fresh_seconds
+}
+
+// Rule 9: one of the kind's servers outside wave 1 has lately said that it runs the old release.
+pub spec fn Rollout.is_covered(self, evidence: Evidence, kind: Int, now: Int) -> Bool {
+  any server in @plan.serving_after(kind, 1) {
+    evidence.reports.get(server) is some(report)
+      and report.release == @plan.fleet.release
+      and now - report.asked_at <= @plan.fleet.policy.fresh_seconds
+  }
+}
+
+pub spec fn Rollout.is_all_covered(self, evidence: Evidence, now: Int) -> Bool {
+  every kind, client in @plan.fleet.kinds {
+    client.evidence == 0 or @is_covered(evidence, kind, now)
+  }
 }
 
 // What the unchanged servers have reported on the old release, in the evidence's wave.
@@ -87,6 +103,7 @@ pub spec fn Rollout.is_earned(self, evidence: Evidence, earlier: [Tally], now: I
     and (every server, wave in @plan.wave_of {
       wave > evidence.step or @is_heard(evidence, server, now)
     })
+    and (evidence.step != 1 or @is_all_covered(evidence, now))
 }
 
 fn standing(
@@ -137,6 +154,17 @@ fn Rollout.finding(self, evidence: Evidence, kind: Int, earlier: Tally) -> Findi
   }
 }
 
+// The required kinds that have no fresh report from a server outside wave 1.
+pub fn Rollout.uncovered(self, evidence: Evidence, now: Int) -> List<Int> {
+  claim result.is_empty() == @is_all_covered(evidence, now)
+
+  fleet = @plan.fleet
+  since = now - fleet.policy.fresh_seconds
+  fleet.required_kinds().filter(kind => {
+    not @plan.unchanged(kind, 1).any(server => evidence.confirms(server, fleet.release, since))
+  })
+}
+
 // Reviews the wave that the evidence is for.
 pub fn Rollout.review(self, evidence: Evidence, earlier: [Tally], now: Int) -> Review {
   claim if result.passes() { @is_earned(evidence, earlier, now) }
@@ -154,11 +182,14 @@ pub fn Rollout.review(self, evidence: Evidence, earlier: [Tally], now: Int) -> R
     not_installed: unconfirmed.filter(server => {
       evidence.reports.get(server) is some(report) and report.release != @release
     }),
+    uncovered: if evidence.step == 1 { @uncovered(evidence, now) } else { [] },
   }
 }
 
 pub fn Review.passes(self) -> Bool {
-  @unconfirmed.is_empty() and @findings.all(finding => finding.standing is :passed)
+  @unconfirmed.is_empty()
+    and @uncovered.is_empty()
+    and @findings.all(finding => finding.standing is :passed)
 }
 
 pub fn Review.shows_harm(self) -> Bool { @findings.any(finding => finding.standing is :worse) }

@@ -3,8 +3,9 @@
 
 pub data Tally { succeeded: Size = 0, failed: Size = 0 }
 
-// From the controller to a server: run this release, and report. Each wave is a step, and so is a
-// retreat. Steps only go up, so a server can tell that an order is out of date.
+// From the controller to a server: run this release, and report. Each wave is a step, and so are
+// the roll call before them and a retreat. Steps only go up, so a server can tell that an order is
+// out of date.
 pub data Order { step: Int, release: Text, asked_at: Int }
 
 // A request of this client kind crashed a server that ran this release.

@@ -7,6 +7,7 @@ pub type Plan {
   servers_of: List<List<Int>>,  // for each kind, since every poll asks for them
 }
   claim @wave_of.size == @fleet.hosts.size
+  claim every wave in @wave_of { wave >= 1 }
   claim every kind, servers in @servers_of { servers == @fleet.serving(kind) }
 
   // The first wave starts with no evidence, so it leaves every required kind an old server.
@@ -20,7 +21,7 @@ pub type Plan {
 
 // Returns none if the first wave would take a required kind's last old server.
 pub fn Plan.of(fleet: Fleet, wave_of: [Int]) -> Plan? {
-  require wave_of.size == fleet.hosts.size
+  require wave_of.size == fleet.hosts.size, every wave in wave_of { wave >= 1 }
 
   claim if result is some(plan) { identical(plan.fleet, fleet) and plan.wave_of == wave_of }
 

@@ -121,9 +121,13 @@ fn harms(rollout: Rollout, review: Review, crashes: Crashes) -> List<Text> {
   lines
 }
 
+fn missing_old_servers(fleet: Fleet, kinds: [Int]) -> List<Text> {
+  kinds.map(kind => "{fleet.kinds[kind].name} has no old server with a fresh report.")
+}
+
 // What a wave was still waiting for when it ran out of time.
 fn holdups(rollout: Rollout, review: Review) -> List<Text> {
-  var lines = List<Text>()
+  var lines = missing_old_servers(rollout.plan.fleet, review.uncovered)
   for kind, finding in review.findings {
     if objection(rollout, kind, finding) is some(line) { lines.push(line) }
   }
@@ -147,7 +151,8 @@ fn reasons(rollout: Rollout, decision: Decision) -> List<Text> {
   match decision {
     :harmed(_, review, crashes) => harms(rollout, review, crashes)
     :timed_out(_, review) => holdups(rollout, review)
-    :passed(_, _) | :restored => []
+    :called_off(uncovered) => missing_old_servers(rollout.plan.fleet, uncovered)
+    :began | :passed(_, _) | :restored => []
   }
 }
 
@@ -157,6 +162,8 @@ fn opening(plan: Plan, wave: Int) -> Text {
 
 fn describe_decision(rollout: Rollout, decision: Decision) -> Text {
   match decision {
+    :began => opening(rollout.plan, 1)
+    :called_off(_) => "The wait for the old servers is out of time, so the controller retreats."
     :passed(wave, review) => "Wave {wave} passes.\n{findings_table(rollout, review)}"
     :harmed(wave, review, _) =>
       "Wave {wave} does harm, so the controller retreats.\n" + findings_table(rollout, review)
@@ -183,7 +190,7 @@ fn entry(at: Int, text: Str) -> Text {
 
 fn timeline(world: World) -> Text {
   rollout = world.controller.rollout
-  var text = entry(0, opening(rollout.plan, 1))
+  var text = ""
   for (at, event) in world.events {
     text.add(entry(at, describe_event(rollout, event)))
     if event is :decided(:passed(wave, _)) and wave < rollout.plan.last_wave() {
@@ -245,7 +252,7 @@ fn describe_truth(world: World) -> Text {
 
 fn conclusion(world: World, outcome: Outcome) -> Text {
   rollout = world.controller.rollout
-  wave = world.controller.wave
+  wave = world.controller.shown_wave()
   var text = match outcome {
     :finished => "FINISHED: every server runs {rollout.release}.\n"
     :retreated => "RETREATED in wave {wave}: every server runs {rollout.plan.fleet.release}.\n"

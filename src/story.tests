@@ -24,7 +24,7 @@ test "a release that crashes servers is turned back, even within the tolerance" 
   story = story_of(parse(fleet_json), [Fault { client: "smart-id", percent: 0.3, effect: :crash }])
   expect story.contains("Wave 1 does harm")
   expect ending(story)
-    == ["RETREATED in wave 1: every server runs 4.1.", "- smart-id crashed tartu-1 on 4.2."]
+    == ["RETREATED in wave 1: every server runs 4.1.", "- smart-id crashed narva-1 on 4.2."]
 }
 
 test "a crash counts in the next wave, even from a kind that needs no evidence" {
@@ -62,4 +62,16 @@ test "wave 1 doesn't pass on what a kind's old servers reported before they died
 
 test "on a calm network, wave 1 begins at the second poll" {
   expect story_of(fleet_of("A A")).lines()[0] == "0:00:05  Wave 1 of 2 begins on server0."
+}
+
+test "a kind isn't blamed while its old server's answer to the roll call is fresh" {
+  var fleet = fleet_of("A A")
+  fleet.policy.patience_seconds = 55
+  outages = `[{"node": "server1", "at_second": 3}]`
+  no_baseline = "- kind0 had 0 of the 10 requests on old that it needs for a comparison."
+  expect ending(story_of(fleet, [], outages))[1..] == [no_baseline]
+
+  fleet.policy.patience_seconds = 60
+  expect ending(story_of(fleet, [], outages))[1..]
+    == ["- kind0 has no old server with a fresh report.", no_baseline]
 }

@@ -12,7 +12,7 @@ pub fn sweep(plan: Plan, release: Release, trouble: Trouble, runs: Int) -> List<
   for seed in 1..=runs {
     var world = World.new(plan, release, trouble, seed)
     outcome = world.run()
-    wave = world.controller.wave
+    wave = world.controller.shown_wave()
     edit group =
       groups.get_or_insert((outcome, wave), Group { outcome, wave, first_seed: seed, seconds: [] })
     group.seconds.push(world.ended_at())

@@ -56,29 +56,35 @@ test "a rollout finishes, whichever node crashes and whenever" {
 }
 
 test "a server that's down for too long causes a retreat, and follows it when it's back" {
-  var world = world_of("ab ab", [], outage(:server(0), 3, 2000))
+  var world = world_of("ab ab", [], outage(:server(0), 8, 2000))
   expect world.run() == :retreated and world.all_run("old")
 }
 
 test "a server that never comes back is named, and not taken to have retreated" {
-  var world = world_of("ab ab", [], outage(:server(0), 3, none))
+  var world = world_of("ab ab", [], outage(:server(0), 8, none))
   expect world.run() == :stranded and world.controller.stragglers() == [0]
 }
 
 test "a repeat after the controller's crash can't hide failures that it has heard of" {
   var world = world_of("ab ab", [])
+  for _ in 0..=5 {
+    world.tick(_ => {})
+  }
+
+  expect world.controller.wave == 1
+
   early = [report_of(0, 1, "new", 10), report_of(1, 1, "old", 10)]
   for report in early[..] + [report_of(0, 1, "new", 10, 3)] { world.controller.receive(report) }
-  expect world.controller.decide(5) is none
+  expect world.controller.decide(10) is none
 
   world.crash(:controller, 1)
   for report in early { world.controller.receive(report) }
-  expect world.controller.decide(10) is none
+  expect world.controller.decide(15) is none
 }
 
 test "the controller's crash doesn't put the blame on healthy servers and kinds" {
-  var trouble = outage(:server(1), 0, none)
-  trouble.outages.push(Outage { node: :controller, at_second: 297, seconds: 2 })
+  var trouble = outage(:server(1), 5, none)
+  trouble.outages.push(Outage { node: :controller, at_second: 302, seconds: 2 })
   var world = world_of("ab ab a", [], trouble)
   expect world.run() == :retreated
   expect world.events.any(((_, event)) => {
@@ -89,9 +95,9 @@ test "the controller's crash doesn't put the blame on healthy servers and kinds"
 }
 
 test "a server that has confirmed the retreat isn't called stranded after the controller's crash" {
-  // The retreat begins at second 300. Server 0 confirms it and then dies, and server 1 is late.
+  // The retreat begins at second 305. Server 0 confirms it and then dies, and server 1 is late.
   outages = [
-    Outage { node: :server(1), at_second: 3, seconds: 400 },
+    Outage { node: :server(1), at_second: 8, seconds: 400 },
     Outage { node: :server(0), at_second: 320, seconds: none },
     Outage { node: :controller, at_second: 340, seconds: 2 },
   ]
