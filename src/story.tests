@@ -75,3 +75,24 @@ test "a kind isn't blamed while its old server's answer to the roll call is fres
   expect ending(story_of(fleet, [], outages))[1..]
     == ["- kind0 has no old server with a fresh report.", no_baseline]
 }
+
+const down_too_long = "- The controller was down too long to trust the evidence."
+
+test "a wave doesn't pass on successes that are hours old" {
+  set_time_limit(120s)
+  outages = `
+    [{"node": "controller", "at_second": 20, "seconds": 40000},
+      {"node": "router", "at_second": 10000}]
+    `
+  expect ending(story_of(parse(fleet_json), [], outages, seed: 2))
+    == ["RETREATED in wave 1: every server runs 4.1.", down_too_long]
+}
+
+test "the controller's outages add up within a wave" {
+  outages = `
+    [{"node": "controller", "at_second": 8, "seconds": 200},
+      {"node": "controller", "at_second": 213, "seconds": 105}]
+    `
+  expect ending(story_of(fleet_of("A A"), [], outages))
+    == ["RETREATED in wave 1: every server runs old.", down_too_long]
+}
