@@ -16,6 +16,7 @@ type Auditor {
   answered: Map<Int, Int> = Map(),  // when each server was last asked for a report that arrived
   wave: Int = 0,  // until wave 1 begins
   waited: Int = 0,  // by the clock, since this wave began, less the controller's time off
+  downtime: Int = 0,  // that time off
   is_at_work: Bool = true,
   is_rolling: Bool = true,
   vouched_for: List<Text> = [],  // the kinds that had earned an "ok", at each decision in turn
@@ -27,7 +28,7 @@ fn Auditor.watch(edit self, action: Action, now: Int) {
     :answered(server, kind, answer) => {
       expect @ledger.is_up(:router, now) and @ledger.is_up(:server(server), now)
       expect @fleet.hosts[server].traffic.has(kind)
-      @ledger.note_answer(server, kind, answer)
+      @ledger.note_answer(server, kind, answer, now)
     }
     :reported(report) => {
       expect @ledger.is_up(:server(report.server), now) and report.asked_at < now
@@ -109,14 +110,27 @@ fn Auditor.check_review(edit self, review: Review) {
   }
 }
 
+fn Auditor.begin_wave(edit self) {
+  @wave += 1
+  @waited = 0
+  @downtime = 0
+}
+
+fn Auditor.was_down_too_long(self) -> Bool {
+  @wave >= 1 and @downtime > @fleet.policy.patience_seconds
+}
+
 fn Auditor.pass_wave(edit self, world: World, now: Int) {
-  expect @without_old_server(now).is_empty()
+  expect @without_old_server(now).is_empty() and not @was_down_too_long()
   for kind in 0..@fleet.kinds.size {
     expect @is_satisfied(kind)
     control = @control(kind) else continue
     @earlier[kind].succeeded += control.succeeded
     @earlier[kind].failed += control.failed
   }
+
+  // Rule 10, by when the wave's first request was really answered.
+  expect now - @ledger.first_answer[@wave] <= 2 * @fleet.policy.patience_seconds + 5
 
   // Rule 3, by when each report was really made.
   since = now - @fleet.policy.fresh_seconds
@@ -127,8 +141,7 @@ fn Auditor.pass_wave(edit self, world: World, now: Int) {
   }
 
   @is_rolling = @wave_of.any(wave => wave > @wave)
-  if @is_rolling { @wave += 1 }
-  @waited = 0
+  if @is_rolling { @begin_wave() }
 }
 
 fn Auditor.crashes_heard(self) -> List<Text> {
@@ -168,8 +181,7 @@ fn Auditor.holdups(self, review: Review) -> List<Text> {
 fn Auditor.check_roll_call(edit self, decision: Decision, now: Int) {
   expect @wave == 0 and (decision is :began) == @without_old_server(now).is_empty()
   if decision is :began {
-    @wave = 1
-    @waited = 0
+    @begin_wave()
   } else {
     expect @waited >= @fleet.policy.patience_seconds
     @reasons = @missing_old_servers(now)
@@ -198,6 +210,7 @@ fn Auditor.check_going_on(self, now: Int) {
   expect @wave >= 1 or not @without_old_server(now).is_empty()
   expect @waited < @fleet.policy.patience_seconds
   expect @crashes_heard().is_empty()
+  expect not @was_down_too_long()
 }
 
 // Whether each server that was still old when this wave began was some required kind's last.
@@ -235,6 +248,7 @@ fn Auditor.run_second(edit self, edit world: World) {
 
   // The controller is at work from each poll that it makes until the next is due.
   if now % 5 == 0 { @is_at_work = @ledger.is_up(:controller, now) }
+  if not @is_at_work { @downtime += 1 }
   if @is_rolling and @is_at_work {
     if now % 5 == 0 { @check_going_on(now) }
     @waited += 1

@@ -19,6 +19,7 @@ pub type Ledger {
   heard: Map<Int, Int> = Map(),  // the latest serial that the controller has had from each server
   down_until: Map<Node, Int> = Map(),
   pub readonly totals: Map<(Text, Int), Tally> = Map(),  // of the whole run, by release and kind
+  pub readonly first_answer: Map<Int, Int> = Map(),  // when each step had its first request
 }
 
 fn add(edit tally: Tally, answer: Answer) {
@@ -35,8 +36,9 @@ pub fn Ledger.is_up(self, node: Node, now: Int) -> Bool { now >= (@down_until.ge
 
 fn Book.latest(self) -> read Statement { @statements[@statements.size - 1] }
 
-pub fn Ledger.note_answer(edit self, server: Int, kind: Int, answer: Answer) {
+pub fn Ledger.note_answer(edit self, server: Int, kind: Int, answer: Answer, now: Int) {
   edit book = @books[server]
+  if not @first_answer.has(book.latest().step) { @first_answer[book.latest().step] = now }
   book.unreported.push((kind, answer))
   add(edit @totals.get_or_insert((book.latest().release, kind), Tally {}), answer)
   if answer is :crash and not book.first_crash.has(kind) {
