@@ -6,10 +6,6 @@
   last wave", no kind could give up its last old server, and no rollout could finish.
 - **What if no first wave can reach every required kind and leave each an old server,** as when a
   kind has only one server? We refuse to start, and say why.
-- **How old may "fresh" evidence be?** We take any request of the current wave, in a fresh report.
-  After a long outage of the controller, a wave can pass on successes that are hours old. A limit on
-  their age can't be `fresh_seconds`, since a rare kind's evidence takes longer. It could be a new
-  setting, or the wave could start again after an outage that's longer than its patience.
 - **Should a kind that needs no evidence keep an old server?** We take it that it needn't. If wave 1
   takes all of its servers, there's nothing to compare it with, and a release that fails every one
   of its requests finishes.
@@ -27,6 +23,7 @@
 8. No wave passes once the controller has heard that the new release crashed a server.
 9. No server gets the new release until every required kind has had a fresh report from an old
    server that wave 1 leaves it.
+10. No wave passes on successes older than twice its patience, plus one poll.
 
 ## Other rules
 - The first wave is a small set of servers that reaches every required kind. Each later one is up to
@@ -55,6 +52,9 @@
 - A kind is scarce if the wave, or the unchanged servers, wouldn't get its evidence in a quarter of
   the patience. Until it passes, up to half of it is steered to the wave and as much to the unchanged
   servers, but only to those that have reported lately.
+- The controller's downtime is 5 seconds for each poll that it missed. Once that's more than the
+  patience in one wave, it retreats at its next poll, for that reason alone, or else for any harm
+  that it has heard of. The roll call has no such limit.
 - Time that the controller is down doesn't count against a wave's patience. But reports go stale in
   it, so a wave that runs out of time at the first poll afterward can name healthy servers as silent.
 - A retreat takes back every wave. The controller keeps asking, but the simulation stops waiting

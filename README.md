@@ -112,10 +112,8 @@ repeats or delays. They're stated in src/guarantees.stet, and on World, Controll
 - **The old server is proved only through wave 1.** That a kind keeps it until the closing waves is
   only tested.
 - **A report is fresh, but the requests in it may not be.** They're from this wave, which can last
-  for hours if the controller is down. With examples/fleet.json, examples/sound.json and seed 2, the
-  controller down from second 20 for 40,000 seconds, and the router down for good from second 10,000,
-  wave 1 passes on successes that are all over eight hours old. The unchanged servers' reports don't
-  have to be fresh at all, and a carried baseline is as old as its waves.
+  twice its patience, plus one poll, if the controller is down. After wave 1, the unchanged servers'
+  reports don't have to be fresh at all, and a carried baseline is as old as its waves.
 - **The controller doesn't see every failure.** It misses the requests since the last report that it
   got. A server's crash wipes the successes and the failures since its last report, apart from a
   request that caused the crash.
@@ -125,7 +123,7 @@ repeats or delays. They're stated in src/guarantees.stet, and on World, Controll
   release that fails every one of its requests finishes.
 - **Nothing proves that a run ends, or that the program never panics.**
 
-src/boundaries.tests runs the cases above of dead old servers, old successes, an unheard crash and
+src/boundaries.tests runs the cases above of dead old servers, an unheard crash and
 a kind that needs no evidence.
 
 ## What's only tested

@@ -1,5 +1,6 @@
 // Runs a rollout, and checks the rules in NOTES.md each second against what really happened. Every
 // number that the controller decides on has to equal the ledger's.
+import ./comparison { is_clearly_worse }
 import ./controller { Decision }
 import ./fleet { Fleet }
 import ./gate { Review }
@@ -7,6 +8,8 @@ import ./ledger { Ledger }
 import ./messages { Tally }
 import ./story { describe_run }
 import ./world { Action, Outcome, World }
+
+const down_too_long = "The controller was down too long to trust the evidence."
 
 type Auditor {
   fleet: Fleet,
@@ -189,16 +192,28 @@ fn Auditor.check_roll_call(edit self, decision: Decision, now: Int) {
   }
 }
 
+// Any harm has to be reported in place of the downtime.
+fn Auditor.check_lapse(edit self, wave: Int) {
+  expect wave == @wave and @was_down_too_long() and @crashes_heard().is_empty()
+  for kind in 0..@fleet.kinds.size {
+    expect not is_clearly_worse(@fleet.policy.tolerance_percent, @trial(kind), @baseline(kind))
+  }
+
+  @reasons = [down_too_long]
+  @is_rolling = false
+}
+
 fn Auditor.check_decision(edit self, decision: Decision, world: World, now: Int) {
   expect @is_rolling == (decision is not :restored)
   if decision is :began | :called_off(_) { @check_roll_call(decision, now) }
+  if decision is :lapsed(lapsed) { @check_lapse(lapsed) }
   :passed(wave, review) | :harmed(wave, review, _) | :timed_out(wave, review) = decision else return
   expect wave == @wave
   @check_review(review)
   @reasons = @harms(review)
   expect (decision is :harmed(_, _, _)) == not @reasons.is_empty()
   if decision is :timed_out(_, _) {
-    expect @waited >= @fleet.policy.patience_seconds
+    expect @waited >= @fleet.policy.patience_seconds and not @was_down_too_long()
     @reasons = @missing_old_servers(now) + @holdups(review)
   }
 

@@ -21,22 +21,6 @@ fn run_until(edit world: World, second: Int) {
   }
 }
 
-test "a fresh report can count successes that are hours old, but only in their own wave" {
-  set_time_limit(120s)
-  outages = `
-    [{"node": "controller", "at_second": 20, "seconds": 40000},
-      {"node": "router", "at_second": 10000}]
-    `
-  var world = example_with(outages, seed: 2)
-  run_until(edit world, 40_000)
-  expect world.controller.wave == 1
-
-  expect world.run() == :retreated
-  expect world.events.any(((_, event)) => {
-    event is :decided(:timed_out(2, review)) and review.findings.all(each => each.successes == 0)
-  })
-}
-
 test "wave 1 can begin and pass after a kind's old server has died, while its report is fresh" {
   fleet = fleet_of("A A")
   trouble = Trouble.parse(`{"outages": [{"node": "server1", "at_second": 12}]}`, fleet)

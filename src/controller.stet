@@ -18,11 +18,12 @@ pub type Decision =
   | called_off(uncovered: List<Int>)  // ends before wave 1, because the roll call is out of time
   | passed(wave: Int, Review)
   | harmed(wave: Int, Review, Crashes)  // retreats, for a crash or a kind that clearly fails more
-  | timed_out(wave: Int, Review)        // retreats, because the evidence didn't come
+  | timed_out(wave: Int, Review)  // retreats, because the evidence didn't come
+  | lapsed(wave: Int)  // retreats, because it was down too long to trust the evidence
   | restored
 
-// When a wave passed, and on what.
-pub data Passing { at: Int, evidence: Evidence, earlier: List<Tally> }
+// When a wave began and passed, and on what.
+pub data Passing { began_at: Int, at: Int, evidence: Evidence, earlier: List<Tally> }
 
 pub type Controller {
   pub readonly rollout: Rollout,
@@ -30,6 +31,7 @@ pub type Controller {
   pub readonly roll_call: Evidence,  // kept, since its reports may still be fresh in wave 1
   pub readonly stage: Stage = :rolling,
   pub readonly wave: Int = 0,
+  pub readonly began_at: Int = 0,  // the poll that began this wave
   pub readonly waited: Int = 0,  // seconds in this wave by the next poll, less its own downtime
   pub readonly earlier: List<Tally>,  // each kind on the old release, in the waves that passed
   pub readonly crashes: Crashes = Set(),
@@ -73,6 +75,12 @@ pub type Controller {
   }
   claim every method { (old @crashes).is_empty() or @past.size == old @past.size }
   claim every method except [receive] { identical(@crashes, old @crashes) }
+
+  // Rule 10: no wave lasts longer than twice its patience, plus one poll, and then passes.
+  claim @waited <= @rollout.plan.fleet.policy.patience_seconds + 5
+  claim every passing in @past {
+    passing.at - passing.began_at <= 2 * @rollout.plan.fleet.policy.patience_seconds + 5
+  }
 
   // A retreat is final, and so is a finish.
   claim every method {
@@ -211,6 +219,7 @@ fn Controller.judge_roll_call(edit self, now: Int) -> Decision? {
   uncovered = @rollout.uncovered(@evidence, now)
   if uncovered.is_empty() {
     @wave = 1
+    @began_at = now
     @waited = poll_seconds  // this poll sends the wave its first orders
     @evidence = Evidence.new(1)
     return :began
@@ -232,20 +241,30 @@ fn Controller.kinds_to_blame(self, uncovered: [Int], now: Int) -> List<Int> {
   uncovered.filter(kind => absent.has(kind))
 }
 
+// At a poll, all of the wave's time that it didn't spend waiting is downtime.
+pub fn Controller.was_down_too_long(self, now: Int) -> Bool {
+  now - @began_at - @waited > @rollout.plan.fleet.policy.patience_seconds
+}
+
 fn Controller.judge_wave(edit self, now: Int) -> Decision? {
   require @stage is :rolling, @wave >= 1
 
   wave = @wave
   review = @rollout.review(@evidence, @earlier, now)
   is_harmed = not @crashes.is_empty() or review.shows_harm()
-  if review.passes() and not is_harmed {
+  is_lapsed = @was_down_too_long(now)
+  may_go_on = not is_harmed and not is_lapsed
+  if may_go_on and review.passes() {
     baselines = @baselines_so_far()
-    @past = proof_only(@past + [Passing { at: now, evidence: @evidence, earlier: @earlier }])
+    @past = proof_only(
+      @past + [Passing { began_at: @began_at, at: now, evidence: @evidence, earlier: @earlier }]
+    )
     @earlier = baselines
     if wave == @rollout.plan.last_wave() {
       @stage = :finished
     } else {
       @wave += 1
+      @began_at = now
       @waited = poll_seconds  // this poll sends the new wave its first orders
       @evidence = Evidence.new(@wave)
     }
@@ -253,7 +272,7 @@ fn Controller.judge_wave(edit self, now: Int) -> Decision? {
     return :passed(wave, review)
   }
 
-  if not is_harmed and @waited < @rollout.plan.fleet.policy.patience_seconds {
+  if may_go_on and @waited < @rollout.plan.fleet.policy.patience_seconds {
     @waited += poll_seconds
     return none
   }
@@ -261,6 +280,7 @@ fn Controller.judge_wave(edit self, now: Int) -> Decision? {
   @stage = :retreating
   @evidence = Evidence.new(wave + 1)
   if is_harmed { return :harmed(wave, review, @crashes) }
+  if is_lapsed { return :lapsed(wave) }
   :timed_out(wave, Review { ..review, uncovered: @kinds_to_blame(review.uncovered, now) })
 }
 
@@ -286,11 +306,13 @@ pub fn Controller.decide(edit self, now: Int) -> Decision? {
     @stage is :retreating and result is some(:harmed(_, _, named)) and identical(named, @crashes)
   }
 
-  // A wave that has earned it does advance, unless a crash or an optional kind raises the alarm.
+  // A wave that has earned it does advance, unless a crash or an optional kind raises the alarm,
+  // or the controller was down too long.
   claim if old @wave >= 1
       and old @stage is :rolling
       and @rollout.is_earned(old @evidence, old @earlier, now) {
     result is some(:passed(_, _) | :harmed(_, _, _))
+      or (result is some(:lapsed(_)) and (old self).was_down_too_long(now))
   }
 
   claim (result is some(:passed(_, _))) == (old @wave >= 1 and @has_advanced_from(old self))
@@ -298,7 +320,14 @@ pub fn Controller.decide(edit self, now: Int) -> Decision? {
   claim if result is some(:passed(_, _)) {
     identical(
       @past,
-      old @past + [Passing { at: now, evidence: old @evidence, earlier: old @earlier }],
+      old @past + [
+        Passing {
+          began_at: old @began_at,
+          at: now,
+          evidence: old @evidence,
+          earlier: old @earlier,
+        },
+      ],
     )
   } else {
     identical(@past, old @past)

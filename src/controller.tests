@@ -54,7 +54,27 @@ test "a later wave gets no more than the patience either" {
 test "the controller's own downtime doesn't use up the patience" {
   var controller = two_waves()
   controller.hear_good_first_wave()
-  expect controller.decide(9000) is none and controller.wave == 1
+  for now in 305..600 by 5 {
+    expect controller.decide(now) is none and controller.wave == 1
+  }
+
+  expect controller.decide(600) is some(:timed_out(1, _))
+}
+
+test "more downtime than the patience ends a wave, and any harm is reported instead" {
+  var controller = two_waves(), harmed = two_waves()
+  expect controller.decide(310) is some(:lapsed(1))
+
+  harmed.receive(report_of(0, 1, "new", 0, 50))
+  harmed.receive(report_of(1, 1, "old", 50))
+  expect harmed.decide(310) is some(:harmed(1, _, _))
+}
+
+test "downtime in the roll call has no limit, and doesn't count against wave 1" {
+  var controller = at_roll_call()
+  expect controller.decide(0) is none and controller.decide(9000) is none
+  controller.receive(Report { ..report_of(1, 0, "old", 0), asked_at: 9000 })
+  expect controller.decide(9005) is some(:began) and controller.decide(9310) is none
 }
 
 test "a retreat outlasts good news, and ends when the servers confirm it" {

@@ -134,6 +134,7 @@ test "the drawn rollouts reach the cases that the rules are about" {
     plan = world.controller.rollout.plan
     for (_, event) in world.events {
       if event is :decided(:harmed(wave, _, _)) and wave > 1 { reached.increment("late harm") }
+      if event is :decided(:lapsed(_)) { reached.increment("lapsed") }
       if event is :decided(:called_off(_)) { reached.increment("called off") }
       if event is :decided(:timed_out(_, review)) and not review.uncovered.is_empty() {
         reached.increment("old server lost")
@@ -153,7 +154,7 @@ test "the drawn rollouts reach the cases that the rules are about" {
     }
   }
 
-  expect reached.size == 10
+  expect reached.size == 11
   expect reached.filter_map((case, times) => if times < 10 { "{case}: {times}" } else { none })
     == []
 }

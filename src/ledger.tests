@@ -19,7 +19,7 @@ pub type Ledger {
   heard: Map<Int, Int> = Map(),  // the latest serial that the controller has had from each server
   down_until: Map<Node, Int> = Map(),
   pub readonly totals: Map<(Text, Int), Tally> = Map(),  // of the whole run, by release and kind
-  pub readonly first_answer: Map<Int, Int> = Map(),  // when each step had its first request
+  pub readonly first_answer: Map<Int, Int> = Map(),      // when each step had its first request
 }
 
 fn add(edit tally: Tally, answer: Answer) {

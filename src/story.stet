@@ -11,6 +11,7 @@ import ./sweep { Group }
 import ./world { Event, Outcome, Truth, World }
 
 const margin = "         "
+const down_too_long = "The controller was down too long to trust the evidence."
 
 fn server_names(fleet: Fleet, servers: [Int]) -> Text {
   servers.map(server => fleet.hosts[server].name).join(", ")
@@ -152,6 +153,7 @@ fn reasons(rollout: Rollout, decision: Decision) -> List<Text> {
     :harmed(_, review, crashes) => harms(rollout, review, crashes)
     :timed_out(_, review) => holdups(rollout, review)
     :called_off(uncovered) => missing_old_servers(rollout.plan.fleet, uncovered)
+    :lapsed(_) => [down_too_long]
     :began | :passed(_, _) | :restored => []
   }
 }
@@ -169,6 +171,7 @@ fn describe_decision(rollout: Rollout, decision: Decision) -> Text {
       "Wave {wave} does harm, so the controller retreats.\n" + findings_table(rollout, review)
     :timed_out(wave, review) =>
       "Wave {wave} is out of time, so the controller retreats.\n" + findings_table(rollout, review)
+    :lapsed(wave) => "Wave {wave} went unwatched for too long, so the controller retreats."
     :restored => "Every upgraded server confirms that it's back on {rollout.plan.fleet.release}."
   }
 }

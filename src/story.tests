@@ -76,7 +76,7 @@ test "a kind isn't blamed while its old server's answer to the roll call is fres
     == ["- kind0 has no old server with a fresh report.", no_baseline]
 }
 
-const down_too_long = "- The controller was down too long to trust the evidence."
+const downtime_reason = "- The controller was down too long to trust the evidence."
 
 test "a wave doesn't pass on successes that are hours old" {
   set_time_limit(120s)
@@ -85,7 +85,7 @@ test "a wave doesn't pass on successes that are hours old" {
       {"node": "router", "at_second": 10000}]
     `
   expect ending(story_of(parse(fleet_json), [], outages, seed: 2))
-    == ["RETREATED in wave 1: every server runs 4.1.", down_too_long]
+    == ["RETREATED in wave 1: every server runs 4.1.", downtime_reason]
 }
 
 test "the controller's outages add up within a wave" {
@@ -94,5 +94,5 @@ test "the controller's outages add up within a wave" {
       {"node": "controller", "at_second": 213, "seconds": 105}]
     `
   expect ending(story_of(fleet_of("A A"), [], outages))
-    == ["RETREATED in wave 1: every server runs old.", down_too_long]
+    == ["RETREATED in wave 1: every server runs old.", downtime_reason]
 }

@@ -229,7 +229,7 @@ fn World.poll(edit self) {
   }
 
   if @controller.decide(@now) is some(decision) {
-    if decision is :harmed(_, _, _) | :timed_out(_, _) { @keep_watching(from: @now) }
+    if decision is :harmed(_, _, _) | :timed_out(_, _) | :lapsed(_) { @keep_watching(from: @now) }
     @note(:decided(decision))
   }
 
