@@ -96,3 +96,27 @@ test "the controller's outages add up within a wave" {
   expect ending(story_of(fleet_of("A A"), [], outages))
     == ["RETREATED in wave 1: every server runs old.", downtime_reason]
 }
+
+test "the controller's downtime doesn't put the blame on healthy servers or kinds" {
+  set_time_limit(120s)
+
+  // After the second of these outages, the patience ends at the very first poll.
+  outages = `
+    [{"node": "narva-1", "at_second": 120},
+      {"node": "controller", "at_second": WHEN, "seconds": 200}]
+    `
+  reasons = ending(story_of(parse(fleet_json), [], outages.replace("WHEN", each("1797", "1802"))))
+  expect reasons.filter(line => line.contains("fresh")) == ["- narva-1 sent no fresh report."]
+}
+
+test "if reports are stale only from the controller's downtime, that's the reason" {
+  var fleet = fleet_of("A A")
+  fleet.policy.fresh_seconds = 5
+
+  // The first runs out of time in the roll call, and the second in wave 1.
+  (patience, at_second) = each((5, 3), (10, 13))
+  fleet.policy.patience_seconds = u32(patience)
+  outages = `[{"node": "controller", "at_second": ` + "{at_second}" + `, "seconds": 10}]`
+  expect ending(story_of(fleet, [], outages))
+    == ["RETREATED in wave 1: every server runs old.", downtime_reason]
+}
