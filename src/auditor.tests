@@ -20,6 +20,7 @@ type Auditor {
   wave: Int = 0,  // until wave 1 begins
   waited: Int = 0,  // by the clock, since this wave began, less the controller's time off
   downtime: Int = 0,  // that time off
+  missed_polls: List<Int> = [],
   is_at_work: Bool = true,
   is_rolling: Bool = true,
   vouched_for: List<Text> = [],  // the kinds that had earned an "ok", at each decision in turn
@@ -86,14 +87,17 @@ fn Auditor.is_satisfied(self, kind: Int) -> Bool {
 }
 
 // Rule 9. Later waves need no such report.
-fn Auditor.without_old_server(self, now: Int) -> List<Int> {
-  since = now - @fleet.policy.fresh_seconds
+fn Auditor.without_old_server(self, since: Int) -> List<Int> {
   @fleet.all_kinds().filter(kind => {
     @wave <= 1
       and @fleet.kinds[kind].evidence > 0
       and not @servers(kind, wave => wave > 1)
         .any(at => { @answered.get(at) is some(asked_at) and asked_at >= since })
   })
+}
+
+fn Auditor.has_old_servers(self, now: Int) -> Bool {
+  @without_old_server(since: now - @fleet.policy.fresh_seconds).is_empty()
 }
 
 fn Auditor.check_review(edit self, review: Review) {
@@ -124,7 +128,7 @@ fn Auditor.was_down_too_long(self) -> Bool {
 }
 
 fn Auditor.pass_wave(edit self, world: World, now: Int) {
-  expect @without_old_server(now).is_empty() and not @was_down_too_long()
+  expect @has_old_servers(now) and not @was_down_too_long()
   for kind in 0..@fleet.kinds.size {
     expect @is_satisfied(kind)
     control = @control(kind) else continue
@@ -169,25 +173,51 @@ fn Auditor.harms(self, review: Review) -> List<Text> {
   lines
 }
 
+// Nobody can be blamed who has answered since this second. It counts back over the time for which
+// a report is fresh, and skips the controller's downtime.
+fn Auditor.blameless_since(self, now: Int) -> Int {
+  var since = now, age = 0
+  while age < @fleet.policy.fresh_seconds and since > 0 {
+    since -= 1
+    if not @missed_polls.has(since - since % 5) { age += 1 }
+  }
+
+  since
+}
+
 fn Auditor.missing_old_servers(self, now: Int) -> List<Text> {
-  @without_old_server(now).map(kind => {
+  @without_old_server(@blameless_since(now)).map(kind => {
     "{@fleet.kinds[kind].name} has no old server with a fresh report."
   })
 }
 
-fn Auditor.holdups(self, review: Review) -> List<Text> {
+fn Auditor.holdups(self, now: Int) -> List<Text> {
   kinds = @fleet.all_kinds().filter(kind => not @is_satisfied(kind))
-  kinds.map(kind => "{@fleet.kinds[kind].name} ")
-    + review.unconfirmed.map(at => "{@fleet.hosts[at].name} ")
+  var lines = kinds.map(kind => "{@fleet.kinds[kind].name} ")
+  since = @blameless_since(now)
+  for at, host in @fleet.hosts {
+    if @wave_of[at] > @wave { continue }
+    if @ledger.heard_from(at, @wave, "old") is not none {
+      lines.push("{host.name} last reported that it hadn't installed new.")
+    } else if @ledger.heard_from(at, @wave, "new") is none or @answered[at] < since {
+      lines.push("{host.name} sent no fresh report.")
+    }
+  }
+
+  lines
+}
+
+fn or_downtime(reasons: [Text]) -> List<Text> {
+  if reasons.is_empty() { [down_too_long] } else { reasons }
 }
 
 fn Auditor.check_roll_call(edit self, decision: Decision, now: Int) {
-  expect @wave == 0 and (decision is :began) == @without_old_server(now).is_empty()
+  expect @wave == 0 and (decision is :began) == @has_old_servers(now)
   if decision is :began {
     @begin_wave()
   } else {
     expect @waited >= @fleet.policy.patience_seconds
-    @reasons = @missing_old_servers(now)
+    @reasons = or_downtime(@missing_old_servers(now))
     @is_rolling = false
   }
 }
@@ -214,7 +244,7 @@ fn Auditor.check_decision(edit self, decision: Decision, world: World, now: Int)
   expect (decision is :harmed(_, _, _)) == not @reasons.is_empty()
   if decision is :timed_out(_, _) {
     expect @waited >= @fleet.policy.patience_seconds and not @was_down_too_long()
-    @reasons = @missing_old_servers(now) + @holdups(review)
+    @reasons = or_downtime(@missing_old_servers(now) + @holdups(now))
   }
 
   if decision is :passed(_, _) { @pass_wave(world, now) } else { @is_rolling = false }
@@ -222,7 +252,7 @@ fn Auditor.check_decision(edit self, decision: Decision, world: World, now: Int)
 
 // The controller has polled, and the rollout goes on.
 fn Auditor.check_going_on(self, now: Int) {
-  expect @wave >= 1 or not @without_old_server(now).is_empty()
+  expect @wave >= 1 or not @has_old_servers(now)
   expect @waited < @fleet.policy.patience_seconds
   expect @crashes_heard().is_empty()
   expect not @was_down_too_long()
@@ -262,7 +292,11 @@ fn Auditor.run_second(edit self, edit world: World) {
   }
 
   // The controller is at work from each poll that it makes until the next is due.
-  if now % 5 == 0 { @is_at_work = @ledger.is_up(:controller, now) }
+  if now % 5 == 0 {
+    @is_at_work = @ledger.is_up(:controller, now)
+    if not @is_at_work { @missed_polls.push(now) }
+  }
+
   if not @is_at_work { @downtime += 1 }
   if @is_rolling and @is_at_work {
     if now % 5 == 0 { @check_going_on(now) }

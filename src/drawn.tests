@@ -106,6 +106,22 @@ test "the rules hold for any fleet, policy and evidence" (seed: u32) {
   _ = audit(edit world)
 }
 
+test "the rules hold if the controller is down as a wave's patience ends" (seed: u32) {
+  set_time_limit(120s)
+  var rng = random.new(seed)
+  plan = draw_plan(edit rng)
+  var trouble = draw_trouble(edit rng, plan.fleet)
+  trouble.crashes = Crashes {}
+  trouble.outages.push(Outage {
+    node: :controller,
+    at_second: plan.fleet.policy.patience_seconds + u32(rng.below(10)),
+    seconds: pick(edit rng, [5, 20, 90]),
+  })
+
+  var world = World.new(plan, draw_release(edit rng, plan.fleet), trouble, seed)
+  _ = audit(edit world)
+}
+
 test "with no other trouble, no release can keep a server from retreating" (seed: u32) {
   set_time_limit(120s)
   var rng = random.new(seed)
