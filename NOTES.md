@@ -55,8 +55,9 @@
 - The controller's downtime is 5 seconds for each poll that it missed. Once that's more than the
   patience in one wave, it retreats at its next poll, for that reason alone, or else for any harm
   that it has heard of. The roll call has no such limit.
-- Time that the controller is down doesn't count against a wave's patience. But reports go stale in
-  it, so a wave that runs out of time at the first poll afterward can name healthy servers as silent.
+- Downtime uses up no patience. It's left out of a report's age when a server or a kind is blamed for
+  having no fresh report, and is itself the reason if that leaves no other. To begin or pass a wave,
+  a report has to be fresh by the clock.
 - A retreat takes back every wave. The controller keeps asking, but the simulation stops waiting
   after one patience, counted from the retreat or the end of the latest listed outage that has begun.
   The run is stranded only if it can then name a server whose confirmation never reached the controller.

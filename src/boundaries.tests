@@ -1,19 +1,9 @@
 // The cases in which README.md says that a rule stops. If one changes, so must README.md.
-import ./fleet { parse }
 import ./planner { make_plan }
 import ./release { Fault, Release }
 import ./samples { fleet_of }
 import ./trouble { Trouble }
 import ./world { World }
-
-const fleet_json: [u8] = embed "../examples/fleet.json"
-const tartu_1 = 4
-
-fn example_with(outages: Str, seed: u32 = 1) -> World {
-  fleet = parse(fleet_json)
-  trouble = Trouble.parse(`{"outages": ` + outages + "}", fleet)
-  World.new(make_plan(fleet), Release.of(fleet, "4.2", []), trouble, seed)
-}
 
 fn run_until(edit world: World, second: Int) {
   while world.now < second {
@@ -41,18 +31,6 @@ test "a kind that needs no evidence can fail every request, if wave 1 takes all 
   var world = World.new(make_plan(fleet), release, Trouble {}, 1)
   expect world.run() == :finished
   expect world.truth[1].on_new.failed > 0 and world.truth[1].on_new.succeeded == 0
-}
-
-test "a wave that runs out of time just after the controller's long outage has no fresh report" {
-  outages = `
-    [{"node": "narva-1", "at_second": 120},
-      {"node": "controller", "at_second": 1802, "seconds": 200}]
-    `
-  var world = example_with(outages)
-  _ = world.run()
-  expect world.events.any(((_, event)) => {
-    event is :decided(:timed_out(1, review)) and review.unconfirmed.has(tartu_1)
-  })
 }
 
 test "a crash after the last wave's last report goes unheard" {

@@ -2,6 +2,7 @@
 // then sends each server its order. Orders are repeated at every poll, so none needs a retry.
 // It also saves each report as it comes, so a crash costs it only time.
 // It starts with a roll call, as wave 0, which has no servers and so only asks for reports.
+import ./downtime { Downtime }
 import ./evidence { Evidence }
 import ./fleet { poll_seconds }
 import ./gate { Review, Rollout }
@@ -36,6 +37,7 @@ pub type Controller {
   pub readonly earlier: List<Tally>,  // each kind on the old release, in the waves that passed
   pub readonly crashes: Crashes = Set(),
   pub readonly past: ProofOnly<List<Passing>> = proof_only([]),
+  downtime: Downtime = Downtime.new(),
 }
   // Its evidence is from the current step alone.
   claim @evidence.step == if @stage is :retreating | :retreated { @wave + 1 } else { @wave }
@@ -213,11 +215,16 @@ fn Controller.baselines_so_far(self) -> List<Tally> {
   })
 }
 
+// A report is fresh at this time just if it's fresh now with the downtime left out of its age.
+// That decides who's blamed, but never whether a wave begins or passes.
+fn Controller.time_for_blame(self, now: Int) -> Int {
+  now - @downtime.during_last(@rollout.plan.fleet.policy.fresh_seconds, now)
+}
+
 fn Controller.judge_roll_call(edit self, now: Int) -> Decision? {
   require @stage is :rolling, @wave == 0
 
-  uncovered = @rollout.uncovered(@evidence, now)
-  if uncovered.is_empty() {
+  if @rollout.uncovered(@evidence, now).is_empty() {
     @wave = 1
     @began_at = now
     @waited = poll_seconds  // this poll sends the wave its first orders
@@ -230,15 +237,19 @@ fn Controller.judge_roll_call(edit self, now: Int) -> Decision? {
     return none
   }
 
+  uncovered = @rollout.uncovered(@evidence, @time_for_blame(now))
   @stage = :retreated  // no server has anything to undo
   @evidence = Evidence.new(1)
   :called_off(uncovered)
 }
 
-// Of the kinds that this step's reports leave uncovered, those that can fairly be blamed.
-fn Controller.kinds_to_blame(self, uncovered: [Int], now: Int) -> List<Int> {
-  absent = Set.of(@rollout.uncovered(@roll_call, now))
-  uncovered.filter(kind => absent.has(kind))
+// What can fairly be blamed for a wave that's out of time.
+fn Controller.review_for_blame(self, now: Int) -> Review {
+  at = @time_for_blame(now)
+  var review = @rollout.review(@evidence, @earlier, at)
+  absent = Set.of(@rollout.uncovered(@roll_call, at))
+  review.uncovered.retain(kind => absent.has(kind))
+  review
 }
 
 // At a poll, all of the wave's time that it didn't spend waiting is downtime.
@@ -277,11 +288,17 @@ fn Controller.judge_wave(edit self, now: Int) -> Decision? {
     return none
   }
 
+  decision: Decision = if is_harmed {
+    :harmed(wave, review, @crashes)
+  } else if is_lapsed {
+    :lapsed(wave)
+  } else {
+    :timed_out(wave, @review_for_blame(now))
+  }
+
   @stage = :retreating
   @evidence = Evidence.new(wave + 1)
-  if is_harmed { return :harmed(wave, review, @crashes) }
-  if is_lapsed { return :lapsed(wave) }
-  :timed_out(wave, Review { ..review, uncovered: @kinds_to_blame(review.uncovered, now) })
+  decision
 }
 
 pub spec fn Controller.has_advanced_from(self, before: Controller) -> Bool {
@@ -351,6 +368,7 @@ pub fn Controller.decide(edit self, now: Int) -> Decision? {
     old @waited < @rollout.plan.fleet.policy.patience_seconds and @waited > old @waited
   }
 
+  @downtime.note_poll(now)
   if @stage is :rolling {
     return if @wave == 0 { @judge_roll_call(now) } else { @judge_wave(now) }
   }

@@ -147,12 +147,17 @@ fn holdups(rollout: Rollout, review: Review) -> List<Text> {
   lines
 }
 
+// If time ran out with nobody to blame, the reports went stale while the controller was down.
+fn or_downtime(lines: [Text]) -> List<Text> {
+  if lines.is_empty() { [down_too_long] } else { lines }
+}
+
 // The reasons for a retreat, a line for each.
 fn reasons(rollout: Rollout, decision: Decision) -> List<Text> {
   match decision {
     :harmed(_, review, crashes) => harms(rollout, review, crashes)
-    :timed_out(_, review) => holdups(rollout, review)
-    :called_off(uncovered) => missing_old_servers(rollout.plan.fleet, uncovered)
+    :timed_out(_, review) => or_downtime(holdups(rollout, review))
+    :called_off(uncovered) => or_downtime(missing_old_servers(rollout.plan.fleet, uncovered))
     :lapsed(_) => [down_too_long]
     :began | :passed(_, _) | :restored => []
   }
