@@ -108,3 +108,55 @@ test "sweep counts the outcomes" with scenarios {
     expect run_command("sweep pair broken --runs 0").exit_code == 2
   })
 }
+
+// It tolerates any failure rate, and has its evidence within a second.
+const busy_json = `
+  {"release": "4.1",
+    "policy": {"max_wave": 1, "tolerance_percent": 100, "patience_seconds": 60, "fresh_seconds": 20},
+    "clients": [{"name": "web", "evidence": 10}, {"name": "bot", "evidence": 0}],
+    "servers": [
+      {"name": "a", "traffic": {"web": 6000, "bot": 6000}},
+      {"name": "b", "traffic": {"web": 6000, "bot": 6000}}]}
+  `
+
+// Expects all five runs of the busy fleet to end in the same way.
+fn expect_sweep(outcome: Str, wave: Int, time: Str, faults: Str = "", outages: Str = "") {
+  write_file("busy", busy_json)
+  write_file("release", `{"name": "4.2", "faults": [` + faults + "]}")
+  write_file("trouble", `{"outages": [` + outages + "]}")
+  header = "{"outcome".pad_end(outcome.size)}  in wave  runs  median time  first seed\n"
+  row = "{outcome}        {wave}     5      {time}           1\n"
+  expect run_command("sweep busy release --runs 5 --trouble trouble")
+    == CommandResult { exit_code: 0, stdout: header + row }
+}
+
+test "the release's crashes turn it back, and the trouble file's don't" with scenarios {
+  with_tool(() => {
+    expect_sweep("finished", 2, "0:00:25")
+    expect_sweep("finished", 2, "0:00:35", outages: `{"node": "a", "at_second": 7, "seconds": 10}`)
+
+    at_once = `{"client": "web", "percent": 100, "effect": "crash", "after_seconds": 0}`
+    expect_sweep("retreated", 1, "0:00:25", faults: at_once)
+
+    later = `{"client": "bot", "percent": 100, "effect": "crash", "after_seconds": 7}`
+    expect_sweep("retreated", 2, "0:00:45", faults: later)
+  })
+}
+
+test "wave 1 neither begins nor passes without an old server" with scenarios {
+  with_tool(() => {
+    both_dead = `{"node": "a", "at_second": 0}, {"node": "b", "at_second": 0}`
+    expect_sweep("retreated", 1, "0:01:00", outages: both_dead)
+
+    old_dies = `{"node": "a", "at_second": 0, "seconds": 40}, {"node": "b", "at_second": 13}`
+    expect_sweep("retreated", 1, "0:01:10", outages: old_dies)
+  })
+}
+
+test "the controller may be down for just the patience" with scenarios {
+  with_tool(() => {
+    outage = `{"node": "controller", "at_second": 13, "seconds": 60}`
+    expect_sweep("finished", 2, "0:01:30", outages: outage)
+    expect_sweep("retreated", 1, "0:01:25", outages: outage.replace("60", "65"))
+  })
+}

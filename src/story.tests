@@ -36,6 +36,24 @@ test "a crash counts in the next wave, even from a kind that needs no evidence" 
     == ["RETREATED in wave 2: every server runs old.", "- kind1 crashed server0 on 4.2."]
 }
 
+test "crashes come first among the reasons, by kind and then server" {
+  rollout = Rollout { plan: make_plan(parse(fleet_json)), release: "4.2" }
+  worse = Finding {
+    successes: 0,
+    trial: Tally { failed: 50 },
+    baseline: Tally { succeeded: 50 },
+    standing: :worse,
+  }
+
+  review = Review { findings: [worse], unconfirmed: [4], not_installed: [], uncovered: [0] }
+  expect reasons(rollout, :harmed(1, review, Set.of([(2, 4), (0, 7), (0, 4)]))) == [
+    "smart-id crashed tartu-1 on 4.2.",
+    "smart-id crashed narva-1 on 4.2.",
+    "id-card crashed tartu-1 on 4.2.",
+    "smart-id failed 50/50 (100.0%) of its requests on 4.2, against 0/50 (0.0%) on 4.1.",
+  ]
+}
+
 test "wave 1 doesn't take a kind's only living server" {
   set_time_limit(120s)
   outages = `[{"node": "tallinn-3", "at_second": 0}, {"node": "parnu-1", "at_second": 0}]`
