@@ -42,6 +42,7 @@ pub spec fn is_real_report(report: Report, servers: [Server], controller: Contro
   server = servers.get(report.server) else return false
   was_obeyed = report.release == controller.release_for(report.server, report.step)
   server.bears_out(report)
+    and (every crash in report.crashes { server.saved.crashes.has(crash) })
     and report.step <= server.saved.step
     and (not was_obeyed
       or report.step < server.saved.step

@@ -6,7 +6,7 @@ import ./downtime { Downtime }
 import ./evidence { Evidence }
 import ./fleet { poll_seconds }
 import ./gate { Review, Rollout }
-import ./messages { Order, Report, Steering, Tally }
+import ./messages { Crash, Order, Report, Steering, Tally }
 import ./steering { routes }
 
 pub type Stage = rolling | finished | retreating | retreated
@@ -36,6 +36,7 @@ pub type Controller {
   pub readonly waited: Int = 0,  // seconds in this wave by the next poll, less its own downtime
   pub readonly earlier: List<Tally>,  // each kind on the old release, in the waves that passed
   pub readonly crashes: Crashes = Set(),
+  pub readonly opening: ProofOnly<Evidence>,  // the reports on which wave 1 began
   pub readonly past: ProofOnly<List<Passing>> = proof_only([]),
   downtime: Downtime = Downtime.new(),
 }
@@ -78,6 +79,13 @@ pub type Controller {
   claim every method { (old @crashes).is_empty() or @past.size == old @past.size }
   claim every method except [receive] { identical(@crashes, old @crashes) }
 
+  // Rule 9: wave 1 began on a fresh report from an old server of each required kind.
+  claim if @wave == 0 {
+    @opening.reports.is_empty()
+  } else {
+    @rollout.is_all_covered(@opening, @start_of(1))
+  }
+
   // Rule 10: no wave lasts longer than twice its patience, plus one poll, and then passes.
   claim @waited <= @rollout.plan.fleet.policy.patience_seconds + 5
   claim every passing in @past {
@@ -104,7 +112,18 @@ pub fn Controller.new(rollout: Rollout) -> Controller {
   claim result.wave == 0 and result.stage is :rolling and result.evidence.reports.is_empty()
 
   earlier = List.filled(rollout.plan.fleet.kinds.size, Tally {})
-  Controller { rollout, evidence: Evidence.new(0), roll_call: Evidence.new(0), earlier }
+  Controller {
+    rollout,
+    evidence: Evidence.new(0),
+    roll_call: Evidence.new(0),
+    earlier,
+    opening: proof_only(Evidence.new(0)),
+  }
+}
+
+// When a wave began, if it has.
+pub spec fn Controller.start_of(self, wave: Int) -> Int {
+  @past.get(wave - 1)?.began_at else @began_at
 }
 
 pub fn Controller.has_turned_back(self) -> Bool { @stage is :retreating | :retreated }
@@ -141,6 +160,12 @@ pub fn Controller.receive(edit self, report: Report) {
 
   // A crash counts whatever the report's step, and only once.
   claim @knows_crashes_in(report)
+  claim every pair in @crashes {
+    (old @crashes).has(pair)
+      or (pair.1 == report.server
+        and report.crashes.has(Crash { kind: pair.0, release: @rollout.release }))
+  }
+
   claim if (old self).knows_crashes_in(report) { identical(@crashes, old @crashes) }
 
   @evidence.record(report)
@@ -225,6 +250,7 @@ fn Controller.judge_roll_call(edit self, now: Int) -> Decision? {
   require @stage is :rolling, @wave == 0
 
   if @rollout.uncovered(@evidence, now).is_empty() {
+    @opening = proof_only(@evidence)
     @wave = 1
     @began_at = now
     @waited = poll_seconds  // this poll sends the wave its first orders

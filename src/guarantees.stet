@@ -133,3 +133,34 @@ pub proof fn old_servers_answered(world: World, wave: Int, kind: Int) {
   was_satisfied(world, wave, kind)
   totals_are_real(world, unchanged, wave, release, kind)
 }
+
+// Rule 9: no server has left the old release unless, shortly before wave 1 began, one of the kind's
+// servers outside that wave really sent word that it ran the old release.
+pub proof fn old_server_was_heard_first(world: World, kind: Int) {
+  spec plan = world.controller.rollout.plan
+
+  require 0 <= kind < plan.fleet.kinds.size and plan.fleet.kinds[kind].evidence > 0
+  require any server in world.servers { server.saved.release != plan.fleet.release }
+
+  claim old_server_sent_word(world, kind, world.controller.start_of(1))
+}
+
+// The same goes for when wave 1 passed.
+pub proof fn old_server_was_heard_again(world: World, kind: Int) {
+  spec plan = world.controller.rollout.plan
+
+  require 0 <= kind < plan.fleet.kinds.size and plan.fleet.kinds[kind].evidence > 0
+  require world.controller.past.size >= 1
+
+  claim old_server_sent_word(world, kind, world.controller.past[0].at)
+}
+
+spec fn old_server_sent_word(world: World, kind: Int, at: Int) -> Bool {
+  plan = world.controller.rollout.plan
+  any sent in world.network.log {
+    0 <= at - sent.at <= plan.fleet.policy.fresh_seconds
+      and sent.message is :report(report)
+      and plan.serving_after(kind, 1).has(report.server)
+      and report.release == plan.fleet.release
+  }
+}

@@ -5,7 +5,7 @@ import ./chance { arrivals, happens }
 import ./controller { Controller, Decision }
 import ./fleet { poll_seconds }
 import ./gate { Rollout }
-import ./messages { Message, Order, Report, Route, Tally }
+import ./messages { Crash, Message, Order, Report, Route, Tally }
 import ./network { Network }
 import ./plan { Plan }
 import ./release { Release }
@@ -74,6 +74,7 @@ pub type World {
   }
   claim every sent in @network.log { sent.at <= @now and is_real(sent, @servers, @controller) }
   claim was_all_sent(@controller.evidence, @network.log, @now)
+  claim was_all_sent(@controller.opening, @network.log, @controller.start_of(1))
   claim every passing in @controller.past {
     was_all_sent(passing.evidence, @network.log, passing.at)
   }
@@ -91,6 +92,17 @@ pub type World {
     @controller.evidence.step > old @controller.evidence.step
       or (@controller.evidence.step == old @controller.evidence.step
         and @controller.evidence.has_seen_all(old @controller.evidence))
+  }
+
+  // Rule 8: once the controller has heard of a crash, no wave passes. It hears only of real ones.
+  claim every method {
+    (old @controller.crashes).is_empty()
+      or (not @controller.crashes.is_empty() and @controller.past.size == old @controller.past.size)
+  }
+
+  claim every pair in @controller.crashes {
+    @servers.get(pair.1) is some(server)
+      and server.saved.crashes.has(Crash { kind: pair.0, release: @controller.rollout.release })
   }
 
   // Rule 6: nothing here goes behind the controller's back to undo a retreat or an ending.
@@ -178,6 +190,10 @@ fn World.deliver(edit self, message: Message, watch: fn(Action)) {
     at < @network.log.size and identical(@network.log[at], sent)
   }
 
+  claim if message is :report(report) and @is_up(:controller) {
+    @controller.knows_crashes_in(report)
+  }
+
   match message {
     :order(server, order) => if @is_up(:server(server)) { @deliver_order(server, order, watch) }
     :report(report) => if @is_up(:controller) {
@@ -224,6 +240,7 @@ fn World.serve(edit self, kind: Int, watch: fn(Action)) {
 
 fn World.poll(edit self) {
   // The controller is told the real time.
+  claim @controller.wave == old @controller.wave or @controller.began_at == @now
   claim every at, passing in @controller.past {
     at < old @controller.past.size or passing.at == @now
   }
