@@ -6,11 +6,25 @@ import ./messages { Message, Order, Report }
 import ./network { Sent }
 import ./server { Server }
 
+// If the step is a wave, whether it had begun by this time.
+pub spec fn had_begun(controller: Controller, step: Int, at: Int) -> Bool {
+  not 1 <= step <= controller.wave or controller.start_of(step) <= at
+}
+
+// Whether the server joined each wave, and counted requests for it, only after it had begun.
+pub spec fn is_never_early(server: Server, controller: Controller) -> Bool {
+  had_begun(controller, server.saved.step, server.saved.asked_at)
+    and every request in server.history.saved {
+      had_begun(controller, request.step, request.asked_at)
+    }
+}
+
 // Whether the controller has given this order, by `now`.
 pub spec fn is_real_order(order: Order, server: Int, controller: Controller, now: Int) -> Bool {
   0 <= order.step <= controller.evidence.step
     and order.release == controller.release_for(server, order.step)
     and order.asked_at <= now
+    and had_begun(controller, order.step, order.asked_at)
 }
 
 // Whether the server has done only what the controller told it to.

@@ -164,3 +164,15 @@ spec fn old_server_sent_word(world: World, kind: Int, at: Int) -> Bool {
       and report.release == plan.fleet.release
   }
 }
+
+// Rule 10: each request that a wave counted when it passed was served after its server had got an
+// order that was then no older than twice the patience, plus one poll.
+pub proof fn evidence_was_recent(world: World, wave: Int, server: Int, release: Str) {
+  require 1 <= wave <= world.controller.past.size
+
+  spec passing = world.controller.past[wave - 1]
+  spec patience = world.controller.rollout.plan.fleet.policy.patience_seconds
+  claim every request in reported_by(world, server, passing.evidence, release) {
+    request.step != wave or passing.at - request.asked_at <= 2 * patience + 5
+  }
+}

@@ -5,8 +5,8 @@ import ./messages { Crash, Order, Report, Tally }
 // How a request ended.
 pub type Answer = success | failure | crash
 
-// `serial` is that of the last report before the request.
-pub data Request { step: Int, release: Text, serial: Int, kind: Int, answer: Answer }
+// `serial` and `asked_at` are those of the last report before the request.
+pub data Request { step: Int, release: Text, serial: Int, asked_at: Int, kind: Int, answer: Answer }
 
 // Every request that a server has answered, each in just one of these lists.
 pub spec data History {
@@ -108,7 +108,14 @@ pub spec fn is_exact(
 }
 
 pub spec fn request_after(last: Report, kind: Int, answer: Answer) -> Request {
-  Request { step: last.step, release: last.release, serial: last.serial, kind, answer }
+  Request {
+    step: last.step,
+    release: last.release,
+    serial: last.serial,
+    asked_at: last.asked_at,
+    kind,
+    answer,
+  }
 }
 
 // Whether it has served on this release during this step, and then changed to another.

@@ -1,6 +1,6 @@
 // Runs the nodes against each other, a second at a time. A seed decides everything that happens.
 import random { Rng }
-import ./agreement { follows, is_real, is_real_order, is_settled, was_all_sent }
+import ./agreement { follows, is_never_early, is_real, is_real_order, is_settled, was_all_sent }
 import ./chance { arrivals, happens }
 import ./controller { Controller, Decision }
 import ./fleet { poll_seconds }
@@ -68,7 +68,9 @@ pub type World {
 }
   // The nodes agree with each other, and with all that they've ever sent.
   claim @servers.size == @controller.rollout.plan.wave_of.size
+  claim @controller.began_at <= @now
   claim every at, server in @servers { follows(server, at, @controller, @now) }
+  claim every server in @servers { is_never_early(server, @controller) }
   claim every at, server in @servers {
     is_settled(server, @controller.rollout.plan.wave_of[at], @controller)
   }
@@ -238,7 +240,7 @@ fn World.serve(edit self, kind: Int, watch: fn(Action)) {
   }
 }
 
-fn World.poll(edit self) {
+fn World.decide(edit self) {
   // The controller is told the real time.
   claim @controller.wave == old @controller.wave or @controller.began_at == @now
   claim every at, passing in @controller.past {
@@ -249,7 +251,10 @@ fn World.poll(edit self) {
     if decision is :harmed(_, _, _) | :timed_out(_, _) | :lapsed(_) { @keep_watching(from: @now) }
     @note(:decided(decision))
   }
+}
 
+fn World.poll(edit self) {
+  @decide()
   for server in 0..@servers.size {
     @network.send(@now, :order(server, @controller.order_for(server, @now)))
   }
