@@ -1,21 +1,18 @@
 # Notes
 
 ## Open questions about the spec
-- **When is a client kind's evidence "complete"?** We take it to be complete once a wave has passed,
-  since a wave passes only with enough evidence from every required kind. If it meant "after the
-  last wave", no kind could give up its last old server, and no rollout could finish.
-- **What if no first wave can reach every required kind and leave each an old server,** as when a
-  kind has only one server? We refuse to start, and say why.
-- **Should a kind that needs no evidence keep an old server?** We take it that it needn't. If wave 1
-  takes all of its servers, there's nothing to compare it with, and a release that fails every one
-  of its requests finishes.
+- **Should an upgraded server's report from an earlier step save it from blame?** We take it that it
+  shouldn't, since only a report of this wave can pass the wave. So a server with none is said to have
+  "sent no fresh report", even if its last one is younger than `fresh_seconds`. That can only happen
+  if the patience is shorter than `fresh_seconds`.
 
 ## Rules that must always hold
 1. A wave advances only when every required client kind has had enough successful requests on that
    exact release, during that wave.
 2. A repeated report never increases a count.
 3. Silence never counts as success.
-4. Each required client kind keeps an old server until its evidence is complete.
+4. Each required client kind keeps an old server until its evidence is complete, which it is once a
+   wave has passed.
 5. A wave never advances while a required kind fails more on the new release than on the unchanged
    servers, by more than the operator tolerates.
 6. A retreat is final: neither a crash nor a late message brings the new release back.
@@ -37,7 +34,8 @@
 - The roll call has one patience of its own, and then the run ends at once, as retreated in wave 1.
   If it or wave 1 runs out of time, the first reasons name the kinds that have no such report. An
   answer to the roll call counts for as long as it's fresh.
-- A fleet is refused if no kind is required, or if a required kind has no traffic. The search for a
+- A fleet is refused, with the reason, if no kind is required, if a required kind has no traffic, or
+  if no first wave can reach every required kind and leave each an old server. The search for a
   first wave can give up, and says so, if `max_wave` is very tight or many kinds have few servers.
 - A kind's evidence comes from the wave's own servers. If none serves it, it comes from the servers
   of earlier waves, but still only from requests during this wave.
@@ -47,8 +45,8 @@
   wave. If the odds reach a million to one that it's really over, and not just by chance, the
   controller retreats at once.
 - A kind whose `evidence` is 0 isn't required. It isn't steered, keeps no old server and holds no
-  wave, but it causes a retreat if it clearly fails more than on the old release. Otherwise the
-  story marks it "not required", and never "ok".
+  wave, but it causes a retreat if it crashes a server, or clearly fails more than on the old
+  release. Unless it fails more like that, the story marks it "not required", and never "ok".
 - A kind is scarce if the wave, or the unchanged servers, wouldn't get its evidence in a quarter of
   the patience. Until it passes, up to half of it is steered to the wave and as much to the unchanged
   servers, but only to those that have reported lately.

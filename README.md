@@ -17,35 +17,37 @@ says why.
 `plan` shows the waves, `run` tells the story of one rollout, and `sweep` counts the outcomes of
 many seeds. In the first `run`, the release looks fine overall, but breaks a rare kind of client:
 
-    0:00:00  Wave 1 of 4 begins on tartu-1, narva-1.
-    0:00:05  e-resident is scarce, so 50% of it is steered to narva-1.
-    0:00:05  notary is scarce, so 50% of it is steered to tartu-1.
-    0:04:40  Wave 1 does harm, so the controller retreats.
-             client      successes  needed    failed on 4.2     failed on 4.1
-             smart-id        3,157   1,000  11/3,168 (0.3%)  65/24,882 (0.3%)  ok
-             mobile-id         726     500     3/729 (0.4%)   39/7,710 (0.5%)  ok
-             id-card           947     500     4/951 (0.4%)   18/3,724 (0.5%)  ok
-             e-resident        112     200     1/113 (0.9%)      1/118 (0.8%)  too few successes
-             notary             25     100    14/39 (35.9%)       0/64 (0.0%)  CLEARLY FAILS MORE
-    0:04:45  Every upgraded server confirms that it's back on 4.1.
+    0:00:05  Wave 1 of 4 begins on tartu-1, narva-1.
+    0:00:10  e-resident is scarce, so 50% of it is steered to narva-1.
+    0:00:10  notary is scarce, so 50% of it is steered to tartu-1.
+    0:03:55  Wave 1 does harm, so the controller retreats.
+             client      successes  needed   failed on 4.2     failed on 4.1
+             smart-id        2,605   1,000  5/2,610 (0.2%)  50/20,340 (0.2%)  ok
+             mobile-id         563     500    0/563 (0.0%)   29/6,348 (0.5%)  ok
+             id-card           754     500    1/755 (0.1%)   15/3,070 (0.5%)  ok
+             e-resident         87     200     0/87 (0.0%)      0/103 (0.0%)  too few successes
+             notary             18     100   14/32 (43.8%)       0/45 (0.0%)  CLEARLY FAILS MORE
+    0:04:00  Every upgraded server confirms that it's back on 4.1.
 
     What really happened, which the controller can't see:
     client         failed on 4.2      failed on 4.1  unanswered  hidden faults
-    smart-id     11/3,220 (0.3%)   66/25,952 (0.3%)           0  -
-    mobile-id       3/745 (0.4%)    40/8,032 (0.5%)           0  -
-    id-card         4/969 (0.4%)    18/3,893 (0.5%)           0  -
-    e-resident      1/115 (0.9%)       1/122 (0.8%)           0  -
-    notary         14/39 (35.9%)        0/65 (0.0%)           0  40% fail
-    all clients  33/5,088 (0.6%)  125/38,064 (0.3%)           0
-    Of 1,438 messages, the network lost 0 and repeated 0.
+    smart-id      5/2,664 (0.2%)   53/21,918 (0.2%)           0  -
+    mobile-id       0/575 (0.0%)    35/6,827 (0.5%)           0  -
+    id-card         1/772 (0.1%)    17/3,325 (0.5%)           0  -
+    e-resident       0/89 (0.0%)       0/111 (0.0%)           0  -
+    notary         14/33 (42.4%)        0/49 (0.0%)           0  40% fail
+    all clients  20/4,133 (0.5%)  105/32,230 (0.3%)           0
+    Of 1,213 messages, the network lost 0 and repeated 0.
 
     RETREATED in wave 1: every server runs 4.1.
-    - notary failed 14/39 (35.9%) of its requests on 4.2, against 0/64 (0.0%) on 4.1.
+    - notary failed 14/32 (43.8%) of its requests on 4.2, against 0/45 (0.0%) on 4.1.
 
 `run` exits with 0 if the rollout finished, 1 if it retreated, and 3 if it's stranded, which means
 that some server's confirmation of the retreat never came. Every command exits with 2 for input that
 it can't use. The same files and seed give the same run. Each second and each request is simulated:
-the examples take a blink, 1,000 servers a second or two, and 10,000 about 40 seconds.
+the examples take a blink, 1,000 servers a second or two, and 10,000 in waves of 100 about five
+minutes. So a long outage takes long to simulate: about 3 seconds for each week, with
+examples/fleet.json.
 
 ## The files
 
@@ -59,7 +61,7 @@ two decimal places.
 | | `servers` | Each has a `name`, and `traffic` in requests a minute by client kind. It can serve only the kinds that it lists, even at 0 |
 | | `policy.max_wave` | The most servers in a wave |
 | | `policy.tolerance_percent` (1) | How many points more often a kind may fail on the new release |
-| | `policy.patience_seconds` (1800) | How long a wave may wait for its evidence |
+| | `policy.patience_seconds` (1800) | How long a wave may wait for its evidence. It also limits the wait to begin wave 1, and the controller's downtime in a wave |
 | | `policy.fresh_seconds` (60) | How long a report shows that its server is alive |
 | release | `name` | The new release, which is all that the controller is told |
 | | `faults` (none) | Each hits a `percent` of one `client` kind's requests, with an `effect` of `"error"` (the default) or `"crash"`, starting `after_seconds` (0) from the install |
@@ -71,9 +73,12 @@ two decimal places.
 ## The nodes
 
 - **The controller** (src/controller.stet) sends every server an order every 5 seconds: run this
-  release, and report. It saves each report and decision, so a crash costs it only time.
+  release, and report. It begins wave 1 only once each required kind's old server has answered. It
+  saves each report and decision, so a crash costs it only time, but it retreats if it's down for
+  more than the patience in one wave.
 - **A server** (src/server.stet) ignores orders from earlier waves. It answers with running totals
-  for this wave and the release that it really runs, and saves them before it sends them.
+  for this wave and the release that it really runs, and with the kinds that have ever crashed it. It
+  saves them before it sends them.
 - **The router** (src/router.stet) steers as it was last told, and stops if it hears nothing for a
   minute.
 
@@ -89,12 +94,21 @@ repeats or delays. They're stated in src/guarantees.stet, and on World, Controll
   kind, the servers of earlier waves stand in. No wave is skipped, and no server runs ahead of its wave.
 - **Exact counts.** Each count of successes or failures on which a wave passed is exactly what its
   server had served when it made that report, less what a crash had wiped. So repeats and silence add
-  nothing. A report that the controller has already seen changes nothing, even after a crash.
+  nothing. A report that the controller has already seen changes no count, even after a crash.
 - **The comparison.** By those counts, each required kind's failures were within the tolerance,
   against enough requests on the old release. The baseline that's carried to the closing waves is
   exactly the sum of the unchanged servers' counts in the waves before.
 - **Fresh reports.** Within `fresh_seconds` before a wave passed, each upgraded server really sent a
   report that it ran the new release.
+- **Recent evidence.** The requests that a wave counted as its own were at most twice its patience,
+  plus one poll, old when it passed.
+- **Crashes.** Each report that a server makes has every crash that a request has caused on it so
+  far. Once one on the new release reaches the controller, no wave passes, and the next decision on
+  a wave is to retreat for harm. Each crash that the controller knows of was really caused by that
+  kind, on that server and on the new release.
+- **Word from an old server.** No server gets the new release before wave 1 begins. Within
+  `fresh_seconds` before it began, and again before it passed, a server of each required kind outside
+  that wave really sent a report that it ran the old release.
 - **An old server.** Until the first wave has passed, each required kind has a server that really has
   the old release. This rests on a check that each plan passes as it's made. A wave that leaves a
   required kind some old servers passes only if they really answered enough of it in that wave.
@@ -102,8 +116,8 @@ repeats or delays. They're stated in src/guarantees.stet, and on World, Controll
   crash or late message changes that. If it's stranded, each server that may have the new release is
   on the controller's list. A retreat is never undone, and no server obeys an earlier step's order.
 - **No needless wait.** Once the reports that the controller holds are enough, its next decision is
-  to pass the wave or to retreat for harm. Each poll that leaves a wave undecided uses up some of its
-  patience, and none does once that's gone.
+  to begin wave 1, to pass the wave, or to retreat for harm or for its own downtime. Each poll that
+  leaves a wave undecided uses up some of its patience, and none does once that's gone.
 
 ## Where the proofs stop
 
@@ -134,6 +148,8 @@ behind a decision has to equal them, and it checks the servers' releases each se
 policies, faults and trouble. The audit and the other tests are all that cover these:
 
 - That every run ends, that sound releases finish, and that a wave gets just its patience.
+- That the controller retreats for its downtime just when that's more than the patience, and whom it
+  blames for having no fresh report.
 - That a server which keeps crashing still retreats, and that a stranded run names no server whose
   confirmation came.
 - The choice of waves, steering, and the early retreat for harm, with its odds.

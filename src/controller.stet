@@ -11,7 +11,7 @@ import ./steering { routes }
 
 pub type Stage = rolling | finished | retreating | retreated
 
-// Each client kind and server such that the kind crashed the server on the new release.
+// Pairs of a client kind and a server that it crashed on the new release.
 pub type Crashes = Set<(Int, Int)>
 
 pub type Decision =
@@ -240,7 +240,7 @@ fn Controller.baselines_so_far(self) -> List<Tally> {
   })
 }
 
-// A report is fresh at this time just if it's fresh now with the downtime left out of its age.
+// The time at which to judge whether a report is fresh, so that its age leaves out the downtime.
 // That decides who's blamed, but never whether a wave begins or passes.
 fn Controller.time_for_blame(self, now: Int) -> Int {
   now - @downtime.during_last(@rollout.plan.fleet.policy.fresh_seconds, now)
@@ -273,6 +273,8 @@ fn Controller.judge_roll_call(edit self, now: Int) -> Decision? {
 fn Controller.review_for_blame(self, now: Int) -> Review {
   at = @time_for_blame(now)
   var review = @rollout.review(@evidence, @earlier, at)
+
+  // A kind's old server may have answered the roll call lately, though not this wave.
   absent = Set.of(@rollout.uncovered(@roll_call, at))
   review.uncovered.retain(kind => absent.has(kind))
   review

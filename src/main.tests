@@ -112,7 +112,8 @@ test "sweep counts the outcomes" with scenarios {
 // It tolerates any failure rate, and has its evidence within a second.
 const busy_json = `
   {"release": "4.1",
-    "policy": {"max_wave": 1, "tolerance_percent": 100, "patience_seconds": 60, "fresh_seconds": 20},
+    "policy": {"max_wave": 1, "tolerance_percent": 100,
+      "patience_seconds": 60, "fresh_seconds": 20},
     "clients": [{"name": "web", "evidence": 10}, {"name": "bot", "evidence": 0}],
     "servers": [
       {"name": "a", "traffic": {"web": 6000, "bot": 6000}},
