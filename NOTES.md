@@ -1,10 +1,9 @@
 # Notes
 
 ## Open questions about the spec
-- **Should an upgraded server's report from an earlier step save it from blame?** We take it that it
-  shouldn't, since only a report of this wave can pass the wave. So a server with none is said to have
-  "sent no fresh report", even if its last one is younger than `fresh_seconds`. That can only happen
-  if the patience is shorter than `fresh_seconds`.
+- **What is the last wave compared with, at the poll at which a leftover comes back?** We take it to
+  be the waves before it, as in the rest of the wait. The server that's back has seldom served
+  anything yet, so comparing with it would hide harm that's meant to come first.
 
 ## Rules that must always hold
 1. A wave advances only when every required client kind has had enough successful requests on that
@@ -21,13 +20,18 @@
 9. No server gets the new release until every required kind has had a fresh report from an old
    server that wave 1 leaves it.
 10. No wave passes on successes older than twice its patience, plus one poll.
+11. With `max_absent`, no wave takes a server that's absent when it begins.
+12. A PARTIAL run names at most `max_absent` servers. Each really runs the old release, and every
+    other the new.
+13. Going around a server never lets a wave pass on too few successes, or without a fresh report from
+    every upgraded server.
 
 ## Other rules
 - The first wave is a small set of servers that reaches every required kind. Each later one is up to
   twice the largest so far, within `max_wave`. More kinds, and then less traffic, put a server first.
 - The servers that are a required kind's last old one go in the closing waves, after all the others.
-- The waves are fixed at the start, from the traffic mixes. They don't go around a server that's
-  down.
+- Without `max_absent`, the waves are fixed at the start, from the traffic mixes. They don't go around
+  a server that's down.
 - Wave 1 neither begins nor passes unless each required kind has a fresh report from one of its
   servers outside that wave. Later waves don't need one. The controller first calls the roll, and
   wave 1's patience and evidence count from the first poll at which that holds.
@@ -56,6 +60,7 @@
 - Downtime uses up no patience. It's left out of a report's age when a server or a kind is blamed for
   having no fresh report, and is itself the reason if that leaves no other. To begin or pass a wave,
   a report has to be fresh by the clock.
+- An upgraded server's report from an earlier step doesn't save it from blame, however fresh it is.
 - A retreat takes back every wave. The controller keeps asking, but the simulation stops waiting
   after one patience, counted from the retreat or the end of the latest listed outage that has begun.
   The run is stranded only if it can then name a server whose confirmation never reached the controller.
@@ -68,3 +73,28 @@
   more it takes orders but no requests, so that it can report and retreat before it crashes again.
   Requests that a server doesn't take, or that meet a router that's down, go unanswered, and count
   as neither successes nor failures.
+
+### With `max_absent`
+- At a poll, a server is absent if the controller has no report from it, of any wave, that's fresh by
+  the clock. Otherwise it's present. It's old until a wave takes it.
+- Each wave is picked as it begins, by the rules above, as if the present old servers were the only
+  old ones. `plan` shows the waves for when nobody is absent.
+- No wave begins or passes while more than `max_absent` old servers are absent. The roll call also goes
+  on until a first wave can be picked, and a search that gives up counts as finding none. An upgraded
+  server that's absent doesn't count toward the limit, but holds the wave.
+- After wave 1, at any poll where a kind's old servers are all absent, it's compared like a kind with
+  none left. What they reported in a wave is still carried to the later ones.
+- Every poll tells the router who is absent, old or upgraded. It shares their usual traffic among each
+  kind's other servers, in proportion to their rates, or evenly if those are all 0. A kind with no
+  other server is routed as usual. This lapses as steering does. Scarcity goes by the usual rates.
+- If a wave passes and the remaining old servers are all absent, the controller waits for these
+  leftovers, and steers nothing. The wait has one patience of its own, and no limit on downtime.
+  Another wave begins at the first poll at which one is present. Harm heard of meanwhile, by a crash or
+  in the last wave's running counts, comes first, and is a retreat in that wave. If the wait runs out,
+  the run ends at that poll as PARTIAL, which `sweep` counts in the last wave that passed.
+- A wave's opening line gives no total of waves, and names the old servers that are absent. Every list
+  of servers is in the fleet's order.
+- If the roll call or a wave runs out of time while over the limit, the first reason names the absent
+  old servers. That's a roll call's only reason. Within the limit, its only reason is that no safe
+  first wave is left without them. All of the reasons leave the controller's downtime out of a
+  report's age, also in choosing what a kind is compared with.
