@@ -2,6 +2,7 @@
 // then sends each server its order. Orders are repeated at every poll, so none needs a retry.
 // It also saves each report as it comes, so a crash costs it only time.
 // It starts with a roll call, as wave 0, which has no servers and so only asks for reports.
+import ./attendance { Attendance }
 import ./downtime { Downtime }
 import ./evidence { Evidence }
 import ./fleet { poll_seconds }
@@ -30,6 +31,7 @@ pub type Controller {
   pub readonly rollout: Rollout,
   pub readonly evidence: Evidence,
   pub readonly roll_call: Evidence,  // kept, since its reports may still be fresh in wave 1
+  pub readonly attendance: Attendance = Attendance.new(),
   pub readonly stage: Stage = :rolling,
   pub readonly wave: Int = 0,
   pub readonly began_at: Int = 0,  // the poll that began this wave
@@ -62,7 +64,8 @@ pub type Controller {
   }
   claim every method { identical(@rollout, old @rollout) }
 
-  // Evidence only comes from reports.
+  // Attendance and evidence only come from reports.
+  claim every method except [receive] { identical(@attendance, old @attendance) }
   claim every method except [receive] {
     identical(@evidence, old @evidence) or @evidence.reports.is_empty()
   }
@@ -146,7 +149,12 @@ pub spec fn Controller.knows_crashes_in(self, report: Report) -> Bool {
 pub fn Controller.receive(edit self, report: Report) {
   claim if report.step == @evidence.step { @evidence.has_seen(report) }
   claim if (old @evidence).has_seen(report) {
-    identical(self, Controller { ..old self, crashes: @crashes, roll_call: @roll_call })
+    identical(self, Controller {
+      ..old self,
+      crashes: @crashes,
+      roll_call: @roll_call,
+      attendance: @attendance,
+    })
   }
 
   claim every server, held in @evidence.reports {
@@ -170,6 +178,7 @@ pub fn Controller.receive(edit self, report: Report) {
 
   @evidence.record(report)
   @roll_call.record(report)
+  @attendance.record(report)
   for crash in report.crashes {
     if crash.release == @rollout.release { @crashes.add((crash.kind, report.server)) }
   }
@@ -200,9 +209,11 @@ pub fn Controller.order_for(self, server: Int, now: Int) -> Order {
 }
 
 pub fn Controller.steering(self, now: Int) -> Steering {
-  if @stage is not :rolling { return Steering { issued_at: now, routes: Map() } }
+  fleet = @rollout.plan.fleet
+  absent = @attendance.absent(fleet.all_servers(), fleet.policy, now)
+  if @stage is not :rolling { return Steering { issued_at: now, routes: Map(), absent } }
   review = @rollout.review(@evidence, @earlier, now)
-  Steering { issued_at: now, routes: routes(@rollout, @evidence, review, now) }
+  Steering { issued_at: now, routes: routes(@rollout, @evidence, review, now), absent }
 }
 
 pub spec fn Controller.is_straggler(self, server: Int) -> Bool {

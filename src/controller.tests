@@ -112,3 +112,36 @@ test "a roll call that only wave 1 answers is called off, and no server is given
   expect controller.decide(300) is some(:called_off([0, 1])) and controller.stage == :retreated
   expect controller.releases() == ["old", "old"]
 }
+
+// Each server goes in a wave of its own, in order. A report is fresh for 20 seconds.
+fn going_around(servers: Str, max_absent: Size) -> Controller {
+  var fleet = fleet_of(servers, max_wave: 1)
+  fleet.policy.max_absent = max_absent
+  fleet.policy.fresh_seconds = 20
+  plan = Plan.of(fleet, fleet.all_servers().map(server => server + 1)) else panic("that's safe")
+  Controller.new(Rollout { plan, release: "new" })
+}
+
+// These servers answer the last poll before `now`, with enough successes.
+fn Controller.hear(edit self, servers: [Size], now: Int, failed: Size = 0) {
+  for server in servers {
+    order = @order_for(server, now - 5)
+    report = report_of(server, order.step, order.release, 10, failed)
+    @receive(Report { ..report, serial: now, asked_at: order.asked_at })
+  }
+}
+
+fn Controller.poll(edit self, answering: [Size], now: Int) -> Decision? {
+  @hear(answering, now)
+  @decide(now)
+}
+
+test "every poll tells the router who is absent, old or upgraded, even in a retreat" {
+  var controller = going_around("a a a", max_absent: 1)
+  expect controller.steering(0).absent == [0, 1, 2]
+  expect controller.poll([0, 1], 5) is not none and controller.steering(5).absent == [2]
+  expect controller.poll([1], 25) is none and controller.steering(25).absent == [0, 2]
+  expect controller.poll([2], 900) is some(:lapsed(1))
+  expect controller.steering(900).absent == [0, 1]
+  expect two_waves().steering(900).absent == []
+}

@@ -39,6 +39,13 @@ test "a bad value is refused with its place" {
   expect complaint(`1},`, `1, "patience": 4},`).contains("patience")
 }
 
+test "max_absent is optional, and a whole number from 0" {
+  expect parse(small).policy.max_absent is none
+  expect parse(small.replace(`1},`, `1, "max_absent": 0},`)).policy.max_absent == 0
+  expect complaint(`1},`, `1, "max_absent": ` + each("-1", "0.5", `"1"`) + "},")
+    .contains("policy.max_absent")
+}
+
 test "a damaged file is read or refused, with no panic" (position: u16, new_byte: u8?) {
   var source = copy small.bytes
   at = Int(position) % source.size

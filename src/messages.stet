@@ -27,8 +27,8 @@ pub data Report {
 // there are any. The rest go where they usually do.
 pub data Route { percent: Int where 0 <= it <= 50, trial: List<Int>, control: List<Int> }
 
-// From the controller to the router: all the routes, by client kind.
-pub data Steering { issued_at: Int, routes: Map<Int, Route> }
+// From the controller to the router: all the routes, by client kind, and the servers to go around.
+pub data Steering { issued_at: Int, routes: Map<Int, Route>, absent: List<Int> = [] }
 
 pub type Message = order(server: Int, Order) | report(Report) | steering(Steering)
 

@@ -1,0 +1,36 @@
+// When the controller last knew each server to be alive, from its reports of any step.
+import ./fleet { Policy }
+import ./messages { Report }
+
+pub type Attendance { pub readonly asked_at: Map<Int, Int> }
+
+pub fn Attendance.new() -> Attendance {
+  claim result.asked_at.is_empty()
+
+  Attendance { asked_at: Map() }
+}
+
+pub fn Attendance.record(edit self, report: Report) {
+  claim @asked_at.get(report.server)
+    == max(report.asked_at, (old @asked_at).get(report.server) else report.asked_at)
+  claim every other: Int {
+    other == report.server or @asked_at.get(other) == (old @asked_at).get(other)
+  }
+
+  edit latest = @asked_at.get_or_insert(report.server, report.asked_at)
+  latest = max(latest, report.asked_at)
+}
+
+// Without `max_absent`, nobody counts as absent.
+pub spec fn Attendance.lacks(self, server: Int, policy: Policy, now: Int) -> Bool {
+  policy.max_absent is not none
+    and not (@asked_at.get(server) is some(asked_at) and now - asked_at <= policy.fresh_seconds)
+}
+
+pub fn Attendance.absent(self, servers: [Int], policy: Policy, now: Int) -> List<Int> {
+  claim result == servers.filter(server => @lacks(server, policy, now))
+
+  if policy.max_absent is none { return [] }
+  since = now - policy.fresh_seconds
+  servers.filter(server => not (@asked_at.get(server) is some(asked_at) and asked_at >= since))
+}
