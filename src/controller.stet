@@ -25,7 +25,13 @@ pub type Decision =
   | restored
 
 // When a wave began and passed, and on what.
-pub data Passing { began_at: Int, at: Int, evidence: Evidence, earlier: List<Tally> }
+pub data Passing {
+  began_at: Int,
+  at: Int,
+  evidence: Evidence,
+  earlier: List<Tally>,
+  absent: List<Int>,
+}
 
 pub type Controller {
   pub readonly rollout: Rollout,
@@ -50,7 +56,7 @@ pub type Controller {
   claim @past.size == if @stage is :finished { @wave } else { max(@wave - 1, 0) }
   claim every at, passing in @past {
     passing.evidence.step == at + 1
-      and @rollout.is_earned(passing.evidence, passing.earlier, passing.at)
+      and @rollout.is_earned(passing.evidence, passing.earlier, passing.absent, passing.at)
       and is_carried_from(passing.earlier, @past[..at], @rollout)
   }
 
@@ -208,11 +214,23 @@ pub fn Controller.order_for(self, server: Int, now: Int) -> Order {
   }
 }
 
+pub spec fn Controller.missing(self, now: Int) -> List<Int> {
+  @rollout.plan.left_after(@wave)
+    .filter(at => @attendance.lacks(at, @rollout.plan.fleet.policy, now))
+}
+
+// The old servers that are absent.
+fn Controller.absent(self, now: Int) -> List<Int> {
+  claim result == @missing(now)
+
+  @attendance.absent(@rollout.plan.old_servers(@wave), @rollout.plan.fleet.policy, now)
+}
+
 pub fn Controller.steering(self, now: Int) -> Steering {
   fleet = @rollout.plan.fleet
   absent = @attendance.absent(fleet.all_servers(), fleet.policy, now)
   if @stage is not :rolling { return Steering { issued_at: now, routes: Map(), absent } }
-  review = @rollout.review(@evidence, @earlier, now)
+  review = @rollout.review(@evidence, @earlier, @absent(now), now)
   Steering { issued_at: now, routes: routes(@rollout, @evidence, review, now), absent }
 }
 
@@ -283,11 +301,11 @@ fn Controller.judge_roll_call(edit self, now: Int) -> Decision? {
 // What can fairly be blamed for a wave that's out of time.
 fn Controller.review_for_blame(self, now: Int) -> Review {
   at = @time_for_blame(now)
-  var review = @rollout.review(@evidence, @earlier, at)
+  var review = @rollout.review(@evidence, @earlier, @absent(at), at)
 
   // A kind's old server may have answered the roll call lately, though not this wave.
-  absent = Set.of(@rollout.uncovered(@roll_call, at))
-  review.uncovered.retain(kind => absent.has(kind))
+  unanswered = Set.of(@rollout.uncovered(@roll_call, at))
+  review.uncovered.retain(kind => unanswered.has(kind))
   review
 }
 
@@ -300,15 +318,22 @@ fn Controller.judge_wave(edit self, now: Int) -> Decision? {
   require @stage is :rolling, @wave >= 1
 
   wave = @wave
-  review = @rollout.review(@evidence, @earlier, now)
+  absent = @absent(now)
+  review = @rollout.review(@evidence, @earlier, absent, now)
   is_harmed = not @crashes.is_empty() or review.shows_harm()
   is_lapsed = @was_down_too_long(now)
   may_go_on = not is_harmed and not is_lapsed
   if may_go_on and review.passes() {
     baselines = @baselines_so_far()
-    @past = proof_only(
-      @past + [Passing { began_at: @began_at, at: now, evidence: @evidence, earlier: @earlier }]
-    )
+    spec passing = Passing {
+      began_at: @began_at,
+      at: now,
+      evidence: @evidence,
+      earlier: @earlier,
+      absent,
+    }
+
+    @past = proof_only(@past + [passing])
     @earlier = baselines
     if wave == @rollout.plan.last_wave() {
       @stage = :finished
@@ -349,7 +374,7 @@ pub fn Controller.decide(edit self, now: Int) -> Decision? {
   // A wave advances, or ends the rollout, only if it has earned that. No wave is skipped.
   claim @wave == old @wave or @wave == old @wave + 1
   claim if old @wave >= 1 and @has_advanced_from(old self) {
-    @rollout.is_earned(old @evidence, old @earlier, now)
+    @rollout.is_earned(old @evidence, old @earlier, (old self).missing(now), now)
   }
 
   // Wave 1 begins at the first poll at which each required kind has an old server's fresh report.
@@ -366,7 +391,7 @@ pub fn Controller.decide(edit self, now: Int) -> Decision? {
   // or the controller was down too long.
   claim if old @wave >= 1
       and old @stage is :rolling
-      and @rollout.is_earned(old @evidence, old @earlier, now) {
+      and @rollout.is_earned(old @evidence, old @earlier, (old self).missing(now), now) {
     result is some(:passed(_, _) | :harmed(_, _, _))
       or (result is some(:lapsed(_)) and (old self).was_down_too_long(now))
   }
@@ -382,6 +407,7 @@ pub fn Controller.decide(edit self, now: Int) -> Decision? {
           at: now,
           evidence: old @evidence,
           earlier: old @earlier,
+          absent: (old self).missing(now),
         },
       ],
     )

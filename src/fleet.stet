@@ -47,6 +47,9 @@ fn is_name(text: Str) -> Bool {
   not text.is_empty() and text.char_list().all(c => not c.is_space() and not c.is_unsafe_to_print())
 }
 
+// Whether more old servers are absent than the waves may go around.
+pub fn Policy.is_over_limit(self, absent: [Int]) -> Bool { absent.size > (@max_absent else 0) }
+
 pub fn Kind.is_required(self) -> Bool { @evidence > 0 }
 
 pub fn Host.serves(self, kind: Int) -> Bool { @traffic.has(kind) }

@@ -1,4 +1,5 @@
-// Decides whether the evidence lets a wave pass.
+// Decides whether the evidence lets a wave pass. Here, `absent` lists just the old servers that
+// are.
 import ./comparison { is_clearly_worse, is_tolerable, is_within }
 import ./evidence { Evidence }
 import ./fleet { Kind, Percent }
@@ -25,6 +26,8 @@ pub data Review {
   unconfirmed: List<Int>,    // the servers that haven't lately said that they run the release
   not_installed: List<Int>,  // those of them that last said that they run another
   uncovered: List<Int>,      // in wave 1, the required kinds with no fresh word from an old server
+  absent: List<Int> = [],
+  is_over_limit: Bool = false,
 }
 
 // What a rollout is to do.
@@ -68,6 +71,11 @@ pub spec fn Rollout.old_failures(self, evidence: Evidence, kind: Int) -> Int {
     .sum(at => evidence.failures(at, kind, @plan.fleet.release))
 }
 
+// Whether the kind is compared with its unchanged servers, and not with the waves before.
+pub spec fn Rollout.has_control(self, kind: Int, wave: Int, absent: [Int]) -> Bool {
+  any server in @plan.serving_after(kind, wave) { wave <= 1 or not absent.has(server) }
+}
+
 // Rule 5: there are enough old requests to compare with, and the new release does about as well.
 pub spec fn Rollout.compares_well(
   self,
@@ -75,12 +83,13 @@ pub spec fn Rollout.compares_well(
   kind: Int,
   needed: Int,
   earlier: Tally,
+  absent: [Int],
 ) -> Bool {
   new_servers = @plan.serving_up_to(kind, evidence.step)
   failed = new_servers.sum(at => evidence.failures(at, kind, @release))
   total = failed + new_servers.sum(at => evidence.successes(at, kind, @release))
 
-  has_old = @plan.serving_after(kind, evidence.step).size > 0
+  has_old = @has_control(kind, evidence.step, absent)
   old_failed = if has_old { @old_failures(evidence, kind) } else { earlier.failed }
   old_succeeded = if has_old { @old_successes(evidence, kind) } else { earlier.succeeded }
   old_total = old_failed + old_succeeded
@@ -88,22 +97,36 @@ pub spec fn Rollout.compares_well(
     and is_tolerable(@plan.fleet.policy.tolerance_percent, failed, total, old_failed, old_total)
 }
 
-pub spec fn Rollout.is_satisfied(self, evidence: Evidence, kind: Int, earlier: Tally) -> Bool {
+pub spec fn Rollout.is_satisfied(
+  self,
+  evidence: Evidence,
+  kind: Int,
+  earlier: Tally,
+  absent: [Int],
+) -> Bool {
   client = @plan.fleet.kinds.get(kind) else return false
   needed = Int(client.evidence)
   needed == 0
-    or (@has_enough(evidence, kind, needed) and @compares_well(evidence, kind, needed, earlier))
+    or (@has_enough(evidence, kind, needed)
+      and @compares_well(evidence, kind, needed, earlier, absent))
 }
 
 // All that has to be true for a wave to advance.
-pub spec fn Rollout.is_earned(self, evidence: Evidence, earlier: [Tally], now: Int) -> Bool {
+pub spec fn Rollout.is_earned(
+  self,
+  evidence: Evidence,
+  earlier: [Tally],
+  absent: [Int],
+  now: Int,
+) -> Bool {
   (every kind in 0..@plan.fleet.kinds.size {
-    earlier.get(kind) is some(baseline) and @is_satisfied(evidence, kind, baseline)
+    earlier.get(kind) is some(baseline) and @is_satisfied(evidence, kind, baseline, absent)
   })
     and (every server, wave in @plan.wave_of {
       wave > evidence.step or @is_heard(evidence, server, now)
     })
     and (evidence.step != 1 or @is_all_covered(evidence, now))
+    and absent.size <= (@plan.fleet.policy.max_absent else 0)
 }
 
 fn standing(
@@ -121,10 +144,10 @@ fn standing(
 }
 
 // `earlier` is how the old release did in the waves before. It's only used once a kind has no old
-// server, because trouble that's outside the release comes and goes.
-fn Rollout.finding(self, evidence: Evidence, kind: Int, earlier: Tally) -> Finding {
-  claim if result.standing is :passed { @is_satisfied(evidence, kind, earlier) }
-  claim if @is_satisfied(evidence, kind, earlier) {
+// server that's present, because trouble that's outside the release comes and goes.
+fn Rollout.finding(self, evidence: Evidence, kind: Int, earlier: Tally, absent: [Int]) -> Finding {
+  claim if result.standing is :passed { @is_satisfied(evidence, kind, earlier, absent) }
+  claim if @is_satisfied(evidence, kind, earlier, absent) {
     result.standing is :passed
       or (result.standing is :worse and @plan.fleet.kinds[kind].evidence == 0)
   }
@@ -134,7 +157,7 @@ fn Rollout.finding(self, evidence: Evidence, kind: Int, earlier: Tally) -> Findi
   successes = evidence.tally(@plan.witnesses(kind, wave), kind, @release).succeeded
   trial = evidence.tally(@plan.upgraded(kind, wave), kind, @release)
   unchanged = @plan.unchanged(kind, wave)
-  baseline = if unchanged.is_empty() {
+  baseline = if unchanged.all(server => wave > 1 and absent.has(server)) {
     earlier
   } else {
     evidence.tally(unchanged, kind, fleet.release)
@@ -166,9 +189,15 @@ pub fn Rollout.uncovered(self, evidence: Evidence, now: Int) -> List<Int> {
 }
 
 // Reviews the wave that the evidence is for.
-pub fn Rollout.review(self, evidence: Evidence, earlier: [Tally], now: Int) -> Review {
-  claim if result.passes() { @is_earned(evidence, earlier, now) }
-  claim if @is_earned(evidence, earlier, now) { result.passes() or result.shows_harm() }
+pub fn Rollout.review(
+  self,
+  evidence: Evidence,
+  earlier: [Tally],
+  absent: [Int],
+  now: Int,
+) -> Review {
+  claim if result.passes() { @is_earned(evidence, earlier, absent, now) }
+  claim if @is_earned(evidence, earlier, absent, now) { result.passes() or result.shows_harm() }
 
   fleet = @plan.fleet
   since = now - fleet.policy.fresh_seconds
@@ -177,18 +206,24 @@ pub fn Rollout.review(self, evidence: Evidence, earlier: [Tally], now: Int) -> R
   })
 
   Review {
-    findings: List.filled_by(fleet.kinds.size, kind => @finding(evidence, kind, earlier[kind])),
+    findings: List.filled_by(
+      fleet.kinds.size,
+      kind => @finding(evidence, kind, earlier[kind], absent),
+    ),
     unconfirmed,
     not_installed: unconfirmed.filter(server => {
       evidence.reports.get(server) is some(report) and report.release != @release
     }),
     uncovered: if evidence.step == 1 { @uncovered(evidence, now) } else { [] },
+    absent,
+    is_over_limit: fleet.policy.is_over_limit(absent),
   }
 }
 
 pub fn Review.passes(self) -> Bool {
   @unconfirmed.is_empty()
     and @uncovered.is_empty()
+    and not @is_over_limit
     and @findings.all(finding => finding.standing is :passed)
 }
 

@@ -1,12 +1,20 @@
 import ./messages { Report }
 import ./samples { fleet_of, report_of }
 
-// Server 0 is in wave 1, servers 1 and 2 are in wave 2, and server 3 is in wave 3.
-fn review_of(reports: [Report], now: Int = 0, earlier: Tally = Tally {}) -> Review {
-  plan = Plan.of(fleet_of("ab a a ab"), [1, 2, 2, 3]) else panic("that's safe")
+// Server 0 is in wave 1, servers 1 and 2 are in wave 2, and server 3 is in wave 3. One may be
+// absent.
+fn review_of(
+  reports: [Report],
+  now: Int = 0,
+  earlier: Tally = Tally {},
+  absent: [Int] = [],
+) -> Review {
+  var fleet = fleet_of("ab a a ab")
+  fleet.policy.max_absent = 1
+  plan = Plan.of(fleet, [1, 2, 2, 3]) else panic("that's safe")
   var evidence = Evidence.new(reports[0].step)
   for report in reports { evidence.record(report) }
-  Rollout { plan, release: "new" }.review(evidence, [earlier, earlier], now)
+  Rollout { plan, release: "new" }.review(evidence, [earlier, earlier], absent, now)
 }
 
 fn Review.standings(self) -> List<Standing> { @findings.map(finding => finding.standing) }
@@ -54,4 +62,21 @@ test "with no old server left, the last wave is compared with the earlier baseli
   reports = List.filled_by(4, server => report_of(server, 3, "new", 90, 10))
   expect review_of(reports, earlier: Tally { succeeded: 900, failed: 100 }).passes()
   expect review_of(reports, earlier: Tally { succeeded: 1000 }).shows_harm()
+}
+
+test "a wave passes with as many absent old servers as the limit, and no more" {
+  reports = [report_of(0, 1, "new", 10), report_of(3, 1, "old", 10)]
+  expect review_of(reports, absent: [1]).passes()
+  expect not review_of(reports, absent: [1, 2]).passes()
+}
+
+test "after wave 1, a kind whose old servers are all absent is compared with the earlier baseline" {
+  reports = List.filled_by(3, server => report_of(server, 2, "new", 90, 10))
+  alike = Tally { succeeded: 900, failed: 100 }
+  expect review_of(reports, earlier: alike).standings() == [:no_baseline, :no_baseline]
+  expect review_of(reports, earlier: alike, absent: [3]).passes()
+  expect review_of(reports, earlier: Tally { succeeded: 1000 }, absent: [3]).shows_harm()
+
+  first = [report_of(0, 1, "new", 10), report_of(3, 1, "old", 12)]
+  expect review_of(first, earlier: alike, absent: [3]).findings[1].baseline.total() == 12
 }

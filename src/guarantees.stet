@@ -63,7 +63,7 @@ proof fn was_satisfied(world: World, wave: Int, kind: Int) {
   spec passing = world.controller.past[wave - 1]
   claim passing.evidence.step == wave
   claim passing.earlier.get(kind) is some(earlier)
-    and rollout.is_satisfied(passing.evidence, kind, earlier)
+    and rollout.is_satisfied(passing.evidence, kind, earlier, passing.absent)
 }
 
 // Rule 1: a wave that passed had enough successes that its witnesses really served, in that wave
@@ -118,7 +118,8 @@ pub proof fn keeps_an_old_server(world: World, kind: Int) {
   }
 }
 
-// But a wave that leaves a kind some old servers doesn't pass unless they really answered it.
+// But a wave that leaves a kind some old servers doesn't pass unless they really answered it, or
+// it's after wave 1 and they're all absent.
 pub proof fn old_servers_answered(world: World, wave: Int, kind: Int) {
   spec plan = world.controller.rollout.plan
   spec release = plan.fleet.release
@@ -128,7 +129,10 @@ pub proof fn old_servers_answered(world: World, wave: Int, kind: Int) {
   spec unchanged = plan.serving_after(kind, wave)
   spec answered = real_successes(world, unchanged, wave, release, kind)
     + real_failures(world, unchanged, wave, release, kind)
-  claim unchanged.size == 0 or answered >= plan.fleet.kinds[kind].evidence
+  spec absent = world.controller.past[wave - 1].absent
+  claim answered >= plan.fleet.kinds[kind].evidence
+    or every server in unchanged { wave > 1 and absent.has(server) }
+  claim absent.size <= (plan.fleet.policy.max_absent else 0)
 
   was_satisfied(world, wave, kind)
   totals_are_real(world, unchanged, wave, release, kind)

@@ -47,6 +47,17 @@ pub fn Plan.members(self, wave: Int) -> List<Int> {
 // Whether this server has been told to run the new release, once `wave` has begun.
 pub fn Plan.is_upgraded(self, server: Int, wave: Int) -> Bool { @wave_of[server] <= wave }
 
+pub spec fn Plan.left_after(self, wave: Int) -> List<Int> {
+  range_list(0, @wave_of.size).filter(at => @wave_of.get(at) is some(its) and its > wave)
+}
+
+// The servers that neither this wave nor an earlier one takes.
+pub fn Plan.old_servers(self, wave: Int) -> List<Int> {
+  claim result == @left_after(wave)
+
+  @fleet.all_servers().filter(server => not @is_upgraded(server, wave))
+}
+
 pub spec fn Plan.serving_in(self, kind: Int, wave: Int) -> List<Int> {
   @fleet.serving(kind).filter(at => @wave_of.get(at) is some(its) and its == wave)
 }

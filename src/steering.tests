@@ -8,7 +8,7 @@ fn routes_after(reports: [Report], needed: u32, now: Int = 0) -> Map<Int, Route>
   fleet.kinds[1].evidence = needed
   for report in reports { evidence.record(report) }
   rollout = Rollout { plan: Plan.of(fleet, [1, 2]) else panic("that's safe"), release: "new" }
-  routes(rollout, evidence, rollout.review(evidence, [Tally {}, Tally {}], now), now)
+  routes(rollout, evidence, rollout.review(evidence, [Tally {}, Tally {}], [], now), now)
 }
 
 fn both_report(succeeded: Size) -> List<Report> {

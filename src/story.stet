@@ -126,9 +126,17 @@ fn missing_old_servers(fleet: Fleet, kinds: [Int]) -> List<Text> {
   kinds.map(kind => "{fleet.kinds[kind].name} has no old server with a fresh report.")
 }
 
+fn too_many_absent(fleet: Fleet, absent: [Int]) -> Text {
+  "Too many servers are absent: {server_names(fleet, absent)}."
+}
+
 // What a wave was still waiting for when it ran out of time.
 fn holdups(rollout: Rollout, review: Review) -> List<Text> {
   var lines = missing_old_servers(rollout.plan.fleet, review.uncovered)
+  if review.is_over_limit {
+    lines.insert(0, too_many_absent(rollout.plan.fleet, review.absent))
+  }
+
   for kind, finding in review.findings {
     if objection(rollout, kind, finding) is some(line) { lines.push(line) }
   }

@@ -1,5 +1,5 @@
 // What the operator is told at the end of a run.
-import ./fleet { parse }
+import ./fleet { Policy, parse }
 import ./planner { make_plan }
 import ./release { Release }
 import ./samples { fleet_of }
@@ -137,4 +137,31 @@ test "if reports are stale only from the controller's downtime, that's the reaso
   outages = `[{"node": "controller", "at_second": ` + "{at_second}" + `, "seconds": 10}]`
   expect ending(story_of(fleet, [], outages))
     == ["RETREATED in wave 1: every server runs old.", downtime_reason]
+}
+
+// Its servers are a, b, c and d, which go in that order. A wave takes 10 seconds.
+fn four_servers(max_absent: Size) -> Fleet {
+  var fleet = fleet_of("A A A A", max_wave: 1)
+  for at, name in ["a", "b", "c", "d"] { fleet.hosts[at].name = name }
+  fleet.policy = Policy { max_wave: 1, patience_seconds: 60, fresh_seconds: 20, max_absent }
+  fleet
+}
+
+test "a wave that runs out of time over the limit first names the old servers that are absent" {
+  outages = `
+    [{"node": "d", "at_second": 3}, {"node": "c", "at_second": 3},
+      {"node": "a", "at_second": 18, "seconds": 70}]
+    `
+  expect ending(story_of(four_servers(max_absent: 1), [], outages)) == [
+    "RETREATED in wave 2: every server runs old.",
+    "- Too many servers are absent: c, d.",
+    "- a sent no fresh report.",
+  ]
+}
+
+test "the controller's downtime doesn't get a server named as absent" {
+  outages =
+    `[{"node": "d", "at_second": 3}, {"node": "controller", "at_second": 73, "seconds": 30}]`
+  expect ending(story_of(four_servers(max_absent: 0), [], outages))[1..]
+    == ["- Too many servers are absent: d."]
 }
