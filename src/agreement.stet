@@ -39,6 +39,7 @@ pub spec fn follows(server: Server, at: Int, controller: Controller, now: Int) -
 }
 
 // Once the rollout has ended, the server has its final release, and no late order can change that.
+// During the wait for the leftovers, it's ready for such an ending.
 pub spec fn is_settled(server: Server, wave: Int, controller: Controller) -> Bool {
   rollout = controller.rollout
   is_current = server.saved.step == controller.evidence.step
@@ -46,6 +47,8 @@ pub spec fn is_settled(server: Server, wave: Int, controller: Controller) -> Boo
     :finished => server.saved.release == rollout.release and is_current and wave <= controller.wave
     :retreated =>
       server.saved.release == rollout.plan.fleet.release and (is_current or wave > controller.wave)
+    :waiting | :partial =>
+      wave > controller.wave or (server.saved.release == rollout.release and is_current)
     :rolling | :retreating => true
   }
 }

@@ -212,8 +212,8 @@ fn or_downtime(reasons: [Text]) -> List<Text> {
 }
 
 fn Auditor.check_roll_call(edit self, decision: Decision, now: Int) {
-  expect @wave == 0 and (decision is :began) == @has_old_servers(now)
-  if decision is :began {
+  expect @wave == 0 and (decision is :began(_, _)) == @has_old_servers(now)
+  if decision is :began(_, _) {
     @begin_wave()
   } else {
     expect @waited >= @fleet.policy.patience_seconds
@@ -235,7 +235,7 @@ fn Auditor.check_lapse(edit self, wave: Int) {
 
 fn Auditor.check_decision(edit self, decision: Decision, world: World, now: Int) {
   expect @is_rolling == (decision is not :restored)
-  if decision is :began | :called_off(_) { @check_roll_call(decision, now) }
+  if decision is :began(_, _) | :called_off(_) { @check_roll_call(decision, now) }
   if decision is :lapsed(lapsed) { @check_lapse(lapsed) }
   :passed(wave, review) | :harmed(wave, review, _) | :timed_out(wave, review) = decision else return
   expect wave == @wave

@@ -10,19 +10,26 @@ import ./gate { Review, Rollout }
 import ./messages { Crash, Order, Report, Steering, Tally }
 import ./steering { routes }
 
-pub type Stage = rolling | finished | retreating | retreated
+pub type Stage =
+  | rolling
+  | waiting  // the wave has passed, and the remaining old servers are all absent
+  | finished
+  | partial  // that wait ran out
+  | retreating
+  | retreated
 
 // Pairs of a client kind and a server that it crashed on the new release.
 pub type Crashes = Set<(Int, Int)>
 
 pub type Decision =
-  | began                             // starts wave 1
-  | called_off(uncovered: List<Int>)  // ends before wave 1, because the roll call is out of time
+  | began(wave: Int, absent: List<Int>)  // starts a wave, after the roll call or a wait
+  | called_off(uncovered: List<Int>)     // ends before wave 1, because the roll call is out of time
   | passed(wave: Int, Review)
   | harmed(wave: Int, Review, Crashes)  // retreats, for a crash or a kind that clearly fails more
   | timed_out(wave: Int, Review)  // retreats, because the evidence didn't come
   | lapsed(wave: Int)  // retreats, because it was down too long to trust the evidence
   | restored
+  | stopped_waiting  // ends with the absent servers left on the old release
 
 // When a wave began and passed, and on what.
 pub data Passing {
@@ -43,6 +50,7 @@ pub type Controller {
   pub readonly began_at: Int = 0,  // the poll that began this wave
   pub readonly waited: Int = 0,  // seconds in this wave by the next poll, less its own downtime
   pub readonly earlier: List<Tally>,  // each kind on the old release, in the waves that passed
+  earlier_at_last_pass: List<Tally>,  // the same, without the last of those waves
   pub readonly crashes: Crashes = Set(),
   pub readonly opening: ProofOnly<Evidence>,  // the reports on which wave 1 began
   pub readonly past: ProofOnly<List<Passing>> = proof_only([]),
@@ -53,7 +61,11 @@ pub type Controller {
   claim @wave >= 0 and @roll_call.step == 0
 
   // Each wave that has passed earned it, with the baseline carried from the waves before it.
-  claim @past.size == if @stage is :finished { @wave } else { max(@wave - 1, 0) }
+  claim match @stage {
+    :rolling => @past.size == max(@wave - 1, 0)
+    :waiting | :finished | :partial => @past.size == @wave and @wave >= 1
+    :retreating | :retreated => @wave - 1 <= @past.size <= @wave
+  }
   claim every at, passing in @past {
     passing.evidence.step == at + 1
       and @rollout.is_earned(passing.evidence, passing.earlier, passing.absent, passing.at)
@@ -65,7 +77,7 @@ pub type Controller {
   claim every method except [decide, judge_wave] { identical(@past, old @past) }
 
   // Only a decision moves the rollout on, and nothing changes what it's for.
-  claim every method except [decide, judge_roll_call, judge_wave] {
+  claim every method except [decide, judge_roll_call, judge_wave, judge_wait, begin_wave, retreat] {
     @wave == old @wave and @stage == old @stage
   }
   claim every method { identical(@rollout, old @rollout) }
@@ -101,9 +113,14 @@ pub type Controller {
     passing.at - passing.began_at <= 2 * @rollout.plan.fleet.policy.patience_seconds + 5
   }
 
-  // A retreat is final, and so is a finish.
+  // Rule 12: it leaves behind no more servers than the limit.
+  claim if @stage is :waiting | :partial {
+    1 <= @rollout.plan.left_after(@wave).size <= (@rollout.plan.fleet.policy.max_absent else 0)
+  }
+
+  // A retreat is final, and so is an ending.
   claim every method {
-    if old @stage is not :rolling {
+    if old @stage is not :rolling | :waiting {
       @wave == old @wave
         and (@stage == old @stage or (old @stage is :retreating and @stage is :retreated))
     }
@@ -126,6 +143,7 @@ pub fn Controller.new(rollout: Rollout) -> Controller {
     evidence: Evidence.new(0),
     roll_call: Evidence.new(0),
     earlier,
+    earlier_at_last_pass: earlier,
     opening: proof_only(Evidence.new(0)),
   }
 }
@@ -137,7 +155,7 @@ pub spec fn Controller.start_of(self, wave: Int) -> Int {
 
 pub fn Controller.has_turned_back(self) -> Bool { @stage is :retreating | :retreated }
 
-pub fn Controller.has_ended(self) -> Bool { @stage is :finished | :retreated }
+pub fn Controller.has_ended(self) -> Bool { @stage is :finished | :partial | :retreated }
 
 // The wave that the operator is told of, for whom the roll call is part of wave 1.
 pub fn Controller.shown_wave(self) -> Int { max(@wave, 1) }
@@ -199,7 +217,7 @@ pub spec fn Controller.release_for(self, server: Int, step: Int) -> Text {
 pub fn Controller.order_for(self, server: Int, now: Int) -> Order {
   claim result.step == @evidence.step and result.asked_at == now
   claim result.release
-    == if @stage is :rolling | :finished and @rollout.plan.wave_of[server] <= @wave {
+    == if @stage is not :retreating | :retreated and @rollout.plan.wave_of[server] <= @wave {
       @rollout.release
     } else {
       @rollout.plan.fleet.release
@@ -275,16 +293,28 @@ fn Controller.time_for_blame(self, now: Int) -> Int {
   now - @downtime.during_last(@rollout.plan.fleet.policy.fresh_seconds, now)
 }
 
+fn Controller.begin_wave(edit self, now: Int) {
+  @opening = proof_only(if @wave == 0 { @evidence } else { @opening })
+  @stage = :rolling
+  @wave += 1
+  @began_at = now
+  @waited = poll_seconds  // this poll sends the wave its first orders
+  @evidence = Evidence.new(@wave)
+}
+
+fn Controller.retreat(edit self) {
+  require @stage is :rolling | :waiting
+
+  @stage = :retreating
+  @evidence = Evidence.new(@wave + 1)
+}
+
 fn Controller.judge_roll_call(edit self, now: Int) -> Decision? {
   require @stage is :rolling, @wave == 0
 
   if @rollout.uncovered(@evidence, now).is_empty() {
-    @opening = proof_only(@evidence)
-    @wave = 1
-    @began_at = now
-    @waited = poll_seconds  // this poll sends the wave its first orders
-    @evidence = Evidence.new(1)
-    return :began
+    @begin_wave(now)
+    return :began(1, @absent(now))
   }
 
   if @waited < @rollout.plan.fleet.policy.patience_seconds {
@@ -334,16 +364,11 @@ fn Controller.judge_wave(edit self, now: Int) -> Decision? {
     }
 
     @past = proof_only(@past + [passing])
-    @earlier = baselines
-    if wave == @rollout.plan.last_wave() {
-      @stage = :finished
-    } else {
-      @wave += 1
-      @began_at = now
-      @waited = poll_seconds  // this poll sends the new wave its first orders
-      @evidence = Evidence.new(@wave)
-    }
-
+    @earlier_at_last_pass = replace(edit @earlier, baselines)
+    left = @rollout.plan.old_servers(wave)
+    @stage = if left.is_empty() { :finished } else { :waiting }
+    @waited = poll_seconds
+    if absent.size < left.size { @begin_wave(now) }
     return :passed(wave, review)
   }
 
@@ -360,13 +385,39 @@ fn Controller.judge_wave(edit self, now: Int) -> Decision? {
     :timed_out(wave, @review_for_blame(now))
   }
 
-  @stage = :retreating
-  @evidence = Evidence.new(wave + 1)
+  @retreat()
   decision
 }
 
+fn Controller.judge_wait(edit self, now: Int) -> Decision? {
+  require @stage is :waiting
+
+  // A leftover that's just back has nothing to compare with, and mustn't hide the last wave's harm.
+  leftovers = @rollout.plan.old_servers(@wave)
+  review = @rollout.review(@evidence, @earlier_at_last_pass, leftovers, now)
+  if not @crashes.is_empty() or review.shows_harm() {
+    @retreat()
+    return :harmed(@wave, review, @crashes)
+  }
+
+  if @absent(now).size < leftovers.size {
+    @begin_wave(now)
+    return :began(@wave, @absent(now))
+  }
+
+  if @waited < @rollout.plan.fleet.policy.patience_seconds {
+    @waited += poll_seconds
+    return none
+  }
+
+  @stage = :partial
+  :stopped_waiting
+}
+
+// Whether a wave that was under way has been left behind, other than by a retreat.
 pub spec fn Controller.has_advanced_from(self, before: Controller) -> Bool {
-  @wave != before.wave or (@stage is :finished and before.stage is not :finished)
+  before.stage is not :waiting | :finished | :partial
+    and (@wave != before.wave or @stage is :waiting | :finished | :partial)
 }
 
 // Call this at each poll, before sending the orders.
@@ -383,7 +434,7 @@ pub fn Controller.decide(edit self, now: Int) -> Decision? {
   }
 
   // It retreats as soon as it has heard of a crash, and names each one.
-  claim if old @wave >= 1 and old @stage is :rolling and not @crashes.is_empty() {
+  claim if old @wave >= 1 and old @stage is :rolling | :waiting and not @crashes.is_empty() {
     @stage is :retreating and result is some(:harmed(_, _, named)) and identical(named, @crashes)
   }
 
@@ -429,7 +480,7 @@ pub fn Controller.decide(edit self, now: Int) -> Decision? {
   }
 
   // A wave can't wait for ever: each poll that decides nothing uses up some of its patience.
-  claim if old @stage is :rolling and result is none {
+  claim if old @stage is :rolling | :waiting and result is none {
     old @waited < @rollout.plan.fleet.policy.patience_seconds and @waited > old @waited
   }
 
@@ -438,6 +489,7 @@ pub fn Controller.decide(edit self, now: Int) -> Decision? {
     return if @wave == 0 { @judge_roll_call(now) } else { @judge_wave(now) }
   }
 
+  if @stage is :waiting { return @judge_wait(now) }
   if @stage is :retreating and @stragglers().is_empty() {
     @stage = :retreated
     return :restored

@@ -11,7 +11,7 @@ fn at_roll_call() -> Controller {
 fn two_waves() -> Controller {
   var controller = at_roll_call()
   controller.receive(report_of(1, 0, "old", 0))
-  expect controller.decide(0) is some(:began)
+  expect controller.decide(0) is some(:began(1, []))
   controller
 }
 
@@ -74,7 +74,7 @@ test "downtime in the roll call has no limit, and doesn't count against wave 1" 
   var controller = at_roll_call()
   expect controller.decide(0) is none and controller.decide(9000) is none
   controller.receive(Report { ..report_of(1, 0, "old", 0), asked_at: 9000 })
-  expect controller.decide(9005) is some(:began) and controller.decide(9310) is none
+  expect controller.decide(9005) is some(:began(1, [])) and controller.decide(9310) is none
 }
 
 test "a retreat outlasts good news, and ends when the servers confirm it" {
@@ -144,4 +144,44 @@ test "every poll tells the router who is absent, old or upgraded, even in a retr
   expect controller.poll([2], 900) is some(:lapsed(1))
   expect controller.steering(900).absent == [0, 1]
   expect two_waves().steering(900).absent == []
+}
+
+// Wave 2 passed at second 25, and server 2 has never answered.
+fn waiting_for_last() -> Controller {
+  var controller = going_around("a a a", max_absent: 1)
+  expect controller.poll([0, 1], 5) is some(:began(1, [2]))
+  expect controller.poll([0, 1], 15) is some(:passed(1, _))
+  expect controller.poll([0, 1], 25) is some(:passed(2, _)) and controller.stage == :waiting
+  controller
+}
+
+test "the wait for the leftovers has one patience, which downtime neither uses up nor ends" {
+  var controller = waiting_for_last()
+  for now in 9030..9325 by 5 { expect controller.decide(now) is none }
+  expect controller.decide(9325) is some(:stopped_waiting) and controller.stage == :partial
+  expect controller.poll([0, 1, 2], 9330) is none and controller.order_for(2, 9330).release == "old"
+}
+
+test "a leftover that comes back gets a wave, even at the wait's last poll" {
+  var controller = waiting_for_last()
+  for now in 30..325 by 5 { expect controller.decide(now) is none }
+  expect controller.poll([2], 325) is some(:began(3, []))
+  expect controller.poll([0, 1, 2], 335) is some(:passed(3, _)) and controller.stage == :finished
+}
+
+test "harm in the wait comes first, even as a leftover comes back or the time runs out" {
+  var controller = waiting_for_last()
+  for now in 30..325 by 5 { expect controller.decide(now) is none }
+  if each(true, false) {
+    controller.receive(Report { ..report_of(2, 2, "old", 0), asked_at: 320 })
+  }
+
+  if each(true, false) {
+    controller.hear([1], 325, failed: 900)
+  } else {
+    crashes = [Crash { kind: 0, release: "new" }]
+    controller.receive(Report { ..report_of(0, 1, "new", 0), crashes })
+  }
+
+  expect controller.decide(325) is some(:harmed(2, _, _)) and controller.stragglers() == [0, 1]
 }

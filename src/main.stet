@@ -74,6 +74,7 @@ fn perform(command: Command) -> u8 {
         :finished => 0
         :retreated => 1
         :stranded => 3
+        :partial => 4
       }
     }
     :sweep(fleet_file, release_file, options) => {

@@ -167,17 +167,28 @@ fn reasons(rollout: Rollout, decision: Decision) -> List<Text> {
     :timed_out(_, review) => or_downtime(holdups(rollout, review))
     :called_off(uncovered) => or_downtime(missing_old_servers(rollout.plan.fleet, uncovered))
     :lapsed(_) => [down_too_long]
-    :began | :passed(_, _) | :restored => []
+    :began(_, _) | :passed(_, _) | :restored | :stopped_waiting => []
   }
 }
 
-fn opening(plan: Plan, wave: Int) -> Text {
-  "Wave {wave} of {plan.last_wave()} begins on {server_names(plan.fleet, plan.members(wave))}."
+fn opening(plan: Plan, wave: Int, absent: [Int]) -> Text {
+  fleet = plan.fleet
+  total = if fleet.policy.max_absent is none { " of {plan.last_wave()}" } else { "" }
+  line = "Wave {wave}{total} begins on {server_names(fleet, plan.members(wave))}."
+  if absent.is_empty() { line } else { "{line} Absent: {server_names(fleet, absent)}." }
+}
+
+// What follows a wave that has passed, unless it finished the rollout.
+fn sequel(plan: Plan, wave: Int, absent: [Int]) -> Text? {
+  left = plan.old_servers(wave)
+  if left.is_empty() { return none }
+  if left == absent { return "Waiting for {server_names(plan.fleet, left)}." }
+  opening(plan, wave + 1, absent)
 }
 
 fn describe_decision(rollout: Rollout, decision: Decision) -> Text {
   match decision {
-    :began => opening(rollout.plan, 1)
+    :began(wave, absent) => opening(rollout.plan, wave, absent)
     :called_off(_) => "The wait for the old servers is out of time, so the controller retreats."
     :passed(wave, review) => "Wave {wave} passes.\n{findings_table(rollout, review)}"
     :harmed(wave, review, _) =>
@@ -186,6 +197,7 @@ fn describe_decision(rollout: Rollout, decision: Decision) -> Text {
       "Wave {wave} is out of time, so the controller retreats.\n" + findings_table(rollout, review)
     :lapsed(wave) => "Wave {wave} went unwatched for too long, so the controller retreats."
     :restored => "Every upgraded server confirms that it's back on {rollout.plan.fleet.release}."
+    :stopped_waiting => "The wait is out of time, so the controller stops."
   }
 }
 
@@ -209,9 +221,8 @@ fn timeline(world: World) -> Text {
   var text = ""
   for (at, event) in world.events {
     text.add(entry(at, describe_event(rollout, event)))
-    if event is :decided(:passed(wave, _)) and wave < rollout.plan.last_wave() {
-      text.add("\n{entry(at, opening(rollout.plan, wave + 1))}")
-    }
+    :decided(:passed(wave, review)) = event else continue
+    if sequel(rollout.plan, wave, review.absent) is some(line) { text.add("\n{entry(at, line)}") }
   }
 
   text
@@ -271,6 +282,9 @@ fn conclusion(world: World, outcome: Outcome) -> Text {
   wave = world.controller.shown_wave()
   var text = match outcome {
     :finished => "FINISHED: every server runs {rollout.release}.\n"
+    :partial => "PARTIAL: every server runs {rollout.release} except "
+      + "{server_names(rollout.plan.fleet, rollout.plan.old_servers(wave))}, "
+      + "left on {rollout.plan.fleet.release}.\n"
     :retreated => "RETREATED in wave {wave}: every server runs {rollout.plan.fleet.release}.\n"
     :stranded => "STRANDED: the controller retreated in wave {wave}, but "
       + "{server_names(rollout.plan.fleet, world.controller.stragglers())} "

@@ -165,3 +165,26 @@ test "the controller's downtime doesn't get a server named as absent" {
   expect ending(story_of(four_servers(max_absent: 0), [], outages))[1..]
     == ["- Too many servers are absent: d."]
 }
+
+// The lines that open a wave or a wait.
+fn openings(story: Str) -> List<Text> {
+  story.lines().filter_map(line => {
+    if line.contains(" begins on ") or line.contains("Waiting for") { "{line}" } else { none }
+  })
+}
+
+test "the story names who is absent, who is waited for and who is left" {
+  outages = `[{"node": "d", "at_second": 0}, {"node": "c", "at_second": 0, "seconds": 50}]`
+  story = story_of(four_servers(max_absent: 2), [], outages)
+  expect openings(story) == [
+    "0:00:05  Wave 1 begins on a. Absent: c, d.",
+    "0:00:15  Wave 2 begins on b. Absent: c, d.",
+    "0:00:25  Waiting for c, d.",
+    "0:00:55  Wave 3 begins on c. Absent: d.",
+    "0:01:05  Waiting for d.",
+  ]
+
+  expect story.contains("0:02:05  The wait is out of time, so the controller stops.\n")
+  expect ending(story) == ["PARTIAL: every server runs 4.2 except d, left on old."]
+  expect openings(story_of(four_servers(max_absent: 0)))[3] == "0:00:35  Wave 4 begins on d."
+}

@@ -44,7 +44,7 @@ pub fn Truth.plus(self, other: Truth) -> Truth {
 
 // The controller never gives up on a retreat, so :stranded means that the simulation stopped
 // waiting for some servers to confirm one.
-pub type Outcome = finished | retreated | stranded
+pub type Outcome = finished | partial | retreated | stranded
 
 pub type World {
   pub readonly now: Int = 0,
@@ -110,7 +110,7 @@ pub type World {
   // Rule 6: nothing here goes behind the controller's back to undo a retreat or an ending.
   claim every method { identical(@controller.rollout, old @controller.rollout) }
   claim every method {
-    old @controller.stage is :rolling
+    old @controller.stage is :rolling | :waiting
       or @controller.stage == old @controller.stage
       or (old @controller.stage is :retreating and @controller.stage is :retreated)
   }
@@ -287,11 +287,19 @@ pub fn World.tick(edit self, watch: fn(Action)) {
   @now += 1
 }
 
-// Rule 7: what an outcome tells the operator about the servers.
+// Rules 7 and 12: what an outcome tells the operator about the servers.
 pub spec fn World.bears_out(self, outcome: Outcome) -> Bool {
   rollout = @controller.rollout
   match outcome {
     :finished => every server in @servers { server.saved.release == rollout.release }
+    :partial => {
+      named = rollout.plan.left_after(@controller.wave)
+      1 <= named.size <= (rollout.plan.fleet.policy.max_absent else 0)
+        and every at, server in @servers {
+          server.saved.release
+            == if named.has(at) { rollout.plan.fleet.release } else { rollout.release }
+        }
+    }
     :retreated => every server in @servers { server.saved.release == rollout.plan.fleet.release }
     :stranded => every at, server in @servers {
       server.saved.release == rollout.plan.fleet.release or @controller.is_straggler(at)
@@ -302,14 +310,16 @@ pub spec fn World.bears_out(self, outcome: Outcome) -> Bool {
 pub fn World.outcome(self) -> Outcome? {
   claim if result is some(outcome) { @bears_out(outcome) }
   claim (result is some(:finished)) == (@controller.stage is :finished)
+  claim (result is some(:partial)) == (@controller.stage is :partial)
   claim (result is some(:retreated)) == (@controller.stage is :retreated)
 
   match @controller.stage {
     :finished => :finished
+    :partial => :partial
     :retreated => :retreated
     // With no stragglers left, the next poll ends the retreat.
     :retreating if @now > @watch_until and not @controller.stragglers().is_empty() => :stranded
-    :rolling | :retreating => none
+    :rolling | :waiting | :retreating => none
   }
 }
 
