@@ -38,6 +38,35 @@ pub fn Plan.of(fleet: Fleet, wave_of: [Int]) -> Plan? {
   }
 }
 
+// Whether the two plans have the same servers in each wave up to this one.
+pub spec fn Plan.agrees_with(self, other: Plan, wave: Int) -> Bool {
+  identical(@fleet, other.fleet)
+    and @wave_of.size == other.wave_of.size
+    and every server, its in @wave_of { min(its, wave + 1) == min(other.wave_of[server], wave + 1) }
+}
+
+// Keeps the earlier waves, and gives this one to `members`. The other old servers are put down for
+// the next wave, until that's picked in turn.
+pub fn Plan.with_wave(self, wave: Int, members: [Int]) -> Plan {
+  require wave >= 1
+
+  claim result.agrees_with(self, wave - 1)
+  claim every server, its in result.wave_of { its != wave or members.has(server) }
+
+  taken = Set.of(members)
+  wave_of = List.filled_by(@wave_of.size, server => {
+    if @wave_of[server] < wave {
+      @wave_of[server]
+    } else if taken.has(server) {
+      wave
+    } else {
+      wave + 1
+    }
+  })
+
+  Plan.of(@fleet, wave_of) else panic("the first wave only takes servers that can be spared")
+}
+
 pub fn Plan.last_wave(self) -> Int { @wave_of.max() else 0 }
 
 pub fn Plan.members(self, wave: Int) -> List<Int> {

@@ -119,6 +119,18 @@ fn Draft.fill(edit self, wave: Int, room: Int, required: [Int], edit waiting: Li
   room
 }
 
+fn Draft.fill_first_wave(edit self, fleet: Fleet, search_steps: Int) {
+  var steps = search_steps
+  max_wave = Int(fleet.policy.max_wave)
+  if not @cover(Set.of(fleet.required_kinds()), fleet.all_servers(), max_wave, edit steps) {
+    fail Refusal.no_first_wave
+  }
+
+  @trim_first_wave()
+}
+
+fn room_after(largest: Int, fleet: Fleet) -> Int { min(2 * largest, Int(fleet.policy.max_wave)) }
+
 pub fn make_plan(fleet: Fleet, search_steps: Int = max_search_steps) -> Plan {
   // Otherwise the first wave would be empty, and so would each one after it, for ever.
   require fleet.kinds.any(kind => kind.is_required())
@@ -126,25 +138,68 @@ pub fn make_plan(fleet: Fleet, search_steps: Int = max_search_steps) -> Plan {
   // Every rule reads its limits from the plan's fleet, so that has to be the operator's.
   claim if succeeds { identical(result.fleet, fleet) }
 
-  var draft = Draft.new(fleet), steps = search_steps
+  var draft = Draft.new(fleet)
   required = fleet.required_kinds()
   for kind in required {
     if fleet.rate(kind) == 0 { fail Refusal.no_traffic(kind) }
     if draft.old_left[kind] == 1 { fail Refusal.one_server(kind) }
   }
 
-  max_wave = Int(fleet.policy.max_wave)
-  if not draft.cover(Set.of(required), fleet.all_servers(), max_wave, edit steps) {
-    fail Refusal.no_first_wave
-  }
-
-  draft.trim_first_wave()
+  draft.fill_first_wave(fleet, search_steps)
   var waiting = fleet.all_servers().filter(server => draft.wave_of[server] == unassigned)
   var wave = 1, largest = fleet.hosts.size - waiting.size
   while not waiting.is_empty() {
     wave += 1
-    largest = max(largest, draft.fill(wave, min(2 * largest, max_wave), required, edit waiting))
+    largest = max(largest, draft.fill(wave, room_after(largest, fleet), required, edit waiting))
   }
 
   Plan.of(fleet, draft.wave_of) else panic("the first wave only takes servers that can be spared")
+}
+
+// Picks one wave again, with `fill`, from a fleet that has only the old servers that are present.
+fn repick<E>(plan: Plan, wave: Int, absent: [Int], fill: fn(edit Draft, Fleet) fails E) -> Plan {
+  away = Set.of(absent)
+  present = plan.old_servers(wave - 1).filter(server => not away.has(server))
+  fleet = Fleet { ..plan.fleet, hosts: present.map(server => plan.fleet.hosts[server]) }
+  var draft = Draft.new(fleet)
+  fill(edit draft, fleet)
+  picked = fleet.all_servers().filter(at => draft.wave_of[at] == wave)
+  plan.with_wave(wave, picked.map(at => present[at]))
+}
+
+pub spec fn goes_around(picked: Plan, plan: Plan, wave: Int, absent: [Int]) -> Bool {
+  picked.agrees_with(plan, wave - 1)
+    and every server, its in picked.wave_of { its != wave or not absent.has(server) }
+}
+
+// Returns none if no safe first wave is found without the absent servers.
+pub fn pick_first_wave(plan: Plan, absent: [Int]) -> Plan? {
+  claim if result is some(picked) { goes_around(picked, plan, 1, absent) }
+
+  repick(
+    plan,
+    1,
+    absent,
+    (edit draft, fleet) => draft.fill_first_wave(fleet, max_search_steps),
+  ) catch _ {
+    none
+  }
+}
+
+// Some old server has to be present.
+pub fn pick_later_wave(plan: Plan, wave: Int, absent: [Int]) -> Plan {
+  require wave >= 2
+
+  claim goes_around(result, plan, wave, absent)
+
+  var sizes = Map<Int, Int>()
+  for its in plan.wave_of {
+    if its < wave { sizes.increment(its) }
+  }
+
+  room = room_after(sizes.values().max() else panic("wave 1 has a server"), plan.fleet)
+  repick(plan, wave, absent, (edit draft, fleet) => {
+    var waiting = fleet.all_servers()
+    _ = draft.fill(wave, room, fleet.required_kinds(), edit waiting)
+  })
 }

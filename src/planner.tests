@@ -83,7 +83,7 @@ fn has_first_wave(fleet: Fleet) -> Bool {
 type KindBits = Int where 1 <= it < 32
 type WaveLimit = u32 where 1 <= it <= 4
 
-test "there's a plan whenever a first wave exists" (mixes: [KindBits; 7], max_wave: WaveLimit) {
+fn fleet_of_mixes(mixes: [KindBits], max_wave: WaveLimit) -> Fleet {
   var words = ""
   for bits in mixes {
     for at, letter in "abcde".bytes {
@@ -93,7 +93,11 @@ test "there's a plan whenever a first wave exists" (mixes: [KindBits; 7], max_wa
     words.add(" ")
   }
 
-  fleet = fleet_of(words, max_wave)
+  fleet_of(words, max_wave)
+}
+
+test "there's a plan whenever a first wave exists" (mixes: [KindBits; 7], max_wave: WaveLimit) {
+  fleet = fleet_of_mixes(mixes, max_wave)
   plan = make_plan(fleet) catch _ {
     expect not has_first_wave(fleet)
     return
@@ -113,4 +117,45 @@ test "there's a plan whenever a first wave exists" (mixes: [KindBits; 7], max_wa
         or fleet.all_kinds().any(kind => plan.unchanged(kind, wave - 1) == [server])
     }
   }
+}
+
+test "with nobody absent, the waves are picked as planned" (
+  mixes: [KindBits; 12],
+  max_wave: WaveLimit,
+) {
+  planned = make_plan(fleet_of_mixes(mixes, max_wave)) catch _ { return }
+  var plan = pick_first_wave(planned, []) else panic("the plan has one")
+  for wave in 2..=planned.last_wave() { plan = pick_later_wave(plan, wave, []) }
+  expect plan.wave_of == planned.wave_of
+}
+
+test "a first wave is picked whenever the present servers have one" (
+  mixes: [KindBits; 8],
+  max_wave: WaveLimit,
+  bits: [u8; 2],
+) {
+  fleet = fleet_of_mixes(mixes, max_wave)
+  planned = make_plan(fleet) catch _ { return }
+  absent = fleet.all_servers().filter(server => (((bits[0] & bits[1]) >> server) & 1) == 1)
+  present = fleet.all_servers().filter(server => not absent.has(server))
+  picked = pick_first_wave(planned, absent)
+  expect (picked is not none)
+    == has_first_wave(Fleet { ..fleet, hosts: present.map(at => fleet.hosts[at]) })
+
+  plan = picked else return
+  expect plan.members(1).size <= max_wave and plan.members(1).all(at => present.has(at))
+  for kind in fleet.all_kinds() {
+    expect not plan.witnesses(kind, 1).is_empty()
+      and plan.unchanged(kind, 1).any(at => present.has(at))
+  }
+}
+
+test "a kind's last present server goes in the closing waves, and one that's back can be picked" {
+  var plan = make_plan(fleet_of("ab ab ab A A"))
+  expect plan.members(2) == [1, 3]
+
+  plan = pick_later_wave(plan, 2, absent: [2])
+  expect plan.members(2) == [3, 4]
+  expect pick_later_wave(plan, 3, absent: [2]).members(3) == [1]
+  expect pick_later_wave(plan, 3, absent: [1]).members(3) == [2]
 }
