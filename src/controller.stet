@@ -8,6 +8,8 @@ import ./evidence { Evidence }
 import ./fleet { poll_seconds }
 import ./gate { Review, Rollout }
 import ./messages { Crash, Order, Report, Steering, Tally }
+import ./plan { Plan }
+import ./planner
 import ./steering { routes }
 
 pub type Stage =
@@ -21,9 +23,16 @@ pub type Stage =
 // Pairs of a client kind and a server that it crashed on the new release.
 pub type Crashes = Set<(Int, Int)>
 
+// What kept wave 1 from beginning.
+pub type Obstacle =
+  | uncovered(kinds: List<Int>)  // without `max_absent`, the kinds with no word from an old server
+  | over_limit(absent: List<Int>)
+  | no_first_wave(absent: List<Int>)
+  | downtime
+
 pub type Decision =
   | began(wave: Int, absent: List<Int>)  // starts a wave, after the roll call or a wait
-  | called_off(uncovered: List<Int>)     // ends before wave 1, because the roll call is out of time
+  | called_off(Obstacle)                 // ends before wave 1, because the roll call is out of time
   | passed(wave: Int, Review)
   | harmed(wave: Int, Review, Crashes)  // retreats, for a crash or a kind that clearly fails more
   | timed_out(wave: Int, Review)  // retreats, because the evidence didn't come
@@ -55,6 +64,7 @@ pub type Controller {
   pub readonly opening: ProofOnly<Evidence>,  // the reports on which wave 1 began
   pub readonly past: ProofOnly<List<Passing>> = proof_only([]),
   downtime: Downtime = Downtime.new(),
+  searched_without: List<Int>? = none,  // who was absent at the last search for a first wave
 }
   // Its evidence is from the current step alone.
   claim @evidence.step == if @stage is :retreating | :retreated { @wave + 1 } else { @wave }
@@ -80,7 +90,10 @@ pub type Controller {
   claim every method except [decide, judge_roll_call, judge_wave, judge_wait, begin_wave, retreat] {
     @wave == old @wave and @stage == old @stage
   }
-  claim every method { identical(@rollout, old @rollout) }
+  claim every method except [decide, judge_roll_call, judge_wave, judge_wait, begin_wave] {
+    identical(@rollout, old @rollout)
+  }
+  claim every method { @rollout.carries_on(old @rollout, old @wave) }
 
   // Attendance and evidence only come from reports.
   claim every method except [receive] { identical(@attendance, old @attendance) }
@@ -293,13 +306,49 @@ fn Controller.time_for_blame(self, now: Int) -> Int {
   now - @downtime.during_last(@rollout.plan.fleet.policy.fresh_seconds, now)
 }
 
-fn Controller.begin_wave(edit self, now: Int) {
+fn Controller.begin_wave(edit self, take plan: Plan, now: Int) {
   @opening = proof_only(if @wave == 0 { @evidence } else { @opening })
+  @rollout.plan = plan
   @stage = :rolling
   @wave += 1
   @began_at = now
   @waited = poll_seconds  // this poll sends the wave its first orders
   @evidence = Evidence.new(@wave)
+}
+
+// Some old server has to be present.
+fn Controller.later_plan(self, absent: [Int]) -> Plan {
+  if @rollout.plan.fleet.policy.max_absent is none { return @rollout.plan }
+  planner.pick_later_wave(@rollout.plan, @wave + 1, absent)
+}
+
+// The plan with which wave 1 can begin, if there is one.
+fn Controller.first_plan(edit self, absent: [Int]) -> Plan? {
+  policy = @rollout.plan.fleet.policy
+  if policy.max_absent is none { return @rollout.plan }
+
+  // A search can take a minute, so one that has just found nothing isn't repeated.
+  if policy.is_over_limit(absent) or @searched_without == absent { return none }
+  @searched_without = absent
+  planner.pick_first_wave(@rollout.plan, absent)
+}
+
+// What can fairly be blamed for a roll call that's out of time.
+fn Controller.obstacle(self, now: Int) -> Obstacle {
+  at = @time_for_blame(now)
+  policy = @rollout.plan.fleet.policy
+  if policy.max_absent is none {
+    uncovered = @rollout.uncovered(@evidence, at)
+    return if uncovered.is_empty() { :downtime } else { :uncovered(uncovered) }
+  }
+
+  absent = @absent(at)
+  if policy.is_over_limit(absent) { return :over_limit(absent) }
+  if planner.pick_first_wave(@rollout.plan, absent) is none {
+    :no_first_wave(absent)
+  } else {
+    :downtime
+  }
 }
 
 fn Controller.retreat(edit self) {
@@ -312,9 +361,11 @@ fn Controller.retreat(edit self) {
 fn Controller.judge_roll_call(edit self, now: Int) -> Decision? {
   require @stage is :rolling, @wave == 0
 
-  if @rollout.uncovered(@evidence, now).is_empty() {
-    @begin_wave(now)
-    return :began(1, @absent(now))
+  absent = @absent(now)
+  if @first_plan(absent) is some(plan)
+      and Rollout { ..@rollout, plan }.uncovered(@evidence, now).is_empty() {
+    @begin_wave(plan, now)
+    return :began(1, absent)
   }
 
   if @waited < @rollout.plan.fleet.policy.patience_seconds {
@@ -322,10 +373,10 @@ fn Controller.judge_roll_call(edit self, now: Int) -> Decision? {
     return none
   }
 
-  uncovered = @rollout.uncovered(@evidence, @time_for_blame(now))
+  obstacle = @obstacle(now)
   @stage = :retreated  // no server has anything to undo
   @evidence = Evidence.new(1)
-  :called_off(uncovered)
+  :called_off(obstacle)
 }
 
 // What can fairly be blamed for a wave that's out of time.
@@ -368,7 +419,7 @@ fn Controller.judge_wave(edit self, now: Int) -> Decision? {
     left = @rollout.plan.old_servers(wave)
     @stage = if left.is_empty() { :finished } else { :waiting }
     @waited = poll_seconds
-    if absent.size < left.size { @begin_wave(now) }
+    if absent.size < left.size { @begin_wave(@later_plan(absent), now) }
     return :passed(wave, review)
   }
 
@@ -400,9 +451,10 @@ fn Controller.judge_wait(edit self, now: Int) -> Decision? {
     return :harmed(@wave, review, @crashes)
   }
 
-  if @absent(now).size < leftovers.size {
-    @begin_wave(now)
-    return :began(@wave, @absent(now))
+  absent = @absent(now)
+  if absent.size < leftovers.size {
+    @begin_wave(@later_plan(absent), now)
+    return :began(@wave, absent)
   }
 
   if @waited < @rollout.plan.fleet.policy.patience_seconds {

@@ -109,7 +109,8 @@ test "a roll call that only wave 1 answers is called off, and no server is given
     expect controller.decide(now) is none and controller.releases() == ["old", "old"]
   }
 
-  expect controller.decide(300) is some(:called_off([0, 1])) and controller.stage == :retreated
+  expect controller.decide(300) is some(:called_off(:uncovered([0, 1])))
+    and controller.stage == :retreated
   expect controller.releases() == ["old", "old"]
 }
 

@@ -33,6 +33,13 @@ pub data Review {
 // What a rollout is to do.
 pub data Rollout { plan: Plan, release: Text }
 
+// Whether this is the same rollout, in which at most the waves after `wave` have been picked again.
+pub spec fn Rollout.carries_on(self, before: Rollout, wave: Int) -> Bool {
+  @release == before.release
+    and @plan.agrees_with(before.plan, wave)
+    and (before.plan.fleet.policy.max_absent is not none or identical(self, before))
+}
+
 // Rule 1: the kind has enough successes on this exact release, in the evidence's wave.
 pub spec fn Rollout.has_enough(self, evidence: Evidence, kind: Int, needed: Int) -> Bool {
   @plan.vouching(kind, evidence.step).sum(at => evidence.successes(at, kind, @release)) >= needed

@@ -120,9 +120,16 @@ const busy_json = `
       {"name": "b", "traffic": {"web": 6000, "bot": 6000}}]}
   `
 
-// Expects all five runs of the busy fleet to end in the same way.
-fn expect_sweep(outcome: Str, wave: Int, time: Str, faults: Str = "", outages: Str = "") {
-  write_file("busy", busy_json)
+// Expects all five runs of a busy fleet to end in the same way.
+fn expect_sweep(
+  outcome: Str,
+  wave: Int,
+  time: Str,
+  faults: Str = "",
+  outages: Str = "",
+  fleet: Str = busy_json,
+) {
+  write_file("busy", fleet)
   write_file("release", `{"name": "4.2", "faults": [` + faults + "]}")
   write_file("trouble", `{"outages": [` + outages + "]}")
   header = "{"outcome".pad_end(outcome.size)}  in wave  runs  median time  first seed\n"
@@ -159,5 +166,87 @@ test "the controller may be down for just the patience" with scenarios {
     outage = `{"node": "controller", "at_second": 13, "seconds": 60}`
     expect_sweep("finished", 2, "0:01:30", outages: outage)
     expect_sweep("retreated", 1, "0:01:25", outages: outage.replace("60", "65"))
+  })
+}
+
+const four_json = `
+  {"release": "4.1",
+    "policy": {"max_wave": 1, "tolerance_percent": 100,
+      "patience_seconds": 60, "fresh_seconds": 20, "max_absent": 1},
+    "clients": [{"name": "web", "evidence": 10}],
+    "servers": [
+      {"name": "a", "traffic": {"web": 6000}}, {"name": "b", "traffic": {"web": 6000}},
+      {"name": "c", "traffic": {"web": 6000}}, {"name": "d", "traffic": {"web": 6000}}]}
+  `
+
+const a_is_dead = `{"node": "a", "at_second": 0}`
+
+test "the waves go around a dead server, and then wait for it" with scenarios {
+  with_tool(() => {
+    expect_sweep("partial", 3, "0:01:35", outages: a_is_dead, fleet: four_json)
+    expect ending("run busy release --trouble trouble")
+      == (4, "PARTIAL: every server runs 4.2 except a, left on 4.1.\n")
+
+    comes_back = `{"node": "a", "at_second": 0, "seconds": 50}`
+    expect_sweep("finished", 4, "0:01:05", outages: comes_back, fleet: four_json)
+
+    crash = `{"client": "web", "percent": 100, "effect": "crash", "after_seconds": 40}`
+    expect_sweep("retreated", 3, "0:01:10", faults: crash, outages: a_is_dead, fleet: four_json)
+  })
+}
+
+test "no wave begins or passes over the limit, or without an upgraded server" with scenarios {
+  with_tool(() => {
+    two_dead = a_is_dead + `, {"node": "b", "at_second": 0}`
+    expect_sweep("retreated", 1, "0:01:00", outages: two_dead, fleet: four_json)
+
+    strict = four_json.replace(`"max_absent": 1`, `"max_absent": 0`)
+    away = `{"node": "d", "at_second": 3, "seconds": 50}`
+    expect_sweep("finished", 4, "0:01:20", outages: away, fleet: strict)
+
+    upgraded_dies = `{"node": "a", "at_second": 8}`
+    expect_sweep("stranded", 1, "0:02:05", outages: upgraded_dies, fleet: four_json)
+  })
+}
+
+test "the roll call goes on until a first wave can be picked" with scenarios {
+  with_tool(() => {
+    fleet = `
+      {"release": "4.1",
+        "policy": {"max_wave": 2, "tolerance_percent": 100,
+          "patience_seconds": 60, "fresh_seconds": 20, "max_absent": 1},
+        "clients": [{"name": "web", "evidence": 10}, {"name": "card", "evidence": 10}],
+        "servers": [
+          {"name": "a", "traffic": {"web": 6000, "card": 6000}},
+          {"name": "b", "traffic": {"web": 6000, "card": 6000}},
+          {"name": "c", "traffic": {"web": 6000}}, {"name": "d", "traffic": {"web": 6000}}]}
+      `
+    late = `{"node": "a", "at_second": 0, "seconds": 30}`
+    expect_sweep("finished", 3, "0:01:05", outages: late, fleet: fleet)
+  })
+}
+
+test "an absent server's clients reach a server that usually has none of them" with scenarios {
+  with_tool(() => {
+    fleet = `
+      {"release": "4.1",
+        "policy": {"max_wave": 1, "tolerance_percent": 100,
+          "patience_seconds": 60, "fresh_seconds": 20, "max_absent": 1},
+        "clients": [{"name": "web", "evidence": 10}, {"name": "bot", "evidence": 0}],
+        "servers": [
+          {"name": "a", "traffic": {"web": 6000, "bot": 0}},
+          {"name": "b", "traffic": {"web": 6100}},
+          {"name": "c", "traffic": {"web": 6200, "bot": 6000}}]}
+      `
+    crash = `{"client": "bot", "percent": 100, "effect": "crash", "after_seconds": 0}`
+    dead = `{"node": "c", "at_second": 0}`
+    expect_sweep("retreated", 1, "0:00:25", faults: crash, outages: dead, fleet: fleet)
+  })
+}
+
+test "max_absent doesn't change what plan shows" with scenarios {
+  with_tool(() => {
+    write_file("lenient", fleet_json.replace(`"max_wave": 4`, `"max_wave": 4, "max_absent": 2`))
+    expect run_command("plan lenient") == run_command("plan fleet")
   })
 }

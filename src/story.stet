@@ -1,6 +1,6 @@
 // Puts plans, decisions and their reasons into words.
 import unicode
-import ./controller { Crashes, Decision }
+import ./controller { Crashes, Decision, Obstacle }
 import ./fleet { Fleet }
 import ./gate { Finding, Review, Rollout, Standing }
 import ./messages { Tally }
@@ -160,12 +160,21 @@ fn or_downtime(lines: [Text]) -> List<Text> {
   if lines.is_empty() { [down_too_long] } else { lines }
 }
 
+fn describe_obstacle(fleet: Fleet, obstacle: Obstacle) -> List<Text> {
+  match obstacle {
+    :uncovered(kinds) => missing_old_servers(fleet, kinds)
+    :over_limit(absent) => [too_many_absent(fleet, absent)]
+    :no_first_wave(absent) => ["No safe first wave is left without {server_names(fleet, absent)}."]
+    :downtime => [down_too_long]
+  }
+}
+
 // The reasons for a retreat, a line for each.
 fn reasons(rollout: Rollout, decision: Decision) -> List<Text> {
   match decision {
     :harmed(_, review, crashes) => harms(rollout, review, crashes)
     :timed_out(_, review) => or_downtime(holdups(rollout, review))
-    :called_off(uncovered) => or_downtime(missing_old_servers(rollout.plan.fleet, uncovered))
+    :called_off(obstacle) => describe_obstacle(rollout.plan.fleet, obstacle)
     :lapsed(_) => [down_too_long]
     :began(_, _) | :passed(_, _) | :restored | :stopped_waiting => []
   }

@@ -188,3 +188,40 @@ test "the story names who is absent, who is waited for and who is left" {
   expect ending(story) == ["PARTIAL: every server runs 4.2 except d, left on old."]
   expect openings(story_of(four_servers(max_absent: 0)))[3] == "0:00:35  Wave 4 begins on d."
 }
+
+test "with any one of the example's servers down, a sound release reaches all of the others" {
+  set_time_limit(120s)
+  var fleet = parse(fleet_json)
+  fleet.policy.max_absent = 1
+  name = fleet.hosts[each(0..12)].name
+  expect ending(story_of(fleet, [], `[{"node": "` + name + `", "at_second": 0}]`))
+    == ["PARTIAL: every server runs 4.2 except {name}, left on 4.1."]
+}
+
+test "a wave goes around an absent server, which is picked once it's back" {
+  outages = `[{"node": "a", "at_second": 0, "seconds": 20}]`
+  expect openings(story_of(four_servers(max_absent: 1), [], outages)) == [
+    "0:00:05  Wave 1 begins on b. Absent: a.",
+    "0:00:15  Wave 2 begins on c. Absent: a.",
+    "0:00:25  Wave 3 begins on a.",
+    "0:00:35  Wave 4 begins on d.",
+  ]
+}
+
+test "a roll call that's out of time has one reason" {
+  dead =
+    `[{"node": "d", "at_second": 0}, {"node": "a", "at_second": 0}, {"node": "b", "at_second": 0}]`
+  expect ending(story_of(four_servers(max_absent: 2), [], dead))
+    == ["RETREATED in wave 1: every server runs old.", "- Too many servers are absent: a, b, d."]
+  expect ending(story_of(four_servers(max_absent: 3), [], dead))[1..]
+    == ["- No safe first wave is left without a, b, d."]
+
+  // After the controller's outage, all four are absent by the clock.
+  unwatched = dead.replace("]", `, {"node": "controller", "at_second": 58, "seconds": 100}]`)
+  expect ending(story_of(four_servers(max_absent: 3), [], unwatched))[1..]
+    == ["- No safe first wave is left without a, b, d."]
+
+  back = unwatched.replace(`"at_second": 0`, `"at_second": 0, "seconds": 54`)
+  expect ending(story_of(four_servers(max_absent: each(0, 3, 4)), [], back))[1..]
+    == [downtime_reason]
+}

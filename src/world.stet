@@ -108,7 +108,9 @@ pub type World {
   }
 
   // Rule 6: nothing here goes behind the controller's back to undo a retreat or an ending.
-  claim every method { identical(@controller.rollout, old @controller.rollout) }
+  claim every method {
+    @controller.rollout.carries_on(old @controller.rollout, old @controller.wave)
+  }
   claim every method {
     old @controller.stage is :rolling | :waiting
       or @controller.stage == old @controller.stage
