@@ -6,10 +6,14 @@ import ./fleet { Fleet }
 import ./gate { Review }
 import ./ledger { Ledger }
 import ./messages { Tally }
+import ./picking { check_pick, has_first_wave }
 import ./story { describe_run }
 import ./world { Action, Outcome, World }
 
 const down_too_long = "The controller was down too long to trust the evidence."
+
+// With `max_absent`, this is the wave of a server that none has taken yet.
+const unpicked = 1000
 
 type Auditor {
   fleet: Fleet,
@@ -23,6 +27,11 @@ type Auditor {
   missed_polls: List<Int> = [],
   is_at_work: Bool = true,
   is_rolling: Bool = true,
+  is_waiting: Bool = false,  // for the leftovers
+  // the old servers that this decision's comparison takes to be absent
+  passed_over: List<Int> = [],
+  carried: List<Tally> = [],     // what `earlier` becomes when the next wave begins
+  openings: List<Text> = [],     // the line that opens each wave or wait, with `max_absent`
   vouched_for: List<Text> = [],  // the kinds that had earned an "ok", at each decision in turn
   reasons: List<Text> = [],      // how each reason for the retreat has to begin
 }
@@ -55,6 +64,30 @@ fn Auditor.servers(self, kind: Int, is_wanted_wave: fn(Int) -> Bool) -> List<Int
   servers
 }
 
+fn Auditor.old_servers(self) -> List<Int> {
+  @fleet.all_servers().filter(at => @wave_of[at] > @wave)
+}
+
+// The old servers that haven't answered since this second.
+fn Auditor.silent(self, since: Int) -> List<Int> {
+  if @fleet.policy.max_absent is none { return [] }
+  @old_servers().filter(at => not (@answered.get(at) is some(asked_at) and asked_at >= since))
+}
+
+fn Auditor.absent(self, now: Int) -> List<Int> { @silent(since: now - @fleet.policy.fresh_seconds) }
+
+fn Auditor.without(self, absent: [Int]) -> List<Int> {
+  @old_servers().filter(at => not absent.has(at))
+}
+
+fn Auditor.is_too_many(self, absent: [Int]) -> Bool {
+  @fleet.policy.max_absent is some(most) and absent.size > most
+}
+
+fn Auditor.names(self, servers: [Int]) -> Text {
+  servers.map(at => @fleet.hosts[at].name).join(", ")
+}
+
 fn Auditor.trial(self, kind: Int) -> Tally {
   @ledger.tally(@servers(kind, wave => wave <= @wave), @wave, "new", kind)
 }
@@ -70,7 +103,16 @@ fn Auditor.control(self, kind: Int) -> Tally? {
   if unchanged.is_empty() { none } else { @ledger.tally(unchanged, @wave, "old", kind) }
 }
 
-fn Auditor.baseline(self, kind: Int) -> Tally { @control(kind) else @earlier[kind] }
+fn Auditor.baseline(self, kind: Int) -> Tally {
+  is_gone = @wave > 1 and @servers(kind, wave => wave > @wave).all(at => @passed_over.has(at))
+  if is_gone { @earlier[kind] } else { @control(kind) else @earlier[kind] }
+}
+
+fn Auditor.has_clear_harm(self) -> Bool {
+  @fleet.all_kinds().any(kind => {
+    is_clearly_worse(@fleet.policy.tolerance_percent, @trial(kind), @baseline(kind))
+  })
+}
 
 fn Auditor.is_over_tolerance(self, kind: Int) -> Bool {
   trial = @trial(kind)
@@ -100,6 +142,13 @@ fn Auditor.has_old_servers(self, now: Int) -> Bool {
   @without_old_server(since: now - @fleet.policy.fresh_seconds).is_empty()
 }
 
+fn Auditor.can_begin(self, now: Int) -> Bool {
+  absent = @absent(now)
+  if @is_waiting { return absent != @old_servers() }
+  if @fleet.policy.max_absent is none { return @has_old_servers(now) }
+  not @is_too_many(absent) and has_first_wave(@fleet, @without(absent))
+}
+
 fn Auditor.check_review(edit self, review: Review) {
   expect review.findings.size == @fleet.kinds.size
   for kind, finding in review.findings {
@@ -117,23 +166,46 @@ fn Auditor.check_review(edit self, review: Review) {
   }
 }
 
-fn Auditor.begin_wave(edit self) {
+// Checks the controller's pick for the next wave, and then adopts it.
+fn Auditor.pick_wave(edit self, members: [Int], now: Int) {
+  absent = @absent(now)
+  expect not @is_too_many(absent)
+
+  largest = @wave_of
+    .map(wave => if wave == unpicked { 0 } else { @wave_of.count(its => its == wave) })
+    .max()
+  check_pick(@fleet, @without(absent), members, largest else 0)
+  for server in members { @wave_of[server] = @wave + 1 }
+
+  suffix = if absent.is_empty() { "" } else { " Absent: {@names(absent)}." }
+  @openings.push("Wave {@wave + 1} begins on {@names(members)}.{suffix}")
+}
+
+fn Auditor.begin_wave(edit self, world: World, now: Int) {
+  if @fleet.policy.max_absent is not none {
+    @pick_wave(world.controller.rollout.plan.members(@wave + 1), now)
+  }
+
+  if @wave >= 1 { @earlier = @carried }
+  @is_waiting = false
   @wave += 1
   @waited = 0
   @downtime = 0
 }
 
 fn Auditor.was_down_too_long(self) -> Bool {
-  @wave >= 1 and @downtime > @fleet.policy.patience_seconds
+  @wave >= 1 and not @is_waiting and @downtime > @fleet.policy.patience_seconds
 }
 
 fn Auditor.pass_wave(edit self, world: World, now: Int) {
   expect @has_old_servers(now) and not @was_down_too_long()
+  expect not @is_waiting and not @is_too_many(@absent(now))
+  @carried = @earlier
   for kind in 0..@fleet.kinds.size {
     expect @is_satisfied(kind)
     control = @control(kind) else continue
-    @earlier[kind].succeeded += control.succeeded
-    @earlier[kind].failed += control.failed
+    @carried[kind].succeeded += control.succeeded
+    @carried[kind].failed += control.failed
   }
 
   // Rule 10, by when the wave's first request was really answered.
@@ -148,7 +220,14 @@ fn Auditor.pass_wave(edit self, world: World, now: Int) {
   }
 
   @is_rolling = @wave_of.any(wave => wave > @wave)
-  if @is_rolling { @begin_wave() }
+  if not @is_rolling { return }
+  if @absent(now) == @old_servers() {
+    @is_waiting = true
+    @waited = 0
+    @openings.push("Waiting for {@names(@old_servers())}.")
+  } else {
+    @begin_wave(world, now)
+  }
 }
 
 fn Auditor.crashes_heard(self) -> List<Text> {
@@ -191,6 +270,19 @@ fn Auditor.missing_old_servers(self, now: Int) -> List<Text> {
   })
 }
 
+fn Auditor.too_many_absent(self, now: Int) -> List<Text> {
+  absent = @silent(@blameless_since(now))
+  if @is_too_many(absent) { ["Too many servers are absent: {@names(absent)}."] } else { [] }
+}
+
+fn Auditor.obstacles(self, now: Int) -> List<Text> {
+  if @fleet.policy.max_absent is none { return @missing_old_servers(now) }
+  absent = @silent(@blameless_since(now))
+  if @is_too_many(absent) { return @too_many_absent(now) }
+  if has_first_wave(@fleet, @without(absent)) { return [] }
+  ["No safe first wave is left without {@names(absent)}."]
+}
+
 fn Auditor.holdups(self, now: Int) -> List<Text> {
   kinds = @fleet.all_kinds().filter(kind => not @is_satisfied(kind))
   var lines = kinds.map(kind => "{@fleet.kinds[kind].name} ")
@@ -211,13 +303,17 @@ fn or_downtime(reasons: [Text]) -> List<Text> {
   if reasons.is_empty() { [down_too_long] } else { reasons }
 }
 
-fn Auditor.check_roll_call(edit self, decision: Decision, now: Int) {
-  expect @wave == 0 and (decision is :began(_, _)) == @has_old_servers(now)
+// The end of the roll call, or of a wait for the leftovers.
+fn Auditor.check_wait(edit self, decision: Decision, world: World, now: Int) {
+  expect (@wave == 0 or @is_waiting) and (decision is :began(_, _)) == @can_begin(now)
+  expect @crashes_heard().is_empty() and not @has_clear_harm()
   if decision is :began(_, _) {
-    @begin_wave()
+    @begin_wave(world, now)
+    expect @has_old_servers(now)
   } else {
     expect @waited >= @fleet.policy.patience_seconds
-    @reasons = or_downtime(@missing_old_servers(now))
+    expect (decision is :stopped_waiting) == @is_waiting
+    if not @is_waiting { @reasons = or_downtime(@obstacles(now)) }
     @is_rolling = false
   }
 }
@@ -225,34 +321,46 @@ fn Auditor.check_roll_call(edit self, decision: Decision, now: Int) {
 // Any harm has to be reported in place of the downtime.
 fn Auditor.check_lapse(edit self, wave: Int) {
   expect wave == @wave and @was_down_too_long() and @crashes_heard().is_empty()
-  for kind in 0..@fleet.kinds.size {
-    expect not is_clearly_worse(@fleet.policy.tolerance_percent, @trial(kind), @baseline(kind))
-  }
-
+  expect not @has_clear_harm()
   @reasons = [down_too_long]
   @is_rolling = false
 }
 
+fn Auditor.compare_at(edit self, now: Int) {
+  @passed_over = if @is_waiting { @old_servers() } else { @absent(now) }
+}
+
 fn Auditor.check_decision(edit self, decision: Decision, world: World, now: Int) {
   expect @is_rolling == (decision is not :restored)
-  if decision is :began(_, _) | :called_off(_) { @check_roll_call(decision, now) }
+  @compare_at(now)
+  if decision is :began(_, _) | :called_off(_) | :stopped_waiting {
+    @check_wait(decision, world, now)
+  }
+
   if decision is :lapsed(lapsed) { @check_lapse(lapsed) }
   :passed(wave, review) | :harmed(wave, review, _) | :timed_out(wave, review) = decision else return
   expect wave == @wave
-  @check_review(review)
-  @reasons = @harms(review)
-  expect (decision is :harmed(_, _, _)) == not @reasons.is_empty()
+  expect (decision is :harmed(_, _, _)) == (@has_clear_harm() or not @crashes_heard().is_empty())
   if decision is :timed_out(_, _) {
-    expect @waited >= @fleet.policy.patience_seconds and not @was_down_too_long()
-    @reasons = or_downtime(@missing_old_servers(now) + @holdups(now))
+    expect @waited >= @fleet.policy.patience_seconds
+      and not @was_down_too_long()
+      and not @is_waiting
+    @passed_over = @silent(@blameless_since(now))
+    @reasons = or_downtime(@too_many_absent(now) + @missing_old_servers(now) + @holdups(now))
+  } else {
+    @reasons = @harms(review)
+    expect (decision is :harmed(_, _, _)) == not @reasons.is_empty()
   }
 
+  @check_review(review)
   if decision is :passed(_, _) { @pass_wave(world, now) } else { @is_rolling = false }
 }
 
 // The controller has polled, and the rollout goes on.
-fn Auditor.check_going_on(self, now: Int) {
-  expect @wave >= 1 or not @has_old_servers(now)
+fn Auditor.check_going_on(edit self, now: Int) {
+  @compare_at(now)
+  expect (@wave >= 1 and not @is_waiting) or not @can_begin(now)
+  expect not @has_clear_harm()
   expect @waited < @fleet.policy.patience_seconds
   expect @crashes_heard().is_empty()
   expect not @was_down_too_long()
@@ -266,7 +374,7 @@ fn Auditor.is_closing(self, required: [Int]) -> Bool {
 }
 
 // No server runs ahead of its wave, and (rule 4) a required kind keeps an old server until the
-// closing waves, which never include the first.
+// closing waves, which never include the first. With `max_absent`, check_pick knows which they are.
 fn Auditor.check_releases(self, world: World) {
   for at, server in world.servers {
     expect server.saved.release == "old" or @wave_of[at] <= @wave
@@ -275,7 +383,8 @@ fn Auditor.check_releases(self, world: World) {
   required = @fleet.all_kinds().filter(kind => @fleet.kinds[kind].evidence > 0)
   for kind in required {
     has_old = @servers(kind, _ => true).any(at => world.servers[at].saved.release == "old")
-    expect has_old or (@wave > 1 and @is_closing(required))
+    expect has_old
+      or (@wave > 1 and (@fleet.policy.max_absent is not none or @is_closing(required)))
   }
 }
 
@@ -316,13 +425,18 @@ fn Auditor.check_stragglers(self, world: World) {
   expect world.controller.stragglers() == unconfirmed
 }
 
-// Rules 6 and 7: what the run reports is true, and stays true while the late messages come in.
-fn check_outcome(take world: World, outcome: Outcome) {
+// Rules 6, 7 and 12: what the run reports is true, and stays true while the late messages come in.
+fn Auditor.check_outcome(self, take world: World, outcome: Outcome) {
   named = if outcome is :stranded { world.controller.stragglers() } else { [] }
   expect named.is_empty() == (outcome is not :stranded)
-  reported = if outcome is :finished { "new" } else { "old" }
+  left = if outcome is :partial { @old_servers() } else { [] }
+  expect left.is_empty() == (outcome is not :partial) and not @is_too_many(left)
   for _ in 0..=120 {
-    for at, server in world.servers { expect server.saved.release == reported or named.has(at) }
+    for at, server in world.servers {
+      reported = if outcome is :finished | :partial and not left.has(at) { "new" } else { "old" }
+      expect server.saved.release == reported or named.has(at)
+    }
+
     world.tick(_ => {})
   }
 }
@@ -335,7 +449,16 @@ fn Auditor.check_story(self, world: World, outcome: Outcome) {
   expect ending[0].starts_with(outcome.name.upper_ascii())
   expect ending.size == 1 + @reasons.size
   for at, reason in @reasons { expect ending[1 + at].starts_with("- {reason}") }
-  expect @reasons.is_empty() == (outcome is :finished)
+  expect @reasons.is_empty() == (outcome is :finished | :partial)
+  if outcome is :partial {
+    expect ending[0]
+      == "PARTIAL: every server runs new except {@names(@old_servers())}, left on old."
+  }
+
+  if @fleet.policy.max_absent is not none {
+    lines = story.lines().filter(line => line.contains(" begins on ") or line.contains("Waiting"))
+    expect lines.map(line => "{line.cut_text("  ").1 else ""}") == @openings
+  }
 
   ok_rows = story.lines().filter(line => line.ends_with(" ok"))
   expect ok_rows.map(row => "{row.words().first() else ""}") == @vouched_for
@@ -346,7 +469,11 @@ pub fn audit(edit world: World) -> Outcome {
   plan = copy world.controller.rollout.plan
   var auditor = Auditor {
     fleet: plan.fleet,
-    wave_of: plan.wave_of,
+    wave_of: plan.wave_of.map(wave => if plan.fleet.policy.max_absent is none {
+      wave
+    } else {
+      unpicked
+    }),
     ledger: Ledger.new(plan.fleet),
     earlier: List.filled(plan.fleet.kinds.size, Tally {}),
   }
@@ -365,6 +492,6 @@ pub fn audit(edit world: World) -> Outcome {
   outcome = world.run()
   auditor.check_story(world, outcome)
   if outcome is :stranded { auditor.check_stragglers(world) }
-  check_outcome(world, outcome)
+  auditor.check_outcome(world, outcome)
   outcome
 }

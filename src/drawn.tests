@@ -174,3 +174,72 @@ test "the drawn rollouts reach the cases that the rules are about" {
   expect reached.filter_map((case, times) => if times < 10 { "{case}: {times}" } else { none })
     == []
 }
+
+// It has a `max_absent`, and more servers that go down, many of them early or for good.
+fn draw_world_with_absences(seed: u32) -> World {
+  var rng = random.new(seed)
+  var fleet = draw_plan(edit rng).fleet
+  fleet.policy.max_absent = Int(pick(edit rng, [0, 1, 2, 3, 5, 100]))
+
+  var trouble = if rng.below(2) == 0 { draw_trouble(edit rng, fleet) } else { Trouble {} }
+  for _ in 0..rng.below(4) {
+    trouble.outages.push(Outage {
+      node: :server(rng.below(fleet.hosts.size)),
+      at_second: pick(edit rng, [0, 0, 0, 3, 20, 60]),
+      seconds: if rng.below(2) == 0 { none } else { pick(edit rng, [20, 90, 200, 400]) },
+    })
+  }
+
+  if rng.below(2) == 0 {
+    trouble.outages.push(Outage {
+      node: :controller,
+      at_second: fleet.policy.patience_seconds + u32(rng.below(10)) - 1,
+      seconds: pick(edit rng, [5, 20, 90, 400]),
+    })
+  }
+
+  World.new(make_plan(fleet), draw_release(edit rng, fleet), trouble, seed)
+}
+
+test "the rules hold when the waves go around absent servers" (seed: u32) {
+  set_time_limit(120s)
+  var world = draw_world_with_absences(seed)
+  _ = audit(edit world)
+}
+
+test "the drawn absences reach the cases that the rules are about" {
+  set_time_limit(120s)
+  var reached = Map<Text, Int>()
+  for seed in 0..2000 {
+    var world = draw_world_with_absences(u32(seed))
+    reached.increment(audit(edit world).name)
+    plan = world.controller.rollout.plan
+    var last_passed = 0
+    for (_, event) in world.events {
+      :decided(decision) = event else continue
+      if decision is :called_off(:over_limit(_)) { reached.increment("roll call over the limit") }
+      if decision is :called_off(:no_first_wave(_)) { reached.increment("no first wave") }
+      if decision is :called_off(:downtime) { reached.increment("roll call unwatched") }
+      if decision is :began(wave, _) and wave > 1 { reached.increment("leftover back") }
+      if decision is :harmed(wave, _, _) and wave == last_passed {
+        reached.increment("harm in the wait")
+      }
+
+      if decision is :timed_out(_, review) and review.is_over_limit {
+        reached.increment("wave over the limit")
+      }
+
+      :passed(wave, review) = decision else continue
+      last_passed = wave
+      for kind in plan.fleet.required_kinds() {
+        unchanged = plan.unchanged(kind, wave)
+        if not unchanged.is_empty() and unchanged.all(at => review.absent.has(at)) {
+          reached.increment("old servers all absent")
+        }
+      }
+    }
+  }
+
+  expect reached.size == 11
+  expect reached.filter_map((case, times) => if times < 5 { "{case}: {times}" } else { none }) == []
+}
