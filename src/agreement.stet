@@ -83,3 +83,50 @@ pub spec fn was_sent(report: Report, log: [Sent<Message>], until: Int) -> Bool {
 pub spec fn was_all_sent(evidence: Evidence, log: [Sent<Message>], until: Int) -> Bool {
   every _, report in evidence.reports { was_sent(report, log, until) }
 }
+
+// Whether the server really sent a report between these times.
+pub spec fn spoke_between(server: Int, log: [Sent<Message>], from: Int, until: Int) -> Bool {
+  any sent in log {
+    sent.message is :report(report) and report.server == server and from <= sent.at <= until
+  }
+}
+
+// Rule 11: each server that a wave has taken had really reported shortly before that wave began.
+pub spec fn took_only_present(controller: Controller, log: [Sent<Message>]) -> Bool {
+  policy = controller.rollout.plan.fleet.policy
+  every server, wave in controller.rollout.plan.wave_of {
+    policy.max_absent is none
+      or wave > controller.wave
+      or spoke_between(
+        server,
+        log,
+        controller.start_of(wave) - policy.fresh_seconds,
+        controller.start_of(wave),
+      )
+  }
+}
+
+// A decision keeps that true, if any wave that it begins takes no absent server.
+pub proof fn keeps_taking_only_present(
+  controller: Controller,
+  before: Controller,
+  log: [Sent<Message>],
+  now: Int,
+) {
+  spec plan = controller.rollout.plan
+
+  require took_only_present(before, log), plan.agrees_with(before.rollout.plan, before.wave)
+  require every wave in 1..=before.wave { controller.start_of(wave) == before.start_of(wave) }
+  require every server, asked_at in before.attendance.asked_at {
+    spoke_between(server, log, asked_at, now)
+  }
+
+  require controller.wave == before.wave
+    or (controller.wave == before.wave + 1
+      and controller.began_at == now
+      and every server, wave in plan.wave_of {
+        wave != controller.wave or not before.attendance.lacks(server, plan.fleet.policy, now)
+      })
+
+  claim took_only_present(controller, log)
+}

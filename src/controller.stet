@@ -6,9 +6,9 @@ import ./attendance { Attendance }
 import ./downtime { Downtime }
 import ./evidence { Evidence }
 import ./fleet { poll_seconds }
-import ./gate { Review, Rollout }
+import ./gate { Review, Rollout, stays_covered, stays_earned }
 import ./messages { Crash, Order, Report, Steering, Tally }
-import ./plan { Plan }
+import ./plan { Plan, groups_agree }
 import ./planner
 import ./steering { routes }
 
@@ -68,7 +68,7 @@ pub type Controller {
 }
   // Its evidence is from the current step alone.
   claim @evidence.step == if @stage is :retreating | :retreated { @wave + 1 } else { @wave }
-  claim @wave >= 0 and @roll_call.step == 0
+  claim @wave >= 0 and @roll_call.step == 0 and @start_of(@wave) == @began_at
 
   // Each wave that has passed earned it, with the baseline carried from the waves before it.
   claim match @stage {
@@ -86,13 +86,11 @@ pub type Controller {
   claim is_carried_from(@earlier, @past, @rollout)
   claim every method except [decide, judge_wave] { identical(@past, old @past) }
 
-  // Only a decision moves the rollout on, and nothing changes what it's for.
+  // Only a decision moves the rollout on. Nothing changes what it's for, or a wave that has begun.
   claim every method except [decide, judge_roll_call, judge_wave, judge_wait, begin_wave, retreat] {
     @wave == old @wave and @stage == old @stage
   }
-  claim every method except [decide, judge_roll_call, judge_wave, judge_wait, begin_wave] {
-    identical(@rollout, old @rollout)
-  }
+  claim every method { @wave != old @wave or identical(@rollout, old @rollout) }
   claim every method { @rollout.carries_on(old @rollout, old @wave) }
 
   // Attendance and evidence only come from reports.
@@ -126,10 +124,8 @@ pub type Controller {
     passing.at - passing.began_at <= 2 * @rollout.plan.fleet.policy.patience_seconds + 5
   }
 
-  // Rule 12: it leaves behind no more servers than the limit.
-  claim if @stage is :waiting | :partial {
-    1 <= @rollout.plan.left_after(@wave).size <= (@rollout.plan.fleet.policy.max_absent else 0)
-  }
+  // It only waits if there's a server to wait for.
+  claim @stage is not :waiting | :partial or @rollout.plan.left_after(@wave).size >= 1
 
   // A retreat is final, and so is an ending.
   claim every method {
@@ -144,6 +140,32 @@ pub spec fn is_carried_from(totals: [Tally], past: [Passing], rollout: Rollout) 
   every kind, total in totals {
     total.succeeded == past.sum(passing => rollout.old_successes(passing.evidence, kind))
       and total.failed == past.sum(passing => rollout.old_failures(passing.evidence, kind))
+  }
+}
+
+proof fn stays_carried(
+  totals: [Tally],
+  past: [Passing],
+  rollout: Rollout,
+  before: Rollout,
+  last: Int,
+) {
+  require rollout.carries_on(before, last), is_carried_from(totals, past, before)
+  require every passing in past { passing.evidence.step <= last }
+
+  claim is_carried_from(totals, past, rollout)
+
+  prove every kind, total in totals {
+    total.succeeded == past.sum(passing => rollout.old_successes(passing.evidence, kind))
+      and total.failed == past.sum(passing => rollout.old_failures(passing.evidence, kind))
+  } by {
+    prove every passing in past {
+      rollout.old_successes(passing.evidence, kind) == before.old_successes(passing.evidence, kind)
+        and rollout.old_failures(passing.evidence, kind)
+          == before.old_failures(passing.evidence, kind)
+    } by {
+      groups_agree(rollout.plan, before.plan, last, kind, passing.evidence.step)
+    }
   }
 }
 
@@ -201,6 +223,13 @@ pub fn Controller.receive(edit self, report: Report) {
   claim if report.step == 0 { @roll_call.has_seen(report) }
   claim if report.step != 0 or (old @roll_call).has_seen(report) {
     identical(@roll_call, old @roll_call)
+  }
+
+  // A report of any step shows that its server was alive, and nothing else does.
+  claim @attendance.asked_at.get(report.server) is some(latest) and latest >= report.asked_at
+  claim every server, asked_at in @attendance.asked_at {
+    (old @attendance.asked_at).get(server) == asked_at
+      or (server == report.server and asked_at == report.asked_at)
   }
 
   // A crash counts whatever the report's step, and only once.
@@ -307,6 +336,29 @@ fn Controller.time_for_blame(self, now: Int) -> Int {
 }
 
 fn Controller.begin_wave(edit self, take plan: Plan, now: Int) {
+  proved require Rollout { ..@rollout, plan }.carries_on(@rollout, @wave)
+  proved require @stage is :waiting
+    or (@stage is :rolling
+      and @wave == 0
+      and Rollout { ..@rollout, plan }.is_all_covered(@evidence, now))
+
+  // What was true of the waves so far stays true with the new plan.
+  spec next = Rollout { ..@rollout, plan }
+  prove every at, passing in @past {
+    next.is_earned(passing.evidence, passing.earlier, passing.absent, passing.at)
+      and is_carried_from(passing.earlier, @past[..at], next)
+  } by {
+    stays_earned(
+      next, @rollout, @wave, passing.evidence, passing.earlier, passing.absent, passing.at,
+    )
+    stays_carried(passing.earlier, @past[..at], next, @rollout, @wave)
+  }
+
+  proof stays_carried(@earlier, @past, next, @rollout, @wave)
+  prove if @wave >= 1 { next.is_all_covered(@opening, @start_of(1)) } by {
+    stays_covered(next, @rollout, @wave, @opening, @start_of(1))
+  }
+
   @opening = proof_only(if @wave == 0 { @evidence } else { @opening })
   @rollout.plan = plan
   @stage = :rolling
@@ -477,12 +529,44 @@ pub fn Controller.decide(edit self, now: Int) -> Decision? {
   // A wave advances, or ends the rollout, only if it has earned that. No wave is skipped.
   claim @wave == old @wave or @wave == old @wave + 1
   claim if old @wave >= 1 and @has_advanced_from(old self) {
-    @rollout.is_earned(old @evidence, old @earlier, (old self).missing(now), now)
+    (old @rollout).is_earned(old @evidence, old @earlier, (old self).missing(now), now)
   }
 
   // Wave 1 begins at the first poll at which each required kind has an old server's fresh report.
+  // With `max_absent`, it needs those reports and may have to wait for more.
   claim if old @wave == 0 and old @stage is :rolling {
-    (@wave == 1) == @rollout.is_all_covered(old @evidence, now) and @stage is :rolling | :retreated
+    @stage is :rolling | :retreated
+      and if @wave == 1 {
+        @rollout.is_all_covered(old @evidence, now)
+      } else {
+        @rollout.plan.fleet.policy.max_absent is not none
+          or not @rollout.is_all_covered(old @evidence, now)
+      }
+  }
+
+  // What it has noted of a wave's beginning stays as it is.
+  claim @began_at == if @wave == old @wave { old @began_at } else { now }
+  claim identical(
+    @opening,
+    if old @wave == 0 and @wave == 1 { old @evidence } else { old @opening },
+  )
+  claim every wave in 1..=old @wave { @start_of(wave) == (old self).start_of(wave) }
+
+  // Rule 11: no wave takes a server that's absent.
+  claim if @wave != old @wave {
+    every server, wave in @rollout.plan.wave_of {
+      wave != @wave or not @attendance.lacks(server, @rollout.plan.fleet.policy, now)
+    }
+  }
+
+  // No wave begins or passes over the limit. World shows that a wait is within it throughout.
+  claim if @has_advanced_from(old self) {
+    (old self).missing(now).size <= (@rollout.plan.fleet.policy.max_absent else 0)
+  }
+
+  // It waits, or leaves servers behind, only while the remaining old servers are all absent.
+  claim if @stage is :waiting | :partial and old @stage is not :partial {
+    @missing(now).size == @rollout.plan.left_after(@wave).size
   }
 
   // It retreats as soon as it has heard of a crash, and names each one.
@@ -494,7 +578,7 @@ pub fn Controller.decide(edit self, now: Int) -> Decision? {
   // or the controller was down too long.
   claim if old @wave >= 1
       and old @stage is :rolling
-      and @rollout.is_earned(old @evidence, old @earlier, (old self).missing(now), now) {
+      and (old @rollout).is_earned(old @evidence, old @earlier, (old self).missing(now), now) {
     result is some(:passed(_, _) | :harmed(_, _, _))
       or (result is some(:lapsed(_)) and (old self).was_down_too_long(now))
   }

@@ -1,10 +1,9 @@
-// Decides whether the evidence lets a wave pass. Here, `absent` lists just the old servers that
-// are.
+// Decides whether the evidence lets a wave pass. In this module, `absent` has only old servers.
 import ./comparison { is_clearly_worse, is_tolerable, is_within }
 import ./evidence { Evidence }
 import ./fleet { Kind, Percent }
 import ./messages { Tally }
-import ./plan { Plan }
+import ./plan { Plan, groups_agree }
 
 pub type Standing =
   | passed
@@ -134,6 +133,48 @@ pub spec fn Rollout.is_earned(
     })
     and (evidence.step != 1 or @is_all_covered(evidence, now))
     and absent.size <= (@plan.fleet.policy.max_absent else 0)
+}
+
+// Picking the later waves again doesn't change what an earlier one earned.
+pub proof fn stays_earned(
+  rollout: Rollout,
+  before: Rollout,
+  last: Int,
+  evidence: Evidence,
+  earlier: [Tally],
+  absent: [Int],
+  now: Int,
+) {
+  require rollout.carries_on(before, last), evidence.step <= last
+  require before.is_earned(evidence, earlier, absent, now)
+
+  claim rollout.is_earned(evidence, earlier, absent, now)
+
+  prove every kind in 0..rollout.plan.fleet.kinds.size {
+    earlier.get(kind) is some(baseline) and rollout.is_satisfied(evidence, kind, baseline, absent)
+  } by {
+    groups_agree(rollout.plan, before.plan, last, kind, evidence.step)
+  }
+
+  if evidence.step == 1 { stays_covered(rollout, before, last, evidence, now) }
+}
+
+pub proof fn stays_covered(
+  rollout: Rollout,
+  before: Rollout,
+  last: Int,
+  evidence: Evidence,
+  now: Int,
+) {
+  require rollout.carries_on(before, last), last >= 1, before.is_all_covered(evidence, now)
+
+  claim rollout.is_all_covered(evidence, now)
+
+  prove every kind, client in rollout.plan.fleet.kinds {
+    client.evidence == 0 or rollout.is_covered(evidence, kind, now)
+  } by {
+    groups_agree(rollout.plan, before.plan, last, kind, 1)
+  }
 }
 
 fn standing(

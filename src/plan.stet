@@ -127,3 +127,29 @@ pub fn Plan.witnesses(self, kind: Int, wave: Int) -> List<Int> {
   own = @servers_of[kind].filter(server => @wave_of[server] == wave)
   if own.is_empty() { @upgraded(kind, wave) } else { own }
 }
+
+// Picking the later waves again leaves an earlier one its trial and control servers.
+pub proof fn groups_agree(plan: Plan, other: Plan, last: Int, kind: Int, wave: Int) {
+  require plan.agrees_with(other, last), wave <= last
+
+  claim plan.serving_in(kind, wave) == other.serving_in(kind, wave)
+  claim plan.serving_up_to(kind, wave) == other.serving_up_to(kind, wave)
+  claim plan.serving_after(kind, wave) == other.serving_after(kind, wave)
+
+  spec servers = plan.fleet.serving(kind)
+  filter_same(
+    servers,
+    at => plan.wave_of.get(at) is some(its) and its == wave,
+    at => other.wave_of.get(at) is some(its) and its == wave,
+  )
+  filter_same(
+    servers,
+    at => plan.wave_of.get(at) is some(its) and its <= wave,
+    at => other.wave_of.get(at) is some(its) and its <= wave,
+  )
+  filter_same(
+    servers,
+    at => plan.wave_of.get(at) is some(its) and its > wave,
+    at => other.wave_of.get(at) is some(its) and its > wave,
+  )
+}

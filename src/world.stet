@@ -1,6 +1,9 @@
 // Runs the nodes against each other, a second at a time. A seed decides everything that happens.
 import random { Rng }
-import ./agreement { follows, is_never_early, is_real, is_real_order, is_settled, was_all_sent }
+import ./agreement {
+  keeps_taking_only_present, follows, is_never_early, is_real, is_real_order, is_settled,
+  spoke_between, took_only_present, was_all_sent,
+}
 import ./chance { arrivals, happens }
 import ./controller { Controller, Decision }
 import ./fleet { poll_seconds }
@@ -81,6 +84,18 @@ pub type World {
     was_all_sent(passing.evidence, @network.log, passing.at)
   }
 
+  // Rule 11: a server only counts as present on a report that it really sent.
+  claim every server, asked_at in @controller.attendance.asked_at {
+    spoke_between(server, @network.log, asked_at, @now)
+  }
+  claim took_only_present(@controller, @network.log)
+
+  // Rule 12: the controller waits for, and leaves behind, no more servers than the limit.
+  claim if @controller.stage is :waiting | :partial {
+    @controller.rollout.plan.left_after(@controller.wave).size
+      <= (@controller.rollout.plan.fleet.policy.max_absent else 0)
+  }
+
   // The servers' histories have just the successes and the failures that the story calls real.
   claim every kind, truth in @truth {
     truth.on_old.succeeded + truth.on_new.succeeded
@@ -109,7 +124,8 @@ pub type World {
 
   // Rule 6: nothing here goes behind the controller's back to undo a retreat or an ending.
   claim every method {
-    @controller.rollout.carries_on(old @controller.rollout, old @controller.wave)
+    @controller.wave >= old @controller.wave
+      and @controller.rollout.carries_on(old @controller.rollout, old @controller.wave)
   }
   claim every method {
     old @controller.stage is :rolling | :waiting
@@ -249,7 +265,19 @@ fn World.decide(edit self) {
     at < old @controller.past.size or passing.at == @now
   }
 
-  if @controller.decide(@now) is some(decision) {
+  // No wave begins while too many old servers are absent.
+  claim @controller.wave == old @controller.wave
+    or (old @controller).missing(@now).size
+      <= (@controller.rollout.plan.fleet.policy.max_absent else 0)
+
+  spec before = @controller
+  verdict = @controller.decide(@now)
+  prove was_all_sent(@controller.opening, @network.log, @controller.start_of(1)) by {
+    cases before.wave == 0
+  }
+
+  proof keeps_taking_only_present(@controller, before, @network.log, @now)
+  if verdict is some(decision) {
     if decision is :harmed(_, _, _) | :timed_out(_, _) | :lapsed(_) { @keep_watching(from: @now) }
     @note(:decided(decision))
   }
