@@ -1,5 +1,6 @@
 // The rules of NOTES.md, proved of the whole simulation at any moment. They follow from the claims
 // on World, and are about what the servers really run and serve.
+import ./agreement { was_all_sent }
 import ./evidence { Evidence }
 import ./server { Request, failures, successes }
 import ./world { World }
@@ -157,6 +158,12 @@ pub proof fn old_server_was_heard_again(world: World, kind: Int) {
   require world.controller.past.size >= 1
 
   claim old_server_sent_word(world, kind, world.controller.past[0].at)
+
+  // Wave 1 passed on such a report, and every report on which a wave passed was really sent.
+  spec passing = world.controller.past[0]
+  prove passing.evidence.step == 1
+  prove world.controller.rollout.is_covered(passing.evidence, kind, passing.at)
+  prove was_all_sent(passing.evidence, world.network.log, passing.at)
 }
 
 spec fn old_server_sent_word(world: World, kind: Int, at: Int) -> Bool {

@@ -136,6 +136,7 @@ pub proof fn groups_agree(plan: Plan, other: Plan, last: Int, kind: Int, wave: I
   claim plan.serving_up_to(kind, wave) == other.serving_up_to(kind, wave)
   claim plan.serving_after(kind, wave) == other.serving_after(kind, wave)
 
+  // Each group is a filter of the same servers, by a test on which the two plans agree.
   spec servers = plan.fleet.serving(kind)
   filter_same(
     servers,

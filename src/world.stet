@@ -301,13 +301,7 @@ fn World.poll(edit self) {
 pub fn World.tick(edit self, watch: fn(Action)) {
   @make_trouble()
   arrived = @network.arrivals(@now)
-  for message in arrived {
-    invariant every each in arrived {
-      any sent in @network.log { identical(sent.message, each) }
-    }
-
-    @deliver(message, watch)
-  }
+  for message in arrived { @deliver(message, watch) }
 
   for kind in 0..@rates.size {
     for _ in 0..arrivals(edit @traffic_rng, @rates[kind]) { @serve(kind, watch) }
