@@ -24,6 +24,14 @@ test "wave 1 can begin and pass after a kind's old server has died, while its re
   expect world.servers[0].saved.release == "new"
 }
 
+test "a server can die after its report and still be picked" {
+  var fleet = fleet_of("A A A", max_wave: 1)
+  fleet.policy.max_absent = 1
+  trouble = Trouble.parse(`{"outages": [{"node": "server1", "at_second": 3}]}`, fleet)
+  var world = World.new(make_plan(fleet), Release.of(fleet, "new", []), trouble, 1)
+  expect world.run() == :stranded and world.controller.stragglers() == [1]
+}
+
 test "a kind that needs no evidence can fail every request, if wave 1 takes all of its servers" {
   var fleet = fleet_of("ab A")
   fleet.kinds[1].evidence = 0

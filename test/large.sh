@@ -25,3 +25,12 @@ code=0
 test "$code" = 1
 grep -q '^RETREATED in wave 1:' out
 grep -q '^- k49 failed' out
+
+# The waves go around three dead servers.
+sed 's/"max_wave": 100/&, "max_absent": 20/' fleet.json > lenient.json
+dead='{"node": "s0", "at_second": 0}, {"node": "s500", "at_second": 0}, {"node": "s999", "at_second": 0}'
+sed "s/}\$/, \"outages\": [$dead]}/" trouble.json > dead.json
+code=0
+"$PROGRAM" run lenient.json sound.json --trouble dead.json > out || code=$?
+test "$code" = 4
+grep -qx 'PARTIAL: every server runs 2 except s0, s500, s999, left on 1.' out

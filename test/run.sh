@@ -40,6 +40,9 @@ expect_text '- e-resident crashed narva-1 on 4.2.'
 expect_exit 3 run "$examples/fleet.json" "$examples/sound.json" --trouble "$examples/lost-server.json"
 expect_text 'narva-1 may still have 4.2'
 
+expect_exit 4 run "$examples/lenient-fleet.json" "$examples/sound.json" --trouble "$examples/dead-server.json"
+expect_text 'PARTIAL: every server runs 4.2 except narva-1, left on 4.1.'
+
 # No seed lets the rare fault past the first wave.
 expect_exit 0 sweep "$examples/fleet.json" "$examples/breaks-notaries.json" --trouble "$examples/storm.json"
 grep -Eq '^retreated +1 +100 ' out || { cat out; exit 1; }

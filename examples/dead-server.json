@@ -1,0 +1,1 @@
+{ "outages": [{ "node": "narva-1", "at_second": 0 }] }
