@@ -42,12 +42,34 @@ many seeds. In the first `run`, the release looks fine overall, but breaks a rar
     RETREATED in wave 1: every server runs 4.1.
     - notary failed 14/32 (43.8%) of its requests on 4.2, against 0/45 (0.0%) on 4.1.
 
-`run` exits with 0 if the rollout finished, 1 if it retreated, and 3 if it's stranded, which means
-that some server's confirmation of the retreat never came. Every command exits with 2 for input that
-it can't use. The same files and seed give the same run. Each second and each request is simulated:
-the examples take a blink, 1,000 servers a second or two, and 10,000 in waves of 100 about five
-minutes. So a long outage takes long to simulate: about 3 seconds for each week, with
-examples/fleet.json.
+With `policy.max_absent`, the waves go around servers that are down. A server is absent if the
+controller has no fresh report from it. Each wave is picked as it begins, from the old servers that
+are present, so `plan` only shows the waves for when nobody is absent. Here one server is down from
+the start, and the tables and the steering are left out:
+
+    tmp/main run examples/lenient-fleet.json examples/sound.json --trouble examples/dead-server.json
+
+    0:00:00  (narva-1 crashes, and never comes back)
+    0:00:05  Wave 1 begins on tartu-2, parnu-1. Absent: narva-1.
+    0:11:35  Wave 1 passes.
+    0:11:35  Wave 2 begins on tallinn-1, tartu-1, narva-2, viljandi-1. Absent: narva-1.
+    0:20:50  Wave 2 passes.
+    0:20:50  Wave 3 begins on tallinn-4, tartu-3, parnu-2. Absent: narva-1.
+    0:31:15  Wave 3 passes.
+    0:31:15  Wave 4 begins on tallinn-2, tallinn-3. Absent: narva-1.
+    0:37:40  Wave 4 passes.
+    0:37:40  Waiting for narva-1.
+    1:07:40  The wait is out of time, so the controller stops.
+
+    PARTIAL: every server runs 4.2 except narva-1, left on 4.1.
+
+`run` exits with 0 if the rollout finished, 1 if it retreated, 3 if it's stranded, which means that
+some server's confirmation of the retreat never came, and 4 if it's partial. Every command exits with
+2 for input that it can't use.
+
+The same files and seed give the same run. Each second and each request is simulated: the examples
+take a blink, 1,000 servers a second or two, and 10,000 in waves of 100 about five minutes. So a
+long outage takes long to simulate: about 3 seconds for each week, with examples/fleet.json.
 
 ## The files
 
@@ -61,8 +83,9 @@ two decimal places.
 | | `servers` | Each has a `name`, and `traffic` in requests a minute by client kind. It can serve only the kinds that it lists, even at 0 |
 | | `policy.max_wave` | The most servers in a wave |
 | | `policy.tolerance_percent` (1) | How many points more often a kind may fail on the new release |
-| | `policy.patience_seconds` (1800) | How long a wave may wait for its evidence. It also limits the wait to begin wave 1, and the controller's downtime in a wave |
+| | `policy.patience_seconds` (1800) | How long a wave may wait for its evidence. It also limits the wait to begin wave 1, each wait for absent servers, and the controller's downtime in a wave |
 | | `policy.fresh_seconds` (60) | How long a report shows that its server is alive |
+| | `policy.max_absent` (none) | How many old servers may be absent while a wave begins or passes, from 0. Without it, the waves are fixed and go around nobody |
 | release | `name` | The new release, which is all that the controller is told |
 | | `faults` (none) | Each hits a `percent` of one `client` kind's requests, with an `effect` of `"error"` (the default) or `"crash"`, starting `after_seconds` (0) from the install |
 | trouble | `network` | `loss_percent` (0), `repeat_percent` (0), `max_delay_seconds` (1), and `late_percent` (0) of messages that take up to `max_late_seconds` (300) |
@@ -79,8 +102,8 @@ two decimal places.
 - **A server** (src/server.stet) ignores orders from earlier waves. It answers with running totals
   for this wave and the release that it really runs, and with the kinds that have ever crashed it. It
   saves them before it sends them.
-- **The router** (src/router.stet) steers as it was last told, and stops if it hears nothing for a
-  minute.
+- **The router** (src/router.stet) steers as it was last told, and shares the traffic of absent servers
+  among the others. It stops both if it hears nothing for a minute.
 
 src/gate.stet says when a wave passes, and src/world.stet runs the nodes against each other.
 
@@ -96,8 +119,9 @@ repeats or delays. They're stated in src/guarantees.stet, and on World, Controll
   server had served when it made that report, less what a crash had wiped. So repeats and silence add
   nothing. A report that the controller has already seen changes no count, even after a crash.
 - **The comparison.** By those counts, each required kind's failures were within the tolerance,
-  against enough requests on the old release. The baseline that's carried to the closing waves is
-  exactly the sum of the unchanged servers' counts in the waves before.
+  against enough requests on the old release. The baseline that's carried to the closing waves, or to
+  a kind whose old servers are all absent, is exactly the sum of the unchanged servers' counts in the
+  waves before.
 - **Fresh reports.** Within `fresh_seconds` before a wave passed, each upgraded server really sent a
   report that it ran the new release.
 - **Recent evidence.** The requests that a wave counted as its own were at most twice its patience,
@@ -109,20 +133,31 @@ repeats or delays. They're stated in src/guarantees.stet, and on World, Controll
 - **Word from an old server.** No server gets the new release before wave 1 begins. Within
   `fresh_seconds` before it began, and again before it passed, a server of each required kind outside
   that wave really sent a report that it ran the old release.
+- **Going around servers.** With `max_absent`, each server that a wave takes really sent a report
+  within `fresh_seconds` before that wave began. No wave begins or passes while more than `max_absent`
+  old servers are absent. The rules above on successes and fresh reports hold as they do without it.
 - **An old server.** Until the first wave has passed, each required kind has a server that really has
-  the old release. This rests on a check that each plan passes as it's made. A wave that leaves a
-  required kind some old servers passes only if they really answered enough of it in that wave.
+  the old release. This rests on a check that each plan passes as it's made or picked again. A wave
+  that leaves a required kind some old servers passes only if they really answered enough of it in
+  that wave, unless it's after wave 1 and, with `max_absent`, they're all absent.
 - **The outcome.** If a run ends as finished or retreated, every server has that release, and no
-  crash or late message changes that. If it's stranded, each server that may have the new release is
-  on the controller's list. A retreat is never undone, and no server obeys an earlier step's order.
+  crash or late message changes that. If it's partial, from 1 to `max_absent` servers are left,
+  each of which has the old release, and every other has the new. If it's stranded, each server that
+  may have the new release is on the controller's list. A retreat is never undone, and no server obeys
+  an earlier step's order.
 - **No needless wait.** Once the reports that the controller holds are enough, its next decision is
   to begin wave 1, to pass the wave, or to retreat for harm or for its own downtime. Each poll that
-  leaves a wave undecided uses up some of its patience, and none does once that's gone.
+  leaves a wave undecided uses up some of its patience, and none does once that's gone. The
+  controller waits for leftovers only while they're all absent. With `max_absent`, that wave 1 begins
+  as soon as it can is only tested.
 
 ## Where the proofs stop
 
 - **An old server can die after its report.** Wave 1 can begin or pass for as long as that report is
   fresh, and so it can still take a kind's only living server. Later waves ask for no such report.
+- **A server can die after its report and still be picked.** With `max_absent`, it counts as present
+  for as long as that report is fresh. A wave that takes it can't pass unless it comes back, and the
+  run may end stranded.
 - **The old server is proved only through wave 1.** That a kind keeps it until the closing waves is
   only tested.
 - **A report is fresh, but the requests in it may not be.** They're from this wave, which can last
@@ -137,22 +172,23 @@ repeats or delays. They're stated in src/guarantees.stet, and on World, Controll
   release that fails every one of its requests finishes.
 - **Nothing proves that a run ends, or that the program never panics.**
 
-src/boundaries.tests runs the cases above of dead old servers, an unheard crash and
-a kind that needs no evidence.
+src/boundaries.tests runs the cases above of servers that die after their reports, an unheard crash
+and a kind that needs no evidence.
 
 ## What's only tested
 
 An audit watches each request, report and crash of a rollout, and keeps its own books. Every count
 behind a decision has to equal them, and it checks the servers' releases each second. It runs on over
-1,000 drawn rollouts, with up to 14 servers and 5 kinds, some optional, and with varied evidence,
-policies, faults and trouble. The audit and the other tests are all that cover these:
+3,000 drawn rollouts, with up to 14 servers and 5 kinds, some optional, and with varied evidence,
+policies, faults and trouble. Of those, 2,000 have a `max_absent`. The audit and the other tests are all that cover these:
 
 - That every run ends, that sound releases finish, and that a wave gets just its patience.
 - That the controller retreats for its downtime just when that's more than the patience, and whom it
-  blames for having no fresh report.
+  blames for having no fresh report or for being absent.
 - That a server which keeps crashing still retreats, and that a stranded run names no server whose
   confirmation came.
-- The choice of waves, steering, and the early retreat for harm, with its odds.
+- The choice of waves, steering, routing around absent servers, and the early retreat for harm, with
+  its odds, in a wave or in the wait for leftovers.
 - The simulation itself: that a node that's down does nothing, and that traffic and faults come at
   the rates in the files.
 - Reading the files, and the story that's printed, with its outcome, names and reasons.
