@@ -1,9 +1,10 @@
 # Notes
 
 ## Open questions about the spec
-- **What is the last wave compared with, at the poll at which a leftover comes back?** We take it to
-  be the waves before it, as in the rest of the wait. The server that's back has seldom served
-  anything yet, so comparing with it would hide harm that's meant to come first.
+- **Should a soak lengthen the age that rule 10 allows?** A soak can make a wave last longer than
+  twice its patience, plus one poll, and "Let each wave soak" doesn't name that rule. So we keep it:
+  such a wave also has to earn its pass on its recent requests alone. A kind that can't get its
+  evidence in that time needs more patience, however long the soak is.
 
 ## Rules that must always hold
 1. A wave advances only when every required client kind has had enough successful requests on that
@@ -25,6 +26,8 @@
     other the new.
 13. Going around a server never lets a wave pass on too few successes, or without a fresh report from
     every upgraded server.
+14. No wave passes until `soak_seconds` after each of its servers really got the new release.
+15. A soak never puts off a retreat for harm.
 
 ## Other rules
 - The first wave is a small set of servers that reaches every required kind. Each later one is up to
@@ -92,9 +95,27 @@
   Another wave begins at the first poll at which one is present. Harm heard of meanwhile, by a crash or
   in the last wave's running counts, comes first, and is a retreat in that wave. If the wait runs out,
   the run ends at that poll as PARTIAL, which `sweep` counts in the last wave that passed.
+- Throughout that wait, the last wave is compared with the waves before it, even at the poll at which
+  a leftover comes back.
 - A wave's opening line gives no total of waves, and names the old servers that are absent. Every list
   of servers is in the fleet's order.
 - If the roll call or a wave runs out of time while over the limit, the first reason names the absent
   old servers. That's a roll call's only reason. Within the limit, its only reason is that no safe
   first wave is left without them. All of the reasons leave the controller's downtime out of a
   report's age, also in choosing what a kind is compared with.
+
+### With `soak_seconds` above 0
+- Every wave soaks, the last and a leftover's too. The soak starts at the first poll by which each of
+  the wave's own servers has reported, in this wave and however long ago, that it runs the new
+  release. It ends `soak_seconds` later by the clock, whoever was down meanwhile.
+- The story gives the soak's end at the poll where it starts, even if the controller then retreats at
+  that same poll.
+- From that poll until the first one at or after the soak's end, the wave neither passes nor runs out
+  of time, and uses up no patience. It then goes on with the patience that it had left, which may be
+  none. Soaking isn't downtime, but a poll that's missed during a soak is.
+- Once a wave is older than rule 10 allows, each required kind has to pass twice: on all of the wave's
+  requests, and on the recent ones alone. A server's recent requests are those since the first report
+  that the controller took from it, on its present release, for a poll within that age.
+- A kind that's held only by its recent requests is steered again if it's scarce. If the wave runs out
+  of time, that kind's row and reason give the recent counts, and the reason says so. Harm and the
+  carried baseline always go by the whole wave's counts.
