@@ -396,6 +396,7 @@ fn Auditor.run_second(edit self, edit world: World) {
     match event {
       :crashed(node, seconds) => @ledger.note_crash(node, seconds, now)
       :decided(decision) => @check_decision(decision, world, now)
+      :soaking(_, _) => expect @fleet.policy.soak_seconds > 0
       :steered(kind, _) => expect @fleet.kinds[kind].evidence > 0
     }
   }

@@ -57,7 +57,9 @@ pub type Controller {
   pub readonly stage: Stage = :rolling,
   pub readonly wave: Int = 0,
   pub readonly began_at: Int = 0,  // the poll that began this wave
-  pub readonly waited: Int = 0,  // seconds in this wave by the next poll, less its own downtime
+  pub readonly waited: Int = 0,  // seconds in this wave by the next poll, less downtime and soaking
+  pub readonly soaked: Int = 0,  // the seconds that it has spent soaking, less its own downtime
+  pub readonly soak_ends_at: Int? = none,  // once this wave's soak has started
   pub readonly earlier: List<Tally>,  // each kind on the old release, in the waves that passed
   earlier_at_last_pass: List<Tally>,  // the same, without the last of those waves
   pub readonly crashes: Crashes = Set(),
@@ -365,6 +367,8 @@ fn Controller.begin_wave(edit self, take plan: Plan, now: Int) {
   @wave += 1
   @began_at = now
   @waited = poll_seconds  // this poll sends the wave its first orders
+  @soaked = 0
+  @soak_ends_at = none
   @evidence = Evidence.new(@wave)
 }
 
@@ -442,20 +446,37 @@ fn Controller.review_for_blame(self, now: Int) -> Review {
   review
 }
 
-// At a poll, all of the wave's time that it didn't spend waiting is downtime.
+// At a poll, all of the wave's time that it didn't spend waiting or soaking is downtime.
 pub fn Controller.was_down_too_long(self, now: Int) -> Bool {
-  now - @began_at - @waited > @rollout.plan.fleet.policy.patience_seconds
+  now - @began_at - @waited - @soaked > @rollout.plan.fleet.policy.patience_seconds
 }
+
+// A report of any age will do, since a server keeps the release for the rest of the wave.
+fn Controller.start_soak_if_due(edit self, now: Int) {
+  seconds = @rollout.plan.fleet.policy.soak_seconds
+  if seconds == 0 or @soak_ends_at is not none { return }
+  if @rollout.plan.members(@wave).all(server => @evidence.runs(server, @rollout.release)) {
+    @soak_ends_at = now + seconds
+  }
+}
+
+pub fn Controller.is_soaking(self, now: Int) -> Bool { @soak_ends_at is some(end) and now < end }
 
 fn Controller.judge_wave(edit self, now: Int) -> Decision? {
   require @stage is :rolling, @wave >= 1
 
+  @start_soak_if_due(now)
   wave = @wave
   absent = @absent(now)
   review = @rollout.review(@evidence, @earlier, absent, now)
   is_harmed = not @crashes.is_empty() or review.shows_harm()
   is_lapsed = @was_down_too_long(now)
   may_go_on = not is_harmed and not is_lapsed
+  if may_go_on and @is_soaking(now) {
+    @soaked += poll_seconds
+    return none
+  }
+
   if may_go_on and review.passes() {
     baselines = @baselines_so_far()
     spec passing = Passing {

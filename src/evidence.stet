@@ -83,6 +83,11 @@ pub fn Evidence.tally(self, servers: [Int], kind: Int, release: Str) -> Tally {
   total
 }
 
+// Whether the server has said, at any time in this step, that it runs this release.
+pub fn Evidence.runs(self, server: Int, release: Str) -> Bool {
+  @reports.get(server) is some(report) and report.release == release
+}
+
 // Whether the server has answered an order from `since` or later, and runs this release.
 pub fn Evidence.confirms(self, server: Int, release: Str, since: Int) -> Bool {
   @reports.get(server) is some(report) and report.release == release and report.asked_at >= since

@@ -18,6 +18,7 @@ pub data Policy is Json {
   patience_seconds: Positive = 1800,  // how long a wave may wait for its evidence
   fresh_seconds: Positive = 60,       // how long a report vouches that its server is alive
   max_absent: Size? = none,           // how many old servers the waves may go around
+  soak_seconds: Size = 0,             // how long a wave runs the release before it may pass
 } where fresh_seconds >= poll_seconds, "fresh_seconds can't be less than 5, the time between polls"
 
 pub data Kind is Json {

@@ -46,6 +46,14 @@ test "max_absent is optional, and a whole number from 0" {
     .contains("policy.max_absent")
 }
 
+test "soak_seconds is 0 if it's left out, and a whole number from 0" {
+  expect parse(small).policy.soak_seconds == 0
+  expect parse(small.replace(`1},`, `1, "soak_seconds": 5000000000},`)).policy.soak_seconds
+    == 5_000_000_000
+  expect complaint(`1},`, `1, "soak_seconds": ` + each("-1", "0.5", `"1"`) + "},")
+    .contains("policy.soak_seconds")
+}
+
 test "a damaged file is read or refused, with no panic" (position: u16, new_byte: u8?) {
   var source = copy small.bytes
   at = Int(position) % source.size

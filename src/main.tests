@@ -250,3 +250,62 @@ test "max_absent doesn't change what plan shows" with scenarios {
     expect run_command("plan lenient") == run_command("plan fleet")
   })
 }
+
+fn three_soaking(seconds: Int) -> Text {
+  fleet = `
+    {"release": "4.1",
+      "policy": {"max_wave": 1, "tolerance_percent": 100,
+        "patience_seconds": 60, "fresh_seconds": 20, "soak_seconds": SOAK},
+      "clients": [{"name": "web", "evidence": 10}],
+      "servers": [
+        {"name": "a", "traffic": {"web": 6000}}, {"name": "b", "traffic": {"web": 6000}},
+        {"name": "c", "traffic": {"web": 6000}}]}
+    `
+  fleet.replace("SOAK", "{seconds}")
+}
+
+test "every wave soaks, even for longer than the patience, and a leftover's too" with scenarios {
+  with_tool(() => {
+    expect_sweep("finished", 3, "0:00:35", fleet: three_soaking(0))
+    expect_sweep("finished", 3, "0:04:05", fleet: three_soaking(72))
+
+    lenient = three_soaking(20).replace(`"max_wave": 1`, `"max_wave": 1, "max_absent": 1`)
+    late = `{"node": "a", "at_second": 0, "seconds": 80}`
+    expect_sweep("finished", 3, "0:01:50", outages: late, fleet: lenient)
+  })
+}
+
+test "harm ends a soak" with scenarios {
+  with_tool(() => {
+    fleet = three_soaking(70)
+      .replace(`"evidence": 10}`, `"evidence": 10}, {"name": "bot", "evidence": 0}`)
+      .replace(`"web": 6000`, `"web": 6000, "bot": 6000`)
+    crash = `{"client": "bot", "percent": 100, "effect": "crash", "after_seconds": 42}`
+    expect_sweep("retreated", 1, "0:01:20", faults: crash, fleet: fleet)
+  })
+}
+
+test "a soak starts on its servers' word, goes by the clock and uses no patience" with scenarios {
+  with_tool(() => {
+    wider = three_soaking(30).replace(`"max_wave": 1`, `"max_wave": 2`)
+    late = `{"node": "a", "at_second": 4, "seconds": 20}`
+    expect_sweep("finished", 3, "0:02:10", outages: late, fleet: wider)
+
+    unwatched = `{"node": "controller", "at_second": 13, "seconds": 40}`
+    expect_sweep("finished", 3, "0:02:10", outages: unwatched, fleet: three_soaking(30))
+
+    old_die = `{"node": "b", "at_second": 12}, {"node": "c", "at_second": 12}`
+    expect_sweep("retreated", 1, "0:01:40", outages: old_die, fleet: three_soaking(30))
+  })
+}
+
+test "plan ignores a soak, but refuses a negative one" with scenarios {
+  with_tool(() => {
+    write_file("soaking", fleet_json.replace(`"max_wave": 4`, `"max_wave": 4, "soak_seconds": 9`))
+    expect run_command("plan soaking") == run_command("plan fleet")
+
+    write_file("negative", three_soaking(-1))
+    result = run_command("plan negative")
+    expect result.exit_code == 2 and result.stdout == "" and result.stderr.contains("soak_seconds")
+  })
+}

@@ -214,6 +214,7 @@ fn describe_event(rollout: Rollout, event: Event) -> Text {
   fleet = rollout.plan.fleet
   match event {
     :decided(decision) => describe_decision(rollout, decision)
+    :soaking(wave, until) => "Wave {wave} soaks until {clock(until)}."
     :steered(kind, route) => "{fleet.kinds[kind].name} is scarce, so {route.percent}% of it "
       + "is steered to {server_names(fleet, route.trial)}."
     :crashed(node, some(seconds)) => "({node.label(fleet)} crashes, and is down for {seconds} s)"

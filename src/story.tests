@@ -225,3 +225,18 @@ test "a roll call that's out of time has one reason" {
   expect ending(story_of(four_servers(max_absent: each(0, 3, 4)), [], back))[1..]
     == [downtime_reason]
 }
+
+test "the story gives each soak's end as it starts, even if a retreat begins at that poll" {
+  var fleet = fleet_of("A A")
+  expect not story_of(fleet).contains("soaks")
+
+  fleet.policy.soak_seconds = 72
+  expect story_of(fleet).lines().filter(line => line.contains("soaks"))
+    == ["0:00:10  Wave 1 soaks until 0:01:22.", "0:01:30  Wave 2 soaks until 0:02:42."]
+  expect story_of(fleet, [Fault { client: "kind0", percent: 100, effect: :crash }])
+    .contains("0:00:10  Wave 1 soaks until 0:01:22.\n")
+
+  outages = `[{"node": "controller", "at_second": 8, "seconds": 400}]`
+  expect story_of(fleet, [], outages)
+    .contains("0:06:50  Wave 1 soaks until 0:08:02.\n0:06:50  Wave 1 went unwatched")
+}

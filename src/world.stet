@@ -25,6 +25,7 @@ const listen_seconds = poll_seconds
 
 pub type Event =
   | decided(Decision)
+  | soaking(wave: Int, until: Int)
   | steered(kind: Int, Route)
   | crashed(Node, seconds: Int?)  // none if it never comes back
 
@@ -271,12 +272,17 @@ fn World.decide(edit self) {
       <= (@controller.rollout.plan.fleet.policy.max_absent else 0)
 
   spec before = @controller
+  had_soak = @controller.soak_ends_at is not none
   verdict = @controller.decide(@now)
   prove was_all_sent(@controller.opening, @network.log, @controller.start_of(1)) by {
     cases before.wave == 0
   }
 
   proof keeps_taking_only_present(@controller, before, @network.log, @now)
+  if not had_soak and @controller.soak_ends_at is some(end) {
+    @note(:soaking(@controller.wave, end))
+  }
+
   if verdict is some(decision) {
     if decision is :harmed(_, _, _) | :timed_out(_, _) | :lapsed(_) { @keep_watching(from: @now) }
     @note(:decided(decision))
