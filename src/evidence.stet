@@ -1,13 +1,18 @@
 // What the controller has heard during one step: the latest report from each server.
 import ./messages { Report, Tally }
 
-pub type Evidence { pub readonly step: Int, pub readonly reports: Map<Int, Report> }
+pub type Evidence {
+  pub readonly step: Int,
+  pub readonly reports: Map<Int, Report>,
+  pub readonly replaced: Map<Int, Deque<Report>>,  // each server's earlier reports, oldest first
+  keeps_seconds: Int,                              // how far back those go
+}
   claim every server, report in @reports { report.server == server and report.step == @step }
 
-pub fn Evidence.new(step: Int) -> Evidence {
+pub fn Evidence.new(step: Int, keeps_seconds: Int = 0) -> Evidence {
   claim result.step == step and result.reports.is_empty()
 
-  Evidence { step, reports: Map() }
+  Evidence { step, reports: Map(), replaced: Map(), keeps_seconds }
 }
 
 // Whether this report, or a later one from its server, is already in.
@@ -40,8 +45,40 @@ pub fn Evidence.record(edit self, report: Report) {
   claim @step == old @step
 
   if report.step != @step { return }
-  if @reports.get(report.server) is some(held) and held.serial >= report.serial { return }
+  if @reports.get(report.server) is some(held) {
+    if held.serial >= report.serial { return }
+    if @keeps_seconds > 0 {
+      edit kept = @replaced.get_or_insert(report.server, Deque())
+      kept.push_back(held)
+      while kept.first() is some(first) and report.asked_at - first.asked_at > @keeps_seconds {
+        kept.pop_front()
+      }
+    }
+  }
+
   @reports[report.server] = report
+}
+
+// The earliest report after which all of this one's requests are known to be from `since` or later.
+// If there's no other, it's this one, which leaves no requests.
+fn Evidence.starting_point(self, latest: Report, since: Int) -> read Report {
+  if @replaced.get(latest.server) is some(kept) {
+    for report in kept {
+      if report.asked_at >= since and report.release == latest.release { return report }
+    }
+  }
+
+  latest
+}
+
+// The same reports, less any request that may be from before this second.
+pub fn Evidence.counted_from(self, since: Int) -> Evidence {
+  var recent = Evidence.new(@step)
+  for server, report in @reports {
+    recent.reports[server] = report.after(@starting_point(report, since))
+  }
+
+  recent
 }
 
 // What a server has reported on this exact release. Silence is nothing at all.

@@ -39,3 +39,15 @@ pub fn Tally.plus(self, other: Tally) -> Tally {
 }
 
 pub fn Report.tally(self, kind: Int) -> Tally { @tallies.get(kind) else Tally {} }
+
+// Counts only the requests since an earlier report of the same server, step and release.
+pub fn Report.after(self, earlier: Report) -> Report {
+  var later = self
+  for kind, tally in earlier.tallies {
+    edit rest = later.tallies.get_or_insert(kind, Tally {})
+    rest.succeeded -= tally.succeeded
+    rest.failed -= tally.failed
+  }
+
+  later
+}
