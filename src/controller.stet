@@ -288,11 +288,21 @@ fn Controller.absent(self, now: Int) -> List<Int> {
   @attendance.absent(@rollout.plan.old_servers(@wave), @rollout.plan.fleet.policy, now)
 }
 
+// A soak can make a wave so long that its first requests are too old to pass on.
+fn Controller.with_age_limit(self, take review: Review, now: Int) -> Review {
+  since = now - @rollout.plan.fleet.policy.max_request_age()
+  if @began_at < since {
+    @rollout.hold_outdated(edit review, @evidence, @earlier, since)
+  }
+
+  review
+}
+
 pub fn Controller.steering(self, now: Int) -> Steering {
   fleet = @rollout.plan.fleet
   absent = @attendance.absent(fleet.all_servers(), fleet.policy, now)
   if @stage is not :rolling { return Steering { issued_at: now, routes: Map(), absent } }
-  review = @rollout.review(@evidence, @earlier, @absent(now), now)
+  review = @with_age_limit(@rollout.review(@evidence, @earlier, @absent(now), now), now)
   Steering { issued_at: now, routes: routes(@rollout, @evidence, review, now), absent }
 }
 
@@ -369,7 +379,9 @@ fn Controller.begin_wave(edit self, take plan: Plan, now: Int) {
   @waited = poll_seconds  // this poll sends the wave its first orders
   @soaked = 0
   @soak_ends_at = none
-  @evidence = Evidence.new(@wave)
+  policy = @rollout.plan.fleet.policy
+  @evidence =
+    Evidence.new(@wave, if policy.soak_seconds > 0 { policy.max_request_age() } else { 0 })
 }
 
 // Some old server has to be present.
@@ -438,7 +450,7 @@ fn Controller.judge_roll_call(edit self, now: Int) -> Decision? {
 // What can fairly be blamed for a wave that's out of time.
 fn Controller.review_for_blame(self, now: Int) -> Review {
   at = @time_for_blame(now)
-  var review = @rollout.review(@evidence, @earlier, @absent(at), at)
+  var review = @with_age_limit(@rollout.review(@evidence, @earlier, @absent(at), at), now)
 
   // A kind's old server may have answered the roll call lately, though not this wave.
   unanswered = Set.of(@rollout.uncovered(@roll_call, at))
@@ -477,7 +489,7 @@ fn Controller.judge_wave(edit self, now: Int) -> Decision? {
     return none
   }
 
-  if may_go_on and review.passes() {
+  if may_go_on and @with_age_limit(review, now).passes() {
     baselines = @baselines_so_far()
     spec passing = Passing {
       began_at: @began_at,

@@ -223,3 +223,12 @@ test "soaking isn't downtime, but the polls that are missed in a soak are" {
   expect controller.poll([0, 1], 805) is none
   expect controller.poll([0, 1], 815) is some(:lapsed(1))
 }
+
+test "failures that are too old to pass on still hold a wave" {
+  var controller = with_soak(1000)
+  for now in 10..=1010 by 5 {
+    controller.receive(Report { ..report_of(0, 1, "new", now, 11), asked_at: now - 5 })
+    controller.receive(Report { ..report_of(1, 1, "old", now / 10), asked_at: now - 5 })
+    expect controller.decide(now) is none
+  }
+}

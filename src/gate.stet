@@ -18,6 +18,7 @@ pub data Finding {
   trial: Tally,    // on all of the upgraded servers, since a fault may take time to show
   baseline: Tally,
   standing: Standing,
+  counted_from: Int? = none,  // if the wave's earlier requests are left out, as too old
 }
 
 pub data Review {
@@ -265,6 +266,24 @@ pub fn Rollout.review(
     uncovered: if evidence.step == 1 { @uncovered(evidence, now) } else { [] },
     absent,
     is_over_limit: fleet.policy.is_over_limit(absent),
+  }
+}
+
+// Holds back each required kind that wouldn't pass without its requests from before this second.
+pub fn Rollout.hold_outdated(
+  self,
+  edit review: Review,
+  evidence: Evidence,
+  earlier: [Tally],
+  since: Int,
+) {
+  recent = evidence.counted_from(since)
+  for kind, client in @plan.fleet.kinds {
+    if not client.is_required() or review.findings[kind].standing is not :passed { continue }
+    finding = @finding(recent, kind, earlier[kind], review.absent)
+    if finding.standing is not :passed {
+      review.findings[kind] = Finding { ..finding, counted_from: since }
+    }
   }
 }
 

@@ -98,13 +98,16 @@ fn objection(rollout: Rollout, kind: Int, finding: Finding) -> Text? {
   needed = fleet.kinds[kind].evidence
   gap = "{failure_rate(finding.trial)} of its requests on {rollout.release}, "
     + "against {failure_rate(finding.baseline)} on {fleet.release}"
-  match finding.standing {
-    :passed => none
+  line = match finding.standing {
+    :passed => return none
     :short => "{name} had {finding.successes} of the {needed} successes that it needs."
     :no_baseline => "{name} had {finding.baseline.total()} of the {needed} requests "
       + "on {fleet.release} that it needs for a comparison."
     :doubtful | :worse => "{name} failed {gap}."
   }
+
+  since = finding.counted_from else return line
+  "{line} Its requests from before {clock(since)} were too old to count."
 }
 
 fn harms(rollout: Rollout, review: Review, crashes: Crashes) -> List<Text> {

@@ -240,3 +240,40 @@ test "the story gives each soak's end as it starts, even if a retreat begins at 
   expect story_of(fleet, [], outages)
     .contains("0:06:50  Wave 1 soaks until 0:08:02.\n0:06:50  Wave 1 went unwatched")
 }
+
+// Wave 1 begins at second 5, and soaks from second 10. It may pass on requests up to 125 seconds
+// old.
+fn soaking_pair(soak_seconds: Size, servers: Str = "A A") -> Fleet {
+  var fleet = fleet_of(servers)
+  fleet.policy = Policy { max_wave: 1, patience_seconds: 60, soak_seconds }
+  fleet
+}
+
+test "a soak may be far longer than the patience" {
+  story = story_of(soaking_pair(1000))
+  expect story.contains("0:16:50  Wave 1 passes.") and story.contains("0:33:35  Wave 2 passes.")
+}
+
+test "a wave doesn't pass on successes that have grown too old in its soak" {
+  outages = `[{"node": "router", "at_second": 10}]`
+  expect story_of(soaking_pair(120), [], outages).contains("0:02:10  Wave 1 passes.")
+  expect ending(story_of(soaking_pair(121), [], outages)) == [
+    "RETREATED in wave 1: every server runs old.",
+    "- kind0 had 0 of the 10 successes that it needs. "
+      + "Its requests from before 0:01:05 were too old to count.",
+  ]
+}
+
+test "old successes don't hide a fault that starts late in a long soak" {
+  var fleet = soaking_pair(1000)
+  fleet.policy.tolerance_percent = 20
+  story = story_of(fleet, [Fault { client: "kind0", percent: 60, after_seconds: 900 }])
+  expect story.contains("0:17:45  Wave 1 is out of time")
+  expect ending(story)[1].starts_with("- kind0 failed ")
+}
+
+test "a scarce kind is steered again once its successes have grown too old" {
+  var fleet = soaking_pair(1000, servers: "ab Ab")
+  fleet.hosts[0].traffic[1] = 0
+  expect ending(story_of(fleet)) == ["FINISHED: every server runs 4.2."]
+}
