@@ -5,7 +5,7 @@ import ./controller { Decision }
 import ./fleet { Fleet }
 import ./gate { Review }
 import ./ledger { Ledger }
-import ./messages { Tally }
+import ./messages { Report, Tally }
 import ./picking { check_pick, has_first_wave }
 import ./story { describe_run }
 import ./world { Action, Outcome, World }
@@ -19,11 +19,16 @@ type Auditor {
   fleet: Fleet,
   wave_of: List<Int>,
   ledger: Ledger,
-  earlier: List<Tally>,  // each kind on the old release, in the waves that passed
+  earlier: List<Tally>,             // each kind on the old release, in the waves that passed
   answered: Map<Int, Int> = Map(),  // when each server was last asked for a report that arrived
+  // the serial number and the poll of each report that overtook its server's others
+  taken: Map<Int, List<(Int, Int)>> = Map(),
   wave: Int = 0,  // until wave 1 begins
-  waited: Int = 0,  // by the clock, since this wave began, less the controller's time off
+  began_at: Int = 0,
+  waited: Int = 0,    // by the clock, since then, less the soak and the controller's time off
   downtime: Int = 0,  // that time off
+  soak_end: Int? = none,
+  soaks: List<Text> = [],  // the line that starts each soak
   missed_polls: List<Int> = [],
   is_at_work: Bool = true,
   is_rolling: Bool = true,
@@ -50,9 +55,15 @@ fn Auditor.watch(edit self, action: Action, now: Int) {
     :heard(report) => {
       expect @ledger.is_up(:controller, now)
       @ledger.note_arrival(report.server, report.serial)
-      @answered[report.server] = max(report.asked_at, @answered.get(report.server) else 0)
+      @note_heard(report)
     }
   }
+}
+
+fn Auditor.note_heard(edit self, report: Report) {
+  @answered[report.server] = max(report.asked_at, @answered.get(report.server) else 0)
+  edit taken = @taken.get_or_insert(report.server, [])
+  if report.serial > (taken.last()?.0 else 0) { taken.push((report.serial, report.asked_at)) }
 }
 
 fn Auditor.servers(self, kind: Int, is_wanted_wave: fn(Int) -> Bool) -> List<Int> {
@@ -88,24 +99,44 @@ fn Auditor.names(self, servers: [Int]) -> Text {
   servers.map(at => @fleet.hosts[at].name).join(", ")
 }
 
-fn Auditor.trial(self, kind: Int) -> Tally {
-  @ledger.tally(@servers(kind, wave => wave <= @wave), @wave, "new", kind)
+// What the servers have reported in this wave, or just what's known to be from `since` or later.
+fn Auditor.tally(self, servers: [Int], release: Str, kind: Int, since: Int?) -> Tally {
+  from = since else return @ledger.tally(servers, @wave, release, kind)
+  var total = Tally {}
+  for server in servers {
+    latest = @ledger.heard_from(server, @wave, release) else continue
+    (serial, _) = @taken[server].first_where(((its_serial, asked_at)) => {
+      asked_at >= from and @ledger.statement(server, its_serial).release == release
+    }) else continue
+
+    // Rule 10, by when the requests were really answered.
+    first = @ledger.statement(server, serial)
+    expect first.made_at >= from and first.step == @wave
+    total.succeeded += latest.tallies[kind].succeeded - first.tallies[kind].succeeded
+    total.failed += latest.tallies[kind].failed - first.tallies[kind].failed
+  }
+
+  total
 }
 
-fn Auditor.successes(self, kind: Int) -> Int {
+fn Auditor.trial(self, kind: Int, since: Int? = none) -> Tally {
+  @tally(@servers(kind, wave => wave <= @wave), "new", kind, since)
+}
+
+fn Auditor.successes(self, kind: Int, since: Int?) -> Int {
   own = @servers(kind, wave => wave == @wave)
-  if own.is_empty() { return @trial(kind).succeeded }
-  @ledger.tally(own, @wave, "new", kind).succeeded
+  if own.is_empty() { return @trial(kind, since).succeeded }
+  @tally(own, "new", kind, since).succeeded
 }
 
-fn Auditor.control(self, kind: Int) -> Tally? {
+fn Auditor.control(self, kind: Int, since: Int? = none) -> Tally? {
   unchanged = @servers(kind, wave => wave > @wave)
-  if unchanged.is_empty() { none } else { @ledger.tally(unchanged, @wave, "old", kind) }
+  if unchanged.is_empty() { none } else { @tally(unchanged, "old", kind, since) }
 }
 
-fn Auditor.baseline(self, kind: Int) -> Tally {
+fn Auditor.baseline(self, kind: Int, since: Int? = none) -> Tally {
   is_gone = @wave > 1 and @servers(kind, wave => wave > @wave).all(at => @passed_over.has(at))
-  if is_gone { @earlier[kind] } else { @control(kind) else @earlier[kind] }
+  if is_gone { @earlier[kind] } else { @control(kind, since) else @earlier[kind] }
 }
 
 fn Auditor.has_clear_harm(self) -> Bool {
@@ -114,18 +145,51 @@ fn Auditor.has_clear_harm(self) -> Bool {
   })
 }
 
-fn Auditor.is_over_tolerance(self, kind: Int) -> Bool {
-  trial = @trial(kind)
-  baseline = @baseline(kind)
+fn Auditor.is_over_tolerance(self, kind: Int, since: Int?) -> Bool {
+  trial = @trial(kind, since)
+  baseline = @baseline(kind, since)
   gap = trial.failed * baseline.succeeded - baseline.failed * trial.succeeded
   10_000 * gap > @fleet.policy.tolerance_percent.units * trial.total() * baseline.total()
 }
 
 // Rules 1 and 5.
-fn Auditor.is_satisfied(self, kind: Int) -> Bool {
+fn Auditor.is_satisfied(self, kind: Int, since: Int? = none) -> Bool {
   needed = @fleet.kinds[kind].evidence
-  has_enough = @successes(kind) >= needed and @baseline(kind).total() >= needed
-  needed == 0 or (has_enough and not @is_over_tolerance(kind))
+  has_enough = @successes(kind, since) >= needed and @baseline(kind, since).total() >= needed
+  needed == 0 or (has_enough and not @is_over_tolerance(kind, since))
+}
+
+// Rule 10: the second before which requests are too old, if a soak has let the wave outlast that.
+fn Auditor.too_old_before(self, now: Int) -> Int? {
+  oldest = now - (2 * @fleet.policy.patience_seconds + 5)
+  if @fleet.policy.soak_seconds > 0 and @began_at < oldest { oldest } else { none }
+}
+
+fn Auditor.may_pass(self, kind: Int, now: Int) -> Bool {
+  @is_satisfied(kind) and @is_satisfied(kind, @too_old_before(now))
+}
+
+fn Auditor.is_soak_due(self) -> Bool {
+  @fleet.policy.soak_seconds > 0
+    and @wave >= 1
+    and @soak_end is none
+    and every server, wave in @wave_of {
+      wave != @wave or @ledger.heard_from(server, @wave, "new") is not none
+    }
+}
+
+// Whether the latest poll was in the soak.
+fn Auditor.is_soaking(self, now: Int) -> Bool { @soak_end is some(end) and now - now % 5 < end }
+
+fn Auditor.start_soak(edit self, wave: Int, until: Int, now: Int) {
+  expect @is_rolling and @is_soak_due() and now % 5 == 0 and @ledger.is_up(:controller, now)
+  expect wave == @wave and until == now + @fleet.policy.soak_seconds
+  @soak_end = until
+  [start, end] = [now, until].map(at => {
+    "{at / 3600}:{(at % 3600 / 60).zero_pad(2)}:{(at % 60).zero_pad(2)}"
+  }) else panic("there are two")
+
+  @soaks.push("{start}  Wave {wave} soaks until {end}.")
 }
 
 // Rule 9. Later waves need no such report.
@@ -149,20 +213,23 @@ fn Auditor.can_begin(self, now: Int) -> Bool {
   not @is_too_many(absent) and has_first_wave(@fleet, @without(absent))
 }
 
-fn Auditor.check_review(edit self, review: Review) {
+// A kind that's held only by its requests from `oldest` on is shown with those counts.
+fn Auditor.check_review(edit self, review: Review, oldest: Int?) {
   expect review.findings.size == @fleet.kinds.size
   for kind, finding in review.findings {
-    expect finding.successes == @successes(kind)
-    expect finding.trial == @trial(kind)
-    expect finding.baseline == @baseline(kind)
+    since = if @is_satisfied(kind) and not @is_satisfied(kind, oldest) { oldest } else { none }
+    expect finding.counted_from == since
+    expect finding.successes == @successes(kind, since)
+    expect finding.trial == @trial(kind, since)
+    expect finding.baseline == @baseline(kind, since)
     if finding.standing is :worse {
-      expect @is_over_tolerance(kind)
+      expect @is_over_tolerance(kind, since)
     } else {
-      expect (finding.standing is :passed) == @is_satisfied(kind)
+      expect (finding.standing is :passed) == @is_satisfied(kind, since)
     }
 
     client = @fleet.kinds[kind]
-    if client.evidence > 0 and @is_satisfied(kind) { @vouched_for.push(client.name) }
+    if client.evidence > 0 and @is_satisfied(kind, since) { @vouched_for.push(client.name) }
   }
 }
 
@@ -189,8 +256,10 @@ fn Auditor.begin_wave(edit self, world: World, now: Int) {
   if @wave >= 1 { @earlier = @carried }
   @is_waiting = false
   @wave += 1
+  @began_at = now
   @waited = 0
   @downtime = 0
+  @soak_end = none
 }
 
 fn Auditor.was_down_too_long(self) -> Bool {
@@ -202,14 +271,21 @@ fn Auditor.pass_wave(edit self, world: World, now: Int) {
   expect not @is_waiting and not @is_too_many(@absent(now))
   @carried = @earlier
   for kind in 0..@fleet.kinds.size {
-    expect @is_satisfied(kind)
+    expect @may_pass(kind, now)
     control = @control(kind) else continue
     @carried[kind].succeeded += control.succeeded
     @carried[kind].failed += control.failed
   }
 
-  // Rule 10, by when the wave's first request was really answered.
+  // Rule 10, by when the wave's first request was really answered, unless it passed without that.
   expect now - @ledger.first_answer[@wave] <= 2 * @fleet.policy.patience_seconds + 5
+    or @too_old_before(now) is not none
+
+  // Rule 14, by when each server really got the release.
+  for at, wave in @wave_of {
+    if wave != @wave { continue }
+    expect @ledger.installed_at(at, "new") is some(got) and now - got >= @fleet.policy.soak_seconds
+  }
 
   // Rule 3, by when each report was really made.
   since = now - @fleet.policy.fresh_seconds
@@ -284,7 +360,7 @@ fn Auditor.obstacles(self, now: Int) -> List<Text> {
 }
 
 fn Auditor.holdups(self, now: Int) -> List<Text> {
-  kinds = @fleet.all_kinds().filter(kind => not @is_satisfied(kind))
+  kinds = @fleet.all_kinds().filter(kind => not @may_pass(kind, now))
   var lines = kinds.map(kind => "{@fleet.kinds[kind].name} ")
   since = @blameless_since(now)
   for at, host in @fleet.hosts {
@@ -332,6 +408,8 @@ fn Auditor.compare_at(edit self, now: Int) {
 
 fn Auditor.check_decision(edit self, decision: Decision, world: World, now: Int) {
   expect @is_rolling == (decision is not :restored)
+  expect not @is_rolling or not @is_soak_due()
+  expect decision is not :passed(_, _) | :timed_out(_, _) or not @is_soaking(now)
   @compare_at(now)
   if decision is :began(_, _) | :called_off(_) | :stopped_waiting {
     @check_wait(decision, world, now)
@@ -352,7 +430,7 @@ fn Auditor.check_decision(edit self, decision: Decision, world: World, now: Int)
     expect (decision is :harmed(_, _, _)) == not @reasons.is_empty()
   }
 
-  @check_review(review)
+  @check_review(review, if decision is :harmed(_, _, _) { none } else { @too_old_before(now) })
   if decision is :passed(_, _) { @pass_wave(world, now) } else { @is_rolling = false }
 }
 
@@ -361,7 +439,8 @@ fn Auditor.check_going_on(edit self, now: Int) {
   @compare_at(now)
   expect (@wave >= 1 and not @is_waiting) or not @can_begin(now)
   expect not @has_clear_harm()
-  expect @waited < @fleet.policy.patience_seconds
+  expect @is_soaking(now) or @waited < @fleet.policy.patience_seconds
+  expect not @is_soak_due()
   expect @crashes_heard().is_empty()
   expect not @was_down_too_long()
 }
@@ -396,7 +475,7 @@ fn Auditor.run_second(edit self, edit world: World) {
     match event {
       :crashed(node, seconds) => @ledger.note_crash(node, seconds, now)
       :decided(decision) => @check_decision(decision, world, now)
-      :soaking(_, _) => expect @fleet.policy.soak_seconds > 0
+      :soaking(wave, until) => @start_soak(wave, until, now)
       :steered(kind, _) => expect @fleet.kinds[kind].evidence > 0
     }
   }
@@ -410,7 +489,7 @@ fn Auditor.run_second(edit self, edit world: World) {
   if not @is_at_work { @downtime += 1 }
   if @is_rolling and @is_at_work {
     if now % 5 == 0 { @check_going_on(now) }
-    @waited += 1
+    if not @is_soaking(now) { @waited += 1 }
   }
 
   expect world.controller.wave == @wave
@@ -461,6 +540,7 @@ fn Auditor.check_story(self, world: World, outcome: Outcome) {
     expect lines.map(line => "{line.cut_text("  ").1 else ""}") == @openings
   }
 
+  expect story.lines().filter(line => line.contains(" soaks ")).map(line => "{line}") == @soaks
   ok_rows = story.lines().filter(line => line.ends_with(" ok"))
   expect ok_rows.map(row => "{row.words().first() else ""}") == @vouched_for
 }
@@ -480,7 +560,7 @@ pub fn audit(edit world: World) -> Outcome {
   }
 
   while world.outcome() is none {
-    expect world.now < 5000
+    expect world.now < 5000 + plan.fleet.hosts.size * plan.fleet.policy.soak_seconds
     auditor.run_second(edit world)
   }
 

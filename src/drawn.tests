@@ -243,3 +243,65 @@ test "the drawn absences reach the cases that the rules are about" {
   expect reached.size == 11
   expect reached.filter_map((case, times) => if times < 5 { "{case}: {times}" } else { none }) == []
 }
+
+// Its soak may be shorter than a poll, or many times the patience. Half have a `max_absent`.
+fn draw_soaking_world(seed: u32) -> World {
+  var rng = random.new(seed)
+  var fleet = draw_plan(edit rng).fleet
+  fleet.policy.patience_seconds = pick(edit rng, [5, 8, 20, 33, 60, 120])
+  fleet.policy.soak_seconds = pick(edit rng, [1, 5, 12, 40, 73, 150, 300])
+  if rng.below(2) == 0 { fleet.policy.max_absent = Int(pick(edit rng, [0, 1, 3])) }
+
+  var trouble = if rng.below(2) == 0 { draw_trouble(edit rng, fleet) } else { Trouble {} }
+
+  // A server that comes back as the others finish may be a leftover.
+  plan = make_plan(fleet)
+  if fleet.policy.max_absent is not none {
+    trouble.outages.push(Outage {
+      node: :server(rng.below(fleet.hosts.size)),
+      at_second: 0,
+      seconds: u32((plan.last_wave() - 1) * (fleet.policy.soak_seconds + 10) + rng.below(40)),
+    })
+  }
+
+  World.new(plan, draw_release(edit rng, fleet), trouble, seed)
+}
+
+test "the rules hold when the waves soak" (seed: u32) {
+  set_time_limit(120s)
+  var world = draw_soaking_world(seed)
+  _ = audit(edit world)
+}
+
+test "the drawn soaks reach the cases that the rules are about" {
+  set_time_limit(120s)
+  var reached = Map<Text, Int>()
+  for seed in 0..2000 {
+    var world = draw_soaking_world(u32(seed))
+    reached.increment(audit(edit world).name)
+    policy = world.controller.rollout.plan.fleet.policy
+    var soak_end = 0, leftover_wave = 0
+    for (at, event) in world.events {
+      if event is :soaking(wave, until) {
+        soak_end = until
+        if wave == leftover_wave { reached.increment("leftover soaks") }
+      }
+
+      :decided(decision) = event else continue
+      if decision is :began(wave, _) and wave > 1 { leftover_wave = wave }
+      if decision is :harmed(_, _, _) and at < soak_end { reached.increment("harm in a soak") }
+      if decision is :lapsed(_) and at < soak_end { reached.increment("lapsed in a soak") }
+      if decision is :passed(_, _) and policy.soak_seconds > policy.max_request_age() {
+        reached.increment("passed on recent requests")
+      }
+
+      :timed_out(_, review) = decision else continue
+      if review.findings.any(finding => finding.counted_from is not none) {
+        reached.increment("requests too old")
+      }
+    }
+  }
+
+  expect reached.size == 9
+  expect reached.filter_map((case, times) => if times < 5 { "{case}: {times}" } else { none }) == []
+}

@@ -71,6 +71,15 @@ pub fn Ledger.note_crash(edit self, node: Node, seconds: Int?, now: Int) {
   }
 }
 
+pub fn Ledger.statement(self, server: Int, serial: Int) -> read Statement {
+  @books[server].statements[serial]
+}
+
+// When the server really got the release, which it reports in the same second.
+pub fn Ledger.installed_at(self, server: Int, release: Str) -> Int? {
+  @books[server].statements.first_where(statement => statement.release == release)?.made_at
+}
+
 // What lay behind the latest report of this step and release that reached the controller.
 pub fn Ledger.heard_from(self, server: Int, step: Int, release: Str) -> read Statement? {
   statement = @books[server].statements[try @heard.get(server)]
