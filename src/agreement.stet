@@ -81,7 +81,10 @@ pub spec fn was_sent(report: Report, log: [Sent<Message>], until: Int) -> Bool {
 }
 
 pub spec fn was_all_sent(evidence: Evidence, log: [Sent<Message>], until: Int) -> Bool {
-  every _, report in evidence.reports { was_sent(report, log, until) }
+  (every _, report in evidence.reports { was_sent(report, log, until) })
+    and every _, kept in evidence.replaced {
+      every report in kept { was_sent(report, log, until) }
+    }
 }
 
 // Whether the server really sent a report between these times.
@@ -129,4 +132,28 @@ pub proof fn keeps_taking_only_present(
       })
 
   claim took_only_present(controller, log)
+}
+
+// Whether the server had really sent word, by this time, that it ran the release.
+pub spec fn ran_by(server: Int, release: Str, log: [Sent<Message>], until: Int) -> Bool {
+  any sent in log {
+    sent.message is :report(report)
+      and report.server == server
+      and report.release == release
+      and sent.at <= until
+  }
+}
+
+// Rule 14: each server had the release for a whole soak before its wave passed, or can pass.
+pub spec fn soaked_in_full(controller: Controller, log: [Sent<Message>]) -> Bool {
+  rollout = controller.rollout
+  soak = rollout.plan.fleet.policy.soak_seconds
+  every server, wave in rollout.plan.wave_of {
+    (if soak > 0 and controller.past.get(wave - 1) is some(passing) {
+      ran_by(server, rollout.release, log, passing.at - soak)
+    })
+      and if wave == controller.wave and controller.soak_ends_at is some(end) {
+        ran_by(server, rollout.release, log, end - soak)
+      }
+  }
 }

@@ -6,7 +6,7 @@ import ./attendance { Attendance }
 import ./downtime { Downtime }
 import ./evidence { Evidence }
 import ./fleet { poll_seconds }
-import ./gate { Review, Rollout, stays_covered, stays_earned }
+import ./gate { Review, Rollout, stays_covered, stays_earned, stays_satisfied }
 import ./messages { Crash, Order, Report, Steering, Tally }
 import ./plan { Plan, groups_agree }
 import ./planner
@@ -47,6 +47,17 @@ pub data Passing {
   evidence: Evidence,
   earlier: List<Tally>,
   absent: List<Int>,
+  recent: Evidence?,  // the part that wasn't too old, if the wave lasted so long that some might be
+}
+
+// Rule 10: the wave was short enough, or else its recent requests alone would have passed it.
+pub spec fn Passing.is_timely(self, rollout: Rollout) -> Bool {
+  policy = rollout.plan.fleet.policy
+  oldest = @at - (2 * policy.patience_seconds + 5)
+  recent = @recent else return @began_at >= oldest
+  policy.soak_seconds > 0
+    and recent.is_recent_part_of(@evidence, oldest)
+    and rollout.is_all_satisfied(recent, @earlier, @absent)
 }
 
 pub type Controller {
@@ -98,7 +109,8 @@ pub type Controller {
   // Attendance and evidence only come from reports.
   claim every method except [receive] { identical(@attendance, old @attendance) }
   claim every method except [receive] {
-    identical(@evidence, old @evidence) or @evidence.reports.is_empty()
+    identical(@evidence, old @evidence)
+      or (@evidence.reports.is_empty() and @evidence.replaced.is_empty())
   }
 
   // Rule 2: within a step, a report that it has seen stays seen, so a repeat is never news.
@@ -120,11 +132,10 @@ pub type Controller {
     @rollout.is_all_covered(@opening, @start_of(1))
   }
 
-  // Rule 10: no wave lasts longer than twice its patience, plus one poll, and then passes.
+  // Rule 10: no wave passes on requests that are older than twice its patience, plus one poll.
   claim @waited <= @rollout.plan.fleet.policy.patience_seconds + 5
-  claim every passing in @past {
-    passing.at - passing.began_at <= 2 * @rollout.plan.fleet.policy.patience_seconds + 5
-  }
+  claim @rollout.plan.fleet.policy.soak_seconds > 0 or (@soaked == 0 and @soak_ends_at is none)
+  claim every passing in @past { passing.is_timely(@rollout) }
 
   // It only waits if there's a server to wait for.
   claim @stage is not :waiting | :partial or @rollout.plan.left_after(@wave).size >= 1
@@ -222,6 +233,8 @@ pub fn Controller.receive(edit self, report: Report) {
     identical(held, report) or identical((old @evidence.reports).get(server), held)
   }
 
+  claim @evidence.keeps_only_from(old @evidence)
+
   claim if report.step == 0 { @roll_call.has_seen(report) }
   claim if report.step != 0 or (old @roll_call).has_seen(report) {
     identical(@roll_call, old @roll_call)
@@ -288,13 +301,17 @@ fn Controller.absent(self, now: Int) -> List<Int> {
   @attendance.absent(@rollout.plan.old_servers(@wave), @rollout.plan.fleet.policy, now)
 }
 
-// A soak can make a wave so long that its first requests are too old to pass on.
-fn Controller.with_age_limit(self, take review: Review, now: Int) -> Review {
+// A soak can make a wave so long that its first requests are too old to pass on. This is the rest.
+fn Controller.recent(self, now: Int) -> Evidence? {
   since = now - @rollout.plan.fleet.policy.max_request_age()
-  if @began_at < since {
-    @rollout.hold_outdated(edit review, @evidence, @earlier, since)
-  }
+  if @began_at < since { @evidence.counted_from(since) } else { none }
+}
 
+fn Controller.with_age_limit(self, take review: Review, recent: Evidence?, now: Int) -> Review {
+  proved require review.findings.size == @earlier.size
+
+  since = now - @rollout.plan.fleet.policy.max_request_age()
+  if recent is some(part) { @rollout.hold_outdated(edit review, part, @earlier, since) }
   review
 }
 
@@ -302,7 +319,8 @@ pub fn Controller.steering(self, now: Int) -> Steering {
   fleet = @rollout.plan.fleet
   absent = @attendance.absent(fleet.all_servers(), fleet.policy, now)
   if @stage is not :rolling { return Steering { issued_at: now, routes: Map(), absent } }
-  review = @with_age_limit(@rollout.review(@evidence, @earlier, @absent(now), now), now)
+  whole = @rollout.review(@evidence, @earlier, @absent(now), now)
+  review = @with_age_limit(whole, @recent(now), now)
   Steering { issued_at: now, routes: routes(@rollout, @evidence, review, now), absent }
 }
 
@@ -364,6 +382,12 @@ fn Controller.begin_wave(edit self, take plan: Plan, now: Int) {
       next, @rollout, @wave, passing.evidence, passing.earlier, passing.absent, passing.at,
     )
     stays_carried(passing.earlier, @past[..at], next, @rollout, @wave)
+  }
+
+  prove every passing in @past { passing.is_timely(next) } by {
+    if passing.recent is some(recent) {
+      stays_satisfied(next, @rollout, @wave, recent, passing.earlier, passing.absent)
+    }
   }
 
   proof stays_carried(@earlier, @past, next, @rollout, @wave)
@@ -450,7 +474,8 @@ fn Controller.judge_roll_call(edit self, now: Int) -> Decision? {
 // What can fairly be blamed for a wave that's out of time.
 fn Controller.review_for_blame(self, now: Int) -> Review {
   at = @time_for_blame(now)
-  var review = @with_age_limit(@rollout.review(@evidence, @earlier, @absent(at), at), now)
+  whole = @rollout.review(@evidence, @earlier, @absent(at), at)
+  var review = @with_age_limit(whole, @recent(now), now)
 
   // A kind's old server may have answered the roll call lately, though not this wave.
   unanswered = Set.of(@rollout.uncovered(@roll_call, at))
@@ -461,6 +486,14 @@ fn Controller.review_for_blame(self, now: Int) -> Review {
 // At a poll, all of the wave's time that it didn't spend waiting or soaking is downtime.
 pub fn Controller.was_down_too_long(self, now: Int) -> Bool {
   now - @began_at - @waited - @soaked > @rollout.plan.fleet.policy.patience_seconds
+}
+
+// Whether each of the wave's own servers has reported, in this wave, that it runs the release.
+pub spec fn Controller.is_installed(self) -> Bool {
+  every server, wave in @rollout.plan.wave_of {
+    wave != @wave
+      or (@evidence.reports.get(server) is some(report) and report.release == @rollout.release)
+  }
 }
 
 // A report of any age will do, since a server keeps the release for the rest of the wave.
@@ -489,7 +522,8 @@ fn Controller.judge_wave(edit self, now: Int) -> Decision? {
     return none
   }
 
-  if may_go_on and @with_age_limit(review, now).passes() {
+  recent = @recent(now)
+  if may_go_on and @with_age_limit(review, recent, now).passes() {
     baselines = @baselines_so_far()
     spec passing = Passing {
       began_at: @began_at,
@@ -497,6 +531,7 @@ fn Controller.judge_wave(edit self, now: Int) -> Decision? {
       evidence: @evidence,
       earlier: @earlier,
       absent,
+      recent,
     }
 
     @past = proof_only(@past + [passing])
@@ -607,10 +642,46 @@ pub fn Controller.decide(edit self, now: Int) -> Decision? {
     @stage is :retreating and result is some(:harmed(_, _, named)) and identical(named, @crashes)
   }
 
-  // A wave that has earned it does advance, unless a crash or an optional kind raises the alarm,
-  // or the controller was down too long.
+  // Rule 15: it retreats as soon as the wave's counts show harm, whether or not it's soaking.
   claim if old @wave >= 1
       and old @stage is :rolling
+      and (old @rollout).review(old @evidence, old @earlier, (old self).absent(now), now)
+        .shows_harm() {
+    @stage is :retreating and result is some(:harmed(_, _, _))
+  }
+
+  // A soak starts at the first poll by which the wave has the release, and its end never moves.
+  spec soak = (old @rollout).plan.fleet.policy.soak_seconds
+  claim if @wave != old @wave {
+    @soak_ends_at is none
+  } else if soak > 0
+      and old @wave >= 1
+      and old @stage is :rolling
+      and old @soak_ends_at is none
+      and (old self).is_installed() {
+    @soak_ends_at == now + soak
+  } else {
+    @soak_ends_at == old @soak_ends_at
+  }
+
+  // Rule 14: no wave passes until its soak has ended. Nor does it run out of time in the soak.
+  claim if soak > 0 and result is some(:passed(_, _)) {
+    old @soak_ends_at is some(end) and end <= now
+  }
+
+  claim if old @stage is :rolling and old @wave >= 1 and @is_soaking(now) {
+    @waited == old @waited and result is none | some(:harmed(_, _, _) | :lapsed(_))
+  }
+
+  // A wave that has soaked and earned it does advance, unless a crash or an optional kind raises
+  // the alarm, the controller was down too long, or it takes requests that are too old.
+  claim if old @wave >= 1
+      and old @stage is :rolling
+      and (soak == 0 or (old @soak_ends_at is some(end) and end <= now))
+      and (soak == 0
+        or if (old self).recent(now) is some(recent) {
+          (old @rollout).is_all_satisfied(recent, old @earlier, (old self).missing(now))
+        })
       and (old @rollout).is_earned(old @evidence, old @earlier, (old self).missing(now), now) {
     result is some(:passed(_, _) | :harmed(_, _, _))
       or (result is some(:lapsed(_)) and (old self).was_down_too_long(now))
@@ -628,6 +699,7 @@ pub fn Controller.decide(edit self, now: Int) -> Decision? {
           evidence: old @evidence,
           earlier: old @earlier,
           absent: (old self).missing(now),
+          recent: @past.last()?.recent,
         },
       ],
     )
@@ -648,8 +720,9 @@ pub fn Controller.decide(edit self, now: Int) -> Decision? {
     }
   }
 
-  // A wave can't wait for ever: each poll that decides nothing uses up some of its patience.
-  claim if old @stage is :rolling | :waiting and result is none {
+  // A wave can't wait for ever: outside its soak, each poll that decides nothing uses up some of
+  // its patience.
+  claim if old @stage is :rolling | :waiting and result is none and not @is_soaking(now) {
     old @waited < @rollout.plan.fleet.policy.patience_seconds and @waited > old @waited
   }
 

@@ -1,4 +1,5 @@
-// What the controller has heard during one step: the latest report from each server.
+// What the controller has heard during one step: the latest report from each server, and in a wave
+// that soaks, enough earlier ones to tell which requests are recent.
 import ./messages { Report, Tally }
 
 pub type Evidence {
@@ -8,9 +9,17 @@ pub type Evidence {
   keeps_seconds: Int,                              // how far back those go
 }
   claim every server, report in @reports { report.server == server and report.step == @step }
+  claim every server, kept in @replaced {
+    every report in kept {
+      report.server == server
+        and report.step == @step
+        and @reports.get(server) is some(latest)
+        and report.serial < latest.serial
+    }
+  }
 
 pub fn Evidence.new(step: Int, keeps_seconds: Int = 0) -> Evidence {
-  claim result.step == step and result.reports.is_empty()
+  claim result.step == step and result.reports.is_empty() and result.replaced.is_empty()
 
   Evidence { step, reports: Map(), replaced: Map(), keeps_seconds }
 }
@@ -22,6 +31,17 @@ pub spec fn Evidence.has_seen(self, report: Report) -> Bool {
 
 pub spec fn Evidence.has_seen_all(self, other: Evidence) -> Bool {
   every _, report in other.reports { @has_seen(report) }
+}
+
+pub spec fn Evidence.holds(self, report: Report) -> Bool {
+  identical(@reports.get(report.server), report)
+    or (@replaced.get(report.server) is some(kept) and any its in kept { identical(its, report) })
+}
+
+pub spec fn Evidence.keeps_only_from(self, before: Evidence) -> Bool {
+  every _, kept in @replaced {
+    every report in kept { before.holds(report) }
+  }
 }
 
 pub fn Evidence.record(edit self, report: Report) {
@@ -43,6 +63,7 @@ pub fn Evidence.record(edit self, report: Report) {
   }
 
   claim @step == old @step
+  claim @keeps_only_from(old self)
 
   if report.step != @step { return }
   if @reports.get(report.server) is some(held) {
@@ -59,9 +80,30 @@ pub fn Evidence.record(edit self, report: Report) {
   @reports[report.server] = report
 }
 
+// Whether the requests between these reports are all from `since` or later, and on one release.
+pub spec fn Evidence.can_count_from(self, first: Report, latest: Report, since: Int) -> Bool {
+  identical(first, latest)
+    or (@holds(first)
+      and first.server == latest.server
+      and first.release == latest.release
+      and first.asked_at >= since)
+}
+
+pub spec fn Evidence.is_recent_part_of(self, whole: Evidence, since: Int) -> Bool {
+  @step == whole.step and every server, part in @reports {
+    whole.reports.get(server) is some(latest)
+      and part.release == latest.release
+      and any first: Report {
+        whole.can_count_from(first, latest, since) and part.is_between(first, latest)
+      }
+  }
+}
+
 // The earliest report after which all of this one's requests are known to be from `since` or later.
 // If there's no other, it's this one, which leaves no requests.
 fn Evidence.starting_point(self, latest: Report, since: Int) -> read Report {
+  claim @can_count_from(result, latest, since)
+
   if @replaced.get(latest.server) is some(kept) {
     for report in kept {
       if report.asked_at >= since and report.release == latest.release { return report }
@@ -73,6 +115,8 @@ fn Evidence.starting_point(self, latest: Report, since: Int) -> read Report {
 
 // The same reports, less any request that may be from before this second.
 pub fn Evidence.counted_from(self, since: Int) -> Evidence {
+  claim result.is_recent_part_of(self, since)
+
   var recent = Evidence.new(@step)
   for server, report in @reports {
     recent.reports[server] = report.after(@starting_point(report, since))

@@ -118,7 +118,18 @@ pub spec fn Rollout.is_satisfied(
       and @compares_well(evidence, kind, needed, earlier, absent))
 }
 
-// All that has to be true for a wave to advance.
+pub spec fn Rollout.is_all_satisfied(
+  self,
+  evidence: Evidence,
+  earlier: [Tally],
+  absent: [Int],
+) -> Bool {
+  every kind in 0..@plan.fleet.kinds.size {
+    earlier.get(kind) is some(baseline) and @is_satisfied(evidence, kind, baseline, absent)
+  }
+}
+
+// All that a wave's reports have to show for it to advance.
 pub spec fn Rollout.is_earned(
   self,
   evidence: Evidence,
@@ -126,9 +137,7 @@ pub spec fn Rollout.is_earned(
   absent: [Int],
   now: Int,
 ) -> Bool {
-  (every kind in 0..@plan.fleet.kinds.size {
-    earlier.get(kind) is some(baseline) and @is_satisfied(evidence, kind, baseline, absent)
-  })
+  @is_all_satisfied(evidence, earlier, absent)
     and (every server, wave in @plan.wave_of {
       wave > evidence.step or @is_heard(evidence, server, now)
     })
@@ -151,13 +160,28 @@ pub proof fn stays_earned(
 
   claim rollout.is_earned(evidence, earlier, absent, now)
 
+  stays_satisfied(rollout, before, last, evidence, earlier, absent)
+  if evidence.step == 1 { stays_covered(rollout, before, last, evidence, now) }
+}
+
+pub proof fn stays_satisfied(
+  rollout: Rollout,
+  before: Rollout,
+  last: Int,
+  evidence: Evidence,
+  earlier: [Tally],
+  absent: [Int],
+) {
+  require rollout.carries_on(before, last), evidence.step <= last
+  require before.is_all_satisfied(evidence, earlier, absent)
+
+  claim rollout.is_all_satisfied(evidence, earlier, absent)
+
   prove every kind in 0..rollout.plan.fleet.kinds.size {
     earlier.get(kind) is some(baseline) and rollout.is_satisfied(evidence, kind, baseline, absent)
   } by {
     groups_agree(rollout.plan, before.plan, last, kind, evidence.step)
   }
-
-  if evidence.step == 1 { stays_covered(rollout, before, last, evidence, now) }
 }
 
 pub proof fn stays_covered(
@@ -247,6 +271,7 @@ pub fn Rollout.review(
 ) -> Review {
   claim if result.passes() { @is_earned(evidence, earlier, absent, now) }
   claim if @is_earned(evidence, earlier, absent, now) { result.passes() or result.shows_harm() }
+  claim result.absent == absent and result.findings.size == @plan.fleet.kinds.size
 
   fleet = @plan.fleet
   since = now - fleet.policy.fresh_seconds
@@ -269,15 +294,20 @@ pub fn Rollout.review(
   }
 }
 
-// Holds back each required kind that wouldn't pass without its requests from before this second.
+// Holds back each required kind that wouldn't pass on `recent` alone, which counts from `since`.
 pub fn Rollout.hold_outdated(
   self,
   edit review: Review,
-  evidence: Evidence,
+  recent: Evidence,
   earlier: [Tally],
   since: Int,
 ) {
-  recent = evidence.counted_from(since)
+  proved require review.findings.size == @plan.fleet.kinds.size == earlier.size
+
+  claim review.passes()
+    == ((old review).passes() and @is_all_satisfied(recent, earlier, review.absent))
+  claim review.absent == old review.absent
+
   for kind, client in @plan.fleet.kinds {
     if not client.is_required() or review.findings[kind].standing is not :passed { continue }
     finding = @finding(recent, kind, earlier[kind], review.absent)

@@ -1,8 +1,9 @@
 // The rules of NOTES.md, proved of the whole simulation at any moment. They follow from the claims
 // on World, and are about what the servers really run and serve.
-import ./agreement { was_all_sent }
+import ./agreement { ran_by, was_all_sent, was_sent }
 import ./evidence { Evidence }
-import ./server { Request, failures, successes }
+import ./messages { Report }
+import ./server { History, Request, failures, successes }
 import ./world { World }
 
 spec fn served_by(world: World, server: Int) -> List<Request> {
@@ -177,13 +178,125 @@ spec fn old_server_sent_word(world: World, kind: Int, at: Int) -> Bool {
 }
 
 // Rule 10: each request that a wave counted when it passed was served after its server had got an
-// order that was then no older than twice the patience, plus one poll.
+// order that was then no older than twice the patience, plus one poll. A wave that soaked for
+// longer than that is covered below.
 pub proof fn evidence_was_recent(world: World, wave: Int, server: Int, release: Str) {
   require 1 <= wave <= world.controller.past.size
+  require world.controller.rollout.plan.fleet.policy.soak_seconds == 0
+    or world.controller.past[wave - 1].recent is none
 
   spec passing = world.controller.past[wave - 1]
   spec patience = world.controller.rollout.plan.fleet.policy.patience_seconds
   claim every request in reported_by(world, server, passing.evidence, release) {
     request.step != wave or passing.at - request.asked_at <= 2 * patience + 5
   }
+}
+
+// The successes that a server had really served on a release during a wave, and reported in time
+// for it, after getting an order that was no older than rule 10 allows when the wave passed.
+spec fn recent_successes(world: World, wave: Int, server: Int, release: Str, kind: Int) -> Int {
+  passing = world.controller.past.get(wave - 1) else return 0
+  oldest = passing.at - (2 * world.controller.rollout.plan.fleet.policy.patience_seconds + 5)
+  reported_by(world, server, passing.evidence, release).count(request => {
+    request.is_of(wave, release, kind) and request.answer is :success and request.asked_at >= oldest
+  })
+}
+
+// Rule 10, however long the soak: each count of successes on which a wave passed has only requests
+// that were that recent.
+pub proof fn successes_were_recent(world: World, wave: Int, server: Int, release: Str, kind: Int) {
+  require 1 <= wave <= world.controller.past.size
+
+  spec passing = world.controller.past[wave - 1]
+  spec counted = passing.recent else passing.evidence
+  claim counted.successes(server, kind, release)
+    <= recent_successes(world, wave, server, release, kind)
+
+  counts_are_real(world, wave, server, kind, release)
+  if passing.recent is none {
+    evidence_was_recent(world, wave, server, release)
+  } else if counted.reports.get(server) is some(part) and part.release == release {
+    spec oldest = passing.at - (2 * world.controller.rollout.plan.fleet.policy.patience_seconds + 5)
+    spec latest = passing.evidence.reports[server]
+    prove every first: Report {
+      if passing.evidence.can_count_from(first, latest, oldest) {
+        latest.tally(kind).succeeded - first.tally(kind).succeeded
+          <= recent_successes(world, wave, server, release, kind)
+      }
+    } by {
+      if passing.evidence.can_count_from(first, latest, oldest) and not identical(first, latest) {
+        prove was_sent(first, world.network.log, passing.at)
+        prove world.servers[server].bears_out(first)
+        only_recent_are_added(
+          world.servers[server].history,
+          first.serial,
+          latest.serial,
+          oldest,
+          wave,
+          release,
+          kind,
+        )
+      }
+    }
+  }
+}
+
+proof fn only_recent_are_added(
+  history: History,
+  first: Int,
+  last: Int,
+  oldest: Int,
+  wave: Int,
+  release: Str,
+  kind: Int,
+) {
+  require every request in history.saved { request.serial < first or request.asked_at >= oldest }
+  decreases history.saved.size
+
+  claim successes(history.saved_by(last), wave, release, kind)
+      - successes(history.saved_by(first), wave, release, kind)
+    <= history.saved_by(last).count(request => {
+      request.is_of(wave, release, kind)
+        and request.answer is :success
+        and request.asked_at >= oldest
+    })
+
+  if history.saved.size > 0 {
+    spec shorter = History { ..history, saved: history.saved[..history.saved.size - 1] }
+    only_recent_are_added(shorter, first, last, oldest, wave, release, kind)
+  }
+}
+
+// So a wave's witnesses had enough successes without the older ones.
+pub proof fn had_enough_recent_successes(world: World, wave: Int, kind: Int) {
+  spec rollout = world.controller.rollout
+
+  require 1 <= wave <= world.controller.past.size, 0 <= kind < rollout.plan.fleet.kinds.size
+
+  spec witnesses = rollout.plan.vouching(kind, wave)
+  claim witnesses.sum(at => recent_successes(world, wave, at, rollout.release, kind))
+    >= rollout.plan.fleet.kinds[kind].evidence
+
+  spec passing = world.controller.past[wave - 1]
+  spec counted = passing.recent else passing.evidence
+  prove counted.step == wave and rollout.is_all_satisfied(counted, passing.earlier, passing.absent)
+  prove every at in witnesses {
+    counted.successes(at, kind, rollout.release)
+      <= recent_successes(world, wave, at, rollout.release, kind)
+  } by {
+    successes_were_recent(world, wave, at, rollout.release, kind)
+  }
+}
+
+// Rule 14: a whole soak before a wave passed, each of its servers already ran the new release.
+pub proof fn ran_for_the_soak(world: World, wave: Int, server: Int) {
+  spec rollout = world.controller.rollout
+
+  require 1 <= wave <= world.controller.past.size
+  require 0 <= server < world.servers.size and rollout.plan.wave_of[server] == wave
+
+  spec latest = world.controller.past[wave - 1].at - rollout.plan.fleet.policy.soak_seconds
+  claim ran_by(server, rollout.release, world.network.log, latest)
+
+  was_heard_lately(world, wave, server)
 }

@@ -40,10 +40,28 @@ pub fn Tally.plus(self, other: Tally) -> Tally {
 
 pub fn Report.tally(self, kind: Int) -> Tally { @tallies.get(kind) else Tally {} }
 
+// Whether this report counts just what came between the other two.
+pub spec fn Report.is_between(self, first: Report, last: Report) -> Bool {
+  every kind: Int {
+    @tally(kind).succeeded == last.tally(kind).succeeded - first.tally(kind).succeeded
+      and @tally(kind).failed == last.tally(kind).failed - first.tally(kind).failed
+  }
+}
+
 // Counts only the requests since an earlier report of the same server, step and release.
 pub fn Report.after(self, earlier: Report) -> Report {
+  claim identical(result, Report { ..self, tallies: result.tallies })
+  claim result.is_between(earlier, self)
+
   var later = self
   for kind, tally in earlier.tallies {
+    invariant identical(later, Report { ..self, tallies: later.tallies })
+    invariant every other: Int {
+      taken = if _rest.has(other) { Tally {} } else { earlier.tally(other) }
+      later.tally(other).succeeded == @tally(other).succeeded - taken.succeeded
+        and later.tally(other).failed == @tally(other).failed - taken.failed
+    }
+
     edit rest = later.tallies.get_or_insert(kind, Tally {})
     rest.succeeded -= tally.succeeded
     rest.failed -= tally.failed

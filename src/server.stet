@@ -125,10 +125,15 @@ pub spec fn Server.has_left(self, step: Int, release: Str) -> Bool {
     and any request in @history.saved { request.step == step and request.release == release }
 }
 
-// Whether the report has exactly what this server had saved when it reached that serial number.
+// Whether the report has exactly what this server had saved when it reached that serial number,
+// and no request since then looks older than the report.
 pub spec fn Server.bears_out(self, report: Report) -> Bool {
   report.serial <= @saved.serial
     and is_exact(report.tallies, report.step, report.release, @history.saved_by(report.serial))
+    and report.asked_at <= @saved.asked_at
+    and every request in @history.saved {
+      request.serial < report.serial or request.asked_at >= report.asked_at
+    }
 }
 
 pub fn Server.new(server: Size, release: Str) -> Server {

@@ -2,7 +2,7 @@
 import random { Rng }
 import ./agreement {
   keeps_taking_only_present, follows, is_never_early, is_real, is_real_order, is_settled,
-  spoke_between, took_only_present, was_all_sent,
+  soaked_in_full, spoke_between, took_only_present, was_all_sent,
 }
 import ./chance { arrivals, happens }
 import ./controller { Controller, Decision }
@@ -90,6 +90,9 @@ pub type World {
     spoke_between(server, @network.log, asked_at, @now)
   }
   claim took_only_present(@controller, @network.log)
+
+  // Rule 14: a soak only starts once its servers really have the release.
+  claim soaked_in_full(@controller, @network.log)
 
   // Rule 12: the controller waits for, and leaves behind, no more servers than the limit.
   claim if @controller.stage is :waiting | :partial {
