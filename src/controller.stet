@@ -523,7 +523,7 @@ fn Controller.judge_wave(edit self, now: Int) -> Decision? {
   }
 
   recent = @recent(now)
-  if may_go_on and @with_age_limit(review, recent, now).passes() {
+  if may_go_on and review.passes() and @with_age_limit(review, recent, now).passes() {
     baselines = @baselines_so_far()
     spec passing = Passing {
       began_at: @began_at,
