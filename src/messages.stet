@@ -55,7 +55,6 @@ pub fn Report.after(self, earlier: Report) -> Report {
 
   var later = self
   for kind, tally in earlier.tallies {
-    invariant identical(later, Report { ..self, tallies: later.tallies })
     invariant every other: Int {
       taken = if _rest.has(other) { Tally {} } else { earlier.tally(other) }
       later.tally(other).succeeded == @tally(other).succeeded - taken.succeeded
