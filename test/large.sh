@@ -34,3 +34,9 @@ code=0
 "$PROGRAM" run lenient.json sound.json --trouble dead.json > out || code=$?
 test "$code" = 4
 grep -qx 'PARTIAL: every server runs 2 except s0, s500, s999, left on 1.' out
+
+# Each wave soaks for so long that it has to pass on its recent requests.
+sed 's/"max_wave": 100/&, "patience_seconds": 200, "soak_seconds": 420/' fleet.json > soaking.json
+"$PROGRAM" run soaking.json sound.json --trouble trouble.json > out
+grep -q '^FINISHED' out
+test "$(grep -c ' soaks until ' out)" = "$(grep -c ' passes\.$' out)"

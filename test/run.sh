@@ -43,6 +43,11 @@ expect_text 'narva-1 may still have 4.2'
 expect_exit 4 run "$examples/lenient-fleet.json" "$examples/sound.json" --trouble "$examples/dead-server.json"
 expect_text 'PARTIAL: every server runs 4.2 except narva-1, left on 4.1.'
 
+expect_exit 1 run "$examples/soaking-fleet.json" "$examples/breaks-notaries-later.json"
+expect_text '0:00:10  Wave 1 soaks until 0:50:10.'
+expect_text 'RETREATED in wave 1: every server runs 4.1.'
+expect_text '- notary failed'
+
 # No seed lets the rare fault past the first wave.
 expect_exit 0 sweep "$examples/fleet.json" "$examples/breaks-notaries.json" --trouble "$examples/storm.json"
 grep -Eq '^retreated +1 +100 ' out || { cat out; exit 1; }
