@@ -63,13 +63,35 @@ the start, and the tables and the steering are left out:
 
     PARTIAL: every server runs 4.2 except narva-1, left on 4.1.
 
+Some faults take time to show. A release that fails every notary request after 2,400 seconds finishes
+in 99 runs of 100 on examples/fleet.json, because the rollout is over by then. With
+`policy.soak_seconds`, each wave has to run the release for that long before it may pass. A soak of
+3,000 seconds turns that release back in wave 1, in all 100 runs. Here the steering and the tables
+are left out:
+
+    tmp/main run examples/soaking-fleet.json examples/breaks-notaries-later.json
+
+    0:00:05  Wave 1 of 4 begins on tartu-1, narva-1.
+    0:00:10  Wave 1 soaks until 0:50:10.
+    0:44:15  Wave 1 does harm, so the controller retreats.
+    0:44:20  Every upgraded server confirms that it's back on 4.1.
+
+    RETREATED in wave 1: every server runs 4.1.
+    - notary failed 13/138 (9.4%) of its requests on 4.2, against 1/758 (0.1%) on 4.1.
+
+A soak uses up no patience, and may be longer than it. But successes still go stale: a wave that has
+lasted more than twice its patience, plus one poll, also has to pass on just the requests of that last
+stretch.
+
 `run` exits with 0 if the rollout finished, 1 if it retreated, 3 if it's stranded, which means that
 some server's confirmation of the retreat never came, and 4 if it's partial. Every command exits with
 2 for input that it can't use.
 
 The same files and seed give the same run. Each second and each request is simulated: the examples
 take a blink, 1,000 servers a second or two, and 10,000 in waves of 100 about five minutes. So a
-long outage takes long to simulate: about 3 seconds for each week, with examples/fleet.json.
+long outage takes long to simulate: about 3 seconds for each week, with examples/fleet.json. So does
+a long soak, in which the controller also keeps its recent reports: 1,000 servers in 15 waves that soak
+for 3,000 seconds take about 45 seconds and 450 MB.
 
 ## The files
 
@@ -86,6 +108,7 @@ two decimal places.
 | | `policy.patience_seconds` (1800) | How long a wave may wait for its evidence. It also limits the wait to begin wave 1, each wait for absent servers, and the controller's downtime in a wave |
 | | `policy.fresh_seconds` (60) | How long a report shows that its server is alive |
 | | `policy.max_absent` (none) | How many old servers may be absent while a wave begins or passes, from 0. Without it, the waves are fixed and go around nobody |
+| | `policy.soak_seconds` (0) | How long each wave waits before it may pass, by the clock, from the poll by which all of its servers have reported the new release |
 | release | `name` | The new release, which is all that the controller is told |
 | | `faults` (none) | Each hits a `percent` of one `client` kind's requests, with an `effect` of `"error"` (the default) or `"crash"`, starting `after_seconds` (0) from the install |
 | trouble | `network` | `loss_percent` (0), `repeat_percent` (0), `max_delay_seconds` (1), and `late_percent` (0) of messages that take up to `max_late_seconds` (300) |
@@ -124,8 +147,15 @@ repeats or delays. They're stated in src/guarantees.stet, and on World, Controll
   waves before.
 - **Fresh reports.** Within `fresh_seconds` before a wave passed, each upgraded server really sent a
   report that it ran the new release.
-- **Recent evidence.** The requests that a wave counted as its own were at most twice its patience,
-  plus one poll, old when it passed.
+- **Recent evidence.** A wave that passed had enough real successes that were at most twice its
+  patience, plus one poll, old. Without a soak, all of the requests that it counted as its own were
+  that recent. If a soak made it last longer, it also passed the comparison on just what the servers
+  had counted since a report of at most that age.
+- **The soak.** At least `soak_seconds` before a wave passed, each of its servers really sent a report
+  that it ran the new release. A soak starts at the first poll at which the controller holds those
+  reports, and its end never moves. While it soaks, a wave uses no patience and can't run out of time.
+- **Harm doesn't wait for a soak.** If the controller finds harm in a wave's counts at a poll, it
+  retreats at that poll, soaking or not. The same goes for a crash. What counts as harm is only tested.
 - **Crashes.** Each report that a server makes has every crash that a request has caused on it so
   far. Once one on the new release reaches the controller, no wave passes, and the next decision on
   a wave is to retreat for harm. Each crash that the controller knows of was really caused by that
@@ -145,11 +175,12 @@ repeats or delays. They're stated in src/guarantees.stet, and on World, Controll
   each of which has the old release, and every other has the new. If it's stranded, each server that
   may have the new release is on the controller's list. A retreat is never undone, and no server obeys
   an earlier step's order.
-- **No needless wait.** Once the reports that the controller holds are enough, its next decision is
-  to begin wave 1, to pass the wave, or to retreat for harm or for its own downtime. Each poll that
-  leaves a wave undecided uses up some of its patience, and none does once that's gone. The
-  controller waits for leftovers only while they're all absent. With `max_absent`, that wave 1 begins
-  as soon as it can is only tested.
+- **No needless wait.** Once the reports that the controller holds are enough, and any soak is over,
+  its next decision is to begin wave 1, to pass the wave, or to retreat for harm or for its own
+  downtime. Outside a soak, each poll that leaves a wave undecided uses up some of its patience, and
+  none does once that's gone. The controller waits for leftovers only while they're all absent. With
+  `max_absent`, that wave 1 begins as soon as it can is only tested. So is that a long wave drops no
+  more of its requests as too old than it has to.
 
 ## Where the proofs stop
 
@@ -160,9 +191,13 @@ repeats or delays. They're stated in src/guarantees.stet, and on World, Controll
   run may end stranded.
 - **The old server is proved only through wave 1.** That a kind keeps it until the closing waves is
   only tested.
-- **A report is fresh, but the requests in it may not be.** They're from this wave, which can last
-  twice its patience, plus one poll, if the controller is down. After wave 1, the unchanged servers'
+- **A report is fresh, but the requests in it may not be.** They can be as old as twice the wave's
+  patience, plus one poll, if it soaks or the controller is down. After wave 1, the unchanged servers'
   reports don't have to be fresh at all, and a carried baseline is as old as its waves.
+- **A soak goes by the clock, and not by traffic.** It counts time in which a server was down, and the
+  evidence can come from before a fault began. So make it well longer than the fault takes to show.
+  Harm is judged on the whole wave's counts, so a fault that starts late in a soak takes longer to
+  stand out.
 - **The controller doesn't see every failure.** It misses the requests since the last report that it
   got. A server's crash wipes the successes and the failures since its last report, apart from a
   request that caused the crash.
@@ -179,12 +214,13 @@ and a kind that needs no evidence.
 
 An audit watches each request, report and crash of a rollout, and keeps its own books. Every count
 behind a decision has to equal them, and it checks the servers' releases each second. It runs on over
-3,000 drawn rollouts, with up to 14 servers and 5 kinds, some optional, and with varied evidence,
-policies, faults and trouble. Of those, 2,000 have a `max_absent`. The audit and the other tests are all that cover these:
+5,000 drawn rollouts, with up to 14 servers and 5 kinds, some optional, and with varied evidence,
+policies, faults and trouble. Of those, 2,000 soak, and about 3,000 have a `max_absent`. The audit and
+the other tests are all that cover these:
 
 - That every run ends, that sound releases finish, and that a wave gets just its patience.
-- That the controller retreats for its downtime just when that's more than the patience, and whom it
-  blames for having no fresh report or for being absent.
+- That the controller retreats for its downtime just when that's more than the patience, that soaking
+  isn't downtime, and whom it blames for having no fresh report or for being absent.
 - That a server which keeps crashing still retreats, and that a stranded run names no server whose
   confirmation came.
 - The choice of waves, steering, routing around absent servers, and the early retreat for harm, with
