@@ -133,29 +133,31 @@ src/gate.stet says when a wave passes, and src/world.stet runs the nodes against
 ## What's proved
 
 These hold for the nodes together, in every run, whatever crashes and whatever the network loses,
-repeats or delays. They're stated in src/guarantees.stet, and on World, Controller and Server.
+repeats or delays. They're stated in src/guarantees.stet, and on World, Controller and Server. A kind is
+required if its `evidence` is above 0, and a poll is the controller's turn to decide, every 5 seconds.
 
-- **Enough successes.** For each required kind, a wave that passed had enough successes that its own
-  servers really served, in that wave and on exactly the new release. If none of them serves the
-  kind, the servers of earlier waves stand in. No wave is skipped, and no server runs ahead of its wave.
+- **Enough successes.** A wave passes only if its own servers really served enough successes of each
+  required kind, in that wave and on exactly the new release. If none of them serves the kind, the
+  servers of earlier waves stand in. No wave is skipped, and no server runs ahead of its wave.
 - **Exact counts.** Each count of successes or failures on which a wave passed is exactly what its
   server had served when it made that report, less what a crash had wiped. So repeats and silence add
   nothing. A report that the controller has already seen changes no count, even after a crash.
-- **The comparison.** By those counts, each required kind's failures were within the tolerance,
-  against enough requests on the old release. The baseline that's carried to the closing waves, or to
-  a kind whose old servers are all absent, is exactly the sum of the unchanged servers' counts in the
-  waves before.
+- **The comparison.** A wave passes only if each required kind's failures on the upgraded servers are
+  within the tolerance, against enough requests on the old release. Those come from the kind's old
+  servers, in that wave. After wave 1, if it has none left or they're all absent, they're exactly the
+  sum of its old servers' counts in the waves before.
 - **Fresh reports.** Within `fresh_seconds` before a wave passed, each upgraded server really sent a
   report that it ran the new release.
-- **Recent evidence.** A wave that passed had enough real successes that were at most twice its
-  patience, plus one poll, old. Without a soak, all of the requests that it counted as its own were
-  that recent. If a soak made it last longer, it also passed the comparison on just what the servers
-  had counted since a report of at most that age.
+- **Recent evidence.** A request is recent if its age is at most twice the patience, plus one poll. A
+  wave passes only on enough real, recent successes. Without a soak, all of a wave's requests are
+  recent. If a soak makes it last longer, it also has to pass the comparison without its older requests.
 - **The soak.** At least `soak_seconds` before a wave passed, each of its servers really sent a report
   that it ran the new release. A soak starts at the first poll at which the controller holds those
-  reports, and its end never moves. While it soaks, a wave uses no patience and can't run out of time.
-- **Harm doesn't wait for a soak.** If the controller finds harm in a wave's counts at a poll, it
-  retreats at that poll, soaking or not. The same goes for a crash. What counts as harm is only tested.
+  reports, and no later poll moves its end. While it soaks, a wave uses no patience and can't run out
+  of time.
+- **Harm doesn't wait for a soak.** If the counts of the whole wave so far show harm at a poll, the
+  controller retreats at that poll, soaking or not. The same goes for a crash that it has heard of.
+  What counts as harm is only tested.
 - **Crashes.** Each report that a server makes has every crash that a request has caused on it so
   far. Once one on the new release reaches the controller, no wave passes, and the next decision on
   a wave is to retreat for harm. Each crash that the controller knows of was really caused by that
@@ -165,22 +167,20 @@ repeats or delays. They're stated in src/guarantees.stet, and on World, Controll
   that wave really sent a report that it ran the old release.
 - **Going around servers.** With `max_absent`, each server that a wave takes really sent a report
   within `fresh_seconds` before that wave began. No wave begins or passes while more than `max_absent`
-  old servers are absent. The rules above on successes and fresh reports hold as they do without it.
+  old servers are absent. The controller waits between waves only while all of the old servers are
+  absent.
 - **An old server.** Until the first wave has passed, each required kind has a server that really has
-  the old release. This rests on a check that each plan passes as it's made or picked again. A wave
-  that leaves a required kind some old servers passes only if they really answered enough of it in
-  that wave, unless it's after wave 1 and, with `max_absent`, they're all absent.
-- **The outcome.** If a run ends as finished or retreated, every server has that release, and no
-  crash or late message changes that. If it's partial, from 1 to `max_absent` servers are left,
-  each of which has the old release, and every other has the new. If it's stranded, each server that
-  may have the new release is on the controller's list. A retreat is never undone, and no server obeys
-  an earlier step's order.
-- **No needless wait.** Once the reports that the controller holds are enough, and any soak is over,
-  its next decision is to begin wave 1, to pass the wave, or to retreat for harm or for its own
-  downtime. Outside a soak, each poll that leaves a wave undecided uses up some of its patience, and
-  none does once that's gone. The controller waits for leftovers only while they're all absent. With
-  `max_absent`, that wave 1 begins as soon as it can is only tested. So is that a long wave drops no
-  more of its requests as too old than it has to.
+  the old release. This is checked each time that waves are picked, and the program stops if it fails.
+- **The outcome.** If a run ends as finished, every server has the new release, and if it ends as
+  retreated, the old one. No crash or late message changes that. If it's partial, from 1 to
+  `max_absent` servers have the old release, and every other has the new. If it's stranded, each server
+  that may have the new release is on the controller's list. A retreat is never undone, and no server
+  obeys an order from an earlier wave.
+- **No needless wait.** Without `max_absent`, wave 1 begins at the first poll at which the controller
+  has word from the old servers. A wave passes at the first poll at which the controller's counts meet
+  these rules and any soak is over, unless it retreats for harm or for its own downtime. Outside a
+  soak, each poll that leaves a wave undecided uses up some of its patience, and once that's gone, the
+  next poll decides it.
 
 ## Where the proofs stop
 
@@ -189,23 +189,27 @@ repeats or delays. They're stated in src/guarantees.stet, and on World, Controll
 - **A server can die after its report and still be picked.** With `max_absent`, it counts as present
   for as long as that report is fresh. A wave that takes it can't pass unless it comes back, and the
   run may end stranded.
-- **The old server is proved only through wave 1.** That a kind keeps it until the closing waves is
-  only tested.
+- **The old server is proved only through wave 1.** That a kind's last old server goes after all the
+  others is only tested.
 - **A report is fresh, but the requests in it may not be.** They can be as old as twice the wave's
   patience, plus one poll, if it soaks or the controller is down. After wave 1, the unchanged servers'
-  reports don't have to be fresh at all, and a carried baseline is as old as its waves.
+  reports don't have to be fresh at all, and counts that are taken from earlier waves are as old as
+  those waves.
 - **A soak goes by the clock, and not by traffic.** It counts time in which a server was down, and the
   evidence can come from before a fault began. So make it well longer than the fault takes to show.
-  Harm is judged on the whole wave's counts, so a fault that starts late in a soak takes longer to
-  stand out.
+  A kind is steered only until it has its evidence, so a wave may get none of it for much of a soak.
+- **Not every failing release counts as harm.** Harm is judged on the whole wave's counts, so a fault
+  that starts late in a soak takes longer to stand out. If only the recent requests show it, however
+  clearly, or the old release has no requests to compare with, a required kind just holds the wave. The
+  release then stays until the soak and the patience have both run out.
 - **The controller doesn't see every failure.** It misses the requests since the last report that it
   got. A server's crash wipes the successes and the failures since its last report, apart from a
   request that caused the crash.
 - **A crash can go unheard before the finish.** The last wave can pass on a report that a server made
   just before the release crashed it.
-- **Nothing is proved of a kind that needs no evidence.** If wave 1 takes all of its servers, a
-  release that fails every one of its requests finishes.
-- **Nothing proves that a run ends, or that the program never panics.**
+- **A kind that needs no evidence has only the rules on counts, harm and crashes.** If wave 1 takes all
+  of its servers, a release that fails every one of its requests can finish.
+- **Nothing proves that a run ends, that a sound release finishes, or that the program never panics.**
 
 src/boundaries.tests runs the cases above of servers that die after their reports, an unheard crash
 and a kind that needs no evidence.
@@ -219,14 +223,16 @@ policies, faults and trouble. Of those, 2,000 soak, and about 3,000 have a `max_
 the other tests are all that cover these:
 
 - That every run ends, that sound releases finish, and that a wave gets just its patience.
+- That wave 1 begins as soon as it can with `max_absent`, and that a long wave drops no more of its
+  requests as too old than it has to.
 - That the controller retreats for its downtime just when that's more than the patience, that soaking
   isn't downtime, and whom it blames for having no fresh report or for being absent.
 - That a server which keeps crashing still retreats, and that a stranded run names no server whose
   confirmation came.
 - The choice of waves, steering, routing around absent servers, and the early retreat for harm, with
-  its odds, in a wave or in the wait for leftovers.
-- The simulation itself: that a node that's down does nothing, and that traffic and faults come at
-  the rates in the files.
+  its odds, in a wave or in the wait for absent servers.
+- The simulation itself: that the controller polls every 5 seconds, that a node that's down does
+  nothing, and that traffic and faults come at the rates in the files.
 - Reading the files, and the story that's printed, with its outcome, names and reasons.
 
 Evidence is a sample. A fault that's too rare for the evidence you ask for, or that starts after the
