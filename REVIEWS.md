@@ -69,3 +69,93 @@ These all follow README.md or NOTES.md, but could hurt a user. Unless it says ot
    release is turned back after 777 successes.
 8. **The controller's short crashes add up over a long soak.** On examples/fleet.json with a soak of
    172800 and `crashes` of 1 an hour for up to 90 s, a sound release was turned back in 5 runs of 5.
+
+## 2027-01-08, at e132940
+
+The code is as it was for the review above, whose bug is still open. This one looks elsewhere: at the
+search for a first wave, steering, the wait for leftovers and the command line.
+
+### What I tried
+- About 10,000 random fleets through the built program, each with and without `max_absent`, in calm and
+  in trouble. In calm, the two stories matched each other and `plan`. No wave was too large or took a
+  server twice, no sound release was said to do harm, and downtime was never blamed without any. On a
+  calm network, no healthy server was blamed. `sweep` agreed with `run` on the fifth that I compared.
+- Each of the example's servers dead in turn, a dead router, overlapping outages, 1,000 dead servers of
+  2,000, 10,000 outages, and 10,000 waves of one server.
+- 21 fleets of up to 1,000 servers and 100 kinds, most with a tight `max_wave`.
+- Odd percentages and options, and files that are swapped, doubled, linked or piped.
+
+### Bug 1: with `max_absent`, a roll call that can't find a first wave takes minutes, not seconds
+One canary serves all 30 kinds, and each of 300 other servers serves 6. The canary is dead, and the
+nodes crash as often as in examples/storm.json:
+
+    python3 -c 'import json, random
+    r = random.Random(1)
+    kinds = [f"k{i}" for i in range(30)]
+    print(json.dumps({"release": "4.1", "policy": {"max_wave": 5, "max_absent": 10},
+      "clients": [{"name": k, "evidence": 100} for k in kinds],
+      "servers": [{"name": "canary", "traffic": {k: 5 for k in kinds}}]
+        + [{"name": f"s{i}", "traffic": {k: 10 for k in r.sample(kinds, 6)}} for i in range(300)]}))' > tmp/canary.json
+    echo '{"outages": [{"node": "canary", "at_second": 0}],
+      "crashes": {"per_hour": 1, "max_seconds": 90}}' > tmp/shaky.json
+    time tmp/main run tmp/canary.json examples/sound.json --trouble tmp/shaky.json
+
+**The right answer** is "No safe first wave is left without canary.", in seconds. Without `crashes`, the
+program gives that in 8 seconds, and having more servers down can't make a first wave possible. README.md
+says that 1,000 servers take a second or two, and with the canary alive this fleet finishes in 2.
+
+**The program** gives the same answer after 6 minutes and 11 seconds, and prints nothing meanwhile. With
+50 kinds, 200 servers of 10 kinds each and a `max_wave` of 6, I stopped it after 18 minutes, against 78
+seconds without `crashes`. `plan` answers at once for that fleet, so it gives no warning.
+
+### Bug 2: a kind that usually fails isn't steered when it's scarce, so a sound release is turned back
+It takes a usual failure rate of about 70% or more to change an outcome.
+
+    echo '{"release": "4.1", "policy": {"max_wave": 1, "tolerance_percent": 10},
+      "clients": [{"name": "w", "evidence": 100, "usual_failure_percent": 80}],
+      "servers": [{"name": "a", "traffic": {"w": 14}}, {"name": "b", "traffic": {"w": 600}}]}' > tmp/flaky.json
+    tmp/main sweep tmp/flaky.json examples/sound.json
+
+**The right answer** is to steer `w` and finish. By NOTES.md, a kind is scarce if the wave "wouldn't get
+its evidence in a quarter of the patience", and evidence is successes. Here `a` gets about 21 of its 100
+in that time. With less traffic, 13 a minute on `a`, all 100 runs finish.
+
+**The program** retreats in 93 runs of 100. Seed 1 never steers, and ends with "w had 66 of the 100
+successes that it needs."
+
+### Bug 3, minor: on a slow network, the story calls a plentiful kind scarce
+
+    echo '{"network": {"max_delay_seconds": 4}}' > tmp/slow.json
+    tmp/main run examples/fleet.json examples/sound.json --trouble tmp/slow.json
+
+**The right answer** has no steering of `id-card` in wave 2, as on a calm network. That wave's servers get
+150 of its requests a minute, so 1,125 in a quarter of the patience, and it needs 500. The unchanged
+servers get far more, and none is down. So by NOTES.md it isn't scarce.
+
+**The program** prints "0:11:50  id-card is scarce, so 7% of it is steered to viljandi-1." With
+examples/storm.json, wave 2 calls it scarce for 35 of the first 100 seeds.
+
+### For the owner to decide
+These follow README.md or NOTES.md, or neither rules them out. The first three have servers `a`, `b` and
+`c` with 600 `w` requests a minute each, `evidence` 10, `max_wave` 1, `max_absent` 1, and `c` down from
+second 0.
+
+1. **A release that's well over the tolerance in the wait for leftovers ends as PARTIAL, with no warning.**
+   With 5% of `w` failing after 60 s, all 100 runs do. In seed 1, 2,654 of 54,466 requests fail. The
+   carried baseline is only 0/70, so no number of new requests makes that clear harm.
+2. **A wait can end on word that's hours old.** Take the controller down at 1821 for 28800 s, bring `c`
+   back at 2000, and let every `w` request crash its server after 3600 s. The run is PARTIAL at 8:30:25,
+   at the controller's first poll, after 3,603 crashes that it never asked about. `c` has been back for
+   eight hours. The outage has to begin just before the wait's last poll.
+3. **PARTIAL says nothing of upgraded servers that died in the wait.** If `a` and `b` die for good at
+   second 100, it's still "every server runs 4.2 except c", though no server is alive.
+4. **A busy new server hides an earlier one that fails every request.** Give `a` 60 `w` and 6 `n`, `b`
+   12000 `w`, and `c` 12000 `w` and 600 `n`, with `evidence` 10 and 20, `max_wave` 1, and all of `w` failing
+   after 200 s. Wave 2 passes on 152/36,094 failures, marked "ok". Those are all of `a`'s `w` requests
+   for two and a half minutes. The run is FINISHED.
+5. **A search that gives up is reported as "No safe first wave is left".** That's what bug 1's fleet of 50
+   kinds says, where `plan` on a fleet of that shape with no canary says that "there may be one".
+6. **A long patience makes a soak costly in memory.** 200 servers of 10 kinds each, with a patience and a
+   soak of 86400, took 3 GB in wave 1, though that wave never got old enough to need its earlier reports.
+7. **A second `--trouble` silently replaces the first.** With examples/lost-server.json and then
+   examples/storm.json, the run finishes. With the first alone, it's stranded.
