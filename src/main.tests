@@ -309,3 +309,37 @@ test "plan ignores a soak, but refuses a negative one" with scenarios {
     expect result.exit_code == 2 and result.stdout == "" and result.stderr.contains("soak_seconds")
   })
 }
+
+// Server a goes first. `policy` has the fields that vary.
+fn web_pair(policy: Str) -> Text {
+  fleet = `
+    {"release": "4.1", "policy": {"max_wave": 1, "fresh_seconds": 20, POLICY},
+      "clients": [{"name": "web", "evidence": 10}],
+      "servers": [{"name": "a", "traffic": {"web": 6000}}, {"name": "b", "traffic": {"web": 6100}}]}
+    `
+  fleet.replace("POLICY", policy)
+}
+
+const b_dies = `{"node": "b", "at_second": 6}`
+
+test "a release that fails every request is turned back when the old servers die" with scenarios {
+  with_tool(() => {
+    pair = web_pair(`"patience_seconds": 600, "soak_seconds": 600`)
+    at_once = `{"client": "web", "percent": 100}`
+    expect_sweep("retreated", 1, "0:00:30", faults: at_once, outages: b_dies, fleet: pair)
+
+    three = web_pair(`"patience_seconds": 300, "soak_seconds": 100`)
+      .replace("6100}}", `6100}}, {"name": "c", "traffic": {"web": 6200}}`)
+    later = `{"client": "web", "percent": 100, "after_seconds": 200}`
+    c_dies = `{"node": "c", "at_second": 111}`
+    expect_sweep("retreated", 2, "0:03:40", faults: later, outages: c_dies, fleet: three)
+  })
+}
+
+test "a kind's usual failures neither pass a wave nor count as harm" with scenarios {
+  with_tool(() => {
+    flaky = web_pair(`"patience_seconds": 60`)
+      .replace(`"evidence": 10`, `"evidence": 10, "usual_failure_percent": 50`)
+    expect_sweep("retreated", 1, "0:01:10", outages: b_dies, fleet: flaky)
+  })
+}

@@ -78,6 +78,16 @@ test "wave 1 doesn't pass on what a kind's old servers reported before they died
   ]
 }
 
+test "with its old servers dead, a kind's harm is judged against its usual failures" {
+  outages = `[{"node": "tallinn-3", "at_second": 3}, {"node": "parnu-1", "at_second": 3}]`
+  story = story_of(parse(fleet_json), [Fault { client: "notary", percent: 100 }], outages)
+  expect story.contains("0:01:05  Wave 1 does harm")
+  expect ending(story) == [
+    "RETREATED in wave 1: every server runs 4.1.",
+    "- notary failed 12/12 (100.0%) of its requests on 4.2, against a usual 0.1%.",
+  ]
+}
+
 test "on a calm network, wave 1 begins at the second poll" {
   expect story_of(fleet_of("A A")).lines()[0] == "0:00:05  Wave 1 of 2 begins on server0."
 }
