@@ -139,10 +139,53 @@ fn Auditor.baseline(self, kind: Int, since: Int? = none) -> Tally {
   if is_gone { @earlier[kind] } else { @control(kind, since) else @earlier[kind] }
 }
 
-fn Auditor.has_clear_harm(self) -> Bool {
-  @fleet.all_kinds().any(kind => {
-    is_clearly_worse(@fleet.policy.tolerance_percent, @trial(kind), @baseline(kind))
+// Whether the kind has too few old requests, and none of its old servers has answered lately.
+fn Auditor.has_lost_comparison(self, kind: Int, now: Int) -> Bool {
+  fresh_from = now - @fleet.policy.fresh_seconds
+  @baseline(kind).total() < @fleet.kinds[kind].evidence
+    and not @servers(kind, wave => wave > @wave)
+      .any(at => @answered.get(at) is some(asked_at) and asked_at >= fresh_from)
+}
+
+// Whether the odds are a million to one that the failures are over the usual ones plus the
+// tolerance. It works in powers of ten, which are exact where the odds are just that.
+fn Auditor.is_worse_than_usual(self, kind: Int, now: Int) -> Bool {
+  trial = @trial(kind)
+  allowed = @fleet.kinds[kind].usual_failure_percent.units + @fleet.policy.tolerance_percent.units
+  if not @has_lost_comparison(kind, now) or 10_000 * trial.failed <= allowed * trial.total() {
+    return false
+  }
+
+  digits = [(trial.failed, allowed), (trial.succeeded, 10_000 - allowed)].sum(((count, units)) => {
+    ratio = F64(10_000 * count) / F64(units * trial.total())
+    if count == 0 { 0.0 } else { F64(count) * ratio.log10() }
   })
+
+  digits >= 6.0
+}
+
+fn share(tally: Tally) -> Text {
+  percent = 100.0 * F64(tally.failed) / F64(tally.total())
+  "{tally.failed.with_commas()}/{tally.total().with_commas()} ({percent.to_fixed(1)}%)"
+}
+
+// The reason that the story has to give, if the kind's requests show clear harm.
+fn Auditor.harm(self, kind: Int, now: Int) -> Text? {
+  client = @fleet.kinds[kind]
+  against = if @is_worse_than_usual(kind, now) {
+    "a usual {F64(client.usual_failure_percent.units) / 100.0}%"
+  } else if is_clearly_worse(@fleet.policy.tolerance_percent, @trial(kind), @baseline(kind)) {
+    "{share(@baseline(kind))} on old"
+  } else {
+    return none
+  }
+
+  "{client.name} failed {share(@trial(kind))} of its requests on new, against {against}."
+}
+
+// The reasons to retreat for harm at this poll.
+fn Auditor.harms(self, now: Int) -> List<Text> {
+  @crashes_heard() + @fleet.all_kinds().filter_map(kind => @harm(kind, now))
 }
 
 fn Auditor.is_over_tolerance(self, kind: Int, since: Int?) -> Bool {
@@ -214,7 +257,7 @@ fn Auditor.can_begin(self, now: Int) -> Bool {
 }
 
 // A kind that's held only by its requests from `oldest` on is shown with those counts.
-fn Auditor.check_review(edit self, review: Review, oldest: Int?) {
+fn Auditor.check_review(edit self, review: Review, oldest: Int?, now: Int) {
   expect review.findings.size == @fleet.kinds.size
   for kind, finding in review.findings {
     since = if @is_satisfied(kind) and not @is_satisfied(kind, oldest) { oldest } else { none }
@@ -223,7 +266,7 @@ fn Auditor.check_review(edit self, review: Review, oldest: Int?) {
     expect finding.trial == @trial(kind, since)
     expect finding.baseline == @baseline(kind, since)
     if finding.standing is :worse {
-      expect @is_over_tolerance(kind, since)
+      expect @is_over_tolerance(kind, since) or @is_worse_than_usual(kind, now)
     } else {
       expect (finding.standing is :passed) == @is_satisfied(kind, since)
     }
@@ -319,15 +362,6 @@ fn Auditor.crashes_heard(self) -> List<Text> {
   lines
 }
 
-fn Auditor.harms(self, review: Review) -> List<Text> {
-  var lines = @crashes_heard()
-  for kind, finding in review.findings {
-    if finding.standing is :worse { lines.push("{@fleet.kinds[kind].name} failed ") }
-  }
-
-  lines
-}
-
 // Nobody can be blamed who has answered since this second. It counts back over the time for which
 // a report is fresh, and skips the controller's downtime.
 fn Auditor.blameless_since(self, now: Int) -> Int {
@@ -382,7 +416,7 @@ fn or_downtime(reasons: [Text]) -> List<Text> {
 // The end of the roll call, or of a wait for the leftovers.
 fn Auditor.check_wait(edit self, decision: Decision, world: World, now: Int) {
   expect (@wave == 0 or @is_waiting) and (decision is :began(_, _)) == @can_begin(now)
-  expect @crashes_heard().is_empty() and not @has_clear_harm()
+  expect @harms(now) == []
   if decision is :began(_, _) {
     @begin_wave(world, now)
     expect @has_old_servers(now)
@@ -395,9 +429,9 @@ fn Auditor.check_wait(edit self, decision: Decision, world: World, now: Int) {
 }
 
 // Any harm has to be reported in place of the downtime.
-fn Auditor.check_lapse(edit self, wave: Int) {
-  expect wave == @wave and @was_down_too_long() and @crashes_heard().is_empty()
-  expect not @has_clear_harm()
+fn Auditor.check_lapse(edit self, wave: Int, now: Int) {
+  expect wave == @wave and @was_down_too_long()
+  expect @harms(now) == []
   @reasons = [down_too_long]
   @is_rolling = false
 }
@@ -415,22 +449,20 @@ fn Auditor.check_decision(edit self, decision: Decision, world: World, now: Int)
     @check_wait(decision, world, now)
   }
 
-  if decision is :lapsed(lapsed) { @check_lapse(lapsed) }
+  if decision is :lapsed(lapsed) { @check_lapse(lapsed, now) }
   :passed(wave, review) | :harmed(wave, review, _) | :timed_out(wave, review) = decision else return
   expect wave == @wave
-  expect (decision is :harmed(_, _, _)) == (@has_clear_harm() or not @crashes_heard().is_empty())
+  @reasons = @harms(now)
+  expect (decision is :harmed(_, _, _)) == not @reasons.is_empty()
   if decision is :timed_out(_, _) {
     expect @waited >= @fleet.policy.patience_seconds
       and not @was_down_too_long()
       and not @is_waiting
     @passed_over = @silent(@blameless_since(now))
     @reasons = or_downtime(@too_many_absent(now) + @missing_old_servers(now) + @holdups(now))
-  } else {
-    @reasons = @harms(review)
-    expect (decision is :harmed(_, _, _)) == not @reasons.is_empty()
   }
 
-  @check_review(review, if decision is :harmed(_, _, _) { none } else { @too_old_before(now) })
+  @check_review(review, if decision is :harmed(_, _, _) { none } else { @too_old_before(now) }, now)
   if decision is :passed(_, _) { @pass_wave(world, now) } else { @is_rolling = false }
 }
 
@@ -438,10 +470,9 @@ fn Auditor.check_decision(edit self, decision: Decision, world: World, now: Int)
 fn Auditor.check_going_on(edit self, now: Int) {
   @compare_at(now)
   expect (@wave >= 1 and not @is_waiting) or not @can_begin(now)
-  expect not @has_clear_harm()
+  expect @harms(now) == []
   expect @is_soaking(now) or @waited < @fleet.policy.patience_seconds
   expect not @is_soak_due()
-  expect @crashes_heard().is_empty()
   expect not @was_down_too_long()
 }
 

@@ -305,3 +305,61 @@ test "the drawn soaks reach the cases that the rules are about" {
   expect reached.size == 9
   expect reached.filter_map((case, times) => if times < 5 { "{case}: {times}" } else { none }) == []
 }
+
+// A kind fails, at once or late in a soak, and the old servers of its first waves go down.
+fn draw_world_losing_old_servers(seed: u32) -> World {
+  var rng = random.new(seed)
+  var fleet = draw_plan(edit rng).fleet
+  fleet.policy.patience_seconds = pick(edit rng, [20, 60, 120])
+  fleet.policy.soak_seconds = pick(edit rng, [0, 40, 300])
+  if rng.below(3) == 0 { fleet.policy.max_absent = 100 }
+
+  plan = make_plan(fleet)
+  kind = rng.below(fleet.kinds.size)
+  at_second = pick(edit rng, [3, 6, 12, 30, 60])
+  var trouble = if rng.below(3) == 0 { draw_trouble(edit rng, fleet) } else { Trouble {} }
+  for server in plan.unchanged(kind, 1 + rng.below(2)) {
+    seconds: u32? = if rng.below(4) == 0 { pick(edit rng, [20, 90]) } else { none }
+    trouble.outages.push(Outage { node: :server(server), at_second, seconds })
+  }
+
+  fault = Fault {
+    client: fleet.kinds[kind].name,
+    percent: pick_percent(edit rng, [20, 60, 100]),
+    after_seconds: pick(edit rng, [0, 0, 30, 200]),
+  }
+
+  World.new(plan, Release.of(fleet, "new", [fault]), trouble, seed)
+}
+
+test "the rules hold when a failing kind loses its old servers" (seed: u32) {
+  set_time_limit(120s)
+  var world = draw_world_losing_old_servers(seed)
+  _ = audit(edit world)
+}
+
+test "the drawn losses reach the cases that the rules are about" {
+  set_time_limit(120s)
+  var reached = Map<Text, Int>()
+  for seed in 0..1000 {
+    var world = draw_world_losing_old_servers(u32(seed))
+    _ = audit(edit world)
+    for (_, event) in world.events {
+      if event is :decided(:timed_out(_, review)) and review.findings.any(finding => {
+        finding.standing is :no_baseline and finding.trial.failed > 0
+      }) {
+        reached.increment("failures that aren't clear harm")
+      }
+
+      :decided(:harmed(wave, review, _)) = event else continue
+      if review.findings.any(
+        finding => finding.standing is :worse and finding.baseline.total() == 0
+      ) {
+        reached.increment(if wave == 1 { "no old requests" } else { "no old requests, later" })
+      }
+    }
+  }
+
+  expect reached.size == 3
+  expect reached.filter_map((case, times) => if times < 5 { "{case}: {times}" } else { none }) == []
+}
