@@ -28,6 +28,7 @@
     every upgraded server.
 14. No wave passes until `soak_seconds` after each of its servers really got the new release.
 15. A soak never puts off a retreat for harm.
+16. No wave passes without enough real old requests to compare with.
 
 ## Other rules
 - The first wave is a small set of servers that reaches every required kind. Each later one is up to
@@ -51,6 +52,10 @@
 - Failures are compared over all of the upgraded servers. A kind that's over the tolerance holds the
   wave. If the odds reach a million to one that it's really over, and not just by chance, the
   controller retreats at once.
+- While a required kind has too few old requests to compare with, and none of its old servers has a
+  report of any wave that's fresh by the clock, its harm is also judged against its
+  `usual_failure_percent`, with the same tolerance and odds. If that shows harm, the reason gives the
+  usual rate, and the row still gives the real old requests.
 - A kind whose `evidence` is 0 isn't required. It isn't steered, keeps no old server and holds no
   wave, but it causes a retreat if it crashes a server, or clearly fails more than on the old
   release. Unless it fails more like that, the story marks it "not required", and never "ok".

@@ -21,6 +21,11 @@ pub fn Attendance.record(edit self, report: Report) {
   latest = max(latest, report.asked_at)
 }
 
+// Whether the server has answered an order from `since` or later, with or without `max_absent`.
+pub fn Attendance.has_heard(self, server: Int, since: Int) -> Bool {
+  @asked_at.get(server) is some(asked_at) and asked_at >= since
+}
+
 // Without `max_absent`, nobody counts as absent.
 pub spec fn Attendance.lacks(self, server: Int, policy: Policy, now: Int) -> Bool {
   policy.max_absent is not none
@@ -32,5 +37,5 @@ pub fn Attendance.absent(self, servers: [Int], policy: Policy, now: Int) -> List
 
   if policy.max_absent is none { return [] }
   since = now - policy.fresh_seconds
-  servers.filter(server => not (@asked_at.get(server) is some(asked_at) and asked_at >= since))
+  servers.filter(server => not @has_heard(server, since))
 }

@@ -1,9 +1,12 @@
-// Compares the new release's failures with those of the unchanged servers.
+// Compares the new release's failures with those of the unchanged servers, or with the usual ones.
 import ./fleet { Percent, units_in_whole }
 import ./messages { Tally }
 
 // The controller looks again at every poll, so it needs long odds to avoid false alarms.
 const alarm_odds = 1_000_000.0
+
+// Three failures in a row at 1% are just those odds, which rounding mustn't put out of reach.
+const rounding = 0.000_000_001
 
 // Enough to find a failure rate to 14 places, since each old request multiplies the error.
 const search_steps = 80
@@ -69,6 +72,14 @@ pub fn is_clearly_worse(tolerance: Percent, trial: Tally, baseline: Tally) -> Bo
   if is_within(tolerance, trial, baseline) { return false }
   best_fit = [trial, baseline].sum(tally => log_likelihood(tally, share_failed(tally)))
   best_fit - best_tolerable_fit(tolerance, trial, baseline) >= alarm_odds.ln()
+}
+
+// The same test, where the old release's failure rate is taken on trust and not measured.
+pub fn is_clearly_above_usual(tolerance: Percent, trial: Tally, usual: Percent) -> Bool {
+  allowed = usual.units + tolerance.units
+  if i128(trial.failed) * units_in_whole <= i128(trial.total()) * allowed { return false }
+  tolerable_fit = log_likelihood(trial, F64(allowed) / F64(units_in_whole))
+  log_likelihood(trial, share_failed(trial)) - tolerable_fit >= alarm_odds.ln() - rounding
 }
 
 fn failing(failed: Size, of: Size) -> Tally { Tally { succeeded: of - failed, failed } }

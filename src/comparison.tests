@@ -55,3 +55,27 @@ test "a release that's far over the tolerance nearly always raises the alarm" {
 test "one failure raises no alarm, however long the old release has gone without any" {
   expect not is_clearly_worse(1, failing(1, of: 1), failing(0, of: 10.pow(each(3..=12))))
 }
+
+test "a release that's within the tolerance of the usual failures seldom raises the alarm either" {
+  tolerance = each(0, 1, 10, 40)
+  usual = each(0, 3, 50)
+  requests: Size = each(1, 10, 100, 500)
+  var total = 0.0
+  for failed, chance in chances(requests, usual + tolerance) {
+    trial = failing(failed, of: requests)
+    if is_clearly_above_usual(Percent.units(100 * tolerance), trial, Percent.units(100 * usual)) {
+      total += chance
+    }
+  }
+
+  expect total < 0.000_001
+}
+
+test "against the usual failures, the alarm comes just as the odds are reached" {
+  expect not is_clearly_above_usual(1, failing(2, of: 2), 0)
+  expect is_clearly_above_usual(1, failing(3, of: 3), 0)
+  expect not is_clearly_above_usual(1, failing(3, of: 3), 0.01)
+  expect is_clearly_above_usual(0, failing(1, of: 1000), 0)
+  expect not is_clearly_above_usual(each(50, 100), failing(1000, of: 1000), 50)
+  expect not is_clearly_above_usual(0, Tally {}, 0)
+}

@@ -319,7 +319,7 @@ pub fn Controller.steering(self, now: Int) -> Steering {
   fleet = @rollout.plan.fleet
   absent = @attendance.absent(fleet.all_servers(), fleet.policy, now)
   if @stage is not :rolling { return Steering { issued_at: now, routes: Map(), absent } }
-  whole = @rollout.review(@evidence, @earlier, @absent(now), now)
+  whole = @rollout.review(@evidence, @earlier, @absent(now), @attendance, now)
   review = @with_age_limit(whole, @recent(now), now)
   Steering { issued_at: now, routes: routes(@rollout, @evidence, review, now), absent }
 }
@@ -474,7 +474,7 @@ fn Controller.judge_roll_call(edit self, now: Int) -> Decision? {
 // What can fairly be blamed for a wave that's out of time.
 fn Controller.review_for_blame(self, now: Int) -> Review {
   at = @time_for_blame(now)
-  whole = @rollout.review(@evidence, @earlier, @absent(at), at)
+  whole = @rollout.review(@evidence, @earlier, @absent(at), @attendance, at)
   var review = @with_age_limit(whole, @recent(now), now)
 
   // A kind's old server may have answered the roll call lately, though not this wave.
@@ -513,7 +513,7 @@ fn Controller.judge_wave(edit self, now: Int) -> Decision? {
   @start_soak_if_due(now)
   wave = @wave
   absent = @absent(now)
-  review = @rollout.review(@evidence, @earlier, absent, now)
+  review = @rollout.review(@evidence, @earlier, absent, @attendance, now)
   is_harmed = not @crashes.is_empty() or review.shows_harm()
   is_lapsed = @was_down_too_long(now)
   may_go_on = not is_harmed and not is_lapsed
@@ -565,7 +565,7 @@ fn Controller.judge_wait(edit self, now: Int) -> Decision? {
 
   // A leftover that's just back has nothing to compare with, and mustn't hide the last wave's harm.
   leftovers = @rollout.plan.old_servers(@wave)
-  review = @rollout.review(@evidence, @earlier_at_last_pass, leftovers, now)
+  review = @rollout.review(@evidence, @earlier_at_last_pass, leftovers, @attendance, now)
   if not @crashes.is_empty() or review.shows_harm() {
     @retreat()
     return :harmed(@wave, review, @crashes)
@@ -645,8 +645,13 @@ pub fn Controller.decide(edit self, now: Int) -> Decision? {
   // Rule 15: it retreats as soon as the wave's counts show harm, whether or not it's soaking.
   claim if old @wave >= 1
       and old @stage is :rolling
-      and (old @rollout).review(old @evidence, old @earlier, (old self).absent(now), now)
-        .shows_harm() {
+      and (old @rollout).review(
+        old @evidence,
+        old @earlier,
+        (old self).absent(now),
+        @attendance,
+        now,
+      ).shows_harm() {
     @stage is :retreating and result is some(:harmed(_, _, _))
   }
 

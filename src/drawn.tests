@@ -306,7 +306,7 @@ test "the drawn soaks reach the cases that the rules are about" {
   expect reached.filter_map((case, times) => if times < 5 { "{case}: {times}" } else { none }) == []
 }
 
-// A kind fails, at once or late in a soak, and the old servers of its first waves go down.
+// A kind's old servers go down early in one of the first waves, and it fails then or later.
 fn draw_world_losing_old_servers(seed: u32) -> World {
   var rng = random.new(seed)
   var fleet = draw_plan(edit rng).fleet
@@ -315,10 +315,17 @@ fn draw_world_losing_old_servers(seed: u32) -> World {
   if rng.below(3) == 0 { fleet.policy.max_absent = 100 }
 
   plan = make_plan(fleet)
+  wave = 1 + rng.below(2)
+  var calm = World.new(plan, Release.of(fleet, "new", []), Trouble {}, seed)
+  while calm.controller.wave < wave and calm.outcome() is none {
+    calm.tick(_ => {})
+  }
+
   kind = rng.below(fleet.kinds.size)
-  at_second = pick(edit rng, [3, 6, 12, 30, 60])
+  began_at = u32(calm.controller.began_at)
+  at_second = began_at + pick(edit rng, [1, 1, 7, 30])
   var trouble = if rng.below(3) == 0 { draw_trouble(edit rng, fleet) } else { Trouble {} }
-  for server in plan.unchanged(kind, 1 + rng.below(2)) {
+  for server in plan.unchanged(kind, wave) {
     seconds: u32? = if rng.below(4) == 0 { pick(edit rng, [20, 90]) } else { none }
     trouble.outages.push(Outage { node: :server(server), at_second, seconds })
   }
@@ -326,7 +333,7 @@ fn draw_world_losing_old_servers(seed: u32) -> World {
   fault = Fault {
     client: fleet.kinds[kind].name,
     percent: pick_percent(edit rng, [20, 60, 100]),
-    after_seconds: pick(edit rng, [0, 0, 30, 200]),
+    after_seconds: pick(edit rng, [0, began_at, began_at + 200]),
   }
 
   World.new(plan, Release.of(fleet, "new", [fault]), trouble, seed)

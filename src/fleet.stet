@@ -24,7 +24,7 @@ pub data Policy is Json {
 pub data Kind is Json {
   name: Name,
   evidence: u32,                       // the successful requests that each wave needs
-  usual_failure_percent: Percent = 0,  // for the simulation: the controller has to measure it
+  usual_failure_percent: Percent = 0,  // on any release: it never helps a wave pass
 }
 
 // `traffic` has the requests a minute for each kind that the server can serve, which may be 0.

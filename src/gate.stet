@@ -1,5 +1,6 @@
 // Decides whether the evidence lets a wave pass. In this module, `absent` has only old servers.
-import ./comparison { is_clearly_worse, is_tolerable, is_within }
+import ./attendance { Attendance }
+import ./comparison { is_clearly_above_usual, is_clearly_worse, is_tolerable, is_within }
 import ./evidence { Evidence }
 import ./fleet { Kind, Percent }
 import ./messages { Tally }
@@ -18,7 +19,8 @@ pub data Finding {
   trial: Tally,    // on all of the upgraded servers, since a fault may take time to show
   baseline: Tally,
   standing: Standing,
-  counted_from: Int? = none,  // if the wave's earlier requests are left out, as too old
+  counted_from: Int? = none,       // if the wave's earlier requests are left out, as too old
+  is_against_usual: Bool = false,  // it's :worse than its usual failures, for want of a baseline
 }
 
 pub data Review {
@@ -250,6 +252,28 @@ fn Rollout.finding(self, evidence: Evidence, kind: Int, earlier: Tally, absent: 
   }
 }
 
+// A kind that has too few old requests, and no old server that's been heard from `since` or later,
+// can't wait for a comparison. Its usual failures stand in, but only to show harm.
+fn Rollout.check_against_usual(
+  self,
+  take finding: Finding,
+  kind: Int,
+  wave: Int,
+  attendance: Attendance,
+  since: Int,
+) -> Finding {
+  client = @plan.fleet.kinds[kind]
+  tolerance = @plan.fleet.policy.tolerance_percent
+  is_harmed = finding.baseline.total() < client.evidence
+    and is_clearly_above_usual(tolerance, finding.trial, client.usual_failure_percent)
+    and not @plan.unchanged(kind, wave).any(server => attendance.has_heard(server, since))
+  if is_harmed {
+    Finding { ..finding, standing: :worse, is_against_usual: true }
+  } else {
+    finding
+  }
+}
+
 // The required kinds that have no fresh report from a server outside wave 1.
 pub fn Rollout.uncovered(self, evidence: Evidence, now: Int) -> List<Int> {
   claim result.is_empty() == @is_all_covered(evidence, now)
@@ -267,6 +291,7 @@ pub fn Rollout.review(
   evidence: Evidence,
   earlier: [Tally],
   absent: [Int],
+  attendance: Attendance,
   now: Int,
 ) -> Review {
   claim if result.passes() { @is_earned(evidence, earlier, absent, now) }
@@ -280,10 +305,10 @@ pub fn Rollout.review(
   })
 
   Review {
-    findings: List.filled_by(
-      fleet.kinds.size,
-      kind => @finding(evidence, kind, earlier[kind], absent),
-    ),
+    findings: List.filled_by(fleet.kinds.size, kind => {
+      finding = @finding(evidence, kind, earlier[kind], absent)
+      @check_against_usual(finding, kind, evidence.step, attendance, since)
+    }),
     unconfirmed,
     not_installed: unconfirmed.filter(server => {
       evidence.reports.get(server) is some(report) and report.release != @release

@@ -12,9 +12,13 @@ fn review_of(
   var fleet = fleet_of("ab a a ab")
   fleet.policy.max_absent = 1
   plan = Plan.of(fleet, [1, 2, 2, 3]) else panic("that's safe")
-  var evidence = Evidence.new(reports[0].step)
-  for report in reports { evidence.record(report) }
-  Rollout { plan, release: "new" }.review(evidence, [earlier, earlier], absent, now)
+  var evidence = Evidence.new(reports[0].step), attendance = Attendance.new()
+  for report in reports {
+    evidence.record(report)
+    attendance.record(report)
+  }
+
+  Rollout { plan, release: "new" }.review(evidence, [earlier, earlier], absent, attendance, now)
 }
 
 fn Review.standings(self) -> List<Standing> { @findings.map(finding => finding.standing) }
@@ -73,10 +77,25 @@ test "a wave passes with as many absent old servers as the limit, and no more" {
 test "after wave 1, a kind whose old servers are all absent is compared with the earlier baseline" {
   reports = List.filled_by(3, server => report_of(server, 2, "new", 90, 10))
   alike = Tally { succeeded: 900, failed: 100 }
-  expect review_of(reports, earlier: alike).standings() == [:no_baseline, :no_baseline]
+  present = reports + [report_of(3, 1, "old", 0)]
+  expect review_of(present, earlier: alike).standings() == [:no_baseline, :no_baseline]
   expect review_of(reports, earlier: alike, absent: [3]).passes()
   expect review_of(reports, earlier: Tally { succeeded: 1000 }, absent: [3]).shows_harm()
 
   first = [report_of(0, 1, "new", 10), report_of(3, 1, "old", 12)]
   expect review_of(first, earlier: alike, absent: [3]).findings[1].baseline.total() == 12
+}
+
+test "the usual failures only stand in once a kind's old servers have no fresh report of any wave" {
+  failing = report_of(0, 1, "new", 0, 4)
+  at_roll_call = [failing, report_of(3, 0, "old", 0)]
+  expect review_of(at_roll_call, now: 60).standings() == [:short, :short]
+  expect review_of(at_roll_call, now: 61).standings() == [:worse, :worse]
+  expect review_of([failing, report_of(1, 0, "old", 0)]).standings() == [:short, :worse]
+}
+
+test "the usual failures don't stand in for enough old requests, however stale" {
+  failing = report_of(0, 1, "new", 0, 4)
+  expect review_of([failing, report_of(3, 1, "old", 0, 9)], now: 61).shows_harm()
+  expect not review_of([failing, report_of(3, 1, "old", 0, 10)], now: 61).shows_harm()
 }

@@ -1,3 +1,4 @@
+import ./attendance { Attendance }
 import ./messages { Report, Tally }
 import ./plan { Plan }
 import ./samples { fleet_of, report_of }
@@ -8,7 +9,8 @@ fn routes_after(reports: [Report], needed: u32, now: Int = 0) -> Map<Int, Route>
   fleet.kinds[1].evidence = needed
   for report in reports { evidence.record(report) }
   rollout = Rollout { plan: Plan.of(fleet, [1, 2]) else panic("that's safe"), release: "new" }
-  routes(rollout, evidence, rollout.review(evidence, [Tally {}, Tally {}], [], now), now)
+  review = rollout.review(evidence, [Tally {}, Tally {}], [], Attendance.new(), now)
+  routes(rollout, evidence, review, now)
 }
 
 fn both_report(succeeded: Size) -> List<Report> {

@@ -96,8 +96,13 @@ fn objection(rollout: Rollout, kind: Int, finding: Finding) -> Text? {
   fleet = rollout.plan.fleet
   name = fleet.kinds[kind].name
   needed = fleet.kinds[kind].evidence
-  gap = "{failure_rate(finding.trial)} of its requests on {rollout.release}, "
-    + "against {failure_rate(finding.baseline)} on {fleet.release}"
+  yardstick = if finding.is_against_usual {
+    "a usual {fleet.kinds[kind].usual_failure_percent.text().without_trailing_zeros()}%"
+  } else {
+    "{failure_rate(finding.baseline)} on {fleet.release}"
+  }
+
+  gap = "{failure_rate(finding.trial)} of its requests on {rollout.release}, against {yardstick}"
   line = match finding.standing {
     :passed => return none
     :short => "{name} had {finding.successes} of the {needed} successes that it needs."

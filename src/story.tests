@@ -80,7 +80,7 @@ test "wave 1 doesn't pass on what a kind's old servers reported before they died
 
 test "with its old servers dead, a kind's harm is judged against its usual failures" {
   outages = `[{"node": "tallinn-3", "at_second": 3}, {"node": "parnu-1", "at_second": 3}]`
-  story = story_of(parse(fleet_json), [Fault { client: "notary", percent: 100 }], outages)
+  story = story_of(parse(fleet_json), [Fault { client: "notary", percent: 100 }], outages, seed: 2)
   expect story.contains("0:01:05  Wave 1 does harm")
   expect ending(story) == [
     "RETREATED in wave 1: every server runs 4.1.",
