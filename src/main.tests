@@ -343,3 +343,16 @@ test "a kind's usual failures neither pass a wave nor count as harm" with scenar
     expect_sweep("retreated", 1, "0:01:10", outages: b_dies, fleet: flaky)
   })
 }
+
+test "clear harm late in a soak is a retreat, whether or not its kind is required" with scenarios {
+  with_tool(() => {
+    pair = web_pair(`"tolerance_percent": 50, "patience_seconds": 30, "soak_seconds": 900`)
+    late = `{"client": "web", "percent": 100, "after_seconds": 600}`
+    expect_sweep("retreated", 1, "0:10:50", faults: late, fleet: pair)
+
+    with_bot = pair
+      .replace(`"evidence": 10}`, `"evidence": 10}, {"name": "bot", "evidence": 0}`)
+      .replace("00}}", `00, "bot": 6000}}`)
+    expect_sweep("retreated", 1, "0:10:50", faults: late.replace("web", "bot"), fleet: with_bot)
+  })
+}

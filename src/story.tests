@@ -287,3 +287,13 @@ test "a scarce kind is steered again once its successes have grown too old" {
   fleet.hosts[0].traffic[1] = 0
   expect ending(story_of(fleet)) == ["FINISHED: every server runs 4.2."]
 }
+
+test "a fault that starts 20 hours into a day's soak is turned back within the hour" {
+  set_time_limit(120s)
+  var fleet = fleet_of("A A", max_wave: 1)
+  fleet.policy.patience_seconds = 1800
+  fleet.policy.soak_seconds = 86_400
+  story = story_of(fleet, [Fault { client: "kind0", percent: 5, after_seconds: 72_000 }])
+  expect story.lines().any(line => line.starts_with("20:") and line.contains("Wave 1 does harm"))
+  expect ending(story)[1].contains(" on old. Its requests from before 19:")
+}
