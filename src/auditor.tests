@@ -140,19 +140,19 @@ fn Auditor.baseline(self, kind: Int, since: Int? = none) -> Tally {
 }
 
 // Whether the kind has too few old requests, and none of its old servers has answered lately.
-fn Auditor.has_lost_comparison(self, kind: Int, now: Int) -> Bool {
+fn Auditor.has_lost_comparison(self, kind: Int, since: Int?, now: Int) -> Bool {
   fresh_from = now - @fleet.policy.fresh_seconds
-  @baseline(kind).total() < @fleet.kinds[kind].evidence
+  @baseline(kind, since).total() < @fleet.kinds[kind].evidence
     and not @servers(kind, wave => wave > @wave)
       .any(at => @answered.get(at) is some(asked_at) and asked_at >= fresh_from)
 }
 
 // Whether the odds are a million to one that the failures are over the usual ones plus the
 // tolerance. It works in powers of ten, which are exact where the odds are just that.
-fn Auditor.is_worse_than_usual(self, kind: Int, now: Int) -> Bool {
-  trial = @trial(kind)
+fn Auditor.is_worse_than_usual(self, kind: Int, since: Int?, now: Int) -> Bool {
+  trial = @trial(kind, since)
   allowed = @fleet.kinds[kind].usual_failure_percent.units + @fleet.policy.tolerance_percent.units
-  if not @has_lost_comparison(kind, now) or 10_000 * trial.failed <= allowed * trial.total() {
+  if not @has_lost_comparison(kind, since, now) or 10_000 * trial.failed <= allowed * trial.total() {
     return false
   }
 
@@ -164,28 +164,41 @@ fn Auditor.is_worse_than_usual(self, kind: Int, now: Int) -> Bool {
   digits >= 6.0
 }
 
+fn time_of(at: Int) -> Text { "{at / 3600}:{(at % 3600 / 60).zero_pad(2)}:{(at % 60).zero_pad(2)}" }
+
 fn share(tally: Tally) -> Text {
   percent = 100.0 * F64(tally.failed) / F64(tally.total())
   "{tally.failed.with_commas()}/{tally.total().with_commas()} ({percent.to_fixed(1)}%)"
 }
 
-// The reason that the story has to give, if the kind's requests show clear harm.
-fn Auditor.harm(self, kind: Int, now: Int) -> Text? {
+// The reason that the story has to give, if the kind's requests from `since` on show clear harm.
+fn Auditor.harm(self, kind: Int, since: Int?, now: Int) -> Text? {
   client = @fleet.kinds[kind]
-  against = if @is_worse_than_usual(kind, now) {
+  trial = @trial(kind, since)
+  baseline = @baseline(kind, since)
+  against = if @is_worse_than_usual(kind, since, now) {
     "a usual {F64(client.usual_failure_percent.units) / 100.0}%"
-  } else if is_clearly_worse(@fleet.policy.tolerance_percent, @trial(kind), @baseline(kind)) {
-    "{share(@baseline(kind))} on old"
+  } else if is_clearly_worse(@fleet.policy.tolerance_percent, trial, baseline) {
+    "{share(baseline)} on old"
   } else {
     return none
   }
 
-  "{client.name} failed {share(@trial(kind))} of its requests on new, against {against}."
+  line = "{client.name} failed {share(trial)} of its requests on new, against {against}."
+  from = since else return line
+  "{line} Its requests from before {time_of(from)} were too old to count."
+}
+
+// Rule 17: where the counts for a kind's harm start, if only its recent requests show any.
+fn Auditor.harmed_since(self, kind: Int, now: Int) -> Int? {
+  oldest = try @too_old_before(now)
+  if @is_waiting or @harm(kind, none, now) is not none { return none }
+  if @harm(kind, oldest, now) is none { none } else { oldest }
 }
 
 // The reasons to retreat for harm at this poll.
 fn Auditor.harms(self, now: Int) -> List<Text> {
-  @crashes_heard() + @fleet.all_kinds().filter_map(kind => @harm(kind, now))
+  @crashes_heard() + @fleet.all_kinds().filter_map(kind => @harm(kind, @harmed_since(kind, now), now))
 }
 
 fn Auditor.is_over_tolerance(self, kind: Int, since: Int?) -> Bool {
@@ -228,11 +241,7 @@ fn Auditor.start_soak(edit self, wave: Int, until: Int, now: Int) {
   expect @is_rolling and @is_soak_due() and now % 5 == 0 and @ledger.is_up(:controller, now)
   expect wave == @wave and until == now + @fleet.policy.soak_seconds
   @soak_end = until
-  [start, end] = [now, until].map(at => {
-    "{at / 3600}:{(at % 3600 / 60).zero_pad(2)}:{(at % 60).zero_pad(2)}"
-  }) else panic("there are two")
-
-  @soaks.push("{start}  Wave {wave} soaks until {end}.")
+  @soaks.push("{time_of(now)}  Wave {wave} soaks until {time_of(until)}.")
 }
 
 // Rule 9. Later waves need no such report.
@@ -256,17 +265,24 @@ fn Auditor.can_begin(self, now: Int) -> Bool {
   not @is_too_many(absent) and has_first_wave(@fleet, @without(absent))
 }
 
-// A kind that's held only by its requests from `oldest` on is shown with those counts.
-fn Auditor.check_review(edit self, review: Review, oldest: Int?, now: Int) {
+// A kind that's harmed, or else held, only by its recent requests is shown with those counts.
+fn Auditor.check_review(edit self, review: Review, is_harmed: Bool, now: Int) {
   expect review.findings.size == @fleet.kinds.size
   for kind, finding in review.findings {
-    since = if @is_satisfied(kind) and not @is_satisfied(kind, oldest) { oldest } else { none }
+    since = if is_harmed {
+      @harmed_since(kind, now)
+    } else if @is_satisfied(kind) and not @may_pass(kind, now) {
+      @too_old_before(now)
+    } else {
+      none
+    }
+
     expect finding.counted_from == since
     expect finding.successes == @successes(kind, since)
     expect finding.trial == @trial(kind, since)
     expect finding.baseline == @baseline(kind, since)
     if finding.standing is :worse {
-      expect @is_over_tolerance(kind, since) or @is_worse_than_usual(kind, now)
+      expect @is_over_tolerance(kind, since) or @is_worse_than_usual(kind, since, now)
     } else {
       expect (finding.standing is :passed) == @is_satisfied(kind, since)
     }
@@ -462,7 +478,7 @@ fn Auditor.check_decision(edit self, decision: Decision, world: World, now: Int)
     @reasons = or_downtime(@too_many_absent(now) + @missing_old_servers(now) + @holdups(now))
   }
 
-  @check_review(review, if decision is :harmed(_, _, _) { none } else { @too_old_before(now) }, now)
+  @check_review(review, decision is :harmed(_, _, _), now)
   if decision is :passed(_, _) { @pass_wave(world, now) } else { @is_rolling = false }
 }
 

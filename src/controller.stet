@@ -655,6 +655,15 @@ pub fn Controller.decide(edit self, now: Int) -> Decision? {
     @stage is :retreating and result is some(:harmed(_, _, _))
   }
 
+  // Rule 17: so it does if the wave is old enough to have recent requests, and they alone show it.
+  claim if old @wave >= 1
+      and old @stage is :rolling
+      and (old self).recent(now) is some(recent)
+      and (old @rollout).review(recent, old @earlier, (old self).absent(now), @attendance, now)
+        .shows_harm() {
+    @stage is :retreating and result is some(:harmed(_, _, _))
+  }
+
   // A soak starts at the first poll by which the wave has the release, and its end never moves.
   spec soak = (old @rollout).plan.fleet.policy.soak_seconds
   claim if @wave != old @wave {

@@ -364,9 +364,15 @@ test "the drawn losses reach the cases that the rules are about" {
       ) {
         reached.increment(if wave == 1 { "no old requests" } else { "no old requests, later" })
       }
+
+      for kind, finding in review.findings {
+        if finding.counted_from is none { continue }
+        is_required = world.controller.rollout.plan.fleet.kinds[kind].evidence > 0
+        reached.increment("recent harm, required: {is_required}, usual: {finding.is_against_usual}")
+      }
     }
   }
 
-  expect reached.size == 3
+  expect reached.size == 6
   expect reached.filter_map((case, times) => if times < 5 { "{case}: {times}" } else { none }) == []
 }
