@@ -29,6 +29,7 @@
 14. No wave passes until `soak_seconds` after each of its servers really got the new release.
 15. A soak never puts off a retreat for harm.
 16. No wave passes without enough real old requests to compare with.
+17. Clear harm in a wave's recent requests never waits for the soak or the patience to end.
 
 ## Other rules
 - The first wave is a small set of servers that reaches every required kind. Each later one is up to
@@ -122,5 +123,7 @@
   requests, and on the recent ones alone. A server's recent requests are those since the first report
   that the controller took from it, on its present release, for a poll within that age.
 - A kind that's held only by its recent requests is steered again if it's scarce. If the wave runs out
-  of time, that kind's row and reason give the recent counts, and the reason says so. Harm and the
-  carried baseline always go by the whole wave's counts.
+  of time, that kind's row and reason give the recent counts, and the reason says so.
+- In a wave that old, clear harm in any kind's recent requests alone is a retreat, by the same tests.
+  That kind's row and reason give the recent counts, and the reason says so, unless the whole wave's
+  counts show its harm too. The wait for leftovers and the carried baseline go by the whole wave's counts.

@@ -152,7 +152,8 @@ fn Auditor.has_lost_comparison(self, kind: Int, since: Int?, now: Int) -> Bool {
 fn Auditor.is_worse_than_usual(self, kind: Int, since: Int?, now: Int) -> Bool {
   trial = @trial(kind, since)
   allowed = @fleet.kinds[kind].usual_failure_percent.units + @fleet.policy.tolerance_percent.units
-  if not @has_lost_comparison(kind, since, now) or 10_000 * trial.failed <= allowed * trial.total() {
+  if not @has_lost_comparison(kind, since, now)
+      or 10_000 * trial.failed <= allowed * trial.total() {
     return false
   }
 
@@ -164,7 +165,9 @@ fn Auditor.is_worse_than_usual(self, kind: Int, since: Int?, now: Int) -> Bool {
   digits >= 6.0
 }
 
-fn time_of(at: Int) -> Text { "{at / 3600}:{(at % 3600 / 60).zero_pad(2)}:{(at % 60).zero_pad(2)}" }
+fn time_of(at: Int) -> Text {
+  "{at / 3600}:{(at % 3600 / 60).zero_pad(2)}:{(at % 60).zero_pad(2)}"
+}
 
 fn share(tally: Tally) -> Text {
   percent = 100.0 * F64(tally.failed) / F64(tally.total())
@@ -198,7 +201,8 @@ fn Auditor.harmed_since(self, kind: Int, now: Int) -> Int? {
 
 // The reasons to retreat for harm at this poll.
 fn Auditor.harms(self, now: Int) -> List<Text> {
-  @crashes_heard() + @fleet.all_kinds().filter_map(kind => @harm(kind, @harmed_since(kind, now), now))
+  @crashes_heard()
+    + @fleet.all_kinds().filter_map(kind => @harm(kind, @harmed_since(kind, now), now))
 }
 
 fn Auditor.is_over_tolerance(self, kind: Int, since: Int?) -> Bool {

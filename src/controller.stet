@@ -513,7 +513,13 @@ fn Controller.judge_wave(edit self, now: Int) -> Decision? {
   @start_soak_if_due(now)
   wave = @wave
   absent = @absent(now)
-  review = @rollout.review(@evidence, @earlier, absent, @attendance, now)
+  recent = @recent(now)
+  var review = @rollout.review(@evidence, @earlier, absent, @attendance, now)
+  if recent is some(part) {
+    since = now - @rollout.plan.fleet.policy.max_request_age()
+    review.add_recent_harm(@rollout.review(part, @earlier, absent, @attendance, now), since)
+  }
+
   is_harmed = not @crashes.is_empty() or review.shows_harm()
   is_lapsed = @was_down_too_long(now)
   may_go_on = not is_harmed and not is_lapsed
@@ -522,7 +528,6 @@ fn Controller.judge_wave(edit self, now: Int) -> Decision? {
     return none
   }
 
-  recent = @recent(now)
   if may_go_on and review.passes() and @with_age_limit(review, recent, now).passes() {
     baselines = @baselines_so_far()
     spec passing = Passing {

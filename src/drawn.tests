@@ -306,12 +306,12 @@ test "the drawn soaks reach the cases that the rules are about" {
   expect reached.filter_map((case, times) => if times < 5 { "{case}: {times}" } else { none }) == []
 }
 
-// A kind's old servers go down early in one of the first waves, and it fails then or later.
+// A kind's old servers go down in one of the first waves, and it fails early or late in it.
 fn draw_world_losing_old_servers(seed: u32) -> World {
   var rng = random.new(seed)
   var fleet = draw_plan(edit rng).fleet
   fleet.policy.patience_seconds = pick(edit rng, [20, 60, 120])
-  fleet.policy.soak_seconds = pick(edit rng, [0, 40, 300])
+  fleet.policy.soak_seconds = pick(edit rng, [0, 40, 300, 400])
   if rng.below(3) == 0 { fleet.policy.max_absent = 100 }
 
   plan = make_plan(fleet)
@@ -323,7 +323,7 @@ fn draw_world_losing_old_servers(seed: u32) -> World {
 
   kind = rng.below(fleet.kinds.size)
   began_at = u32(calm.controller.began_at)
-  at_second = began_at + pick(edit rng, [1, 1, 7, 30])
+  at_second = began_at + pick(edit rng, [1, 1, 7, 30, 300])
   var trouble = if rng.below(3) == 0 { draw_trouble(edit rng, fleet) } else { Trouble {} }
   for server in plan.unchanged(kind, wave) {
     seconds: u32? = if rng.below(4) == 0 { pick(edit rng, [20, 90]) } else { none }

@@ -342,6 +342,20 @@ pub fn Rollout.hold_outdated(
   }
 }
 
+// Takes on each harm that only the recent requests show. They count from `since`.
+pub fn Review.add_recent_harm(edit self, recent: Review, since: Int) {
+  proved require recent.findings.size == @findings.size
+
+  claim @shows_harm() == ((old self).shows_harm() or recent.shows_harm())
+  claim recent.shows_harm() or identical(self, old self)
+
+  for kind, finding in recent.findings {
+    if finding.standing is :worse and @findings[kind].standing is not :worse {
+      @findings[kind] = Finding { ..finding, counted_from: since }
+    }
+  }
+}
+
 pub fn Review.passes(self) -> Bool {
   @unconfirmed.is_empty()
     and @uncovered.is_empty()

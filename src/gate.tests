@@ -99,3 +99,14 @@ test "the usual failures don't stand in for enough old requests, however stale" 
   expect review_of([failing, report_of(3, 1, "old", 0, 9)], now: 61).shows_harm()
   expect not review_of([failing, report_of(3, 1, "old", 0, 10)], now: 61).shows_harm()
 }
+
+test "a kind is shown with its recent counts only if the whole wave's don't show its harm" {
+  old_report = report_of(3, 1, "old", 100)
+  var lopsided = report_of(0, 1, "new", 9000, 30)
+  lopsided.tallies[1] = Tally { succeeded: 50, failed: 40 }
+  var review = review_of([lopsided, old_report])
+  review.add_recent_harm(review_of([report_of(0, 1, "new", 0, 30), old_report]), since: 7)
+  expect review.standings() == [:worse, :worse]
+  expect review.findings[0].counted_from == 7 and review.findings[0].trial.total() == 30
+  expect review.findings[1].counted_from is none and review.findings[1].trial.total() == 90
+}

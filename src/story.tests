@@ -278,6 +278,17 @@ test "old successes don't hide a fault that starts late in a long soak" {
   var fleet = soaking_pair(1000)
   fleet.policy.tolerance_percent = 20
   story = story_of(fleet, [Fault { client: "kind0", percent: 60, after_seconds: 900 }])
+  expect story.contains("0:16:05  Wave 1 does harm") and story.contains("  320/1,183 (27.0%)  ")
+  expect ending(story)[1..] == [
+    "- kind0 failed 320/1,183 (27.0%) of its requests on 4.2, against 0/1,217 (0.0%) on old. "
+      + "Its requests from before 0:14:00 were too old to count.",
+  ]
+}
+
+test "recent failures that may be chance only hold the wave" {
+  var fleet = soaking_pair(1000, servers: "a a")
+  fleet.policy.tolerance_percent = 20
+  story = story_of(fleet, [Fault { client: "kind0", percent: 30, after_seconds: 850 }])
   expect story.contains("0:17:45  Wave 1 is out of time")
   expect ending(story)[1].starts_with("- kind0 failed ")
 }
