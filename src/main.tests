@@ -356,3 +356,19 @@ test "clear harm late in a soak is a retreat, whether or not its kind is require
     expect_sweep("retreated", 1, "0:10:50", faults: late.replace("web", "bot"), fleet: with_bot)
   })
 }
+
+test "a long soak doesn't turn back a sound release that has many scarce kinds" with scenarios {
+  set_time_limit(120s)
+  with_tool(() => {
+    names = List.filled_by(20, kind => `"k` + "{kind}" + `"`)
+    fleet = `
+      {"release": "4.1", "policy": {"max_wave": 1, "patience_seconds": 300, "soak_seconds": 14400},
+        "clients": [KINDS],
+        "servers": [{"name": "a", "traffic": {FEW}}, {"name": "b", "traffic": {MANY}}]}
+      `
+      .replace("KINDS", names.map(name => `{"name": ` + name + `, "evidence": 100}`).join(", "))
+      .replace("FEW", names.map(name => "{name}: 4").join(", "))
+      .replace("MANY", names.map(name => "{name}: 50").join(", "))
+    expect_sweep("finished", 2, "8:00:15", fleet: fleet)
+  })
+}
