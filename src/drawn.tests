@@ -376,3 +376,39 @@ test "the drawn losses reach the cases that the rules are about" {
   expect reached.size == 6
   expect reached.filter_map((case, times) => if times < 5 { "{case}: {times}" } else { none }) == []
 }
+
+// Half of each kind's traffic would give a wave its evidence in a quarter of the patience, but a
+// server may usually get any part of that. Only a lack of evidence can hold a wave.
+fn draw_steerable_fleet(edit rng: Rng) -> Fleet {
+  policy = Policy {
+    max_wave: pick(edit rng, [1, 2]),
+    tolerance_percent: 100,
+    patience_seconds: 120,
+    soak_seconds: pick(edit rng, [120, 243, 400, 700]),
+  }
+
+  hosts = List.filled_by(2 + rng.below(3), at => Host { name: "server{at}", traffic: Map() })
+  var fleet = Fleet { release: "old", policy, kinds: [], hosts }
+  for kind in 0..1 + rng.below(6) {
+    evidence = pick(edit rng, [10, 20])
+    fleet.kinds.push(Kind { name: "kind{kind}", evidence })
+    for edit host in fleet.hosts { host.traffic[kind] = pick(edit rng, [0, 1, 3, 15, 50]) }
+    fleet.hosts[rng.below(hosts.size)].traffic[kind] = 4 * evidence
+  }
+
+  fleet
+}
+
+test "with traffic enough to steer, a sound release passes each wave as its soak ends" (seed: u32) {
+  set_time_limit(120s)
+  var rng = random.new(seed)
+  fleet = draw_steerable_fleet(edit rng)
+  var world = World.new(make_plan(fleet), Release.of(fleet, "new", []), Trouble {}, seed)
+  expect world.run() == :finished
+
+  var soak_end = 0
+  for (at, event) in world.events {
+    if event is :soaking(_, until) { soak_end = until }
+    if event is :decided(:passed(_, _)) { expect at == soak_end.round_up(5) }
+  }
+}
