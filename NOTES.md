@@ -122,8 +122,9 @@
 - Once a wave is older than rule 10 allows, each required kind has to pass twice: on all of the wave's
   requests, and on the recent ones alone. A server's recent requests are those since the first report
   that the controller took from it, on its present release, for a poll within that age.
-- A kind that's held only by its recent requests is steered again if it's scarce. If the wave runs out
-  of time, that kind's row and reason give the recent counts, and the reason says so.
+- A scarce kind stays steered until its wave passes, even once it has its evidence.
+- If the wave runs out of time, and a kind is held only by its recent requests, its row and reason give
+  the recent counts, and the reason says so.
 - In a wave that old, clear harm in any kind's recent requests alone is a retreat, by the same tests.
   That kind's row and reason give the recent counts, and the reason says so, unless the whole wave's
   counts show its harm too. The wait for leftovers and the carried baseline go by the whole wave's counts.

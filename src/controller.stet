@@ -315,13 +315,24 @@ fn Controller.with_age_limit(self, take review: Review, recent: Evidence?, now: 
   review
 }
 
+// A kind is steered only until it has passed, so no more of its clients are put at risk than need
+// be. With a soak, its evidence could go stale, so it's steered until the whole wave passes.
+fn Controller.kinds_to_steer(self, now: Int) -> List<Int> {
+  fleet = @rollout.plan.fleet
+  if fleet.policy.soak_seconds > 0 { return fleet.required_kinds() }
+  review = @rollout.review(@evidence, @earlier, @absent(now), @attendance, now)
+  fleet.required_kinds().filter(kind => review.findings[kind].standing is not :passed | :worse)
+}
+
 pub fn Controller.steering(self, now: Int) -> Steering {
   fleet = @rollout.plan.fleet
   absent = @attendance.absent(fleet.all_servers(), fleet.policy, now)
   if @stage is not :rolling { return Steering { issued_at: now, routes: Map(), absent } }
-  whole = @rollout.review(@evidence, @earlier, @absent(now), @attendance, now)
-  review = @with_age_limit(whole, @recent(now), now)
-  Steering { issued_at: now, routes: routes(@rollout, @evidence, review, now), absent }
+  Steering {
+    issued_at: now,
+    routes: routes(@rollout, @evidence, @kinds_to_steer(now), now),
+    absent,
+  }
 }
 
 pub spec fn Controller.is_straggler(self, server: Int) -> Bool {

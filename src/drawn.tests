@@ -321,7 +321,13 @@ fn draw_world_losing_old_servers(seed: u32) -> World {
     calm.tick(_ => {})
   }
 
-  kind = rng.below(fleet.kinds.size)
+  optional = fleet.kinds.find_where(client => client.evidence == 0)
+  kind = if optional is some(first) and rng.below(3) == 0 {
+    first
+  } else {
+    rng.below(fleet.kinds.size)
+  }
+
   began_at = u32(calm.controller.began_at)
   at_second = began_at + pick(edit rng, [1, 1, 7, 30, 300])
   var trouble = if rng.below(3) == 0 { draw_trouble(edit rng, fleet) } else { Trouble {} }
@@ -333,7 +339,7 @@ fn draw_world_losing_old_servers(seed: u32) -> World {
   fault = Fault {
     client: fleet.kinds[kind].name,
     percent: pick_percent(edit rng, [20, 60, 100]),
-    after_seconds: pick(edit rng, [0, began_at, began_at + 200]),
+    after_seconds: pick(edit rng, [0, began_at, began_at + 200, began_at + 250]),
   }
 
   World.new(plan, Release.of(fleet, "new", [fault]), trouble, seed)

@@ -1,7 +1,7 @@
 // Decides which kinds of traffic are too scarce to wait for, and where to send more of them.
 import ./evidence { Evidence }
 import ./fleet { Fleet }
-import ./gate { Review, Rollout }
+import ./gate { Rollout }
 import ./messages { Route }
 
 // Steering aims to have the evidence in a quarter of the patience, which leaves time for crashes.
@@ -31,12 +31,10 @@ fn route_for(rollout: Rollout, evidence: Evidence, kind: Int, now: Int) -> Route
   Route { percent: min((100 * wanted).ceil_div(fleet.rate(kind)), 50), trial, control }
 }
 
-// A kind is steered only until it has passed, so no more of its clients are put at risk than need
-// be.
-pub fn routes(rollout: Rollout, evidence: Evidence, review: Review, now: Int) -> Map<Int, Route> {
+// A route for each of these required kinds that's scarce.
+pub fn routes(rollout: Rollout, evidence: Evidence, kinds: [Int], now: Int) -> Map<Int, Route> {
   var by_kind = Map<Int, Route>()
-  for kind, finding in review.findings {
-    if finding.standing is :passed | :worse { continue }
+  for kind in kinds {
     if route_for(rollout, evidence, kind, now) is some(route) { by_kind[kind] = route }
   }
 

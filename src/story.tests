@@ -293,7 +293,7 @@ test "recent failures that may be chance only hold the wave" {
   expect ending(story)[1].starts_with("- kind0 failed ")
 }
 
-test "a scarce kind is steered again once its successes have grown too old" {
+test "steering keeps a scarce kind's successes recent throughout a soak" {
   var fleet = soaking_pair(1000, servers: "ab Ab")
   fleet.hosts[0].traffic[1] = 0
   expect ending(story_of(fleet)) == ["FINISHED: every server runs 4.2."]
