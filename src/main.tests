@@ -372,3 +372,20 @@ test "a long soak doesn't turn back a sound release that has many scarce kinds" 
     expect_sweep("finished", 2, "8:00:15", fleet: fleet)
   })
 }
+
+test "a kind that usually fails is steered if that leaves it too few successes" with scenarios {
+  with_tool(() => {
+    fleet = `
+      {"release": "4.1", "policy": {"max_wave": 1, "tolerance_percent": 100, "soak_seconds": 900},
+        "clients": [{"name": "web", "evidence": 100, "usual_failure_percent": 80}],
+        "servers": [{"name": "a", "traffic": {"web": 14}}, {"name": "b", "traffic": {"web": 600}}]}
+      `
+    expect_sweep("finished", 2, "0:30:15", fleet: fleet)
+
+    write_file("flaky", fleet.replace(`100, "soak_seconds": 900`, "10"))
+    expect run_command("run flaky sound").stdout
+      .contains("0:00:10  web is scarce, so 11% of it is steered to a.\n")
+    [_, row] = run_command("sweep flaky sound").stdout.lines() else panic("one outcome")
+    expect row.words().list()[..3] == ["finished", "2", "100"]
+  })
+}
