@@ -397,9 +397,11 @@ fn draw_steerable_fleet(edit rng: Rng) -> Fleet {
   var fleet = Fleet { release: "old", policy, kinds: [], hosts }
   for kind in 0..1 + rng.below(6) {
     evidence = pick(edit rng, [10, 20])
-    fleet.kinds.push(Kind { name: "kind{kind}", evidence })
+    tries = pick(edit rng, [1, 1, 2, 5, 20])  // for each success
+    usual_failure_percent = Percent.units(10_000 - 10_000 / tries)
+    fleet.kinds.push(Kind { name: "kind{kind}", evidence, usual_failure_percent })
     for edit host in fleet.hosts { host.traffic[kind] = pick(edit rng, [0, 1, 3, 15, 50]) }
-    fleet.hosts[rng.below(hosts.size)].traffic[kind] = 4 * evidence
+    fleet.hosts[rng.below(hosts.size)].traffic[kind] = 4 * evidence * tries
   }
 
   fleet
