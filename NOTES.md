@@ -60,9 +60,12 @@
 - A kind whose `evidence` is 0 isn't required. It isn't steered, keeps no old server and holds no
   wave, but it causes a retreat if it crashes a server, or clearly fails more than on the old
   release. Unless it fails more like that, the story marks it "not required", and never "ok".
-- A kind is scarce if the wave, or the unchanged servers, wouldn't get its evidence in a quarter of
-  the patience. Until it passes, up to half of it is steered to the wave and as much to the unchanged
-  servers, but only to those that have reported lately.
+- A kind is scarce if, in a quarter of the patience, its usual failures would leave the wave too few
+  successes, or the unchanged servers would get too few requests. Until it passes, enough of it to make
+  that up, and at most half, is steered to the wave and as much to the unchanged servers, but only to
+  those that have reported lately.
+- A wave that usually gets over half of a kind would lose traffic by that. So there, the kind is steered
+  only as much as its unchanged servers need, unless none of them has reported lately.
 - The controller's downtime is 5 seconds for each poll that it missed. Once that's more than the
   patience in one wave, it retreats at its next poll, for that reason alone, or else for any harm
   that it has heard of. The roll call has no such limit.

@@ -1,21 +1,39 @@
 // Decides which kinds of traffic are too scarce to wait for, and where to send more of them.
 import ./evidence { Evidence }
-import ./fleet { Fleet }
+import ./fleet { Fleet, units_in_whole }
 import ./gate { Rollout }
 import ./messages { Route }
 
 // Steering aims to have the evidence in a quarter of the patience, which leaves time for crashes.
 const haste = 4
 
-// The requests a minute that the wave needs from a kind. The unchanged servers need as many.
-fn wanted_rate(fleet: Fleet, kind: Int) -> Int {
-  (Int(fleet.kinds[kind].evidence) * 60 * haste).ceil_div(fleet.policy.patience_seconds)
+const max_percent = 50
+
+// How much of a kind to steer to servers that usually get `rate` requests a minute, or none if
+// that's enough for its evidence. `useful` is how many of each `units_in_whole` requests count.
+fn percent_wanted(fleet: Fleet, kind: Int, rate: Int, useful: Int) -> Int? {
+  if useful == 0 { return max_percent }  // no rate is enough
+  wanted = (Int(fleet.kinds[kind].evidence) * 60 * haste * units_in_whole).ceil_div(
+    fleet.policy.patience_seconds * useful
+  )
+  if rate >= wanted { none } else { min((100 * wanted).ceil_div(fleet.rate(kind)), max_percent) }
+}
+
+// The wave needs successes, and the unchanged servers need as many requests of any outcome.
+fn percent_for(fleet: Fleet, kind: Int, trial: [Int], control: [Int]) -> Int? {
+  trial_rate = trial.sum(at => fleet.hosts[at].rate(kind))
+  succeeding = units_in_whole - fleet.kinds[kind].usual_failure_percent.units
+  for_wave = percent_wanted(fleet, kind, trial_rate, succeeding)
+  if control.is_empty() { return for_wave }
+
+  // Both get the same share, so a wave that has over half of the kind could only lose by it.
+  if for_wave is not none and 2 * trial_rate <= fleet.rate(kind) { return for_wave }
+  percent_wanted(fleet, kind, control.sum(at => fleet.hosts[at].rate(kind)), units_in_whole)
 }
 
 fn route_for(rollout: Rollout, evidence: Evidence, kind: Int, now: Int) -> Route? {
   plan = rollout.plan
   fleet = plan.fleet
-  wanted = wanted_rate(fleet, kind)
 
   // Clients are only sent to servers that are known to be up, and on the right release.
   since = now - fleet.policy.fresh_seconds
@@ -23,12 +41,8 @@ fn route_for(rollout: Rollout, evidence: Evidence, kind: Int, now: Int) -> Route
     plan.witnesses(kind, evidence.step).filter(at => evidence.confirms(at, rollout.release, since))
   control =
     plan.unchanged(kind, evidence.step).filter(at => evidence.confirms(at, fleet.release, since))
-  is_scarce = [trial, control].any(group => {
-    not group.is_empty() and group.sum(at => fleet.hosts[at].rate(kind)) < wanted
-  })
-
-  if trial.is_empty() or not is_scarce { return none }
-  Route { percent: min((100 * wanted).ceil_div(fleet.rate(kind)), 50), trial, control }
+  if trial.is_empty() { return none }
+  Route { percent: try percent_for(fleet, kind, trial, control), trial, control }
 }
 
 // A route for each of these required kinds that's scarce.
