@@ -44,7 +44,6 @@ expect_no_first_wave() {
   timeout "$limit" "$PROGRAM" run fleet.json sound.json --trouble trouble.json > out || code=$?
   if [ "$code" = 124 ]; then echo "$1: no answer within $limit s"; exit 1; fi
   test "$code" = 1
-  grep -q '^0:30:00  The wait for the old servers is out of time' out
   grep -q '^- No safe first wave is left without canary' out
 }
 
@@ -62,3 +61,13 @@ expect_no_first_wave 'no other trouble' ''
 limit=$((4 * ($(date +%s%N) - start) / 1000000000 + 4))
 
 expect_no_first_wave 'one after another' "$(outages 160 '10 + 10 * s' 90)"
+grep -q '^0:30:00  The wait for the old servers is out of time' out
+
+# At no poll is the canary the only one that's absent.
+expect_no_first_wave 'some down from the start' \
+  "$(outages 180 's < 9 ? 0 : 10 * (s - 8)' 's < 9 ? 10 * (s + 1) : 90')"
+
+crashes=', "crashes": {"per_hour": 1, "max_seconds": 90}'
+expect_no_first_wave 'crashes' '' "$crashes"
+expect_no_first_wave 'crashes, and others dead' "$(outages 3 0 9000)" "$crashes"
+expect_no_first_wave 'lost messages' '' ', "network": {"loss_percent": 45}'
