@@ -10,6 +10,7 @@ import ./gate { Review, Rollout, stays_covered, stays_earned, stays_satisfied }
 import ./messages { Crash, Order, Report, Steering, Tally }
 import ./plan { Plan, groups_agree }
 import ./planner
+import ./search { Search }
 import ./steering { routes }
 
 pub type Stage =
@@ -77,7 +78,7 @@ pub type Controller {
   pub readonly opening: ProofOnly<Evidence>,  // the reports on which wave 1 began
   pub readonly past: ProofOnly<List<Passing>> = proof_only([]),
   downtime: Downtime = Downtime.new(),
-  searched_without: List<Int>? = none,  // who was absent at the last search for a first wave
+  search: Search = Search.new(),
 }
   // Its evidence is from the current step alone.
   claim @evidence.step == if @stage is :retreating | :retreated { @wave + 1 } else { @wave }
@@ -429,15 +430,11 @@ fn Controller.later_plan(self, absent: [Int]) -> Plan {
 fn Controller.first_plan(edit self, absent: [Int]) -> Plan? {
   policy = @rollout.plan.fleet.policy
   if policy.max_absent is none { return @rollout.plan }
-
-  // A search can take a minute, so one that has just found nothing isn't repeated.
-  if policy.is_over_limit(absent) or @searched_without == absent { return none }
-  @searched_without = absent
-  planner.pick_first_wave(@rollout.plan, absent)
+  if policy.is_over_limit(absent) { none } else { @search.first_wave(@rollout.plan, absent) }
 }
 
 // What can fairly be blamed for a roll call that's out of time.
-fn Controller.obstacle(self, now: Int) -> Obstacle {
+fn Controller.obstacle(edit self, now: Int) -> Obstacle {
   at = @time_for_blame(now)
   policy = @rollout.plan.fleet.policy
   if policy.max_absent is none {
@@ -447,11 +444,7 @@ fn Controller.obstacle(self, now: Int) -> Obstacle {
 
   absent = @absent(at)
   if policy.is_over_limit(absent) { return :over_limit(absent) }
-  if planner.pick_first_wave(@rollout.plan, absent) is none {
-    :no_first_wave(absent)
-  } else {
-    :downtime
-  }
+  if @search.first_wave(@rollout.plan, absent) is none { :no_first_wave(absent) } else { :downtime }
 }
 
 fn Controller.retreat(edit self) {

@@ -7,7 +7,7 @@ pub type Refusal = no_traffic(kind: Int) | one_server(kind: Int) | no_first_wave
 
 // Finding a first wave is a set cover problem, so a contrived fleet could take years. A step is
 // a look at one server, and this many take under a minute unless each has dozens of kinds.
-const max_search_steps = 100_000_000
+pub const max_search_steps = 100_000_000
 
 const unassigned = 0
 
@@ -172,16 +172,16 @@ pub spec fn goes_around(picked: Plan, plan: Plan, wave: Int, absent: [Int]) -> B
     and every server, its in picked.wave_of { its != wave or not absent.has(server) }
 }
 
-// Returns none if no safe first wave is found without the absent servers.
-pub fn pick_first_wave(plan: Plan, absent: [Int]) -> Plan? {
-  claim if result is some(picked) { goes_around(picked, plan, 1, absent) }
+// Returns none if there's no safe first wave without the absent servers, and fails if it gives up.
+pub fn pick_first_wave(plan: Plan, absent: [Int], search_steps: Int = max_search_steps) -> Plan? {
+  claim if succeeds and result is some(picked) { goes_around(picked, plan, 1, absent) }
 
   repick(
     plan,
     1,
     absent,
-    (edit draft, fleet) => draft.fill_first_wave(fleet, max_search_steps),
-  ) catch _ {
+    (edit draft, fleet) => draft.fill_first_wave(fleet, search_steps),
+  ) catch :no_first_wave {
     none
   }
 }
