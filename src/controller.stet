@@ -308,6 +308,24 @@ fn Controller.recent(self, now: Int) -> Evidence? {
   if @began_at < since { @evidence.counted_from(since) } else { none }
 }
 
+// Reviews the whole wave, and looks for harm in its recent requests too.
+fn Controller.review_wave(self, recent: Evidence?, absent: [Int], now: Int) -> Review {
+  spec whole = @rollout.review(@evidence, @earlier, absent, @attendance, now)
+  claim result.shows_harm() or identical(result, whole)
+  claim result.shows_harm()
+    == (whole.shows_harm()
+      or (recent is some(part)
+        and @rollout.review(part, @earlier, absent, @attendance, now).shows_harm()))
+
+  var review = @rollout.review(@evidence, @earlier, absent, @attendance, now)
+  if recent is some(part) {
+    since = now - @rollout.plan.fleet.policy.max_request_age()
+    review.add_recent_harm(@rollout.review(part, @earlier, absent, @attendance, now), since)
+  }
+
+  review
+}
+
 fn Controller.with_age_limit(self, take review: Review, recent: Evidence?, now: Int) -> Review {
   proved require review.findings.size == @earlier.size
 
@@ -518,12 +536,7 @@ fn Controller.judge_wave(edit self, now: Int) -> Decision? {
   wave = @wave
   absent = @absent(now)
   recent = @recent(now)
-  var review = @rollout.review(@evidence, @earlier, absent, @attendance, now)
-  if recent is some(part) {
-    since = now - @rollout.plan.fleet.policy.max_request_age()
-    review.add_recent_harm(@rollout.review(part, @earlier, absent, @attendance, now), since)
-  }
-
+  review = @review_wave(recent, absent, now)
   is_harmed = not @crashes.is_empty() or review.shows_harm()
   is_lapsed = @was_down_too_long(now)
   may_go_on = not is_harmed and not is_lapsed
