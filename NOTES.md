@@ -1,10 +1,12 @@
 # Notes
 
 ## Open questions about the spec
-- **Should a soak lengthen the age that rule 10 allows?** A soak can make a wave last longer than
-  twice its patience, plus one poll, and "Let each wave soak" doesn't name that rule. So we keep it:
-  such a wave also has to earn its pass on its recent requests alone. A kind that can't get its
-  evidence in that time needs more patience, however long the soak is.
+- **May a search for a first wave that gave up stand for one with more servers absent?** That would
+  make such a roll call quick when servers crash, but the smaller search can succeed, and wave 1 has to
+  begin at the first poll at which it can. So we search again, which can take a minute each time.
+- **Should the unchanged servers be steered less than the wave?** They get the same share, so a wave
+  that has over half of a kind would lose traffic by being steered for its usual failures. We don't
+  steer it for those, since that could turn back a sound release.
 
 ## Rules that must always hold
 1. A wave advances only when every required client kind has had enough successful requests on that
@@ -20,7 +22,7 @@
 8. No wave passes once the controller has heard that the new release crashed a server.
 9. No server gets the new release until every required kind has had a fresh report from an old
    server that wave 1 leaves it.
-10. No wave passes on successes older than twice its patience, plus one poll.
+10. No wave passes on successes older than twice its patience, plus one poll, however long its soak.
 11. With `max_absent`, no wave takes a server that's absent when it begins.
 12. A PARTIAL run names at most `max_absent` servers. Each really runs the old release, and every
     other the new.

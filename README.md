@@ -73,15 +73,24 @@ are left out:
 
     0:00:05  Wave 1 of 4 begins on tartu-1, narva-1.
     0:00:10  Wave 1 soaks until 0:50:10.
-    0:44:15  Wave 1 does harm, so the controller retreats.
-    0:44:20  Every upgraded server confirms that it's back on 4.1.
+    0:43:25  Wave 1 does harm, so the controller retreats.
+    0:43:30  Every upgraded server confirms that it's back on 4.1.
 
     RETREATED in wave 1: every server runs 4.1.
-    - notary failed 13/138 (9.4%) of its requests on 4.2, against 1/758 (0.1%) on 4.1.
+    - notary failed 26/442 (5.9%) of its requests on 4.2, against 0/455 (0.0%) on 4.1.
 
 A soak uses up no patience, and may be longer than it. But successes still go stale: a wave that has
 lasted more than twice its patience, plus one poll, also has to pass on just the requests of that last
-stretch.
+stretch, and clear harm in those alone is a retreat. With a soak, a scarce kind stays steered until its
+wave passes.
+
+If a required kind has too few old requests to compare with, and none of its old servers has a fresh
+report, its harm is judged against its `usual_failure_percent`:
+
+    - notary failed 12/12 (100.0%) of its requests on 4.2, against a usual 0.1%.
+
+This trusts the fleet's figure. One that's too low could turn back a sound release, and one that's too
+high could hide harm until the wave runs out of time. It never helps a wave pass.
 
 `run` exits with 0 if the rollout finished, 1 if it retreated, 3 if it's stranded, which means that
 some server's confirmation of the retreat never came, and 4 if it's partial. Every command exits with
@@ -101,7 +110,7 @@ two decimal places.
 | File | Field | Meaning |
 |-|-|-|
 | fleet | `release` | What the servers run now |
-| | `clients` | Each has a `name`, the `evidence` (successful requests) that every wave needs, and a `usual_failure_percent` (0) on any release |
+| | `clients` | Each has a `name`, the `evidence` (successful requests) that every wave needs, and a `usual_failure_percent` (0) on any release, which steering allows for |
 | | `servers` | Each has a `name`, and `traffic` in requests a minute by client kind. It can serve only the kinds that it lists, even at 0 |
 | | `policy.max_wave` | The most servers in a wave |
 | | `policy.tolerance_percent` (1) | How many points more often a kind may fail on the new release |
@@ -145,7 +154,7 @@ required if its `evidence` is above 0, and a poll is the controller's turn to de
 - **The comparison.** A wave passes only if each required kind's failures on the upgraded servers are
   within the tolerance, against enough requests on the old release. Those come from the kind's old
   servers, in that wave. After wave 1, if it has none left or they're all absent, they're exactly the
-  sum of its old servers' counts in the waves before.
+  sum of its old servers' counts in the waves before. The usual failure rate never stands in for them.
 - **Fresh reports.** Within `fresh_seconds` before a wave passed, each upgraded server really sent a
   report that it ran the new release.
 - **Recent evidence.** A request is recent if its age is at most twice the patience, plus one poll. A
@@ -155,9 +164,10 @@ required if its `evidence` is above 0, and a poll is the controller's turn to de
   that it ran the new release. A soak starts at the first poll at which the controller holds those
   reports, and no later poll moves its end. While it soaks, a wave uses no patience and can't run out
   of time.
-- **Harm doesn't wait for a soak.** If the counts of the whole wave so far show harm at a poll, the
-  controller retreats at that poll, soaking or not. The same goes for a crash that it has heard of.
-  What counts as harm is only tested.
+- **Harm doesn't wait for a soak or the patience.** If the counts of the whole wave so far show harm at a
+  poll, the controller retreats at that poll, soaking or not. The same goes for the recent requests
+  alone, once the wave is that old, and for a crash that it has heard of. What counts as harm, and that
+  no recent request is needlessly left out, are only tested.
 - **Crashes.** Each report that a server makes has every crash that a request has caused on it so
   far. Once one on the new release reaches the controller, no wave passes, and the next decision on
   a wave is to retreat for harm. Each crash that the controller knows of was really caused by that
@@ -197,11 +207,17 @@ required if its `evidence` is above 0, and a poll is the controller's turn to de
   those waves.
 - **A soak goes by the clock, and not by traffic.** It counts time in which a server was down, and the
   evidence can come from before a fault began. So make it well longer than the fault takes to show.
-  A kind is steered only until it has its evidence, so a wave may get none of it for much of a soak.
-- **Not every failing release counts as harm.** Harm is judged on the whole wave's counts, so a fault
-  that starts late in a soak takes longer to stand out. If only the recent requests show it, however
-  clearly, or the old release has no requests to compare with, a required kind just holds the wave. The
-  release then stays until the soak and the patience have both run out.
+  It doesn't help a kind that's too slow for the patience, since older successes stop counting. And the
+  controller's short crashes add up over a long soak, until they can turn back a sound release.
+- **Not every failing release counts as harm.** Failures that may be chance just hold the wave, and so
+  do those of a required kind whose old servers still report but get too few requests to show harm. The
+  release can then stay until the soak and the patience have both run out.
+- **A busy new server can hide an earlier one.** A kind's failures are added up over all of the upgraded
+  servers, so a wave can pass while a quiet one fails every request.
+- **The wait for absent servers sees less.** It goes by the last wave's whole counts, against the waves
+  before. If those had few old requests, a release that's well over the tolerance can end as partial,
+  with no warning. If the controller is down as the wait ends, it can stop on word that's hours old. And
+  a partial run says nothing of upgraded servers that died in the wait.
 - **The controller doesn't see every failure.** It misses the requests since the last report that it
   got. A server's crash wipes the successes and the failures since its last report, apart from a
   request that caused the crash.
@@ -214,23 +230,34 @@ required if its `evidence` is above 0, and a poll is the controller's turn to de
 src/boundaries.tests runs the cases above of servers that die after their reports, an unheard crash
 and a kind that needs no evidence.
 
+## Other limits
+
+- A route gives the wave and the unchanged servers the same share, so it can't make up for usual
+  failures in a wave that already gets over half of a kind.
+- On a slow network, a plentiful kind can be called scarce and steered, while only some of a wave's
+  servers have reported.
+- With `max_absent`, a search for a first wave that gives up is reported as "No safe first wave is
+  left", though there may be one. It can take a minute, and runs again for each new set of absent servers.
+- A long patience makes a soak costly in memory: 3 GB for 200 servers, with both set to a day.
+- A second `--trouble` silently replaces the first.
+
 ## What's only tested
 
 An audit watches each request, report and crash of a rollout, and keeps its own books. Every count
 behind a decision has to equal them, and it checks the servers' releases each second. It runs on over
-5,000 drawn rollouts, with up to 14 servers and 5 kinds, some optional, and with varied evidence,
-policies, faults and trouble. Of those, 2,000 soak, and about 3,000 have a `max_absent`. The audit and
-the other tests are all that cover these:
+6,000 drawn rollouts, with up to 14 servers and 5 kinds, some optional, and with varied evidence,
+policies, faults and trouble. Of those, over 2,500 soak, and over 3,000 have a `max_absent`. The audit
+and the other tests are all that cover these:
 
 - That every run ends, that sound releases finish, and that a wave gets just its patience.
-- That wave 1 begins as soon as it can with `max_absent`, and that a long wave drops no more of its
-  requests as too old than it has to.
+- That wave 1 begins as soon as it can with `max_absent`, that a hopeless roll call is quick, and that a
+  long wave drops no more of its requests as too old than it has to.
 - That the controller retreats for its downtime just when that's more than the patience, that soaking
   isn't downtime, and whom it blames for having no fresh report or for being absent.
 - That a server which keeps crashing still retreats, and that a stranded run names no server whose
   confirmation came.
 - The choice of waves, steering, routing around absent servers, and the early retreat for harm, with
-  its odds, in a wave or in the wait for absent servers.
+  its odds and its use of the usual failure rate, in a wave or in the wait for absent servers.
 - The simulation itself: that the controller polls every 5 seconds, that a node that's down does
   nothing, and that traffic and faults come at the rates in the files.
 - Reading the files, and the story that's printed, with its outcome, names and reasons.
