@@ -1,44 +1,33 @@
 # Notes
 
-## Open questions about the spec
-- **May a search for a first wave that gave up stand for one with more servers absent?** That would
-  make such a roll call quick when servers crash, but the smaller search can succeed, and wave 1 has to
-  begin at the first poll at which it can. So we search again, which can take a minute each time.
-- **Should the unchanged servers be steered less than the wave?** They get the same share, so a wave
-  that has over half of a kind would lose traffic by being steered for its usual failures. We don't
-  steer it for those, since that could turn back a sound release.
-
 ## Rules that must always hold
+Comments in src/ cite these by number.
+
 1. A wave advances only when every required client kind has had enough successful requests on that
-   exact release, during that wave.
+   exact release, during that wave, even if the waves go around a server.
 2. A repeated report never increases a count.
-3. Silence never counts as success.
+3. Silence never counts as success, so no wave passes without a fresh report from every upgraded
+   server.
 4. Each required client kind keeps an old server until its evidence is complete, which it is once a
    wave has passed.
-5. A wave never advances while a required kind fails more on the new release than on the unchanged
-   servers, by more than the operator tolerates.
+5. A wave advances only if each required kind has enough real old requests to compare with, and
+   doesn't fail more on the new release than in those, by more than the operator tolerates.
 6. A retreat is final: neither a crash nor a late message brings the new release back.
-7. Every run ends and says why. It reports that every server is on a release only if that's true.
+7. Every run ends and says why, and what it says of the servers' releases is true. A PARTIAL run names
+   at most `max_absent` servers. Each really runs the old release, and every other the new.
 8. No wave passes once the controller has heard that the new release crashed a server.
 9. No server gets the new release until every required kind has had a fresh report from an old
    server that wave 1 leaves it.
 10. No wave passes on successes older than twice its patience, plus one poll, however long its soak.
 11. With `max_absent`, no wave takes a server that's absent when it begins.
-12. A PARTIAL run names at most `max_absent` servers. Each really runs the old release, and every
-    other the new.
-13. Going around a server never lets a wave pass on too few successes, or without a fresh report from
-    every upgraded server.
-14. No wave passes until `soak_seconds` after each of its servers really got the new release.
-15. A soak never puts off a retreat for harm.
-16. No wave passes without enough real old requests to compare with.
-17. Clear harm in a wave's recent requests never waits for the soak or the patience to end.
+12. No wave passes until `soak_seconds` after each of its servers really got the new release.
+13. A retreat for harm never waits for the soak or the patience to end, even if only the wave's recent
+    requests show the harm.
 
 ## Other rules
 - The first wave is a small set of servers that reaches every required kind. Each later one is up to
   twice the largest so far, within `max_wave`. More kinds, and then less traffic, put a server first.
 - The servers that are a required kind's last old one go in the closing waves, after all the others.
-- Without `max_absent`, the waves are fixed at the start, from the traffic mixes. They don't go around
-  a server that's down.
 - Wave 1 neither begins nor passes unless each required kind has a fresh report from one of its
   servers outside that wave. Later waves don't need one. The controller first calls the roll, and
   wave 1's patience and evidence count from the first poll at which that holds.
@@ -92,7 +81,7 @@
 - At a poll, a server is absent if the controller has no report from it, of any wave, that's fresh by
   the clock. Otherwise it's present. It's old until a wave takes it.
 - Each wave is picked as it begins, by the rules above, as if the present old servers were the only
-  old ones. `plan` shows the waves for when nobody is absent.
+  old ones.
 - No wave begins or passes while more than `max_absent` old servers are absent. The roll call also goes
   on until a first wave can be picked, and a search that gives up counts as finding none. An upgraded
   server that's absent doesn't count toward the limit, but holds the wave.

@@ -144,7 +144,7 @@ pub spec fn ran_by(server: Int, release: Str, log: [Sent<Message>], until: Int) 
   }
 }
 
-// Rule 14: each server had the release for a whole soak before its wave passed, or can pass.
+// Rule 12: each server had the release for a whole soak before its wave passed, or can pass.
 pub spec fn soaked_in_full(controller: Controller, log: [Sent<Message>]) -> Bool {
   rollout = controller.rollout
   soak = rollout.plan.fleet.policy.soak_seconds

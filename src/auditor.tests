@@ -192,7 +192,7 @@ fn Auditor.harm(self, kind: Int, since: Int?, now: Int) -> Text? {
   "{line} Its requests from before {time_of(from)} were too old to count."
 }
 
-// Rule 17: where the counts for a kind's harm start, if only its recent requests show any.
+// Rule 13: where the counts for a kind's harm start, if only its recent requests show any.
 fn Auditor.harmed_since(self, kind: Int, now: Int) -> Int? {
   oldest = try @too_old_before(now)
   if @is_waiting or @harm(kind, none, now) is not none { return none }
@@ -344,7 +344,7 @@ fn Auditor.pass_wave(edit self, world: World, now: Int) {
   expect now - @ledger.first_answer[@wave] <= 2 * @fleet.policy.patience_seconds + 5
     or @too_old_before(now) is not none
 
-  // Rule 14, by when each server really got the release.
+  // Rule 12, by when each server really got the release.
   for at, wave in @wave_of {
     if wave != @wave { continue }
     expect @ledger.installed_at(at, "new") is some(got) and now - got >= @fleet.policy.soak_seconds
@@ -556,7 +556,7 @@ fn Auditor.check_stragglers(self, world: World) {
   expect world.controller.stragglers() == unconfirmed
 }
 
-// Rules 6, 7 and 12: what the run reports is true, and stays true while the late messages come in.
+// Rules 6 and 7: what the run reports is true, and stays true while the late messages come in.
 fn Auditor.check_outcome(self, take world: World, outcome: Outcome) {
   named = if outcome is :stranded { world.controller.stragglers() } else { [] }
   expect named.is_empty() == (outcome is not :stranded)

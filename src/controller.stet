@@ -664,7 +664,7 @@ pub fn Controller.decide(edit self, now: Int) -> Decision? {
     @stage is :retreating and result is some(:harmed(_, _, named)) and identical(named, @crashes)
   }
 
-  // Rule 15: it retreats as soon as the wave's counts show harm, whether or not it's soaking.
+  // Rule 13: it retreats as soon as the wave's counts show harm, whether or not it's soaking.
   claim if old @wave >= 1
       and old @stage is :rolling
       and (old @rollout).review(
@@ -677,7 +677,7 @@ pub fn Controller.decide(edit self, now: Int) -> Decision? {
     @stage is :retreating and result is some(:harmed(_, _, _))
   }
 
-  // Rule 17: so it does if the wave is old enough to have recent requests, and they alone show it.
+  // So it does if the wave is old enough to have recent requests, and they alone show it.
   claim if old @wave >= 1
       and old @stage is :rolling
       and (old self).recent(now) is some(recent)
@@ -700,7 +700,7 @@ pub fn Controller.decide(edit self, now: Int) -> Decision? {
     @soak_ends_at == old @soak_ends_at
   }
 
-  // Rule 14: no wave passes until its soak has ended. Nor does it run out of time in the soak.
+  // Rule 12: no wave passes until its soak has ended. Nor does it run out of time in the soak.
   claim if soak > 0 and result is some(:passed(_, _)) {
     old @soak_ends_at is some(end) and end <= now
   }

@@ -68,8 +68,8 @@ proof fn was_satisfied(world: World, wave: Int, kind: Int) {
     and rollout.is_satisfied(passing.evidence, kind, earlier, passing.absent)
 }
 
-// Rules 1 and 13: a wave that passed had enough successes that its witnesses really served, in that
-// wave and on that exact release.
+// Rule 1: a wave that passed had enough successes that its witnesses really served, in that wave
+// and on that exact release.
 pub proof fn had_enough_successes(world: World, wave: Int, kind: Int) {
   spec rollout = world.controller.rollout
 
@@ -83,8 +83,8 @@ pub proof fn had_enough_successes(world: World, wave: Int, kind: Int) {
   totals_are_real(world, witnesses, wave, rollout.release, kind)
 }
 
-// Rules 3 and 13: shortly before a wave passed, each upgraded server really sent word that it ran
-// the release.
+// Rule 3: shortly before a wave passed, each upgraded server really sent word that it ran the
+// release.
 pub proof fn was_heard_lately(world: World, wave: Int, server: Int) {
   spec rollout = world.controller.rollout
 
@@ -288,7 +288,7 @@ pub proof fn had_enough_recent_successes(world: World, wave: Int, kind: Int) {
   }
 }
 
-// Rule 14: a whole soak before a wave passed, each of its servers already ran the new release.
+// Rule 12: a whole soak before a wave passed, each of its servers already ran the new release.
 pub proof fn ran_for_the_soak(world: World, wave: Int, server: Int) {
   spec rollout = world.controller.rollout
 

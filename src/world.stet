@@ -91,10 +91,10 @@ pub type World {
   }
   claim took_only_present(@controller, @network.log)
 
-  // Rule 14: a soak only starts once its servers really have the release.
+  // Rule 12: a soak only starts once its servers really have the release.
   claim soaked_in_full(@controller, @network.log)
 
-  // Rule 12: the controller waits for, and leaves behind, no more servers than the limit.
+  // Rule 7: the controller waits for, and leaves behind, no more servers than the limit.
   claim if @controller.stage is :waiting | :partial {
     @controller.rollout.plan.left_after(@controller.wave).size
       <= (@controller.rollout.plan.fleet.policy.max_absent else 0)
@@ -320,7 +320,7 @@ pub fn World.tick(edit self, watch: fn(Action)) {
   @now += 1
 }
 
-// Rules 7 and 12: what an outcome tells the operator about the servers.
+// Rule 7: what an outcome tells the operator about the servers.
 pub spec fn World.bears_out(self, outcome: Outcome) -> Bool {
   rollout = @controller.rollout
   match outcome {
