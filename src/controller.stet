@@ -1,6 +1,7 @@
 // The rules that the controller follows. Every few seconds it decides, saves what it decided, and
 // then sends each server its order. Orders are repeated at every poll, so none needs a retry.
-// It also saves each report as it comes, so a crash costs it only time.
+// It also saves each report as it comes, so a crash makes it forget nothing. But if it's down for
+// more than the patience in one wave, it retreats.
 // It starts with a roll call, as wave 0, which has no servers and so only asks for reports.
 import ./attendance { Attendance }
 import ./downtime { Downtime }
@@ -22,7 +23,7 @@ pub type Stage =
   | retreated
 
 // Pairs of a client kind and a server that it crashed on the new release.
-pub type Crashes = Set<(Int, Int)>
+pub type KnownCrashes = Set<(Int, Int)>
 
 // What kept wave 1 from beginning.
 pub type Obstacle =
@@ -35,9 +36,10 @@ pub type Decision =
   | began(wave: Int, absent: List<Int>)  // starts a wave, after the roll call or a wait
   | called_off(Obstacle)                 // ends before wave 1, because the roll call is out of time
   | passed(wave: Int, Review)
-  | harmed(wave: Int, Review, Crashes)  // retreats, for a crash or a kind that clearly fails more
+  // retreats, for a crash or a kind that clearly fails more
+  | harmed(wave: Int, Review, KnownCrashes)
   | timed_out(wave: Int, Review)  // retreats, because the evidence didn't come
-  | lapsed(wave: Int)  // retreats, because it was down too long to trust the evidence
+  | lapsed(wave: Int)             // retreats, because it was down too long to trust the evidence
   | restored
   | stopped_waiting  // ends with the absent servers left on the old release
 
@@ -74,7 +76,7 @@ pub type Controller {
   pub readonly soak_ends_at: Int? = none,  // once this wave's soak has started
   pub readonly earlier: List<Tally>,  // each kind on the old release, in the waves that passed
   earlier_at_last_pass: List<Tally>,  // the same, without the last of those waves
-  pub readonly crashes: Crashes = Set(),
+  pub readonly crashes: KnownCrashes = Set(),
   pub readonly opening: ProofOnly<Evidence>,  // the reports on which wave 1 began
   pub readonly past: ProofOnly<List<Passing>> = proof_only([]),
   downtime: Downtime = Downtime.new(),
@@ -204,14 +206,8 @@ pub spec fn Controller.start_of(self, wave: Int) -> Int {
 
 pub fn Controller.has_turned_back(self) -> Bool { @stage is :retreating | :retreated }
 
-pub fn Controller.has_ended(self) -> Bool { @stage is :finished | :partial | :retreated }
-
 // The wave that the operator is told of, for whom the roll call is part of wave 1.
 pub fn Controller.shown_wave(self) -> Int { max(@wave, 1) }
-
-fn Controller.step(self) -> Int {
-  if @has_turned_back() { @wave + 1 } else { @wave }
-}
 
 pub spec fn Controller.knows_crashes_in(self, report: Report) -> Bool {
   every crash in report.crashes {
@@ -284,7 +280,7 @@ pub fn Controller.order_for(self, server: Int, now: Int) -> Order {
   plan = @rollout.plan
   is_new = plan.is_upgraded(server, @wave) and not @has_turned_back()
   Order {
-    step: @step(),
+    step: @evidence.step,
     release: if is_new { @rollout.release } else { plan.fleet.release },
     asked_at: now,
   }
@@ -774,15 +770,4 @@ pub fn Controller.decide(edit self, now: Int) -> Decision? {
   }
 
   none
-}
-
-// Until a wave has passed, each required kind has a server that's told to keep the old release.
-pub proof fn keeps_an_old_server(controller: Controller, kind: Int, now: Int) {
-  require controller.wave <= 1, 0 <= kind < controller.rollout.plan.fleet.kinds.size
-  require controller.rollout.plan.fleet.kinds[kind].evidence > 0
-
-  claim any server in 0..controller.rollout.plan.fleet.hosts.size {
-    controller.rollout.plan.fleet.hosts[server].traffic.has(kind)
-      and controller.order_for(server, now).release == controller.rollout.plan.fleet.release
-  }
 }

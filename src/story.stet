@@ -1,6 +1,6 @@
 // Puts plans, decisions and their reasons into words.
 import unicode
-import ./controller { Crashes, Decision, Obstacle }
+import ./controller { KnownCrashes, Decision, Obstacle }
 import ./fleet { Fleet }
 import ./gate { Finding, Review, Rollout, Standing }
 import ./messages { Tally }
@@ -115,7 +115,7 @@ fn objection(rollout: Rollout, kind: Int, finding: Finding) -> Text? {
   "{line} Its requests from before {clock(since)} were too old to count."
 }
 
-fn harms(rollout: Rollout, review: Review, crashes: Crashes) -> List<Text> {
+fn harms(rollout: Rollout, review: Review, crashes: KnownCrashes) -> List<Text> {
   fleet = rollout.plan.fleet
   var lines = crashes.keys().sorted().map(((kind, server)) => {
     "{fleet.kinds[kind].name} crashed {fleet.hosts[server].name} on {rollout.release}."

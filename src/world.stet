@@ -190,8 +190,8 @@ fn World.make_trouble(edit self) {
   if crashes.per_hour == 0 { return }
   for node in copy @nodes {
     // A node that has just come back gets a second to work, or it might never.
-    is_settled = @now > (@down_until.get(node) else 0)
-    if is_settled and @trouble_rng.below(3600) < crashes.per_hour {
+    has_had_time = @now > (@down_until.get(node) else 0)
+    if has_had_time and @trouble_rng.below(3600) < crashes.per_hour {
       @crash(node, 1 + @trouble_rng.below(crashes.max_seconds))
     }
   }

@@ -1,4 +1,5 @@
-// Generates rollouts, in all kinds of trouble, for the auditor to check.
+// Audits scenes: a few fixed fleets, under each mix of weather, flaws and crashes. The rollouts in
+// drawn.tests vary the fleet and the policy too.
 import ./auditor { audit }
 import ./fleet { Fleet, Percent }
 import ./network { Weather }
