@@ -1,4 +1,5 @@
-// When the controller last knew each server to be alive, from its reports of any step.
+// When the controller last knew each server to be alive, from its reports of any step. For what a
+// server has said of its release and its requests in the current step, ask the Evidence.
 import ./fleet { Policy }
 import ./messages { Report }
 
@@ -36,6 +37,6 @@ pub fn Attendance.absent(self, servers: [Int], policy: Policy, now: Int) -> List
   claim result == servers.filter(server => @lacks(server, policy, now))
 
   if policy.max_absent is none { return [] }
-  since = now - policy.fresh_seconds
+  since = policy.fresh_since(now)
   servers.filter(server => not @has_heard(server, since))
 }

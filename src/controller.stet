@@ -66,7 +66,6 @@ pub spec fn Passing.is_timely(self, rollout: Rollout) -> Bool {
 pub type Controller {
   pub readonly rollout: Rollout,
   pub readonly evidence: Evidence,
-  pub readonly roll_call: Evidence,  // kept, since its reports may still be fresh in wave 1
   pub readonly attendance: Attendance = Attendance.new(),
   pub readonly stage: Stage = :rolling,
   pub readonly wave: Int = 0,
@@ -84,7 +83,7 @@ pub type Controller {
 }
   // Its evidence is from the current step alone.
   claim @evidence.step == if @stage is :retreating | :retreated { @wave + 1 } else { @wave }
-  claim @wave >= 0 and @roll_call.step == 0 and @start_of(@wave) == @began_at
+  claim @wave >= 0 and @start_of(@wave) == @began_at
 
   // Each wave that has passed earned it, with the baseline carried from the waves before it.
   claim match @stage {
@@ -192,7 +191,6 @@ pub fn Controller.new(rollout: Rollout) -> Controller {
   Controller {
     rollout,
     evidence: Evidence.new(0),
-    roll_call: Evidence.new(0),
     earlier,
     earlier_at_last_pass: earlier,
     opening: proof_only(Evidence.new(0)),
@@ -218,12 +216,7 @@ pub spec fn Controller.knows_crashes_in(self, report: Report) -> Bool {
 pub fn Controller.receive(edit self, report: Report) {
   claim if report.step == @evidence.step { @evidence.has_seen(report) }
   claim if (old @evidence).has_seen(report) {
-    identical(self, Controller {
-      ..old self,
-      crashes: @crashes,
-      roll_call: @roll_call,
-      attendance: @attendance,
-    })
+    identical(self, Controller { ..old self, crashes: @crashes, attendance: @attendance })
   }
 
   claim every server, held in @evidence.reports {
@@ -232,16 +225,15 @@ pub fn Controller.receive(edit self, report: Report) {
 
   claim @evidence.keeps_only_from(old @evidence)
 
-  claim if report.step == 0 { @roll_call.has_seen(report) }
-  claim if report.step != 0 or (old @roll_call).has_seen(report) {
-    identical(@roll_call, old @roll_call)
-  }
-
   // A report of any step shows that its server was alive, and nothing else does.
   claim @attendance.asked_at.get(report.server) is some(latest) and latest >= report.asked_at
   claim every server, asked_at in @attendance.asked_at {
     (old @attendance.asked_at).get(server) == asked_at
       or (server == report.server and asked_at == report.asked_at)
+  }
+
+  claim if (old @attendance).has_heard(report.server, report.asked_at) {
+    @attendance.asked_at.get(report.server) == (old @attendance.asked_at).get(report.server)
   }
 
   // A crash counts whatever the report's step, and only once.
@@ -255,7 +247,6 @@ pub fn Controller.receive(edit self, report: Report) {
   claim if (old self).knows_crashes_in(report) { identical(@crashes, old @crashes) }
 
   @evidence.record(report)
-  @roll_call.record(report)
   @attendance.record(report)
   for crash in report.crashes {
     if crash.release == @rollout.release { @crashes.add((crash.kind, report.server)) }
@@ -496,8 +487,7 @@ fn Controller.review_for_blame(self, now: Int) -> Review {
   var review = @with_age_limit(whole, @recent(now), now)
 
   // A kind's old server may have answered the roll call lately, though not this wave.
-  unanswered = Set.of(@rollout.uncovered(@roll_call, at))
-  review.uncovered.retain(kind => unanswered.has(kind))
+  review.uncovered.retain(kind => not @rollout.has_live_old_server(kind, @wave, @attendance, at))
   review
 }
 

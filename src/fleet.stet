@@ -51,6 +51,9 @@ fn is_name(text: Str) -> Bool {
 // Whether more old servers are absent than the waves may go around.
 pub fn Policy.is_over_limit(self, absent: [Int]) -> Bool { absent.size > (@max_absent else 0) }
 
+// A report is fresh if it answers an order from this second or later.
+pub fn Policy.fresh_since(self, now: Int) -> Int { now - @fresh_seconds }
+
 // How old a request may be when a wave passes on it. Only a soak lets a wave outlast this.
 pub fn Policy.max_request_age(self) -> Int { 2 * Int(@patience_seconds) + poll_seconds }
 

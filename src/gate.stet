@@ -252,21 +252,33 @@ fn Rollout.finding(self, evidence: Evidence, kind: Int, earlier: Tally, absent: 
   }
 }
 
-// A kind that has too few old requests, and no old server that's been heard from `since` or later,
-// can't wait for a comparison. Its usual failures stand in, but only to show harm.
+// Whether any of the kind's old servers has a fresh report, from this wave or an earlier step.
+pub fn Rollout.has_live_old_server(
+  self,
+  kind: Int,
+  wave: Int,
+  attendance: Attendance,
+  now: Int,
+) -> Bool {
+  since = @plan.fleet.policy.fresh_since(now)
+  @plan.unchanged(kind, wave).any(server => attendance.has_heard(server, since))
+}
+
+// A kind that has too few old requests, and no live old server, can't wait for a comparison. Its
+// usual failures stand in, but only to show harm.
 fn Rollout.check_against_usual(
   self,
   take finding: Finding,
   kind: Int,
   wave: Int,
   attendance: Attendance,
-  since: Int,
+  now: Int,
 ) -> Finding {
   client = @plan.fleet.kinds[kind]
   tolerance = @plan.fleet.policy.tolerance_percent
   is_harmed = finding.baseline.total() < client.evidence
     and is_clearly_above_usual(tolerance, finding.trial, client.usual_failure_percent)
-    and not @plan.unchanged(kind, wave).any(server => attendance.has_heard(server, since))
+    and not @has_live_old_server(kind, wave, attendance, now)
   if is_harmed {
     Finding { ..finding, standing: :worse, is_against_usual: true }
   } else {
@@ -279,7 +291,7 @@ pub fn Rollout.uncovered(self, evidence: Evidence, now: Int) -> List<Int> {
   claim result.is_empty() == @is_all_covered(evidence, now)
 
   fleet = @plan.fleet
-  since = now - fleet.policy.fresh_seconds
+  since = fleet.policy.fresh_since(now)
   fleet.required_kinds().filter(kind => {
     not @plan.unchanged(kind, 1).any(server => evidence.confirms(server, fleet.release, since))
   })
@@ -299,7 +311,7 @@ pub fn Rollout.review(
   claim result.absent == absent and result.findings.size == @plan.fleet.kinds.size
 
   fleet = @plan.fleet
-  since = now - fleet.policy.fresh_seconds
+  since = fleet.policy.fresh_since(now)
   unconfirmed = fleet.all_servers().filter(server => {
     @plan.is_upgraded(server, evidence.step) and not evidence.confirms(server, @release, since)
   })
@@ -307,7 +319,7 @@ pub fn Rollout.review(
   Review {
     findings: List.filled_by(fleet.kinds.size, kind => {
       finding = @finding(evidence, kind, earlier[kind], absent)
-      @check_against_usual(finding, kind, evidence.step, attendance, since)
+      @check_against_usual(finding, kind, evidence.step, attendance, now)
     }),
     unconfirmed,
     not_installed: unconfirmed.filter(server => {

@@ -36,7 +36,7 @@ fn route_for(rollout: Rollout, evidence: Evidence, kind: Int, now: Int) -> Route
   fleet = plan.fleet
 
   // Clients are only sent to servers that are known to be up, and on the right release.
-  since = now - fleet.policy.fresh_seconds
+  since = fleet.policy.fresh_since(now)
   trial =
     plan.witnesses(kind, evidence.step).filter(at => evidence.confirms(at, rollout.release, since))
   control =
