@@ -28,13 +28,13 @@ pub type KnownCrashes = Set<(Int, Int)>
 // What kept wave 1 from beginning.
 pub type Obstacle =
   | uncovered(kinds: List<Int>)  // without `max_absent`, the kinds with no word from an old server
-  | over_limit(absent: List<Int>)
-  | no_first_wave(absent: List<Int>)
+  | over_limit(absent_old: List<Int>)
+  | no_first_wave(absent_old: List<Int>)
   | downtime
 
 pub type Decision =
-  | began(wave: Int, absent: List<Int>)  // starts a wave, after the roll call or a wait
-  | called_off(Obstacle)                 // ends before wave 1, because the roll call is out of time
+  | began(wave: Int, absent_old: List<Int>)  // starts a wave, after the roll call or a wait
+  | called_off(Obstacle)  // ends before wave 1, because the roll call is out of time
   | passed(wave: Int, Review)
   // retreats, for a crash or a kind that clearly fails more
   | harmed(wave: Int, Review, KnownCrashes)
@@ -49,7 +49,7 @@ pub data Passing {
   at: Int,
   evidence: Evidence,
   earlier: List<Tally>,
-  absent: List<Int>,
+  absent_old: List<Int>,
   recent: Evidence?,  // the part that wasn't too old, if the wave lasted so long that some might be
 }
 
@@ -60,7 +60,7 @@ pub spec fn Passing.is_timely(self, rollout: Rollout) -> Bool {
   recent = @recent else return @began_at >= oldest
   policy.soak_seconds > 0
     and recent.is_recent_part_of(@evidence, oldest)
-    and rollout.is_all_satisfied(recent, @earlier, @absent)
+    and rollout.is_all_satisfied(recent, @earlier, @absent_old)
 }
 
 pub type Controller {
@@ -93,7 +93,7 @@ pub type Controller {
   }
   claim every at, passing in @past {
     passing.evidence.step == at + 1
-      and @rollout.is_earned(passing.evidence, passing.earlier, passing.absent, passing.at)
+      and @rollout.is_earned(passing.evidence, passing.earlier, passing.absent_old, passing.at)
       and is_carried_from(passing.earlier, @past[..at], @rollout)
   }
 
@@ -277,13 +277,14 @@ pub fn Controller.order_for(self, server: Int, now: Int) -> Order {
   }
 }
 
+// The old servers that are absent.
 pub spec fn Controller.missing(self, now: Int) -> List<Int> {
   @rollout.plan.left_after(@wave)
     .filter(at => @attendance.lacks(at, @rollout.plan.fleet.policy, now))
 }
 
-// The old servers that are absent.
-fn Controller.absent(self, now: Int) -> List<Int> {
+// Only these count toward `max_absent`. An upgraded server that's absent holds its wave instead.
+fn Controller.absent_old(self, now: Int) -> List<Int> {
   claim result == @missing(now)
 
   @attendance.absent(@rollout.plan.old_servers(@wave), @rollout.plan.fleet.policy, now)
@@ -296,18 +297,18 @@ fn Controller.recent(self, now: Int) -> Evidence? {
 }
 
 // Reviews the whole wave, and looks for harm in its recent requests too.
-fn Controller.review_wave(self, recent: Evidence?, absent: [Int], now: Int) -> Review {
-  spec whole = @rollout.review(@evidence, @earlier, absent, @attendance, now)
+fn Controller.review_wave(self, recent: Evidence?, absent_old: [Int], now: Int) -> Review {
+  spec whole = @rollout.review(@evidence, @earlier, absent_old, @attendance, now)
   claim result.shows_harm() or identical(result, whole)
   claim result.shows_harm()
     == (whole.shows_harm()
       or (recent is some(part)
-        and @rollout.review(part, @earlier, absent, @attendance, now).shows_harm()))
+        and @rollout.review(part, @earlier, absent_old, @attendance, now).shows_harm()))
 
-  var review = @rollout.review(@evidence, @earlier, absent, @attendance, now)
+  var review = @rollout.review(@evidence, @earlier, absent_old, @attendance, now)
   if recent is some(part) {
     since = now - @rollout.plan.fleet.policy.max_request_age()
-    review.add_recent_harm(@rollout.review(part, @earlier, absent, @attendance, now), since)
+    review.add_recent_harm(@rollout.review(part, @earlier, absent_old, @attendance, now), since)
   }
 
   review
@@ -326,7 +327,7 @@ fn Controller.with_age_limit(self, take review: Review, recent: Evidence?, now: 
 fn Controller.kinds_to_steer(self, now: Int) -> List<Int> {
   fleet = @rollout.plan.fleet
   if fleet.policy.soak_seconds > 0 { return fleet.required_kinds() }
-  review = @rollout.review(@evidence, @earlier, @absent(now), @attendance, now)
+  review = @rollout.review(@evidence, @earlier, @absent_old(now), @attendance, now)
   fleet.required_kinds().filter(kind => review.findings[kind].standing is not :passed | :worse)
 }
 
@@ -392,18 +393,18 @@ fn Controller.begin_wave(edit self, take plan: Plan, now: Int) {
   // What was true of the waves so far stays true with the new plan.
   spec next = Rollout { ..@rollout, plan }
   prove every at, passing in @past {
-    next.is_earned(passing.evidence, passing.earlier, passing.absent, passing.at)
+    next.is_earned(passing.evidence, passing.earlier, passing.absent_old, passing.at)
       and is_carried_from(passing.earlier, @past[..at], next)
   } by {
     stays_earned(
-      next, @rollout, @wave, passing.evidence, passing.earlier, passing.absent, passing.at,
+      next, @rollout, @wave, passing.evidence, passing.earlier, passing.absent_old, passing.at,
     )
     stays_carried(passing.earlier, @past[..at], next, @rollout, @wave)
   }
 
   prove every passing in @past { passing.is_timely(next) } by {
     if passing.recent is some(recent) {
-      stays_satisfied(next, @rollout, @wave, recent, passing.earlier, passing.absent)
+      stays_satisfied(next, @rollout, @wave, recent, passing.earlier, passing.absent_old)
     }
   }
 
@@ -426,16 +427,20 @@ fn Controller.begin_wave(edit self, take plan: Plan, now: Int) {
 }
 
 // Some old server has to be present.
-fn Controller.later_plan(self, absent: [Int]) -> Plan {
+fn Controller.later_plan(self, absent_old: [Int]) -> Plan {
   if @rollout.plan.fleet.policy.max_absent is none { return @rollout.plan }
-  planner.pick_later_wave(@rollout.plan, @wave + 1, absent)
+  planner.pick_later_wave(@rollout.plan, @wave + 1, absent_old)
 }
 
 // The plan with which wave 1 can begin, if there is one.
-fn Controller.first_plan(edit self, absent: [Int]) -> Plan? {
+fn Controller.first_plan(edit self, absent_old: [Int]) -> Plan? {
   policy = @rollout.plan.fleet.policy
   if policy.max_absent is none { return @rollout.plan }
-  if policy.is_over_limit(absent) { none } else { @search.first_wave(@rollout.plan, absent) }
+  if policy.is_over_limit(absent_old) {
+    none
+  } else {
+    @search.first_wave(@rollout.plan, absent_old)
+  }
 }
 
 // What can fairly be blamed for a roll call that's out of time.
@@ -447,9 +452,13 @@ fn Controller.obstacle(edit self, now: Int) -> Obstacle {
     return if uncovered.is_empty() { :downtime } else { :uncovered(uncovered) }
   }
 
-  absent = @absent(at)
-  if policy.is_over_limit(absent) { return :over_limit(absent) }
-  if @search.first_wave(@rollout.plan, absent) is none { :no_first_wave(absent) } else { :downtime }
+  absent_old = @absent_old(at)
+  if policy.is_over_limit(absent_old) { return :over_limit(absent_old) }
+  if @search.first_wave(@rollout.plan, absent_old) is none {
+    :no_first_wave(absent_old)
+  } else {
+    :downtime
+  }
 }
 
 fn Controller.retreat(edit self) {
@@ -462,11 +471,11 @@ fn Controller.retreat(edit self) {
 fn Controller.judge_roll_call(edit self, now: Int) -> Decision? {
   require @stage is :rolling, @wave == 0
 
-  absent = @absent(now)
-  if @first_plan(absent) is some(plan)
+  absent_old = @absent_old(now)
+  if @first_plan(absent_old) is some(plan)
       and Rollout { ..@rollout, plan }.uncovered(@evidence, now).is_empty() {
     @begin_wave(plan, now)
-    return :began(1, absent)
+    return :began(1, absent_old)
   }
 
   if @waited < @rollout.plan.fleet.policy.patience_seconds {
@@ -483,7 +492,7 @@ fn Controller.judge_roll_call(edit self, now: Int) -> Decision? {
 // What can fairly be blamed for a wave that's out of time.
 fn Controller.review_for_blame(self, now: Int) -> Review {
   at = @time_for_blame(now)
-  whole = @rollout.review(@evidence, @earlier, @absent(at), @attendance, at)
+  whole = @rollout.review(@evidence, @earlier, @absent_old(at), @attendance, at)
   var review = @with_age_limit(whole, @recent(now), now)
 
   // A kind's old server may have answered the roll call lately, though not this wave.
@@ -520,9 +529,9 @@ fn Controller.judge_wave(edit self, now: Int) -> Decision? {
 
   @start_soak_if_due(now)
   wave = @wave
-  absent = @absent(now)
+  absent_old = @absent_old(now)
   recent = @recent(now)
-  review = @review_wave(recent, absent, now)
+  review = @review_wave(recent, absent_old, now)
   is_harmed = not @crashes.is_empty() or review.shows_harm()
   is_lapsed = @was_down_too_long(now)
   may_go_on = not is_harmed and not is_lapsed
@@ -538,7 +547,7 @@ fn Controller.judge_wave(edit self, now: Int) -> Decision? {
       at: now,
       evidence: @evidence,
       earlier: @earlier,
-      absent,
+      absent_old,
       recent,
     }
 
@@ -547,7 +556,7 @@ fn Controller.judge_wave(edit self, now: Int) -> Decision? {
     left = @rollout.plan.old_servers(wave)
     @stage = if left.is_empty() { :finished } else { :waiting }
     @waited = poll_seconds
-    if absent.size < left.size { @begin_wave(@later_plan(absent), now) }
+    if absent_old.size < left.size { @begin_wave(@later_plan(absent_old), now) }
     return :passed(wave, review)
   }
 
@@ -579,10 +588,10 @@ fn Controller.judge_wait(edit self, now: Int) -> Decision? {
     return :harmed(@wave, review, @crashes)
   }
 
-  absent = @absent(now)
-  if absent.size < leftovers.size {
-    @begin_wave(@later_plan(absent), now)
-    return :began(@wave, absent)
+  absent_old = @absent_old(now)
+  if absent_old.size < leftovers.size {
+    @begin_wave(@later_plan(absent_old), now)
+    return :began(@wave, absent_old)
   }
 
   if @waited < @rollout.plan.fleet.policy.patience_seconds {
@@ -656,7 +665,7 @@ pub fn Controller.decide(edit self, now: Int) -> Decision? {
       and (old @rollout).review(
         old @evidence,
         old @earlier,
-        (old self).absent(now),
+        (old self).absent_old(now),
         @attendance,
         now,
       ).shows_harm() {
@@ -667,7 +676,7 @@ pub fn Controller.decide(edit self, now: Int) -> Decision? {
   claim if old @wave >= 1
       and old @stage is :rolling
       and (old self).recent(now) is some(recent)
-      and (old @rollout).review(recent, old @earlier, (old self).absent(now), @attendance, now)
+      and (old @rollout).review(recent, old @earlier, (old self).absent_old(now), @attendance, now)
         .shows_harm() {
     @stage is :retreating and result is some(:harmed(_, _, _))
   }
@@ -720,7 +729,7 @@ pub fn Controller.decide(edit self, now: Int) -> Decision? {
           at: now,
           evidence: old @evidence,
           earlier: old @earlier,
-          absent: (old self).missing(now),
+          absent_old: (old self).missing(now),
           recent: @past.last()?.recent,
         },
       ],

@@ -233,7 +233,7 @@ test "the drawn absences reach the cases that the rules are about" {
       last_passed = wave
       for kind in plan.fleet.required_kinds() {
         unchanged = plan.unchanged(kind, wave)
-        if not unchanged.is_empty() and unchanged.all(at => review.absent.has(at)) {
+        if not unchanged.is_empty() and unchanged.all(at => review.absent_old.has(at)) {
           reached.increment("old servers all absent")
         }
       }

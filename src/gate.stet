@@ -1,4 +1,4 @@
-// Decides whether the evidence lets a wave pass. In this module, `absent` has only old servers.
+// Decides whether the evidence lets a wave pass.
 import ./attendance { Attendance }
 import ./comparison { is_clearly_above_usual, is_clearly_worse, is_tolerable, is_within }
 import ./evidence { Evidence }
@@ -24,11 +24,11 @@ pub data Finding {
 }
 
 pub data Review {
-  findings: List<Finding>,   // for each kind
-  unconfirmed: List<Int>,    // the servers that haven't lately said that they run the release
+  findings: List<Finding>,  // for each kind
+  unconfirmed: List<Int>,  // the servers that haven't lately said that they run the release
   not_installed: List<Int>,  // those of them that last said that they run another
-  uncovered: List<Int>,      // in wave 1, the required kinds with no fresh word from an old server
-  absent: List<Int> = [],
+  uncovered: List<Int>,  // in wave 1, the required kinds with no fresh word from an old server
+  absent_old: List<Int> = [],  // the absent servers that no wave has taken
   is_over_limit: Bool = false,
 }
 
@@ -81,8 +81,8 @@ pub spec fn Rollout.old_failures(self, evidence: Evidence, kind: Int) -> Int {
 }
 
 // Whether the kind is compared with its unchanged servers, and not with the waves before.
-pub spec fn Rollout.has_control(self, kind: Int, wave: Int, absent: [Int]) -> Bool {
-  any server in @plan.serving_after(kind, wave) { wave <= 1 or not absent.has(server) }
+pub spec fn Rollout.has_control(self, kind: Int, wave: Int, absent_old: [Int]) -> Bool {
+  any server in @plan.serving_after(kind, wave) { wave <= 1 or not absent_old.has(server) }
 }
 
 // Rule 5: there are enough old requests to compare with, and the new release does about as well.
@@ -92,13 +92,13 @@ pub spec fn Rollout.compares_well(
   kind: Int,
   needed: Int,
   earlier: Tally,
-  absent: [Int],
+  absent_old: [Int],
 ) -> Bool {
   new_servers = @plan.serving_up_to(kind, evidence.step)
   failed = new_servers.sum(at => evidence.failures(at, kind, @release))
   total = failed + new_servers.sum(at => evidence.successes(at, kind, @release))
 
-  has_old = @has_control(kind, evidence.step, absent)
+  has_old = @has_control(kind, evidence.step, absent_old)
   old_failed = if has_old { @old_failures(evidence, kind) } else { earlier.failed }
   old_succeeded = if has_old { @old_successes(evidence, kind) } else { earlier.succeeded }
   old_total = old_failed + old_succeeded
@@ -111,23 +111,23 @@ pub spec fn Rollout.is_satisfied(
   evidence: Evidence,
   kind: Int,
   earlier: Tally,
-  absent: [Int],
+  absent_old: [Int],
 ) -> Bool {
   client = @plan.fleet.kinds.get(kind) else return false
   needed = Int(client.evidence)
   needed == 0
     or (@has_enough(evidence, kind, needed)
-      and @compares_well(evidence, kind, needed, earlier, absent))
+      and @compares_well(evidence, kind, needed, earlier, absent_old))
 }
 
 pub spec fn Rollout.is_all_satisfied(
   self,
   evidence: Evidence,
   earlier: [Tally],
-  absent: [Int],
+  absent_old: [Int],
 ) -> Bool {
   every kind in 0..@plan.fleet.kinds.size {
-    earlier.get(kind) is some(baseline) and @is_satisfied(evidence, kind, baseline, absent)
+    earlier.get(kind) is some(baseline) and @is_satisfied(evidence, kind, baseline, absent_old)
   }
 }
 
@@ -136,15 +136,15 @@ pub spec fn Rollout.is_earned(
   self,
   evidence: Evidence,
   earlier: [Tally],
-  absent: [Int],
+  absent_old: [Int],
   now: Int,
 ) -> Bool {
-  @is_all_satisfied(evidence, earlier, absent)
+  @is_all_satisfied(evidence, earlier, absent_old)
     and (every server, wave in @plan.wave_of {
       wave > evidence.step or @is_heard(evidence, server, now)
     })
     and (evidence.step != 1 or @is_all_covered(evidence, now))
-    and absent.size <= (@plan.fleet.policy.max_absent else 0)
+    and absent_old.size <= (@plan.fleet.policy.max_absent else 0)
 }
 
 // Picking the later waves again doesn't change what an earlier one earned.
@@ -154,15 +154,15 @@ pub proof fn stays_earned(
   last: Int,
   evidence: Evidence,
   earlier: [Tally],
-  absent: [Int],
+  absent_old: [Int],
   now: Int,
 ) {
   require rollout.carries_on(before, last), evidence.step <= last
-  require before.is_earned(evidence, earlier, absent, now)
+  require before.is_earned(evidence, earlier, absent_old, now)
 
-  claim rollout.is_earned(evidence, earlier, absent, now)
+  claim rollout.is_earned(evidence, earlier, absent_old, now)
 
-  stays_satisfied(rollout, before, last, evidence, earlier, absent)
+  stays_satisfied(rollout, before, last, evidence, earlier, absent_old)
   if evidence.step == 1 { stays_covered(rollout, before, last, evidence, now) }
 }
 
@@ -172,15 +172,16 @@ pub proof fn stays_satisfied(
   last: Int,
   evidence: Evidence,
   earlier: [Tally],
-  absent: [Int],
+  absent_old: [Int],
 ) {
   require rollout.carries_on(before, last), evidence.step <= last
-  require before.is_all_satisfied(evidence, earlier, absent)
+  require before.is_all_satisfied(evidence, earlier, absent_old)
 
-  claim rollout.is_all_satisfied(evidence, earlier, absent)
+  claim rollout.is_all_satisfied(evidence, earlier, absent_old)
 
   prove every kind in 0..rollout.plan.fleet.kinds.size {
-    earlier.get(kind) is some(baseline) and rollout.is_satisfied(evidence, kind, baseline, absent)
+    earlier.get(kind) is some(baseline)
+      and rollout.is_satisfied(evidence, kind, baseline, absent_old)
   } by {
     groups_agree(rollout.plan, before.plan, last, kind, evidence.step)
   }
@@ -220,9 +221,15 @@ fn standing(
 
 // `earlier` is how the old release did in the waves before. It's only used once a kind has no old
 // server that's present, because trouble that's outside the release comes and goes.
-fn Rollout.finding(self, evidence: Evidence, kind: Int, earlier: Tally, absent: [Int]) -> Finding {
-  claim if result.standing is :passed { @is_satisfied(evidence, kind, earlier, absent) }
-  claim if @is_satisfied(evidence, kind, earlier, absent) {
+fn Rollout.finding(
+  self,
+  evidence: Evidence,
+  kind: Int,
+  earlier: Tally,
+  absent_old: [Int],
+) -> Finding {
+  claim if result.standing is :passed { @is_satisfied(evidence, kind, earlier, absent_old) }
+  claim if @is_satisfied(evidence, kind, earlier, absent_old) {
     result.standing is :passed
       or (result.standing is :worse and @plan.fleet.kinds[kind].evidence == 0)
   }
@@ -232,7 +239,7 @@ fn Rollout.finding(self, evidence: Evidence, kind: Int, earlier: Tally, absent: 
   successes = evidence.tally(@plan.witnesses(kind, wave), kind, @release).succeeded
   trial = evidence.tally(@plan.upgraded(kind, wave), kind, @release)
   unchanged = @plan.unchanged(kind, wave)
-  baseline = if unchanged.all(server => wave > 1 and absent.has(server)) {
+  baseline = if unchanged.all(server => wave > 1 and absent_old.has(server)) {
     earlier
   } else {
     evidence.tally(unchanged, kind, fleet.release)
@@ -302,13 +309,13 @@ pub fn Rollout.review(
   self,
   evidence: Evidence,
   earlier: [Tally],
-  absent: [Int],
+  absent_old: [Int],
   attendance: Attendance,
   now: Int,
 ) -> Review {
-  claim if result.passes() { @is_earned(evidence, earlier, absent, now) }
-  claim if @is_earned(evidence, earlier, absent, now) { result.passes() or result.shows_harm() }
-  claim result.absent == absent and result.findings.size == @plan.fleet.kinds.size
+  claim if result.passes() { @is_earned(evidence, earlier, absent_old, now) }
+  claim if @is_earned(evidence, earlier, absent_old, now) { result.passes() or result.shows_harm() }
+  claim result.absent_old == absent_old and result.findings.size == @plan.fleet.kinds.size
 
   fleet = @plan.fleet
   since = fleet.policy.fresh_since(now)
@@ -318,7 +325,7 @@ pub fn Rollout.review(
 
   Review {
     findings: List.filled_by(fleet.kinds.size, kind => {
-      finding = @finding(evidence, kind, earlier[kind], absent)
+      finding = @finding(evidence, kind, earlier[kind], absent_old)
       @check_against_usual(finding, kind, evidence.step, attendance, now)
     }),
     unconfirmed,
@@ -326,8 +333,8 @@ pub fn Rollout.review(
       evidence.reports.get(server) is some(report) and report.release != @release
     }),
     uncovered: if evidence.step == 1 { @uncovered(evidence, now) } else { [] },
-    absent,
-    is_over_limit: fleet.policy.is_over_limit(absent),
+    absent_old,
+    is_over_limit: fleet.policy.is_over_limit(absent_old),
   }
 }
 
@@ -342,12 +349,12 @@ pub fn Rollout.hold_outdated(
   proved require review.findings.size == @plan.fleet.kinds.size == earlier.size
 
   claim review.passes()
-    == ((old review).passes() and @is_all_satisfied(recent, earlier, review.absent))
-  claim review.absent == old review.absent
+    == ((old review).passes() and @is_all_satisfied(recent, earlier, review.absent_old))
+  claim review.absent_old == old review.absent_old
 
   for kind, client in @plan.fleet.kinds {
     if not client.is_required() or review.findings[kind].standing is not :passed { continue }
-    finding = @finding(recent, kind, earlier[kind], review.absent)
+    finding = @finding(recent, kind, earlier[kind], review.absent_old)
     if finding.standing is not :passed {
       review.findings[kind] = Finding { ..finding, counted_from: since }
     }

@@ -7,7 +7,7 @@ fn review_of(
   reports: [Report],
   now: Int = 0,
   earlier: Tally = Tally {},
-  absent: [Int] = [],
+  absent_old: [Int] = [],
 ) -> Review {
   var fleet = fleet_of("ab a a ab")
   fleet.policy.max_absent = 1
@@ -18,7 +18,7 @@ fn review_of(
     attendance.record(report)
   }
 
-  Rollout { plan, release: "new" }.review(evidence, [earlier, earlier], absent, attendance, now)
+  Rollout { plan, release: "new" }.review(evidence, [earlier, earlier], absent_old, attendance, now)
 }
 
 fn Review.standings(self) -> List<Standing> { @findings.map(finding => finding.standing) }
@@ -70,8 +70,8 @@ test "with no old server left, the last wave is compared with the earlier baseli
 
 test "a wave passes with as many absent old servers as the limit, and no more" {
   reports = [report_of(0, 1, "new", 10), report_of(3, 1, "old", 10)]
-  expect review_of(reports, absent: [1]).passes()
-  expect not review_of(reports, absent: [1, 2]).passes()
+  expect review_of(reports, absent_old: [1]).passes()
+  expect not review_of(reports, absent_old: [1, 2]).passes()
 }
 
 test "after wave 1, a kind whose old servers are all absent is compared with the earlier baseline" {
@@ -79,11 +79,11 @@ test "after wave 1, a kind whose old servers are all absent is compared with the
   alike = Tally { succeeded: 900, failed: 100 }
   present = reports + [report_of(3, 1, "old", 0)]
   expect review_of(present, earlier: alike).standings() == [:no_baseline, :no_baseline]
-  expect review_of(reports, earlier: alike, absent: [3]).passes()
-  expect review_of(reports, earlier: Tally { succeeded: 1000 }, absent: [3]).shows_harm()
+  expect review_of(reports, earlier: alike, absent_old: [3]).passes()
+  expect review_of(reports, earlier: Tally { succeeded: 1000 }, absent_old: [3]).shows_harm()
 
   first = [report_of(0, 1, "new", 10), report_of(3, 1, "old", 12)]
-  expect review_of(first, earlier: alike, absent: [3]).findings[1].baseline.total() == 12
+  expect review_of(first, earlier: alike, absent_old: [3]).findings[1].baseline.total() == 12
 }
 
 test "the usual failures only stand in once a kind's old servers have no fresh report of any wave" {

@@ -65,7 +65,7 @@ proof fn was_satisfied(world: World, wave: Int, kind: Int) {
   spec passing = world.controller.past[wave - 1]
   claim passing.evidence.step == wave
   claim passing.earlier.get(kind) is some(earlier)
-    and rollout.is_satisfied(passing.evidence, kind, earlier, passing.absent)
+    and rollout.is_satisfied(passing.evidence, kind, earlier, passing.absent_old)
 }
 
 // Rule 1: a wave that passed had enough successes that its witnesses really served, in that wave
@@ -131,10 +131,10 @@ pub proof fn old_servers_answered(world: World, wave: Int, kind: Int) {
   spec unchanged = plan.serving_after(kind, wave)
   spec answered = real_successes(world, unchanged, wave, release, kind)
     + real_failures(world, unchanged, wave, release, kind)
-  spec absent = world.controller.past[wave - 1].absent
+  spec absent_old = world.controller.past[wave - 1].absent_old
   claim answered >= plan.fleet.kinds[kind].evidence
-    or every server in unchanged { wave > 1 and absent.has(server) }
-  claim absent.size <= (plan.fleet.policy.max_absent else 0)
+    or every server in unchanged { wave > 1 and absent_old.has(server) }
+  claim absent_old.size <= (plan.fleet.policy.max_absent else 0)
 
   was_satisfied(world, wave, kind)
   totals_are_real(world, unchanged, wave, release, kind)
@@ -279,7 +279,8 @@ pub proof fn had_enough_recent_successes(world: World, wave: Int, kind: Int) {
 
   spec passing = world.controller.past[wave - 1]
   spec counted = passing.recent else passing.evidence
-  prove counted.step == wave and rollout.is_all_satisfied(counted, passing.earlier, passing.absent)
+  prove counted.step == wave
+    and rollout.is_all_satisfied(counted, passing.earlier, passing.absent_old)
   prove every at in witnesses {
     counted.successes(at, kind, rollout.release)
       <= recent_successes(world, wave, at, rollout.release, kind)

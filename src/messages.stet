@@ -28,6 +28,7 @@ pub data Report {
 pub data Route { percent: Int where 0 <= it <= 50, trial: List<Int>, control: List<Int> }
 
 // From the controller to the router: all the routes, by client kind, and the servers to go around.
+// Those are all of the absent ones, old or upgraded.
 pub data Steering { issued_at: Int, routes: Map<Int, Route>, absent: List<Int> = [] }
 
 pub type Message = order(server: Int, Order) | report(Report) | steering(Steering)

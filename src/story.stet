@@ -142,7 +142,7 @@ fn too_many_absent(fleet: Fleet, absent: [Int]) -> Text {
 fn holdups(rollout: Rollout, review: Review) -> List<Text> {
   var lines = missing_old_servers(rollout.plan.fleet, review.uncovered)
   if review.is_over_limit {
-    lines.insert(0, too_many_absent(rollout.plan.fleet, review.absent))
+    lines.insert(0, too_many_absent(rollout.plan.fleet, review.absent_old))
   }
 
   for kind, finding in review.findings {
@@ -240,7 +240,9 @@ fn timeline(world: World) -> Text {
   for (at, event) in world.events {
     text.add(entry(at, describe_event(rollout, event)))
     :decided(:passed(wave, review)) = event else continue
-    if sequel(rollout.plan, wave, review.absent) is some(line) { text.add("\n{entry(at, line)}") }
+    if sequel(rollout.plan, wave, review.absent_old) is some(line) {
+      text.add("\n{entry(at, line)}")
+    }
   }
 
   text
