@@ -7,7 +7,7 @@ import ./attendance { Attendance }
 import ./downtime { Downtime }
 import ./evidence { Evidence }
 import ./fleet { poll_seconds }
-import ./gate { Review, Rollout, stays_covered, stays_earned, stays_satisfied }
+import ./gate { Question, Review, Rollout, stays_covered, stays_earned, stays_satisfied }
 import ./messages { Crash, Order, Report, Steering, Tally }
 import ./plan { Plan, groups_agree }
 import ./planner
@@ -296,30 +296,8 @@ fn Controller.recent(self, now: Int) -> Evidence? {
   if @began_at < since { @evidence.counted_from(since) } else { none }
 }
 
-// Reviews the whole wave, and looks for harm in its recent requests too.
-fn Controller.review_wave(self, recent: Evidence?, absent_old: [Int], now: Int) -> Review {
-  spec whole = @rollout.review(@evidence, @earlier, absent_old, @attendance, now)
-  claim result.shows_harm() or identical(result, whole)
-  claim result.shows_harm()
-    == (whole.shows_harm()
-      or (recent is some(part)
-        and @rollout.review(part, @earlier, absent_old, @attendance, now).shows_harm()))
-
-  var review = @rollout.review(@evidence, @earlier, absent_old, @attendance, now)
-  if recent is some(part) {
-    since = now - @rollout.plan.fleet.policy.max_request_age()
-    review.add_recent_harm(@rollout.review(part, @earlier, absent_old, @attendance, now), since)
-  }
-
-  review
-}
-
-fn Controller.with_age_limit(self, take review: Review, recent: Evidence?, now: Int) -> Review {
-  proved require review.findings.size == @earlier.size
-
-  since = now - @rollout.plan.fleet.policy.max_request_age()
-  if recent is some(part) { @rollout.hold_outdated(edit review, part, @earlier, since) }
-  review
+fn Controller.review(self, question: Question, recent: Evidence?, now: Int) -> Review {
+  @rollout.review(question, @evidence, recent, @earlier, @absent_old(now), @attendance, now)
 }
 
 // A kind is steered only until it has passed, so no more of its clients are put at risk than need
@@ -327,7 +305,7 @@ fn Controller.with_age_limit(self, take review: Review, recent: Evidence?, now: 
 fn Controller.kinds_to_steer(self, now: Int) -> List<Int> {
   fleet = @rollout.plan.fleet
   if fleet.policy.soak_seconds > 0 { return fleet.required_kinds() }
-  review = @rollout.review(@evidence, @earlier, @absent_old(now), @attendance, now)
+  review = @review(:passing, recent: none, now)
   fleet.required_kinds().filter(kind => review.findings[kind].standing is not :passed | :worse)
 }
 
@@ -492,8 +470,7 @@ fn Controller.judge_roll_call(edit self, now: Int) -> Decision? {
 // What can fairly be blamed for a wave that's out of time.
 fn Controller.review_for_blame(self, now: Int) -> Review {
   at = @time_for_blame(now)
-  whole = @rollout.review(@evidence, @earlier, @absent_old(at), @attendance, at)
-  var review = @with_age_limit(whole, @recent(now), now)
+  var review = @review(:passing, @recent(now), at)
 
   // A kind's old server may have answered the roll call lately, though not this wave.
   review.uncovered.retain(kind => not @rollout.has_live_old_server(kind, @wave, @attendance, at))
@@ -529,9 +506,9 @@ fn Controller.judge_wave(edit self, now: Int) -> Decision? {
 
   @start_soak_if_due(now)
   wave = @wave
-  absent_old = @absent_old(now)
   recent = @recent(now)
-  review = @review_wave(recent, absent_old, now)
+  review = @review(:harm, recent, now)
+  absent_old = review.absent_old
   is_harmed = not @crashes.is_empty() or review.shows_harm()
   is_lapsed = @was_down_too_long(now)
   may_go_on = not is_harmed and not is_lapsed
@@ -540,7 +517,7 @@ fn Controller.judge_wave(edit self, now: Int) -> Decision? {
     return none
   }
 
-  if may_go_on and review.passes() and @with_age_limit(review, recent, now).passes() {
+  if may_go_on and review.passes() and (recent is none or @review(:passing, recent, now).passes()) {
     baselines = @baselines_so_far()
     spec passing = Passing {
       began_at: @began_at,
@@ -582,7 +559,8 @@ fn Controller.judge_wait(edit self, now: Int) -> Decision? {
 
   // A leftover that's just back has nothing to compare with, and mustn't hide the last wave's harm.
   leftovers = @rollout.plan.old_servers(@wave)
-  review = @rollout.review(@evidence, @earlier_at_last_pass, leftovers, @attendance, now)
+  review =
+    @rollout.review(:harm, @evidence, none, @earlier_at_last_pass, leftovers, @attendance, now)
   if not @crashes.is_empty() or review.shows_harm() {
     @retreat()
     return :harmed(@wave, review, @crashes)
@@ -663,7 +641,9 @@ pub fn Controller.decide(edit self, now: Int) -> Decision? {
   claim if old @wave >= 1
       and old @stage is :rolling
       and (old @rollout).review(
+        :harm,
         old @evidence,
+        none,
         old @earlier,
         (old self).absent_old(now),
         @attendance,
@@ -676,8 +656,15 @@ pub fn Controller.decide(edit self, now: Int) -> Decision? {
   claim if old @wave >= 1
       and old @stage is :rolling
       and (old self).recent(now) is some(recent)
-      and (old @rollout).review(recent, old @earlier, (old self).absent_old(now), @attendance, now)
-        .shows_harm() {
+      and (old @rollout).review(
+        :harm,
+        recent,
+        none,
+        old @earlier,
+        (old self).absent_old(now),
+        @attendance,
+        now,
+      ).shows_harm() {
     @stage is :retreating and result is some(:harmed(_, _, _))
   }
 

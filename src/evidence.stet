@@ -6,7 +6,8 @@ pub type Evidence {
   pub readonly step: Int,
   pub readonly reports: Map<Int, Report>,
   pub readonly replaced: Map<Int, Deque<Report>>,  // each server's earlier reports, oldest first
-  keeps_seconds: Int,                              // how far back those go
+  pub readonly since: Int? = none,  // the cutoff, if the requests before one have been left out
+  keeps_seconds: Int,  // how far back those go
 }
   claim every server, report in @reports { report.server == server and report.step == @step }
   claim every server, kept in @replaced {
@@ -115,9 +116,10 @@ fn Evidence.starting_point(self, latest: Report, since: Int) -> read Report {
 
 // The same reports, less any request that may be from before this second.
 pub fn Evidence.counted_from(self, since: Int) -> Evidence {
-  claim result.is_recent_part_of(self, since)
+  claim result.is_recent_part_of(self, since) and result.since == since
 
   var recent = Evidence.new(@step)
+  recent.since = since
   for server, report in @reports {
     recent.reports[server] = report.after(@starting_point(report, since))
   }

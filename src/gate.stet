@@ -1,4 +1,5 @@
-// Decides whether the evidence lets a wave pass.
+// Decides whether the evidence lets a wave pass. `Rollout.finding` says which servers' requests a
+// kind is judged on and against what, and `rests_on_recent` says how far back those go.
 import ./attendance { Attendance }
 import ./comparison { is_clearly_above_usual, is_clearly_worse, is_tolerable, is_within }
 import ./evidence { Evidence }
@@ -22,6 +23,9 @@ pub data Finding {
   counted_from: Int? = none,       // if the wave's earlier requests are left out, as too old
   is_against_usual: Bool = false,  // it's :worse than its usual failures, for want of a baseline
 }
+
+// What a review is for: to look for harm, or to see what keeps the wave from passing.
+pub type Question = harm | passing
 
 pub data Review {
   findings: List<Finding>,  // for each kind
@@ -219,46 +223,6 @@ fn standing(
   if is_within(tolerance, trial, baseline) { :passed } else { :doubtful }
 }
 
-// `earlier` is how the old release did in the waves before. It's only used once a kind has no old
-// server that's present, because trouble that's outside the release comes and goes.
-fn Rollout.finding(
-  self,
-  evidence: Evidence,
-  kind: Int,
-  earlier: Tally,
-  absent_old: [Int],
-) -> Finding {
-  claim if result.standing is :passed { @is_satisfied(evidence, kind, earlier, absent_old) }
-  claim if @is_satisfied(evidence, kind, earlier, absent_old) {
-    result.standing is :passed
-      or (result.standing is :worse and @plan.fleet.kinds[kind].evidence == 0)
-  }
-
-  fleet = @plan.fleet
-  wave = evidence.step
-  successes = evidence.tally(@plan.witnesses(kind, wave), kind, @release).succeeded
-  trial = evidence.tally(@plan.upgraded(kind, wave), kind, @release)
-  unchanged = @plan.unchanged(kind, wave)
-  baseline = if unchanged.all(server => wave > 1 and absent_old.has(server)) {
-    earlier
-  } else {
-    evidence.tally(unchanged, kind, fleet.release)
-  }
-
-  Finding {
-    successes,
-    trial,
-    baseline,
-    standing: standing(
-      fleet.kinds[kind],
-      fleet.policy.tolerance_percent,
-      successes,
-      trial,
-      baseline,
-    ),
-  }
-}
-
 // Whether any of the kind's old servers has a fresh report, from this wave or an earlier step.
 pub fn Rollout.has_live_old_server(
   self,
@@ -271,26 +235,70 @@ pub fn Rollout.has_live_old_server(
   @plan.unchanged(kind, wave).any(server => attendance.has_heard(server, since))
 }
 
-// A kind that has too few old requests, and no live old server, can't wait for a comparison. Its
-// usual failures stand in, but only to show harm.
-fn Rollout.check_against_usual(
+// Judges a kind on the requests in this evidence.
+// - Its successes are those of the wave's witnesses, and its trial is all of the upgraded servers.
+// - Its baseline is its unchanged servers. After wave 1, if none is present, it's `earlier`, the
+//   old release in the waves before. That's a last resort, as trouble from outside comes and goes.
+// - If the baseline is too small and no old server is live, it can't wait for a comparison. Its
+//   usual failures then stand in, but only to show harm.
+fn Rollout.finding(
   self,
-  take finding: Finding,
+  evidence: Evidence,
   kind: Int,
-  wave: Int,
+  earlier: Tally,
+  absent_old: [Int],
   attendance: Attendance,
   now: Int,
 ) -> Finding {
-  client = @plan.fleet.kinds[kind]
-  tolerance = @plan.fleet.policy.tolerance_percent
-  is_harmed = finding.baseline.total() < client.evidence
-    and is_clearly_above_usual(tolerance, finding.trial, client.usual_failure_percent)
-    and not @has_live_old_server(kind, wave, attendance, now)
-  if is_harmed {
-    Finding { ..finding, standing: :worse, is_against_usual: true }
-  } else {
-    finding
+  claim if result.standing is :passed { @is_satisfied(evidence, kind, earlier, absent_old) }
+  claim if @is_satisfied(evidence, kind, earlier, absent_old) {
+    result.standing is :passed
+      or (result.standing is :worse and @plan.fleet.kinds[kind].evidence == 0)
   }
+
+  fleet = @plan.fleet
+  client = fleet.kinds[kind]
+  tolerance = fleet.policy.tolerance_percent
+  wave = evidence.step
+  successes = evidence.tally(@plan.witnesses(kind, wave), kind, @release).succeeded
+  trial = evidence.tally(@plan.upgraded(kind, wave), kind, @release)
+  unchanged = @plan.unchanged(kind, wave)
+  baseline = if unchanged.all(server => wave > 1 and absent_old.has(server)) {
+    earlier
+  } else {
+    evidence.tally(unchanged, kind, fleet.release)
+  }
+
+  is_against_usual = baseline.total() < client.evidence
+    and is_clearly_above_usual(tolerance, trial, client.usual_failure_percent)
+    and not @has_live_old_server(kind, wave, attendance, now)
+  Finding {
+    successes,
+    trial,
+    baseline,
+    standing: if is_against_usual {
+      :worse
+    } else {
+      standing(client, tolerance, successes, trial, baseline)
+    },
+    counted_from: evidence.since,
+    is_against_usual,
+  }
+}
+
+// A long wave judges each kind twice, on all of its requests and on the recent ones alone. The
+// whole wave's finding is the one that stands, unless only the recent one is bad news.
+table rests_on_recent(
+  question: Question,
+  is_required: Bool,
+  whole: Standing,
+  recent: Standing,
+) -> Bool {
+  :harm    | _    | :worse  | _       => false
+  :harm    | _    | _       | :worse  => true
+  :passing | true | :passed | :passed => false
+  :passing | true | :passed | _       => true
+  _        | _    | _       | _       => false
 }
 
 // The required kinds that have no fresh report from a server outside wave 1.
@@ -304,17 +312,25 @@ pub fn Rollout.uncovered(self, evidence: Evidence, now: Int) -> List<Int> {
   })
 }
 
-// Reviews the wave that the evidence is for.
+// Reviews the wave that the evidence is for. If the wave is so long that some of its requests are
+// too old to pass on, `recent` has the others.
 pub fn Rollout.review(
   self,
+  question: Question,
   evidence: Evidence,
+  recent: Evidence?,
   earlier: [Tally],
   absent_old: [Int],
   attendance: Attendance,
   now: Int,
 ) -> Review {
-  claim if result.passes() { @is_earned(evidence, earlier, absent_old, now) }
-  claim if @is_earned(evidence, earlier, absent_old, now) { result.passes() or result.shows_harm() }
+  spec is_earned = @is_earned(evidence, earlier, absent_old, now)
+    and if question is :passing and recent is some(part) {
+      @is_all_satisfied(part, earlier, absent_old)
+    }
+
+  claim if result.passes() { is_earned }
+  claim if is_earned { result.passes() or result.shows_harm() }
   claim result.absent_old == absent_old and result.findings.size == @plan.fleet.kinds.size
 
   fleet = @plan.fleet
@@ -325,8 +341,15 @@ pub fn Rollout.review(
 
   Review {
     findings: List.filled_by(fleet.kinds.size, kind => {
-      finding = @finding(evidence, kind, earlier[kind], absent_old)
-      @check_against_usual(finding, kind, evidence.step, attendance, now)
+      whole = @finding(evidence, kind, earlier[kind], absent_old, attendance, now)
+      part = recent else return whole
+      lately = @finding(part, kind, earlier[kind], absent_old, attendance, now)
+      is_required = fleet.kinds[kind].is_required()
+      if rests_on_recent(question, is_required, whole.standing, lately.standing) {
+        lately
+      } else {
+        whole
+      }
     }),
     unconfirmed,
     not_installed: unconfirmed.filter(server => {
@@ -335,43 +358,6 @@ pub fn Rollout.review(
     uncovered: if evidence.step == 1 { @uncovered(evidence, now) } else { [] },
     absent_old,
     is_over_limit: fleet.policy.is_over_limit(absent_old),
-  }
-}
-
-// Holds back each required kind that wouldn't pass on `recent` alone, which counts from `since`.
-pub fn Rollout.hold_outdated(
-  self,
-  edit review: Review,
-  recent: Evidence,
-  earlier: [Tally],
-  since: Int,
-) {
-  proved require review.findings.size == @plan.fleet.kinds.size == earlier.size
-
-  claim review.passes()
-    == ((old review).passes() and @is_all_satisfied(recent, earlier, review.absent_old))
-  claim review.absent_old == old review.absent_old
-
-  for kind, client in @plan.fleet.kinds {
-    if not client.is_required() or review.findings[kind].standing is not :passed { continue }
-    finding = @finding(recent, kind, earlier[kind], review.absent_old)
-    if finding.standing is not :passed {
-      review.findings[kind] = Finding { ..finding, counted_from: since }
-    }
-  }
-}
-
-// Takes on each harm that only the recent requests show. They count from `since`.
-pub fn Review.add_recent_harm(edit self, recent: Review, since: Int) {
-  proved require recent.findings.size == @findings.size
-
-  claim @shows_harm() == ((old self).shows_harm() or recent.shows_harm())
-  claim recent.shows_harm() or identical(self, old self)
-
-  for kind, finding in recent.findings {
-    if finding.standing is :worse and @findings[kind].standing is not :worse {
-      @findings[kind] = Finding { ..finding, counted_from: since }
-    }
   }
 }
 

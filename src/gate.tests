@@ -8,17 +8,21 @@ fn review_of(
   now: Int = 0,
   earlier: Tally = Tally {},
   absent_old: [Int] = [],
+  question: Question = :harm,
+  recent_since: Int? = none,
 ) -> Review {
   var fleet = fleet_of("ab a a ab")
   fleet.policy.max_absent = 1
   plan = Plan.of(fleet, [1, 2, 2, 3]) else panic("that's safe")
-  var evidence = Evidence.new(reports[0].step), attendance = Attendance.new()
+  var evidence = Evidence.new(reports[0].step, keeps_seconds: 100), attendance = Attendance.new()
   for report in reports {
     evidence.record(report)
     attendance.record(report)
   }
 
-  Rollout { plan, release: "new" }.review(evidence, [earlier, earlier], absent_old, attendance, now)
+  recent = recent_since.map(since => evidence.counted_from(since))
+  rollout = Rollout { plan, release: "new" }
+  rollout.review(question, evidence, recent, [earlier, earlier], absent_old, attendance, now)
 }
 
 fn Review.standings(self) -> List<Standing> { @findings.map(finding => finding.standing) }
@@ -100,13 +104,32 @@ test "the usual failures don't stand in for enough old requests, however stale" 
   expect not review_of([failing, report_of(3, 1, "old", 0, 10)], now: 61).shows_harm()
 }
 
+// Server 0 has had these requests of each kind by second 7, and `later` since. Server 3 has had
+// 100 successes in each of those stretches.
+fn two_stretches(early: [Tally], later: Tally) -> List<Report> {
+  first = Report { ..report_of(0, 1, "new", 0), asked_at: 7 }
+  [
+    Report { ..first, tallies: Map.of([0, 1], kind => (kind, early[kind])) },
+    Report { ..first, serial: 1, tallies: Map.of([0, 1], kind => (kind, early[kind].plus(later))) },
+    Report { ..report_of(3, 1, "old", 100), asked_at: 7 },
+    Report { ..report_of(3, 1, "old", 200), asked_at: 7 },
+  ]
+}
+
 test "a kind is shown with its recent counts only if the whole wave's don't show its harm" {
-  old_report = report_of(3, 1, "old", 100)
-  var lopsided = report_of(0, 1, "new", 9000, 30)
-  lopsided.tallies[1] = Tally { succeeded: 50, failed: 40 }
-  var review = review_of([lopsided, old_report])
-  review.add_recent_harm(review_of([report_of(0, 1, "new", 0, 30), old_report]), since: 7)
+  early = [Tally { succeeded: 9000 }, Tally { succeeded: 50, failed: 10 }]
+  review = review_of(two_stretches(early, later: Tally { failed: 30 }), recent_since: 7)
   expect review.standings() == [:worse, :worse]
   expect review.findings[0].counted_from == 7 and review.findings[0].trial.total() == 30
   expect review.findings[1].counted_from is none and review.findings[1].trial.total() == 90
+}
+
+test "too few recent successes are no harm, but hold a kind that the whole wave would pass" {
+  early = [Tally { succeeded: 50 }, Tally { succeeded: 50, failed: 2 }]
+  reports = two_stretches(early, later: Tally { succeeded: 9 })
+  expect review_of(reports, question: :harm, recent_since: 7).standings() == [:passed, :doubtful]
+
+  review = review_of(reports, question: :passing, recent_since: 7)
+  expect review.standings() == [:short, :doubtful]
+  expect review.findings[0].counted_from == 7 and review.findings[1].counted_from is none
 }
