@@ -126,7 +126,7 @@ pub proof fn keeps_taking_only_present(
 
   require controller.wave == before.wave
     or (controller.wave == before.wave + 1
-      and controller.began_at == now
+      and controller.timer.began_at == now
       and every server, wave in plan.wave_of {
         wave != controller.wave or not before.attendance.lacks(server, plan.fleet.policy, now)
       })
@@ -152,7 +152,7 @@ pub spec fn soaked_in_full(controller: Controller, log: [Sent<Message>]) -> Bool
     (if soak > 0 and controller.past.get(wave - 1) is some(passing) {
       ran_by(server, rollout.release, log, passing.at - soak)
     })
-      and if wave == controller.wave and controller.soak_ends_at is some(end) {
+      and if wave == controller.wave and controller.timer.soak_ends_at is some(end) {
         ran_by(server, rollout.release, log, end - soak)
       }
   }

@@ -4,15 +4,15 @@
 // more than the patience in one wave, it retreats.
 // It starts with a roll call, as wave 0, which has no servers and so only asks for reports.
 import ./attendance { Attendance }
-import ./downtime { Downtime }
 import ./evidence { Evidence }
-import ./fleet { poll_seconds }
+import ./fleet { Policy }
 import ./gate { Question, Review, Rollout, stays_covered, stays_earned, stays_satisfied }
 import ./messages { Crash, Order, Report, Steering, Tally }
 import ./plan { Plan, groups_agree }
 import ./planner
 import ./search { Search }
 import ./steering { routes }
+import ./timer { Timer }
 
 pub type Stage =
   | rolling
@@ -69,21 +69,17 @@ pub type Controller {
   pub readonly attendance: Attendance = Attendance.new(),
   pub readonly stage: Stage = :rolling,
   pub readonly wave: Int = 0,
-  pub readonly began_at: Int = 0,  // the poll that began this wave
-  pub readonly waited: Int = 0,  // seconds in this wave by the next poll, less downtime and soaking
-  pub readonly soaked: Int = 0,  // the seconds that it has spent soaking, less its own downtime
-  pub readonly soak_ends_at: Int? = none,  // once this wave's soak has started
+  pub readonly timer: Timer = Timer.new(),
   pub readonly earlier: List<Tally>,  // each kind on the old release, in the waves that passed
   earlier_at_last_pass: List<Tally>,  // the same, without the last of those waves
   pub readonly crashes: KnownCrashes = Set(),
   pub readonly opening: ProofOnly<Evidence>,  // the reports on which wave 1 began
   pub readonly past: ProofOnly<List<Passing>> = proof_only([]),
-  downtime: Downtime = Downtime.new(),
   search: Search = Search.new(),
 }
   // Its evidence is from the current step alone.
   claim @evidence.step == if @stage is :retreating | :retreated { @wave + 1 } else { @wave }
-  claim @wave >= 0 and @start_of(@wave) == @began_at
+  claim @wave >= 0 and @start_of(@wave) == @timer.began_at
 
   // Each wave that has passed earned it, with the baseline carried from the waves before it.
   claim match @stage {
@@ -135,8 +131,9 @@ pub type Controller {
   }
 
   // Rule 10: no wave passes on requests that are older than twice its patience, plus one poll.
-  claim @waited <= @rollout.plan.fleet.policy.patience_seconds + 5
-  claim @rollout.plan.fleet.policy.soak_seconds > 0 or (@soaked == 0 and @soak_ends_at is none)
+  claim @timer.waited <= @rollout.plan.fleet.policy.patience_seconds + 5
+  claim @rollout.plan.fleet.policy.soak_seconds > 0 or @timer.soak_ends_at is none
+  claim if @stage is :rolling and @timer.soak_ends_at is none { @timer.accounts_for_age() }
   claim every passing in @past { passing.is_timely(@rollout) }
 
   // It only waits if there's a server to wait for.
@@ -199,8 +196,10 @@ pub fn Controller.new(rollout: Rollout) -> Controller {
 
 // When a wave began, if it has.
 pub spec fn Controller.start_of(self, wave: Int) -> Int {
-  @past.get(wave - 1)?.began_at else @began_at
+  @past.get(wave - 1)?.began_at else @timer.began_at
 }
+
+fn Controller.policy(self) -> Policy { @rollout.plan.fleet.policy }
 
 pub fn Controller.has_turned_back(self) -> Bool { @stage is :retreating | :retreated }
 
@@ -279,21 +278,20 @@ pub fn Controller.order_for(self, server: Int, now: Int) -> Order {
 
 // The old servers that are absent.
 pub spec fn Controller.missing(self, now: Int) -> List<Int> {
-  @rollout.plan.left_after(@wave)
-    .filter(at => @attendance.lacks(at, @rollout.plan.fleet.policy, now))
+  @rollout.plan.left_after(@wave).filter(at => @attendance.lacks(at, @policy(), now))
 }
 
 // Only these count toward `max_absent`. An upgraded server that's absent holds its wave instead.
 fn Controller.absent_old(self, now: Int) -> List<Int> {
   claim result == @missing(now)
 
-  @attendance.absent(@rollout.plan.old_servers(@wave), @rollout.plan.fleet.policy, now)
+  @attendance.absent(@rollout.plan.old_servers(@wave), @policy(), now)
 }
 
 // A soak can make a wave so long that its first requests are too old to pass on. This is the rest.
 fn Controller.recent(self, now: Int) -> Evidence? {
-  since = now - @rollout.plan.fleet.policy.max_request_age()
-  if @began_at < since { @evidence.counted_from(since) } else { none }
+  since = now - @policy().max_request_age()
+  if @timer.began_at < since { @evidence.counted_from(since) } else { none }
 }
 
 fn Controller.review(self, question: Question, recent: Evidence?, now: Int) -> Review {
@@ -358,7 +356,7 @@ fn Controller.baselines_so_far(self) -> List<Tally> {
 // The time at which to judge whether a report is fresh, so that its age leaves out the downtime.
 // That decides who's blamed, but never whether a wave begins or passes.
 fn Controller.time_for_blame(self, now: Int) -> Int {
-  now - @downtime.during_last(@rollout.plan.fleet.policy.fresh_seconds, now)
+  now - @timer.downtime.during_last(@policy().fresh_seconds, now)
 }
 
 fn Controller.begin_wave(edit self, take plan: Plan, now: Int) {
@@ -395,24 +393,21 @@ fn Controller.begin_wave(edit self, take plan: Plan, now: Int) {
   @rollout.plan = plan
   @stage = :rolling
   @wave += 1
-  @began_at = now
-  @waited = poll_seconds  // this poll sends the wave its first orders
-  @soaked = 0
-  @soak_ends_at = none
-  policy = @rollout.plan.fleet.policy
+  @timer.begin_wave(now)
+  policy = @policy()
   @evidence =
     Evidence.new(@wave, if policy.soak_seconds > 0 { policy.max_request_age() } else { 0 })
 }
 
 // Some old server has to be present.
 fn Controller.later_plan(self, absent_old: [Int]) -> Plan {
-  if @rollout.plan.fleet.policy.max_absent is none { return @rollout.plan }
+  if @policy().max_absent is none { return @rollout.plan }
   planner.pick_later_wave(@rollout.plan, @wave + 1, absent_old)
 }
 
 // The plan with which wave 1 can begin, if there is one.
 fn Controller.first_plan(edit self, absent_old: [Int]) -> Plan? {
-  policy = @rollout.plan.fleet.policy
+  policy = @policy()
   if policy.max_absent is none { return @rollout.plan }
   if policy.is_over_limit(absent_old) {
     none
@@ -424,7 +419,7 @@ fn Controller.first_plan(edit self, absent_old: [Int]) -> Plan? {
 // What can fairly be blamed for a roll call that's out of time.
 fn Controller.obstacle(edit self, now: Int) -> Obstacle {
   at = @time_for_blame(now)
-  policy = @rollout.plan.fleet.policy
+  policy = @policy()
   if policy.max_absent is none {
     uncovered = @rollout.uncovered(@evidence, at)
     return if uncovered.is_empty() { :downtime } else { :uncovered(uncovered) }
@@ -456,10 +451,7 @@ fn Controller.judge_roll_call(edit self, now: Int) -> Decision? {
     return :began(1, absent_old)
   }
 
-  if @waited < @rollout.plan.fleet.policy.patience_seconds {
-    @waited += poll_seconds
-    return none
-  }
+  if @timer.keep_waiting(@policy(), now) { return none }
 
   obstacle = @obstacle(now)
   @stage = :retreated  // no server has anything to undo
@@ -477,11 +469,6 @@ fn Controller.review_for_blame(self, now: Int) -> Review {
   review
 }
 
-// At a poll, all of the wave's time that it didn't spend waiting or soaking is downtime.
-pub fn Controller.was_down_too_long(self, now: Int) -> Bool {
-  now - @began_at - @waited - @soaked > @rollout.plan.fleet.policy.patience_seconds
-}
-
 // Whether each of the wave's own servers has reported, in this wave, that it runs the release.
 pub spec fn Controller.is_installed(self) -> Bool {
   every server, wave in @rollout.plan.wave_of {
@@ -492,14 +479,11 @@ pub spec fn Controller.is_installed(self) -> Bool {
 
 // A report of any age will do, since a server keeps the release for the rest of the wave.
 fn Controller.start_soak_if_due(edit self, now: Int) {
-  seconds = @rollout.plan.fleet.policy.soak_seconds
-  if seconds == 0 or @soak_ends_at is not none { return }
+  if @policy().soak_seconds == 0 or @timer.soak_ends_at is not none { return }
   if @rollout.plan.members(@wave).all(server => @evidence.runs(server, @rollout.release)) {
-    @soak_ends_at = now + seconds
+    @timer.start_soak(@policy(), now)
   }
 }
-
-pub fn Controller.is_soaking(self, now: Int) -> Bool { @soak_ends_at is some(end) and now < end }
 
 fn Controller.judge_wave(edit self, now: Int) -> Decision? {
   require @stage is :rolling, @wave >= 1
@@ -510,17 +494,15 @@ fn Controller.judge_wave(edit self, now: Int) -> Decision? {
   review = @review(:harm, recent, now)
   absent_old = review.absent_old
   is_harmed = not @crashes.is_empty() or review.shows_harm()
-  is_lapsed = @was_down_too_long(now)
+  is_lapsed = @timer.was_down_too_long(@policy(), now)
   may_go_on = not is_harmed and not is_lapsed
-  if may_go_on and @is_soaking(now) {
-    @soaked += poll_seconds
-    return none
-  }
-
-  if may_go_on and review.passes() and (recent is none or @review(:passing, recent, now).passes()) {
+  if may_go_on
+      and not @timer.is_soaking(now)
+      and review.passes()
+      and (recent is none or @review(:passing, recent, now).passes()) {
     baselines = @baselines_so_far()
     spec passing = Passing {
-      began_at: @began_at,
+      began_at: @timer.began_at,
       at: now,
       evidence: @evidence,
       earlier: @earlier,
@@ -532,15 +514,12 @@ fn Controller.judge_wave(edit self, now: Int) -> Decision? {
     @earlier_at_last_pass = replace(edit @earlier, baselines)
     left = @rollout.plan.old_servers(wave)
     @stage = if left.is_empty() { :finished } else { :waiting }
-    @waited = poll_seconds
+    @timer.renew_patience(now)
     if absent_old.size < left.size { @begin_wave(@later_plan(absent_old), now) }
     return :passed(wave, review)
   }
 
-  if may_go_on and @waited < @rollout.plan.fleet.policy.patience_seconds {
-    @waited += poll_seconds
-    return none
-  }
+  if may_go_on and @timer.keep_waiting(@policy(), now) { return none }
 
   decision: Decision = if is_harmed {
     :harmed(wave, review, @crashes)
@@ -572,10 +551,7 @@ fn Controller.judge_wait(edit self, now: Int) -> Decision? {
     return :began(@wave, absent_old)
   }
 
-  if @waited < @rollout.plan.fleet.policy.patience_seconds {
-    @waited += poll_seconds
-    return none
-  }
+  if @timer.keep_waiting(@policy(), now) { return none }
 
   @stage = :partial
   :stopped_waiting
@@ -602,13 +578,12 @@ pub fn Controller.decide(edit self, now: Int) -> Decision? {
       and if @wave == 1 {
         @rollout.is_all_covered(old @evidence, now)
       } else {
-        @rollout.plan.fleet.policy.max_absent is not none
-          or not @rollout.is_all_covered(old @evidence, now)
+        @policy().max_absent is not none or not @rollout.is_all_covered(old @evidence, now)
       }
   }
 
   // What it has noted of a wave's beginning stays as it is.
-  claim @began_at == if @wave == old @wave { old @began_at } else { now }
+  claim @timer.began_at == if @wave == old @wave { old @timer.began_at } else { now }
   claim identical(
     @opening,
     if old @wave == 0 and @wave == 1 { old @evidence } else { old @opening },
@@ -618,13 +593,13 @@ pub fn Controller.decide(edit self, now: Int) -> Decision? {
   // Rule 11: no wave takes a server that's absent.
   claim if @wave != old @wave {
     every server, wave in @rollout.plan.wave_of {
-      wave != @wave or not @attendance.lacks(server, @rollout.plan.fleet.policy, now)
+      wave != @wave or not @attendance.lacks(server, @policy(), now)
     }
   }
 
   // No wave begins or passes over the limit. World shows that a wait is within it throughout.
   claim if @has_advanced_from(old self) {
-    (old self).missing(now).size <= (@rollout.plan.fleet.policy.max_absent else 0)
+    (old self).missing(now).size <= (@policy().max_absent else 0)
   }
 
   // It waits, or leaves servers behind, only while the remaining old servers are all absent.
@@ -671,38 +646,38 @@ pub fn Controller.decide(edit self, now: Int) -> Decision? {
   // A soak starts at the first poll by which the wave has the release, and its end never moves.
   spec soak = (old @rollout).plan.fleet.policy.soak_seconds
   claim if @wave != old @wave {
-    @soak_ends_at is none
+    @timer.soak_ends_at is none
   } else if soak > 0
       and old @wave >= 1
       and old @stage is :rolling
-      and old @soak_ends_at is none
+      and old @timer.soak_ends_at is none
       and (old self).is_installed() {
-    @soak_ends_at == now + soak
+    @timer.soak_ends_at == now + soak
   } else {
-    @soak_ends_at == old @soak_ends_at
+    @timer.soak_ends_at == old @timer.soak_ends_at
   }
 
   // Rule 12: no wave passes until its soak has ended. Nor does it run out of time in the soak.
   claim if soak > 0 and result is some(:passed(_, _)) {
-    old @soak_ends_at is some(end) and end <= now
+    old @timer.soak_ends_at is some(end) and end <= now
   }
 
-  claim if old @stage is :rolling and old @wave >= 1 and @is_soaking(now) {
-    @waited == old @waited and result is none | some(:harmed(_, _, _) | :lapsed(_))
+  claim if old @stage is :rolling and old @wave >= 1 and @timer.is_soaking(now) {
+    @timer.waited == old @timer.waited and result is none | some(:harmed(_, _, _) | :lapsed(_))
   }
 
   // A wave that has soaked and earned it does advance, unless a crash or an optional kind raises
   // the alarm, the controller was down too long, or it takes requests that are too old.
   claim if old @wave >= 1
       and old @stage is :rolling
-      and (soak == 0 or (old @soak_ends_at is some(end) and end <= now))
+      and (soak == 0 or (old @timer.soak_ends_at is some(end) and end <= now))
       and (soak == 0
         or if (old self).recent(now) is some(recent) {
           (old @rollout).is_all_satisfied(recent, old @earlier, (old self).missing(now))
         })
       and (old @rollout).is_earned(old @evidence, old @earlier, (old self).missing(now), now) {
     result is some(:passed(_, _) | :harmed(_, _, _))
-      or (result is some(:lapsed(_)) and (old self).was_down_too_long(now))
+      or (result is some(:lapsed(_)) and (old @timer).was_down_too_long(@policy(), now))
   }
 
   claim (result is some(:passed(_, _))) == (old @wave >= 1 and @has_advanced_from(old self))
@@ -712,7 +687,7 @@ pub fn Controller.decide(edit self, now: Int) -> Decision? {
       @past,
       old @past + [
         Passing {
-          began_at: old @began_at,
+          began_at: old @timer.began_at,
           at: now,
           evidence: old @evidence,
           earlier: old @earlier,
@@ -740,11 +715,10 @@ pub fn Controller.decide(edit self, now: Int) -> Decision? {
 
   // A wave can't wait for ever: outside its soak, each poll that decides nothing uses up some of
   // its patience.
-  claim if old @stage is :rolling | :waiting and result is none and not @is_soaking(now) {
-    old @waited < @rollout.plan.fleet.policy.patience_seconds and @waited > old @waited
+  claim if old @stage is :rolling | :waiting and result is none and not @timer.is_soaking(now) {
+    old @timer.waited < @policy().patience_seconds and @timer.waited > old @timer.waited
   }
 
-  @downtime.note_poll(now)
   if @stage is :rolling {
     return if @wave == 0 { @judge_roll_call(now) } else { @judge_wave(now) }
   }

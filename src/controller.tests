@@ -200,21 +200,21 @@ fn with_soak(seconds: Size) -> Controller {
 test "a soak can start as the patience ends, and the wave then has one poll in which to pass" {
   var controller = with_soak(12)
   for now in 10..305 by 5 { expect controller.poll([1], now) is none }
-  expect controller.poll([0], 305) is none and controller.soak_ends_at == 317
+  expect controller.poll([0], 305) is none and controller.timer.soak_ends_at == 317
   for now in [310, 315] { expect controller.decide(now) is none }
 
   var unheard = copy controller
-  expect controller.decide(320) is some(:passed(1, _)) and controller.soak_ends_at is none
+  expect controller.decide(320) is some(:passed(1, _)) and controller.timer.soak_ends_at is none
   expect unheard.decide(400) is some(:timed_out(1, _))
 }
 
 test "a soak starts on a report of any age, but not on one of the old release" {
   var controller = with_soak(100)
   controller.receive(Report { ..report_of(0, 1, "old", 0), asked_at: 5 })
-  expect controller.decide(10) is none and controller.soak_ends_at is none
+  expect controller.decide(10) is none and controller.timer.soak_ends_at is none
 
   controller.receive(Report { ..report_of(0, 1, "new", 1), asked_at: 10 })
-  expect controller.decide(200) is none and controller.soak_ends_at == 300
+  expect controller.decide(200) is none and controller.timer.soak_ends_at == 300
 }
 
 test "soaking isn't downtime, but the polls that are missed in a soak are" {

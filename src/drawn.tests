@@ -328,7 +328,7 @@ fn draw_world_losing_old_servers(seed: u32) -> World {
     rng.below(fleet.kinds.size)
   }
 
-  began_at = u32(calm.controller.began_at)
+  began_at = u32(calm.controller.timer.began_at)
   at_second = began_at + pick(edit rng, [1, 1, 7, 30, 300])
   var trouble = if rng.below(3) == 0 { draw_trouble(edit rng, fleet) } else { Trouble {} }
   for server in plan.unchanged(kind, wave) {

@@ -72,7 +72,7 @@ pub type World {
 }
   // The nodes agree with each other, and with all that they've ever sent.
   claim @servers.size == @controller.rollout.plan.wave_of.size
-  claim @controller.began_at <= @now
+  claim @controller.timer.began_at <= @now
   claim every at, server in @servers { follows(server, at, @controller, @now) }
   claim every server in @servers { is_never_early(server, @controller) }
   claim every at, server in @servers {
@@ -264,7 +264,7 @@ fn World.serve(edit self, kind: Int, watch: fn(Action)) {
 
 fn World.decide(edit self) {
   // The controller is told the real time.
-  claim @controller.wave == old @controller.wave or @controller.began_at == @now
+  claim @controller.wave == old @controller.wave or @controller.timer.began_at == @now
   claim every at, passing in @controller.past {
     at < old @controller.past.size or passing.at == @now
   }
@@ -275,14 +275,14 @@ fn World.decide(edit self) {
       <= (@controller.rollout.plan.fleet.policy.max_absent else 0)
 
   spec before = @controller
-  had_soak = @controller.soak_ends_at is not none
+  had_soak = @controller.timer.soak_ends_at is not none
   verdict = @controller.decide(@now)
   prove was_all_sent(@controller.opening, @network.log, @controller.start_of(1)) by {
     cases before.wave == 0
   }
 
   proof keeps_taking_only_present(@controller, before, @network.log, @now)
-  if not had_soak and @controller.soak_ends_at is some(end) {
+  if not had_soak and @controller.timer.soak_ends_at is some(end) {
     @note(:soaking(@controller.wave, end))
   }
 
