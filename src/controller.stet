@@ -95,12 +95,19 @@ pub type Controller {
 
   claim @earlier.size == @rollout.plan.fleet.kinds.size
   claim is_carried_from(@earlier, @past, @rollout)
-  claim every method except [decide, judge_wave] { identical(@past, old @past) }
+  claim every method except [decide, judge_wave, record_pass] { identical(@past, old @past) }
 
   // Only a decision moves the rollout on. Nothing changes what it's for, or a wave that has begun.
-  claim every method except [decide, judge_roll_call, judge_wave, judge_wait, begin_wave, retreat] {
-    @wave == old @wave and @stage == old @stage
-  }
+  claim every method except [
+    decide,
+    judge_roll_call,
+    judge_wave,
+    judge_wait,
+    record_pass,
+    begin_later_wave,
+    begin_wave,
+    retreat,
+  ] { @wave == old @wave and @stage == old @stage }
   claim every method { @wave != old @wave or identical(@rollout, old @rollout) }
   claim every method { @rollout.carries_on(old @rollout, old @wave) }
 
@@ -434,11 +441,17 @@ fn Controller.obstacle(edit self, now: Int) -> Obstacle {
   }
 }
 
-fn Controller.retreat(edit self) {
+fn Controller.is_harmed(self, review: Review) -> Bool {
+  not @crashes.is_empty() or review.shows_harm()
+}
+
+// Carries out a decision to retreat, and returns it.
+fn Controller.retreat(edit self, take decision: Decision) -> Decision {
   require @stage is :rolling | :waiting
 
   @stage = :retreating
   @evidence = Evidence.new(@wave + 1)
+  decision
 }
 
 fn Controller.judge_roll_call(edit self, now: Int) -> Decision? {
@@ -485,6 +498,29 @@ fn Controller.start_soak_if_due(edit self, now: Int) {
   }
 }
 
+// `review` is this poll's look for harm, which only takes the recent requests if they show some.
+fn Controller.may_pass(self, review: Review, recent: Evidence?, now: Int) -> Bool {
+  not @timer.is_soaking(now)
+    and review.passes()
+    and (recent is none or @review(:passing, recent, now).passes())
+}
+
+// Carries the wave's old requests on, and finishes the rollout or starts the wait for the next
+// wave.
+fn Controller.record_pass(edit self, passing: ProofOnly<Passing>, now: Int) {
+  proved require @stage is :rolling and @wave >= 1 and @crashes.is_empty()
+  proved require identical(passing.evidence, @evidence) and passing.earlier == @earlier
+  proved require passing.began_at == @timer.began_at and passing.is_timely(@rollout)
+  proved require @rollout.is_earned(@evidence, @earlier, passing.absent_old, passing.at)
+
+  baselines = @baselines_so_far()
+  @past = proof_only(@past + [passing])
+  @earlier_at_last_pass = replace(edit @earlier, baselines)
+  @stage = if @rollout.plan.old_servers(@wave).is_empty() { :finished } else { :waiting }
+  @timer.renew_patience(now)
+}
+
+// Starts the soak if it's due, and then takes the first of these steps that applies.
 fn Controller.judge_wave(edit self, now: Int) -> Decision? {
   require @stage is :rolling, @wave >= 1
 
@@ -492,45 +528,35 @@ fn Controller.judge_wave(edit self, now: Int) -> Decision? {
   wave = @wave
   recent = @recent(now)
   review = @review(:harm, recent, now)
-  absent_old = review.absent_old
-  is_harmed = not @crashes.is_empty() or review.shows_harm()
-  is_lapsed = @timer.was_down_too_long(@policy(), now)
-  may_go_on = not is_harmed and not is_lapsed
-  if may_go_on
-      and not @timer.is_soaking(now)
-      and review.passes()
-      and (recent is none or @review(:passing, recent, now).passes()) {
-    baselines = @baselines_so_far()
+  if @is_harmed(review) { return @retreat(:harmed(wave, review, @crashes)) }
+  if @timer.was_down_too_long(@policy(), now) { return @retreat(:lapsed(wave)) }
+  if @may_pass(review, recent, now) {
     spec passing = Passing {
       began_at: @timer.began_at,
       at: now,
       evidence: @evidence,
       earlier: @earlier,
-      absent_old,
+      absent_old: review.absent_old,
       recent,
     }
 
-    @past = proof_only(@past + [passing])
-    @earlier_at_last_pass = replace(edit @earlier, baselines)
-    left = @rollout.plan.old_servers(wave)
-    @stage = if left.is_empty() { :finished } else { :waiting }
-    @timer.renew_patience(now)
-    if absent_old.size < left.size { @begin_wave(@later_plan(absent_old), now) }
+    @record_pass(proof_only(passing), now)
+    if @stage is :waiting { _ = @begin_later_wave(now) }
     return :passed(wave, review)
   }
 
-  if may_go_on and @timer.keep_waiting(@policy(), now) { return none }
+  if @timer.keep_waiting(@policy(), now) { return none }
+  @retreat(:timed_out(wave, @review_for_blame(now)))
+}
 
-  decision: Decision = if is_harmed {
-    :harmed(wave, review, @crashes)
-  } else if is_lapsed {
-    :lapsed(wave)
-  } else {
-    :timed_out(wave, @review_for_blame(now))
-  }
+// Returns none, and goes on waiting, if the remaining old servers are all absent.
+fn Controller.begin_later_wave(edit self, now: Int) -> Decision? {
+  require @stage is :waiting
 
-  @retreat()
-  decision
+  absent_old = @absent_old(now)
+  if absent_old.size == @rollout.plan.old_servers(@wave).size { return none }
+  @begin_wave(@later_plan(absent_old), now)
+  :began(@wave, absent_old)
 }
 
 fn Controller.judge_wait(edit self, now: Int) -> Decision? {
@@ -540,17 +566,8 @@ fn Controller.judge_wait(edit self, now: Int) -> Decision? {
   leftovers = @rollout.plan.old_servers(@wave)
   review =
     @rollout.review(:harm, @evidence, none, @earlier_at_last_pass, leftovers, @attendance, now)
-  if not @crashes.is_empty() or review.shows_harm() {
-    @retreat()
-    return :harmed(@wave, review, @crashes)
-  }
-
-  absent_old = @absent_old(now)
-  if absent_old.size < leftovers.size {
-    @begin_wave(@later_plan(absent_old), now)
-    return :began(@wave, absent_old)
-  }
-
+  if @is_harmed(review) { return @retreat(:harmed(@wave, review, @crashes)) }
+  if @begin_later_wave(now) is some(began) { return began }
   if @timer.keep_waiting(@policy(), now) { return none }
 
   @stage = :partial
