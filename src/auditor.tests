@@ -463,14 +463,15 @@ fn Auditor.compare_at(edit self, now: Int) {
 fn Auditor.check_decision(edit self, decision: Decision, world: World, now: Int) {
   expect @is_rolling == (decision is not :restored)
   expect not @is_rolling or not @is_soak_due()
-  expect decision is not :passed(_, _) | :timed_out(_, _) or not @is_soaking(now)
+  expect decision is not :passed(_, _, _) | :timed_out(_, _) or not @is_soaking(now)
   @compare_at(now)
   if decision is :began(_, _) | :called_off(_) | :stopped_waiting {
     @check_wait(decision, world, now)
   }
 
   if decision is :lapsed(lapsed) { @check_lapse(lapsed, now) }
-  :passed(wave, review) | :harmed(wave, review, _) | :timed_out(wave, review) = decision else return
+  :passed(wave, review, _) | :harmed(wave, review, _) | :timed_out(wave, review) =
+    decision else return
   expect wave == @wave
   @reasons = @harms(now)
   expect (decision is :harmed(_, _, _)) == not @reasons.is_empty()
@@ -483,7 +484,7 @@ fn Auditor.check_decision(edit self, decision: Decision, world: World, now: Int)
   }
 
   @check_review(review, decision is :harmed(_, _, _), now)
-  if decision is :passed(_, _) { @pass_wave(world, now) } else { @is_rolling = false }
+  if decision is :passed(_, _, _) { @pass_wave(world, now) } else { @is_rolling = false }
 }
 
 // The controller has polled, and the rollout goes on.

@@ -33,9 +33,10 @@ pub type Obstacle =
   | downtime
 
 pub type Decision =
-  | began(wave: Int, absent_old: List<Int>)  // starts a wave, after the roll call or a wait
+  | began(wave: Int, absent_old: List<Int>)
   | called_off(Obstacle)  // ends before wave 1, because the roll call is out of time
-  | passed(wave: Int, Review)
+  | passed(wave: Int, Review, next: Decision?)  // :began or :waiting, unless that's the last wave
+  | waiting(leftovers: List<Int>)  // only as what's next after a pass
   // retreats, for a crash or a kind that clearly fails more
   | harmed(wave: Int, Review, KnownCrashes)
   | timed_out(wave: Int, Review)  // retreats, because the evidence didn't come
@@ -104,6 +105,7 @@ pub type Controller {
     judge_wave,
     judge_wait,
     record_pass,
+    move_on,
     begin_later_wave,
     begin_wave,
     retreat,
@@ -541,12 +543,19 @@ fn Controller.judge_wave(edit self, now: Int) -> Decision? {
     }
 
     @record_pass(proof_only(passing), now)
-    if @stage is :waiting { _ = @begin_later_wave(now) }
-    return :passed(wave, review)
+    return :passed(wave, review, @move_on(now))
   }
 
   if @timer.keep_waiting(@policy(), now) { return none }
   @retreat(:timed_out(wave, @review_for_blame(now)))
+}
+
+// What the controller does at the poll at which a wave has passed.
+fn Controller.move_on(edit self, now: Int) -> Decision? {
+  require @stage is :waiting | :finished
+
+  if @stage is :finished { return none }
+  @begin_later_wave(now) else :waiting(@rollout.plan.old_servers(@wave))
 }
 
 // Returns none, and goes on waiting, if the remaining old servers are all absent.
@@ -675,7 +684,7 @@ pub fn Controller.decide(edit self, now: Int) -> Decision? {
   }
 
   // Rule 12: no wave passes until its soak has ended. Nor does it run out of time in the soak.
-  claim if soak > 0 and result is some(:passed(_, _)) {
+  claim if soak > 0 and result is some(:passed(_, _, _)) {
     old @timer.soak_ends_at is some(end) and end <= now
   }
 
@@ -693,13 +702,13 @@ pub fn Controller.decide(edit self, now: Int) -> Decision? {
           (old @rollout).is_all_satisfied(recent, old @earlier, (old self).missing(now))
         })
       and (old @rollout).is_earned(old @evidence, old @earlier, (old self).missing(now), now) {
-    result is some(:passed(_, _) | :harmed(_, _, _))
+    result is some(:passed(_, _, _) | :harmed(_, _, _))
       or (result is some(:lapsed(_)) and (old @timer).was_down_too_long(@policy(), now))
   }
 
-  claim (result is some(:passed(_, _))) == (old @wave >= 1 and @has_advanced_from(old self))
+  claim (result is some(:passed(_, _, _))) == (old @wave >= 1 and @has_advanced_from(old self))
 
-  claim if result is some(:passed(_, _)) {
+  claim if result is some(:passed(_, _, _)) {
     identical(
       @past,
       old @past + [

@@ -26,14 +26,14 @@ test "each wave needs evidence of its own, and the last one finishes the rollout
   var controller = two_waves()
   expect controller.releases() == ["new", "old"]
   controller.hear_good_first_wave()
-  expect controller.decide(5) is some(:passed(1, _)) and controller.releases() == ["new", "new"]
+  expect controller.decide(5) is some(:passed(1, _, _)) and controller.releases() == ["new", "new"]
 
   controller.receive(report_of(0, 1, "new", 99))
   controller.receive(report_of(1, 1, "new", 99))
   expect controller.decide(10) is none
 
   for server in 0..2 { controller.receive(report_of(server, 2, "new", 10)) }
-  expect controller.decide(15) is some(:passed(2, _)) and controller.stage == :finished
+  expect controller.decide(15) is some(:passed(2, _, none)) and controller.stage == :finished
 }
 
 test "silence ends in a retreat, once the patience is used up" {
@@ -46,7 +46,7 @@ test "silence ends in a retreat, once the patience is used up" {
 test "a later wave gets no more than the patience either" {
   var controller = two_waves()
   controller.hear_good_first_wave()
-  expect controller.decide(0) is some(:passed(1, _))
+  expect controller.decide(0) is some(:passed(1, _, _))
   for now in 5..300 by 5 { expect controller.decide(now) is none }
   expect controller.decide(300) is some(:timed_out(2, _))
 }
@@ -94,7 +94,7 @@ test "a retreat outlasts good news, and ends when the servers confirm it" {
 test "a late report from an earlier wave still tells of its crash" {
   var controller = two_waves()
   controller.hear_good_first_wave()
-  expect controller.decide(5) is some(:passed(1, _))
+  expect controller.decide(5) is some(:passed(1, _, _))
 
   for server in 0..2 { controller.receive(report_of(server, 2, "new", 20)) }
   crashes = [Crash { kind: 1, release: "new" }]
@@ -151,8 +151,9 @@ test "every poll tells the router who is absent, old or upgraded, even in a retr
 fn waiting_for_last() -> Controller {
   var controller = going_around("a a a", max_absent: 1)
   expect controller.poll([0, 1], 5) is some(:began(1, [2]))
-  expect controller.poll([0, 1], 15) is some(:passed(1, _))
-  expect controller.poll([0, 1], 25) is some(:passed(2, _)) and controller.stage == :waiting
+  expect controller.poll([0, 1], 15) is some(:passed(1, _, some(:began(2, [2]))))
+  expect controller.poll([0, 1], 25) is some(:passed(2, _, some(:waiting([2]))))
+    and controller.stage == :waiting
   controller
 }
 
@@ -167,7 +168,7 @@ test "a leftover that comes back gets a wave, even at the wait's last poll" {
   var controller = waiting_for_last()
   for now in 30..325 by 5 { expect controller.decide(now) is none }
   expect controller.poll([2], 325) is some(:began(3, []))
-  expect controller.poll([0, 1, 2], 335) is some(:passed(3, _)) and controller.stage == :finished
+  expect controller.poll([0, 1, 2], 335) is some(:passed(3, _, _)) and controller.stage == :finished
 }
 
 test "harm in the wait comes first, even as a leftover comes back or the time runs out" {
@@ -204,7 +205,7 @@ test "a soak can start as the patience ends, and the wave then has one poll in w
   for now in [310, 315] { expect controller.decide(now) is none }
 
   var unheard = copy controller
-  expect controller.decide(320) is some(:passed(1, _)) and controller.timer.soak_ends_at is none
+  expect controller.decide(320) is some(:passed(1, _, _)) and controller.timer.soak_ends_at is none
   expect unheard.decide(400) is some(:timed_out(1, _))
 }
 

@@ -156,7 +156,7 @@ test "the drawn rollouts reach the cases that the rules are about" {
         reached.increment("old server lost")
       }
 
-      :decided(:passed(wave, review)) = event else continue
+      :decided(:passed(wave, review, _)) = event else continue
       if wave == 6 { reached.increment("sixth wave") }
       for kind, finding in review.findings {
         if plan.fleet.kinds[kind].evidence == 0 {
@@ -229,7 +229,7 @@ test "the drawn absences reach the cases that the rules are about" {
         reached.increment("wave over the limit")
       }
 
-      :passed(wave, review) = decision else continue
+      :passed(wave, review, _) = decision else continue
       last_passed = wave
       for kind in plan.fleet.required_kinds() {
         unchanged = plan.unchanged(kind, wave)
@@ -291,7 +291,7 @@ test "the drawn soaks reach the cases that the rules are about" {
       if decision is :began(wave, _) and wave > 1 { leftover_wave = wave }
       if decision is :harmed(_, _, _) and at < soak_end { reached.increment("harm in a soak") }
       if decision is :lapsed(_) and at < soak_end { reached.increment("lapsed in a soak") }
-      if decision is :passed(_, _) and policy.soak_seconds > policy.max_request_age() {
+      if decision is :passed(_, _, _) and policy.soak_seconds > policy.max_request_age() {
         reached.increment("passed on recent requests")
       }
 
@@ -417,6 +417,6 @@ test "with traffic enough to steer, a sound release passes each wave as its soak
   var soak_end = 0
   for (at, event) in world.events {
     if event is :soaking(_, until) { soak_end = until }
-    if event is :decided(:passed(_, _)) { expect at == soak_end.round_up(5) }
+    if event is :decided(:passed(_, _, _)) { expect at == soak_end.round_up(5) }
   }
 }

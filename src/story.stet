@@ -184,7 +184,7 @@ fn reasons(rollout: Rollout, decision: Decision) -> List<Text> {
     :timed_out(_, review) => or_downtime(holdups(rollout, review))
     :called_off(obstacle) => describe_obstacle(rollout.plan.fleet, obstacle)
     :lapsed(_) => [down_too_long]
-    :began(_, _) | :passed(_, _) | :restored | :stopped_waiting => []
+    :began(_, _) | :passed(_, _, _) | :waiting(_) | :restored | :stopped_waiting => []
   }
 }
 
@@ -195,19 +195,12 @@ fn opening(plan: Plan, wave: Int, absent: [Int]) -> Text {
   if absent.is_empty() { line } else { "{line} Absent: {server_names(fleet, absent)}." }
 }
 
-// What follows a wave that has passed, unless it finished the rollout.
-fn sequel(plan: Plan, wave: Int, absent: [Int]) -> Text? {
-  left = plan.old_servers(wave)
-  if left.is_empty() { return none }
-  if left == absent { return "Waiting for {server_names(plan.fleet, left)}." }
-  opening(plan, wave + 1, absent)
-}
-
 fn describe_decision(rollout: Rollout, decision: Decision) -> Text {
   match decision {
     :began(wave, absent) => opening(rollout.plan, wave, absent)
     :called_off(_) => "The wait for the old servers is out of time, so the controller retreats."
-    :passed(wave, review) => "Wave {wave} passes.\n{findings_table(rollout, review)}"
+    :passed(wave, review, _) => "Wave {wave} passes.\n{findings_table(rollout, review)}"
+    :waiting(leftovers) => "Waiting for {server_names(rollout.plan.fleet, leftovers)}."
     :harmed(wave, review, _) =>
       "Wave {wave} does harm, so the controller retreats.\n" + findings_table(rollout, review)
     :timed_out(wave, review) =>
@@ -239,9 +232,8 @@ fn timeline(world: World) -> Text {
   var text = ""
   for (at, event) in world.events {
     text.add(entry(at, describe_event(rollout, event)))
-    :decided(:passed(wave, review)) = event else continue
-    if sequel(rollout.plan, wave, review.absent_old) is some(line) {
-      text.add("\n{entry(at, line)}")
+    if event is :decided(:passed(_, _, some(next))) {
+      text.add("\n{entry(at, describe_decision(rollout, next))}")
     }
   }
 
