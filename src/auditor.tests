@@ -1,7 +1,7 @@
 // Runs a rollout, and checks the rules in NOTES.md each second against what really happened. Every
 // number that the controller decides on has to equal the ledger's.
 import ./comparison { is_clearly_worse }
-import ./controller { Decision }
+import ./decision { Decision }
 import ./fleet { Fleet }
 import ./gate { Review }
 import ./ledger { Ledger }

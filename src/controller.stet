@@ -4,14 +4,15 @@
 // more than the patience in one wave, it retreats.
 // It starts with a roll call, as wave 0, which has no servers and so only asks for reports.
 import ./attendance { Attendance }
+import ./decision { Decision, KnownCrashes, Obstacle }
 import ./evidence { Evidence }
 import ./fleet { Policy }
 import ./gate { Question, Review, Rollout, stays_covered, stays_earned, stays_satisfied }
-import ./messages { Crash, Order, Report, Steering, Tally }
-import ./plan { Plan, groups_agree }
+import ./messages { Crash, Order, Report, Tally }
+import ./passing { Passing, is_carried_from, stays_carried }
+import ./plan { Plan }
 import ./planner
 import ./search { Search }
-import ./steering { routes }
 import ./timer { Timer }
 
 pub type Stage =
@@ -21,48 +22,6 @@ pub type Stage =
   | partial  // that wait ran out
   | retreating
   | retreated
-
-// Pairs of a client kind and a server that it crashed on the new release.
-pub type KnownCrashes = Set<(Int, Int)>
-
-// What kept wave 1 from beginning.
-pub type Obstacle =
-  | uncovered(kinds: List<Int>)  // without `max_absent`, the kinds with no word from an old server
-  | over_limit(absent_old: List<Int>)
-  | no_first_wave(absent_old: List<Int>)
-  | downtime
-
-pub type Decision =
-  | began(wave: Int, absent_old: List<Int>)
-  | called_off(Obstacle)  // ends before wave 1, because the roll call is out of time
-  | passed(wave: Int, Review, next: Decision?)  // :began or :waiting, unless that's the last wave
-  | waiting(leftovers: List<Int>)  // only as what's next after a pass
-  // retreats, for a crash or a kind that clearly fails more
-  | harmed(wave: Int, Review, KnownCrashes)
-  | timed_out(wave: Int, Review)  // retreats, because the evidence didn't come
-  | lapsed(wave: Int)             // retreats, because it was down too long to trust the evidence
-  | restored
-  | stopped_waiting  // ends with the absent servers left on the old release
-
-// When a wave began and passed, and on what.
-pub data Passing {
-  began_at: Int,
-  at: Int,
-  evidence: Evidence,
-  earlier: List<Tally>,
-  absent_old: List<Int>,
-  recent: Evidence?,  // the part that wasn't too old, if the wave lasted so long that some might be
-}
-
-// Rule 10: the wave was short enough, or else its recent requests alone would have passed it.
-pub spec fn Passing.is_timely(self, rollout: Rollout) -> Bool {
-  policy = rollout.plan.fleet.policy
-  oldest = @at - (2 * policy.patience_seconds + 5)
-  recent = @recent else return @began_at >= oldest
-  policy.soak_seconds > 0
-    and recent.is_recent_part_of(@evidence, oldest)
-    and rollout.is_all_satisfied(recent, @earlier, @absent_old)
-}
 
 pub type Controller {
   pub readonly rollout: Rollout,
@@ -155,40 +114,6 @@ pub type Controller {
         and (@stage == old @stage or (old @stage is :retreating and @stage is :retreated))
     }
   }
-
-// Whether the totals are just what the unchanged servers reported in these waves.
-pub spec fn is_carried_from(totals: [Tally], past: [Passing], rollout: Rollout) -> Bool {
-  every kind, total in totals {
-    total.succeeded == past.sum(passing => rollout.old_successes(passing.evidence, kind))
-      and total.failed == past.sum(passing => rollout.old_failures(passing.evidence, kind))
-  }
-}
-
-proof fn stays_carried(
-  totals: [Tally],
-  past: [Passing],
-  rollout: Rollout,
-  before: Rollout,
-  last: Int,
-) {
-  require rollout.carries_on(before, last), is_carried_from(totals, past, before)
-  require every passing in past { passing.evidence.step <= last }
-
-  claim is_carried_from(totals, past, rollout)
-
-  prove every kind, total in totals {
-    total.succeeded == past.sum(passing => rollout.old_successes(passing.evidence, kind))
-      and total.failed == past.sum(passing => rollout.old_failures(passing.evidence, kind))
-  } by {
-    prove every passing in past {
-      rollout.old_successes(passing.evidence, kind) == before.old_successes(passing.evidence, kind)
-        and rollout.old_failures(passing.evidence, kind)
-          == before.old_failures(passing.evidence, kind)
-    } by {
-      groups_agree(rollout.plan, before.plan, last, kind, passing.evidence.step)
-    }
-  }
-}
 
 pub fn Controller.new(rollout: Rollout) -> Controller {
   claim result.wave == 0 and result.stage is :rolling and result.evidence.reports.is_empty()
@@ -303,28 +228,8 @@ fn Controller.recent(self, now: Int) -> Evidence? {
   if @timer.began_at < since { @evidence.counted_from(since) } else { none }
 }
 
-fn Controller.review(self, question: Question, recent: Evidence?, now: Int) -> Review {
+pub fn Controller.review(self, question: Question, recent: Evidence?, now: Int) -> Review {
   @rollout.review(question, @evidence, recent, @earlier, @absent_old(now), @attendance, now)
-}
-
-// A kind is steered only until it has passed, so no more of its clients are put at risk than need
-// be. With a soak, its evidence could go stale, so it's steered until the whole wave passes.
-fn Controller.kinds_to_steer(self, now: Int) -> List<Int> {
-  fleet = @rollout.plan.fleet
-  if fleet.policy.soak_seconds > 0 { return fleet.required_kinds() }
-  review = @review(:passing, recent: none, now)
-  fleet.required_kinds().filter(kind => review.findings[kind].standing is not :passed | :worse)
-}
-
-pub fn Controller.steering(self, now: Int) -> Steering {
-  fleet = @rollout.plan.fleet
-  absent = @attendance.absent(fleet.all_servers(), fleet.policy, now)
-  if @stage is not :rolling { return Steering { issued_at: now, routes: Map(), absent } }
-  Steering {
-    issued_at: now,
-    routes: routes(@rollout, @evidence, @kinds_to_steer(now), now),
-    absent,
-  }
 }
 
 pub spec fn Controller.is_straggler(self, server: Int) -> Bool {

@@ -1,6 +1,7 @@
 import ./messages { Crash }
 import ./plan { Plan }
 import ./samples { fleet_of, report_of }
+import ./steering { steering_from }
 
 fn at_roll_call() -> Controller {
   plan = Plan.of(fleet_of("ab ab"), [1, 2]) else panic("that's safe")
@@ -139,12 +140,12 @@ fn Controller.poll(edit self, answering: [Size], now: Int) -> Decision? {
 
 test "every poll tells the router who is absent, old or upgraded, even in a retreat" {
   var controller = going_around("a a a", max_absent: 1)
-  expect controller.steering(0).absent == [0, 1, 2]
-  expect controller.poll([0, 1], 5) is not none and controller.steering(5).absent == [2]
-  expect controller.poll([1], 25) is none and controller.steering(25).absent == [0, 2]
+  expect steering_from(controller, 0).absent == [0, 1, 2]
+  expect controller.poll([0, 1], 5) is not none and steering_from(controller, 5).absent == [2]
+  expect controller.poll([1], 25) is none and steering_from(controller, 25).absent == [0, 2]
   expect controller.poll([2], 900) is some(:lapsed(1))
-  expect controller.steering(900).absent == [0, 1]
-  expect two_waves().steering(900).absent == []
+  expect steering_from(controller, 900).absent == [0, 1]
+  expect steering_from(two_waves(), 900).absent == []
 }
 
 // Wave 2 passed at second 25, and server 2 has never answered.

@@ -1,8 +1,9 @@
 // Decides which kinds of traffic are too scarce to wait for, and where to send more of them.
+import ./controller { Controller }
 import ./evidence { Evidence }
 import ./fleet { Fleet, units_in_whole }
 import ./gate { Rollout }
-import ./messages { Route }
+import ./messages { Route, Steering }
 
 // Steering aims to have the evidence in a quarter of the patience, which leaves time for crashes.
 const haste = 4
@@ -46,11 +47,32 @@ fn route_for(rollout: Rollout, evidence: Evidence, kind: Int, now: Int) -> Route
 }
 
 // A route for each of these required kinds that's scarce.
-pub fn routes(rollout: Rollout, evidence: Evidence, kinds: [Int], now: Int) -> Map<Int, Route> {
+fn routes(rollout: Rollout, evidence: Evidence, kinds: [Int], now: Int) -> Map<Int, Route> {
   var by_kind = Map<Int, Route>()
   for kind in kinds {
     if route_for(rollout, evidence, kind, now) is some(route) { by_kind[kind] = route }
   }
 
   by_kind
+}
+
+// A kind is steered only until it has passed, so no more of its clients are put at risk than need
+// be. With a soak, its evidence could go stale, so it's steered until the whole wave passes.
+fn kinds_to_steer(controller: Controller, now: Int) -> List<Int> {
+  fleet = controller.rollout.plan.fleet
+  if fleet.policy.soak_seconds > 0 { return fleet.required_kinds() }
+  review = controller.review(:passing, recent: none, now)
+  fleet.required_kinds().filter(kind => review.findings[kind].standing is not :passed | :worse)
+}
+
+// What the controller tells the router at each poll.
+pub fn steering_from(controller: Controller, now: Int) -> Steering {
+  fleet = controller.rollout.plan.fleet
+  absent = controller.attendance.absent(fleet.all_servers(), fleet.policy, now)
+  if controller.stage is not :rolling { return Steering { issued_at: now, routes: Map(), absent } }
+  Steering {
+    issued_at: now,
+    routes: routes(controller.rollout, controller.evidence, kinds_to_steer(controller, now), now),
+    absent,
+  }
 }

@@ -1,4 +1,3 @@
-import ./controller { Controller }
 import ./fleet { Kind, Percent }
 import ./messages { Report }
 import ./plan { Plan }
@@ -14,7 +13,7 @@ fn routes_after(reports: [Report], needed: u32, now: Int = 0, soak: Size = 0) ->
   controller.receive(report_of(1, 0, "old", 0))
   expect controller.decide(0) is some(:began(1, []))
   for report in reports { controller.receive(report) }
-  controller.steering(now).routes
+  steering_from(controller, now).routes
 }
 
 fn both_report(succeeded: Size) -> List<Report> {

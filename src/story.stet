@@ -1,6 +1,6 @@
 // Puts plans, decisions and their reasons into words.
 import unicode
-import ./controller { KnownCrashes, Decision, Obstacle }
+import ./decision { KnownCrashes, Decision, Obstacle }
 import ./fleet { Fleet }
 import ./gate { Finding, Review, Rollout, Standing }
 import ./messages { Tally }

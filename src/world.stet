@@ -5,7 +5,8 @@ import ./agreement {
   soaked_in_full, spoke_between, took_only_present, was_all_sent,
 }
 import ./chance { arrivals, happens }
-import ./controller { Controller, Decision }
+import ./controller { Controller }
+import ./decision { Decision }
 import ./fleet { poll_seconds }
 import ./gate { Rollout }
 import ./messages { Crash, Message, Order, Report, Route, Tally }
@@ -14,6 +15,7 @@ import ./plan { Plan }
 import ./release { Release }
 import ./router { Router }
 import ./server { Answer, Server }
+import ./steering { steering_from }
 import ./trouble { Node, Trouble, all_nodes }
 
 // How long a server is down after the release crashes it.
@@ -298,7 +300,7 @@ fn World.poll(edit self) {
     @network.send(@now, :order(server, @controller.order_for(server, @now)))
   }
 
-  steering = @controller.steering(@now)
+  steering = steering_from(@controller, @now)
   for kind, route in steering.routes {
     if not @steered.has((@controller.wave, kind)) { @note(:steered(kind, route)) }
     @steered.add((@controller.wave, kind))
