@@ -17,8 +17,11 @@ pub fn Downtime.new() -> Downtime { Downtime {} }
 fn Downtime.latest(self, now: Int) -> Int { max(now - @next_poll, 0) }
 
 pub fn Downtime.note_poll(edit self, now: Int) {
-  if now > @next_poll { @gaps.push(Gap { from: @next_poll, until: now }) }
-  @total += @latest(now)
+  if now > @next_poll {
+    @gaps.push(Gap { from: @next_poll, until: now })
+    @total += now - @next_poll
+  }
+
   @next_poll = now + poll_seconds
 }
 

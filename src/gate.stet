@@ -286,6 +286,20 @@ fn Rollout.finding(
   }
 }
 
+pub spec fn Rollout.has_harm(
+  self,
+  evidence: Evidence,
+  earlier: [Tally],
+  absent_old: [Int],
+  attendance: Attendance,
+  now: Int,
+) -> Bool {
+  any kind in 0..@plan.fleet.kinds.size {
+    earlier.get(kind) is some(carried)
+      and @finding(evidence, kind, carried, absent_old, attendance, now).standing is :worse
+  }
+}
+
 // A long wave judges each kind twice, on all of its requests and on the recent ones alone. The
 // whole wave's finding is the one that stands, unless only the recent one is bad news.
 table rests_on_recent(
@@ -332,6 +346,12 @@ pub fn Rollout.review(
   claim if result.passes() { is_earned }
   claim if is_earned { result.passes() or result.shows_harm() }
   claim result.absent_old == absent_old and result.findings.size == @plan.fleet.kinds.size
+
+  // Rule 13: a look for harm shows just the harm in the whole wave or in its recent requests alone.
+  spec has_harm = @has_harm(evidence, earlier, absent_old, attendance, now)
+    or (recent is some(part) and @has_harm(part, earlier, absent_old, attendance, now))
+  claim if result.shows_harm() { has_harm }
+  claim if question is :harm and has_harm { result.shows_harm() }
 
   fleet = @plan.fleet
   since = fleet.policy.fresh_since(now)

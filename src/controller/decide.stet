@@ -59,15 +59,13 @@ pub fn Controller.decide(edit self, now: Int) -> Decision? {
   // Rule 13: it retreats as soon as the wave's counts show harm, whether or not it's soaking.
   claim if old @wave >= 1
       and old @stage is :rolling
-      and (old @rollout).review(
-        :harm,
+      and (old @rollout).has_harm(
         old @evidence,
-        none,
         old @earlier,
         (old self).absent_old(now),
         @attendance,
         now,
-      ).shows_harm() {
+      ) {
     @stage is :retreating and result is some(:harmed(_, _, _))
   }
 
@@ -75,15 +73,13 @@ pub fn Controller.decide(edit self, now: Int) -> Decision? {
   claim if old @wave >= 1
       and old @stage is :rolling
       and (old self).recent(now) is some(recent)
-      and (old @rollout).review(
-        :harm,
+      and (old @rollout).has_harm(
         recent,
-        none,
         old @earlier,
         (old self).absent_old(now),
         @attendance,
         now,
-      ).shows_harm() {
+      ) {
     @stage is :retreating and result is some(:harmed(_, _, _))
   }
 

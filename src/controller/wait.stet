@@ -8,9 +8,34 @@ fn Controller.later_plan(self, absent_old: [Int]) -> Plan {
   planner.pick_later_wave(@rollout.plan, @wave + 1, absent_old)
 }
 
+// Whether the next wave has just begun, with no absent server in it. If not, nothing has changed,
+// and no old server is present.
+spec fn Controller.has_moved_on_if_able(self, before: Controller, now: Int) -> Bool {
+  if @wave == before.wave {
+    identical(self, before)
+      and (@stage is :finished or @missing(now).size == @rollout.plan.left_after(@wave).size)
+  } else {
+    @wave == before.wave + 1
+      and @stage is :rolling
+      and @timer.began_at == now
+      and @timer.soak_ends_at is none
+      and identical(@opening, before.opening)
+      and every server, wave in @rollout.plan.wave_of {
+        wave != @wave or not @attendance.lacks(server, @policy(), now)
+      }
+  }
+}
+
 // Returns none, and goes on waiting, if the remaining old servers are all absent.
 fn Controller.begin_later_wave(edit self, now: Int) -> Decision? {
   require @stage is :waiting
+
+  claim @has_moved_on_if_able(old self, now)
+  claim if @wave == old @wave {
+    result is none
+  } else {
+    result is some(:began(wave, _)) and wave == @wave
+  }
 
   absent_old = @absent_old(now)
   if absent_old.size == @rollout.plan.old_servers(@wave).size { return none }
@@ -21,6 +46,8 @@ fn Controller.begin_later_wave(edit self, now: Int) -> Decision? {
 // What the controller does at the poll at which a wave has passed.
 fn Controller.move_on(edit self, now: Int) -> Decision? {
   require @stage is :waiting | :finished
+
+  claim @has_moved_on_if_able(old self, now)
 
   if @stage is :finished { return none }
   @begin_later_wave(now) else :waiting(@rollout.plan.old_servers(@wave))

@@ -31,12 +31,12 @@ fn Controller.begin_wave(edit self, take plan: Plan, now: Int) {
     stays_covered(next, @rollout, @wave, @opening, @start_of(1))
   }
 
+  policy = @policy()
   @opening = proof_only(if @wave == 0 { @evidence } else { @opening })
   @rollout.plan = plan
   @stage = :rolling
   @wave += 1
   @timer.begin_wave(now)
-  policy = @policy()
   @evidence =
     Evidence.new(@wave, if policy.soak_seconds > 0 { policy.max_request_age() } else { 0 })
 }
