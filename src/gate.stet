@@ -24,7 +24,7 @@ pub data Finding {
   is_against_usual: Bool = false,  // it's :worse than its usual failures, for want of a baseline
 }
 
-// What a review is for: to look for harm, or to see what keeps the wave from passing.
+// What a review's findings have to show: any harm, or what keeps the wave from passing.
 pub type Question = harm | passing
 
 pub data Review {
@@ -34,6 +34,7 @@ pub data Review {
   uncovered: List<Int>,  // in wave 1, the required kinds with no fresh word from an old server
   absent_old: List<Int> = [],  // the absent servers that no wave has taken
   is_over_limit: Bool = false,
+  is_held_by_recent: Bool = false,  // some required kind wouldn't pass on its recent requests alone
 }
 
 // What a rollout is to do.
@@ -315,6 +316,22 @@ table rests_on_recent(
   _        | _    | _       | _       => false
 }
 
+fn choose_findings(
+  question: Question,
+  kinds: [Kind],
+  whole: [Finding],
+  recent: [Finding],
+) -> List<Finding> {
+  List.filled_by(kinds.size, kind => {
+    is_required = kinds[kind].is_required()
+    if rests_on_recent(question, is_required, whole[kind].standing, recent[kind].standing) {
+      recent[kind]
+    } else {
+      whole[kind]
+    }
+  })
+}
+
 // The required kinds that have no fresh report from a server outside wave 1.
 pub fn Rollout.uncovered(self, evidence: Evidence, now: Int) -> List<Int> {
   claim result.is_empty() == @is_all_covered(evidence, now)
@@ -339,9 +356,7 @@ pub fn Rollout.review(
   now: Int,
 ) -> Review {
   spec is_earned = @is_earned(evidence, earlier, absent_old, now)
-    and if question is :passing and recent is some(part) {
-      @is_all_satisfied(part, earlier, absent_old)
-    }
+    and if recent is some(part) { @is_all_satisfied(part, earlier, absent_old) }
 
   claim if result.passes() { is_earned }
   claim if is_earned { result.passes() or result.shows_harm() }
@@ -359,18 +374,29 @@ pub fn Rollout.review(
     @plan.is_upgraded(server, evidence.step) and not evidence.confirms(server, @release, since)
   })
 
+  kinds = fleet.kinds
+  whole = List.filled_by(kinds.size, kind => {
+    @finding(evidence, kind, earlier[kind], absent_old, attendance, now)
+  })
+
+  lately: List<Finding>? = if recent is some(part) {
+    List.filled_by(
+      kinds.size,
+      kind => @finding(part, kind, earlier[kind], absent_old, attendance, now),
+    )
+  } else {
+    none
+  }
+
   Review {
-    findings: List.filled_by(fleet.kinds.size, kind => {
-      whole = @finding(evidence, kind, earlier[kind], absent_old, attendance, now)
-      part = recent else return whole
-      lately = @finding(part, kind, earlier[kind], absent_old, attendance, now)
-      is_required = fleet.kinds[kind].is_required()
-      if rests_on_recent(question, is_required, whole.standing, lately.standing) {
-        lately
-      } else {
-        whole
-      }
-    }),
+    findings: if lately is some(others) {
+      choose_findings(question, kinds, whole, others)
+    } else {
+      whole
+    },
+    is_held_by_recent: lately is some(others) and any kind, client in kinds {
+      client.is_required() and others[kind].standing is not :passed
+    },
     unconfirmed,
     not_installed: unconfirmed.filter(server => {
       evidence.reports.get(server) is some(report) and report.release != @release
@@ -385,6 +411,7 @@ pub fn Review.passes(self) -> Bool {
   @unconfirmed.is_empty()
     and @uncovered.is_empty()
     and not @is_over_limit
+    and not @is_held_by_recent
     and @findings.all(finding => finding.standing is :passed)
 }
 

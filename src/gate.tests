@@ -133,3 +133,11 @@ test "too few recent successes are no harm, but hold a kind that the whole wave 
   expect review.standings() == [:short, :doubtful]
   expect review.findings[0].counted_from == 7 and review.findings[1].counted_from is none
 }
+
+test "a wave doesn't pass on too few recent successes, whatever the review is asked" {
+  early = [Tally { succeeded: 50 }, Tally { succeeded: 50 }]
+  succeeded: Size = each(9, 10)
+  reports = two_stretches(early, later: Tally { succeeded })
+  expect review_of(reports, question: each(Question.all), recent_since: 7).passes()
+    == (succeeded == 10)
+}

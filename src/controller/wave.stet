@@ -67,13 +67,6 @@ fn Controller.start_soak_if_due(edit self, now: Int) {
   }
 }
 
-// `review` is this poll's look for harm, which only takes the recent requests if they show some.
-fn Controller.may_pass(self, review: Review, recent: Evidence?, now: Int) -> Bool {
-  not @timer.is_soaking(now)
-    and review.passes()
-    and (recent is none or @review(:passing, recent, now).passes())
-}
-
 fn Controller.baselines_so_far(self) -> List<Tally> {
   claim result.size == @earlier.size
   claim every kind, total in result {
@@ -114,7 +107,7 @@ fn Controller.judge_wave(edit self, now: Int) -> Decision? {
   review = @review(:harm, recent, now)
   if @is_harmed(review) { return @retreat(:harmed(wave, review, @crashes)) }
   if @timer.was_down_too_long(@policy(), now) { return @retreat(:lapsed(wave)) }
-  if @may_pass(review, recent, now) {
+  if not @timer.is_soaking(now) and review.passes() {
     spec passing = Passing {
       began_at: @timer.began_at,
       at: now,
