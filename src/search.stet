@@ -1,5 +1,10 @@
 // The roll call's search for a first wave. It can take a minute, and who is absent can change at
-// every poll, so this keeps what each failure shows. That changes only how long an answer takes.
+// every poll, so this keeps what each failure shows.
+//
+// That changes only how long an answer takes. A wave always comes from a search without exactly the
+// absent servers, and that search is skipped only if it would find nothing:
+// - A full search found no wave without some of them, and fewer servers can't do better.
+// - The very same search gave up before, and it has no randomness.
 import ./plan { Plan }
 import ./planner { goes_around, max_search_steps, pick_first_wave }
 
@@ -10,7 +15,10 @@ pub type Search {
   steps: Int,                        // the most that one search may take
   dead_ends: List<List<Int>> = [],   // there's no first wave while all of one of these are absent
   given_up: Set<List<Int>> = Set(),  // each shows nothing about other absent servers
-  suspects: Set<Int> = Set(),        // the absent servers that the latest guess left out
+
+  // The latest guess at which absent servers are enough to make a dead end. It may be wrong, or not
+  // tried yet. It's kept between polls so that `narrow` can resume, less any server that's back.
+  suspects: Set<Int> = Set(),
 }
 
 pub fn Search.new(steps: Int = max_search_steps) -> Search { Search { steps } }
@@ -34,6 +42,7 @@ fn Search.try_without(edit self, plan: Plan, absent: [Int]) -> Plan? {
 }
 
 // The absent servers that this first wave takes, or that leave one of its kinds with none to spare.
+// This is only a hint at whom to suspect next, so a poor one just wastes a guess.
 fn blockers(plan: Plan, absent: [Int]) -> List<Int> {
   away = Set.of(absent)
   short = plan.fleet.required_kinds().filter(kind => {
@@ -47,7 +56,9 @@ fn blockers(plan: Plan, absent: [Int]) -> List<Int> {
 }
 
 // Looks for a dead end with just the absent servers that matter, which will hold as the others come
-// and go. Each guess also leaves out the servers that blocked the last wave that was found.
+// and go. It searches as if only the suspects were absent. If that finds a wave, the absent servers
+// that block it become suspects too, and the wave is thrown away. So all that this can add is
+// a real search's failure, which is true whatever was guessed.
 fn Search.narrow(edit self, plan: Plan, absent: [Int]) {
   var blocking = blockers(plan, absent)
   for _ in 0..max_guesses {

@@ -2,17 +2,21 @@ import random
 import ./planner { make_plan }
 import ./samples { fleet_of }
 
-test "earlier searches change no answer" (seed: u32) {
+test "neither earlier searches nor wrong suspects change an answer" (seed: u32) {
   var rng = random.new(seed)
   mixes = List.filled_by(12, _ => ["a", "b", "c", "d", "e"].filter(_ => rng.below(2) == 0).join(""))
   fleet = fleet_of("abcde " + mixes.join(" "), max_wave: u32(1 + rng.below(3)))
   plan = make_plan(fleet) catch _ { return }
 
-  var search = Search.new()
+  var search = Search.new(), misled = Search.new()
   for _ in 0..40 {
     // The server that has every kind is usually absent.
     absent = fleet.all_servers().filter(server => rng.below(8) < if server == 0 { 7 } else { 2 })
-    expect search.first_wave(plan, absent)?.wave_of == pick_first_wave(plan, absent)?.wave_of
+    expected = pick_first_wave(plan, absent)?.wave_of
+    expect search.first_wave(plan, absent)?.wave_of == expected
+
+    misled.suspects = Set.of(fleet.all_servers().filter(_ => rng.below(2) == 0))
+    expect misled.first_wave(plan, absent)?.wave_of == expected
   }
 }
 

@@ -2,7 +2,12 @@
 # A roll call that can't find a first wave answers about as fast when other servers come and go.
 set -eu
 
-# The canary serves all 30 kinds. Each word is another server, with a letter for each of its kinds.
+# The canary serves all 30 kinds. Each word is one of the 180 other servers, with a letter for each
+# of its 6 kinds: a to z are k0 to k25, and A to D are k26 to k29.
+#
+# The test needs a fleet in which no 5 of those reach every kind, and it takes a long search to show
+# that. These were drawn at random, and are known to be such a fleet. They're written out because
+# another draw might have a first wave, and awk's random numbers differ from one awk to the next.
 servers='
 esBzyc idpyoB umzgdp aCAmnt yDawoi xzhsdk aDCurB Cmvgnx aqhyop rhlCvA yojanr DudfCx BjdxkA wqnCvg
 jDspqm sBbphx zmnvfl rCwyvx lcovqd yfqAml pxaDbj wBtsAm ufCqha ygrBhm qlBsCo Divrtx amzAxq zeqyrg
