@@ -6,7 +6,8 @@ import ./fleet { Fleet, Host, Kind, Percent, Policy }
 import ./network { Weather }
 import ./plan { Plan }
 import ./planner { make_plan }
-import ./release { Fault, Release }
+import ./release { Fault }
+import ./samples { world_of }
 import ./trouble { Crashes, Outage, Trouble, all_nodes }
 import ./world { World }
 
@@ -54,7 +55,7 @@ fn draw_plan(edit rng: Rng) -> Plan {
   }
 }
 
-fn draw_release(edit rng: Rng, fleet: Fleet) -> Release {
+fn draw_faults(edit rng: Rng, fleet: Fleet) -> List<Fault> {
   var faults = List<Fault>()
   for _ in 0..pick(edit rng, [0, 0, 1, 2]) {
     faults.push(Fault {
@@ -65,7 +66,7 @@ fn draw_release(edit rng: Rng, fleet: Fleet) -> Release {
     })
   }
 
-  Release.of(fleet, "new", faults)
+  faults
 }
 
 fn draw_trouble(edit rng: Rng, fleet: Fleet) -> Trouble {
@@ -95,9 +96,9 @@ fn draw_trouble(edit rng: Rng, fleet: Fleet) -> Trouble {
 
 fn draw_world(seed: u32) -> World {
   var rng = random.new(seed)
-  plan = draw_plan(edit rng)
-  release = draw_release(edit rng, plan.fleet)
-  World.new(plan, release, draw_trouble(edit rng, plan.fleet), seed)
+  fleet = draw_plan(edit rng).fleet
+  faults = draw_faults(edit rng, fleet)
+  world_of(fleet, faults, draw_trouble(edit rng, fleet), seed)
 }
 
 test "the rules hold for any fleet, policy and evidence" (seed: u32) {
@@ -118,7 +119,7 @@ test "the rules hold if the controller is down as a wave's patience ends" (seed:
     seconds: pick(edit rng, [5, 20, 90]),
   })
 
-  var world = World.new(plan, draw_release(edit rng, plan.fleet), trouble, seed)
+  var world = world_of(plan.fleet, draw_faults(edit rng, plan.fleet), trouble, seed)
   _ = audit(edit world)
 }
 
@@ -136,7 +137,7 @@ test "with no other trouble, no release can keep a server from retreating" (seed
   }
 
   for _ in 0..5 {
-    var world = World.new(make_plan(fleet), draw_release(edit rng, fleet), Trouble {}, seed)
+    var world = world_of(fleet, draw_faults(edit rng, fleet), seed: seed)
     expect world.run() != :stranded
   }
 }
@@ -198,7 +199,7 @@ fn draw_world_with_absences(seed: u32) -> World {
     })
   }
 
-  World.new(make_plan(fleet), draw_release(edit rng, fleet), trouble, seed)
+  world_of(fleet, draw_faults(edit rng, fleet), trouble, seed)
 }
 
 test "the rules hold when the waves go around absent servers" (seed: u32) {
@@ -264,7 +265,7 @@ fn draw_soaking_world(seed: u32) -> World {
     })
   }
 
-  World.new(plan, draw_release(edit rng, fleet), trouble, seed)
+  world_of(fleet, draw_faults(edit rng, fleet), trouble, seed)
 }
 
 test "the rules hold when the waves soak" (seed: u32) {
@@ -316,7 +317,7 @@ fn draw_world_losing_old_servers(seed: u32) -> World {
 
   plan = make_plan(fleet)
   wave = 1 + rng.below(2)
-  var calm = World.new(plan, Release.of(fleet, "new", []), Trouble {}, seed)
+  var calm = world_of(fleet, seed: seed)
   while calm.controller.wave < wave and calm.outcome() is none {
     calm.tick(_ => {})
   }
@@ -342,7 +343,7 @@ fn draw_world_losing_old_servers(seed: u32) -> World {
     after_seconds: pick(edit rng, [0, began_at, began_at + 200, began_at + 250]),
   }
 
-  World.new(plan, Release.of(fleet, "new", [fault]), trouble, seed)
+  world_of(fleet, [fault], trouble, seed)
 }
 
 test "the rules hold when a failing kind loses its old servers" (seed: u32) {
@@ -411,7 +412,7 @@ test "with traffic enough to steer, a sound release passes each wave as its soak
   set_time_limit(120s)
   var rng = random.new(seed)
   fleet = draw_steerable_fleet(edit rng)
-  var world = World.new(make_plan(fleet), Release.of(fleet, "new", []), Trouble {}, seed)
+  var world = world_of(fleet, seed: seed)
   expect world.run() == :finished
 
   var soak_end = 0

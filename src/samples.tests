@@ -1,6 +1,10 @@
-// Small fleets and reports for the other tests.
-import ./fleet { Fleet, Host, Kind, Policy, Positive }
+// Small fleets, reports and worlds for the other tests.
+import ./fleet { Fleet, Host, Kind, Name, Policy, Positive }
 import ./messages { Report, Tally }
+import ./planner { make_plan }
+import ./release { Fault, Release }
+import ./trouble { Trouble }
+import ./world { World }
 
 // Each word of `servers` is a server, and lists its kinds as letters from a. A small letter is 60
 // requests a minute, and a capital is 600. Every kind needs 10 successes.
@@ -31,4 +35,15 @@ pub fn report_of(
   tally = Tally { succeeded, failed }
   tallies = Map.of_pairs([(0, tally), (1, tally)])
   Report { server, serial: tally.total(), step, release, asked_at: 0, tallies }
+}
+
+// A world at second 0, which is to roll out a release with these faults.
+pub fn world_of(
+  fleet: Fleet,
+  faults: [Fault] = [],
+  trouble: Trouble = Trouble {},
+  seed: u32 = 1,
+  release: Name = "new",
+) -> World {
+  World.new(make_plan(fleet), Release.of(fleet, release, faults), trouble, seed)
 }

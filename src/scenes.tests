@@ -3,9 +3,8 @@
 import ./auditor { audit }
 import ./fleet { Fleet, Percent }
 import ./network { Weather }
-import ./planner { make_plan }
-import ./release { Effect, Fault, Release }
-import ./samples { fleet_of }
+import ./release { Effect, Fault }
+import ./samples { fleet_of, world_of }
 import ./trouble { Crashes, Outage, Trouble, all_nodes }
 import ./world { World }
 
@@ -82,7 +81,7 @@ fn Scene.world(self) -> World {
     after_seconds: @flaw.after_seconds,
   }
 
-  World.new(make_plan(servers), Release.of(servers, "new", [fault]), @trouble(servers), @seed)
+  world_of(servers, [fault], @trouble(servers), @seed)
 }
 
 test "the rules hold, whatever crashes and whatever the network does" (scene: Scene) {

@@ -1,15 +1,14 @@
 // What the operator is told at the end of a run.
 import ./fleet { Policy, parse }
 import ./planner { make_plan }
-import ./release { Release }
-import ./samples { fleet_of }
+import ./samples { fleet_of, world_of }
 import ./trouble { Trouble }
 
 const fleet_json: [u8] = embed "../examples/fleet.json"
 
 fn story_of(fleet: Fleet, faults: [Fault] = [], outages: Str = "[]", seed: u32 = 1) -> Text {
   trouble = Trouble.parse(`{"outages": ` + outages + "}", fleet)
-  var world = World.new(make_plan(fleet), Release.of(fleet, "4.2", faults), trouble, seed)
+  var world = world_of(fleet, faults, trouble, seed, release: "4.2")
   outcome = world.run()
   describe_run(world, outcome)
 }

@@ -1,24 +1,18 @@
-import ./planner { make_plan }
 import ./release { Fault }
-import ./samples { fleet_of, report_of }
+import ./samples { fleet_of, report_of, world_of }
 import ./trouble { Outage }
-
-fn world_of(servers: Str, faults: [Fault], trouble: Trouble = Trouble {}) -> World {
-  fleet = fleet_of(servers)
-  World.new(make_plan(fleet), Release.of(fleet, "new", faults), trouble, 1)
-}
 
 fn World.all_run(self, release: Str) -> Bool {
   @servers.all(server => server.saved.release == release)
 }
 
 test "a sound release reaches every server" {
-  var world = world_of("Ab Ab A A Ab", [])
+  var world = world_of(fleet_of("Ab Ab A A Ab"))
   expect world.run() == :finished and world.all_run("new")
 }
 
 test "a release that breaks only the rare kind gets no further than the first wave" {
-  var world = world_of("Ab Ab A A Ab", [
+  var world = world_of(fleet_of("Ab Ab A A Ab"), [
     Fault { client: "kind1", percent: 100, effect: each(:error, :crash) },
   ])
   expect world.run() == :retreated and world.all_run("old") and world.controller.wave == 1
@@ -27,20 +21,21 @@ test "a release that breaks only the rare kind gets no further than the first wa
 
 test "a server that crashes again as soon as it's back still follows the retreat" {
   fault = Fault { client: "kind0", percent: 100, effect: :crash, after_seconds: u32(each(0..5)) }
-  var world = world_of("Ab Ab", [fault])
+  var world = world_of(fleet_of("Ab Ab"), [fault])
   expect world.run() == :retreated and world.all_run("old")
   expect world.events.any(((_, event)) => event is :decided(:harmed(1, _, _)))
 }
 
 test "a fault that takes time to show is caught in a later wave" {
-  var world = world_of("Ab Ab A A Ab", [Fault { client: "kind0", percent: 50, after_seconds: 20 }])
+  var world =
+    world_of(fleet_of("Ab Ab A A Ab"), [Fault { client: "kind0", percent: 50, after_seconds: 20 }])
   expect world.run() == :retreated and world.all_run("old") and world.controller.wave > 1
 }
 
 test "steering gets evidence from a server that the kind would never reach" {
   var fleet = fleet_of("ab Ab")
   fleet.hosts[0].traffic[1] = 0
-  var world = World.new(make_plan(fleet), Release.of(fleet, "new", []), Trouble {}, 1)
+  var world = world_of(fleet)
   expect world.controller.rollout.plan.members(1) == [0]
   expect world.run() == :finished
 }
@@ -51,22 +46,22 @@ fn outage(node: Node, at_second: u32, seconds: u32?) -> Trouble {
 
 test "a rollout finishes, whichever node crashes and whenever" {
   node = each(Node.controller, Node.router, Node.server(0), Node.server(1))
-  var world = world_of("ab ab", [], outage(node, u32(each(0..30)), 100))
+  var world = world_of(fleet_of("ab ab"), trouble: outage(node, u32(each(0..30)), 100))
   expect world.run() == :finished and world.all_run("new")
 }
 
 test "a server that's down for too long causes a retreat, and follows it when it's back" {
-  var world = world_of("ab ab", [], outage(:server(0), 8, 2000))
+  var world = world_of(fleet_of("ab ab"), trouble: outage(:server(0), 8, 2000))
   expect world.run() == :retreated and world.all_run("old")
 }
 
 test "a server that never comes back is named, and not taken to have retreated" {
-  var world = world_of("ab ab", [], outage(:server(0), 8, none))
+  var world = world_of(fleet_of("ab ab"), trouble: outage(:server(0), 8, none))
   expect world.run() == :stranded and world.controller.stragglers() == [0]
 }
 
 test "a repeat after the controller's crash can't hide failures that it has heard of" {
-  var world = world_of("ab ab", [])
+  var world = world_of(fleet_of("ab ab"))
   for _ in 0..=5 {
     world.tick(_ => {})
   }
@@ -85,7 +80,7 @@ test "a repeat after the controller's crash can't hide failures that it has hear
 test "the controller's crash doesn't put the blame on healthy servers and kinds" {
   var trouble = outage(:server(1), 5, none)
   trouble.outages.push(Outage { node: :controller, at_second: 302, seconds: 2 })
-  var world = world_of("ab ab a", [], trouble)
+  var world = world_of(fleet_of("ab ab a"), trouble: trouble)
   expect world.run() == :retreated
   expect world.events.any(((_, event)) => {
     event is :decided(:timed_out(1, review))
@@ -102,19 +97,19 @@ test "a server that has confirmed the retreat isn't called stranded after the co
     Outage { node: :controller, at_second: 340, seconds: 2 },
   ]
 
-  var world = world_of("a b A B", [], Trouble { outages })
+  var world = world_of(fleet_of("a b A B"), trouble: Trouble { outages })
   expect world.run() == :retreated and world.all_run("old")
 }
 
 test "a retreat isn't stranded if its last confirmation comes after the last poll in time" {
   var fleet = fleet_of("ab ab")
   fleet.policy.patience_seconds = 3
-  var world = World.new(make_plan(fleet), Release.of(fleet, "new", []), Trouble {}, 1)
+  var world = world_of(fleet)
   expect world.run() == :retreated and world.all_run("old")
 }
 
 test "a release that never installs gets no credit for the old one's successes" {
-  var world = world_of("Ab Ab", [], Trouble { failed_install_percent: 100 })
+  var world = world_of(fleet_of("Ab Ab"), trouble: Trouble { failed_install_percent: 100 })
   expect world.run() == :retreated and world.controller.wave == 1
 }
 
@@ -122,11 +117,11 @@ test "a kind that needs no evidence holds nothing up, but can still raise the al
   var fleet = fleet_of("aC AC b")
   for kind in 1..3 { fleet.kinds[kind].evidence = 0 }
   fleet.hosts[2].traffic[1] = 0
-  var sound = World.new(make_plan(fleet), Release.of(fleet, "new", []), Trouble {}, 1)
+  var sound = world_of(fleet)
   expect sound.run() == :finished
 
   faults = [Fault { client: "kind2", percent: 100 }]
-  var broken = World.new(make_plan(fleet), Release.of(fleet, "new", faults), Trouble {}, 1)
+  var broken = world_of(fleet, faults)
   expect broken.run() == :retreated and broken.controller.wave == 1
 }
 
@@ -135,7 +130,7 @@ test "a kind that fails as often on the old release doesn't stop the new one" {
   fleet.policy.tolerance_percent = 5
   fleet.kinds[1].usual_failure_percent = 30
   fleet.kinds[1].evidence = 1000
-  var world = World.new(make_plan(fleet), Release.of(fleet, "new", []), Trouble {}, 1)
+  var world = world_of(fleet)
   expect world.run() == :finished
 }
 
@@ -143,8 +138,7 @@ test "a release that fails more, but within the tolerance, isn't taken for harmf
   var fleet = fleet_of("A A A")
   fleet.policy.tolerance_percent = 10
   fleet.kinds[0].evidence = 1500
-  release = Release.of(fleet, "new", [Fault { client: "kind0", percent: 7 }])
-  var world = World.new(make_plan(fleet), release, Trouble {}, each(1..=20))
+  var world = world_of(fleet, [Fault { client: "kind0", percent: 7 }], seed: u32(each(1..=20)))
   expect world.run() == :finished
 }
 
@@ -153,6 +147,6 @@ test "the largest evidence that a file can ask for ends in a retreat" {
   fleet.kinds[0].evidence = 4_294_967_295
   fleet.policy.fresh_seconds = 4_294_967_295
   fleet.policy.patience_seconds = 10
-  var world = World.new(make_plan(fleet), Release.of(fleet, "new", []), Trouble {}, 1)
+  var world = world_of(fleet)
   expect world.run() == :retreated
 }
