@@ -9,7 +9,7 @@ import ./planner { make_plan }
 import ./release { Fault }
 import ./samples { world_of }
 import ./trouble { Crashes, Outage, Trouble, all_nodes }
-import ./world { World }
+import ./world { Outcome, World }
 
 fn pick(edit rng: Rng, choices: [u32]) -> u32 { choices[rng.below(choices.size)] }
 
@@ -94,6 +94,29 @@ fn draw_trouble(edit rng: Rng, fleet: Fleet) -> Trouble {
   trouble
 }
 
+// Audits a world for each seed. Between them, they have to reach each of the expected cases often
+// enough, and no other. A failure names the cases that fell short, with their counts.
+fn expect_reached<E>(
+  expected: [Str],
+  at_least: Int,
+  seeds: u32,
+  draw: fn(u32) -> World fails E,
+  cases_in: fn(World, Outcome) -> List<Text>,
+) {
+  var reached = Map.of(expected, case => ("{case}", 0))
+  for seed in 0..seeds {
+    var world = draw(seed)
+    outcome = audit(edit world)
+    for case in cases_in(world, outcome) { reached.increment(case) }
+  }
+
+  too_rare =
+    reached.filter_map((case, times) => if times < at_least { "{case}: {times}" } else { none })
+  unexpected = reached.keys().filter(case => not expected.has(case))
+  expect too_rare == []
+  expect unexpected == []
+}
+
 fn draw_world(seed: u32) -> World {
   var rng = random.new(seed)
   fleet = draw_plan(edit rng).fleet
@@ -142,38 +165,50 @@ test "with no other trouble, no release can keep a server from retreating" (seed
   }
 }
 
-test "the drawn rollouts reach the cases that the rules are about" {
-  set_time_limit(120s)
-  var reached = Map<Text, Int>()
-  for seed in 0..1000 {
-    var world = draw_world(u32(seed))
-    reached.increment(audit(edit world).name)
-    plan = world.controller.rollout.plan
-    for (_, event) in world.events {
-      if event is :decided(:harmed(wave, _, _)) and wave > 1 { reached.increment("late harm") }
-      if event is :decided(:lapsed(_)) { reached.increment("lapsed") }
-      if event is :decided(:called_off(_)) { reached.increment("called off") }
-      if event is :decided(:timed_out(_, review)) and not review.uncovered.is_empty() {
-        reached.increment("old server lost")
-      }
+fn rollout_cases(world: World, outcome: Outcome) -> List<Text> {
+  var cases: List<Text> = [outcome.name]
+  plan = world.controller.rollout.plan
+  for (_, event) in world.events {
+    if event is :decided(:harmed(wave, _, _)) and wave > 1 { cases.push("late harm") }
+    if event is :decided(:lapsed(_)) { cases.push("lapsed") }
+    if event is :decided(:called_off(_)) { cases.push("called off") }
+    if event is :decided(:timed_out(_, review)) and not review.uncovered.is_empty() {
+      cases.push("old server lost")
+    }
 
-      :decided(:passed(wave, review, _)) = event else continue
-      if wave == 6 { reached.increment("sixth wave") }
-      for kind, finding in review.findings {
-        if plan.fleet.kinds[kind].evidence == 0 {
-          if finding.trial.failed > 0 { reached.increment("optional kind that fails") }
-        } else if plan.unchanged(kind, wave).is_empty() and finding.baseline.failed > 0 {
-          reached.increment("carried failures")
-        } else if not plan.members(wave).any(at => plan.fleet.hosts[at].serves(kind)) {
-          reached.increment("earlier witnesses")
-        }
+    :decided(:passed(wave, review, _)) = event else continue
+    if wave == 6 { cases.push("sixth wave") }
+    for kind, finding in review.findings {
+      if plan.fleet.kinds[kind].evidence == 0 {
+        if finding.trial.failed > 0 { cases.push("optional kind that fails") }
+      } else if plan.unchanged(kind, wave).is_empty() and finding.baseline.failed > 0 {
+        cases.push("carried failures")
+      } else if not plan.members(wave).any(at => plan.fleet.hosts[at].serves(kind)) {
+        cases.push("earlier witnesses")
       }
     }
   }
 
-  expect reached.size == 11
-  expect reached.filter_map((case, times) => if times < 10 { "{case}: {times}" } else { none })
-    == []
+  cases
+}
+
+test "the drawn rollouts reach the cases that the rules are about" {
+  set_time_limit(120s)
+  expected: [Str] = [
+    "finished",
+    "retreated",
+    "stranded",
+    "late harm",
+    "lapsed",
+    "called off",
+    "old server lost",
+    "sixth wave",
+    "optional kind that fails",
+    "carried failures",
+    "earlier witnesses",
+  ]
+
+  expect_reached(expected, at_least: 10, seeds: 1000, draw_world, rollout_cases)
 }
 
 // It has a `max_absent`, and more servers that go down, many of them early or for good.
@@ -208,41 +243,52 @@ test "the rules hold when the waves go around absent servers" (seed: u32) {
   _ = audit(edit world)
 }
 
-test "the drawn absences reach the cases that the rules are about" {
-  set_time_limit(120s)
-  var reached = Map<Text, Int>()
-  for seed in 0..2000 {
-    var world = draw_world_with_absences(u32(seed))
-    reached.increment(audit(edit world).name)
-    plan = world.controller.rollout.plan
-    var last_passed = 0
-    for (_, event) in world.events {
-      :decided(decision) = event else continue
-      if decision is :called_off(:over_limit(_)) { reached.increment("roll call over the limit") }
-      if decision is :called_off(:no_first_wave(_)) { reached.increment("no first wave") }
-      if decision is :called_off(:downtime) { reached.increment("roll call unwatched") }
-      if decision is :began(wave, _) and wave > 1 { reached.increment("leftover back") }
-      if decision is :harmed(wave, _, _) and wave == last_passed {
-        reached.increment("harm in the wait")
-      }
+fn absence_cases(world: World, outcome: Outcome) -> List<Text> {
+  var cases: List<Text> = [outcome.name]
+  plan = world.controller.rollout.plan
+  var last_passed = 0
+  for (_, event) in world.events {
+    :decided(decision) = event else continue
+    if decision is :called_off(:over_limit(_)) { cases.push("roll call over the limit") }
+    if decision is :called_off(:no_first_wave(_)) { cases.push("no first wave") }
+    if decision is :called_off(:downtime) { cases.push("roll call unwatched") }
+    if decision is :began(wave, _) and wave > 1 { cases.push("leftover back") }
+    if decision is :harmed(wave, _, _) and wave == last_passed { cases.push("harm in the wait") }
 
-      if decision is :timed_out(_, review) and review.is_over_limit {
-        reached.increment("wave over the limit")
-      }
+    if decision is :timed_out(_, review) and review.is_over_limit {
+      cases.push("wave over the limit")
+    }
 
-      :passed(wave, review, _) = decision else continue
-      last_passed = wave
-      for kind in plan.fleet.required_kinds() {
-        unchanged = plan.unchanged(kind, wave)
-        if not unchanged.is_empty() and unchanged.all(at => review.absent_old.has(at)) {
-          reached.increment("old servers all absent")
-        }
+    :passed(wave, review, _) = decision else continue
+    last_passed = wave
+    for kind in plan.fleet.required_kinds() {
+      unchanged = plan.unchanged(kind, wave)
+      if not unchanged.is_empty() and unchanged.all(at => review.absent_old.has(at)) {
+        cases.push("old servers all absent")
       }
     }
   }
 
-  expect reached.size == 11
-  expect reached.filter_map((case, times) => if times < 5 { "{case}: {times}" } else { none }) == []
+  cases
+}
+
+test "the drawn absences reach the cases that the rules are about" {
+  set_time_limit(120s)
+  expected: [Str] = [
+    "finished",
+    "partial",
+    "retreated",
+    "stranded",
+    "roll call over the limit",
+    "no first wave",
+    "roll call unwatched",
+    "leftover back",
+    "harm in the wait",
+    "wave over the limit",
+    "old servers all absent",
+  ]
+
+  expect_reached(expected, at_least: 5, seeds: 2000, draw_world_with_absences, absence_cases)
 }
 
 // Its soak may be shorter than a poll, or many times the patience. Half have a `max_absent`.
@@ -274,37 +320,48 @@ test "the rules hold when the waves soak" (seed: u32) {
   _ = audit(edit world)
 }
 
-test "the drawn soaks reach the cases that the rules are about" {
-  set_time_limit(120s)
-  var reached = Map<Text, Int>()
-  for seed in 0..2000 {
-    var world = draw_soaking_world(u32(seed))
-    reached.increment(audit(edit world).name)
-    policy = world.controller.rollout.plan.fleet.policy
-    var soak_end = 0, leftover_wave = 0
-    for (at, event) in world.events {
-      if event is :soaking(wave, until) {
-        soak_end = until
-        if wave == leftover_wave { reached.increment("leftover soaks") }
-      }
+fn soak_cases(world: World, outcome: Outcome) -> List<Text> {
+  var cases: List<Text> = [outcome.name]
+  policy = world.controller.rollout.plan.fleet.policy
+  var soak_end = 0, leftover_wave = 0
+  for (at, event) in world.events {
+    if event is :soaking(wave, until) {
+      soak_end = until
+      if wave == leftover_wave { cases.push("leftover soaks") }
+    }
 
-      :decided(decision) = event else continue
-      if decision is :began(wave, _) and wave > 1 { leftover_wave = wave }
-      if decision is :harmed(_, _, _) and at < soak_end { reached.increment("harm in a soak") }
-      if decision is :lapsed(_) and at < soak_end { reached.increment("lapsed in a soak") }
-      if decision is :passed(_, _, _) and policy.soak_seconds > policy.max_request_age() {
-        reached.increment("passed on recent requests")
-      }
+    :decided(decision) = event else continue
+    if decision is :began(wave, _) and wave > 1 { leftover_wave = wave }
+    if decision is :harmed(_, _, _) and at < soak_end { cases.push("harm in a soak") }
+    if decision is :lapsed(_) and at < soak_end { cases.push("lapsed in a soak") }
+    if decision is :passed(_, _, _) and policy.soak_seconds > policy.max_request_age() {
+      cases.push("passed on recent requests")
+    }
 
-      :timed_out(_, review) = decision else continue
-      if review.findings.any(finding => finding.counted_from is not none) {
-        reached.increment("requests too old")
-      }
+    :timed_out(_, review) = decision else continue
+    if review.findings.any(finding => finding.counted_from is not none) {
+      cases.push("requests too old")
     }
   }
 
-  expect reached.size == 9
-  expect reached.filter_map((case, times) => if times < 5 { "{case}: {times}" } else { none }) == []
+  cases
+}
+
+test "the drawn soaks reach the cases that the rules are about" {
+  set_time_limit(120s)
+  expected: [Str] = [
+    "finished",
+    "partial",
+    "retreated",
+    "stranded",
+    "leftover soaks",
+    "harm in a soak",
+    "lapsed in a soak",
+    "passed on recent requests",
+    "requests too old",
+  ]
+
+  expect_reached(expected, at_least: 5, seeds: 2000, draw_soaking_world, soak_cases)
 }
 
 // A kind's old servers go down in one of the first waves, and it fails early or late in it.
@@ -352,36 +409,44 @@ test "the rules hold when a failing kind loses its old servers" (seed: u32) {
   _ = audit(edit world)
 }
 
-test "the drawn losses reach the cases that the rules are about" {
-  set_time_limit(120s)
-  var reached = Map<Text, Int>()
-  for seed in 0..1000 {
-    var world = draw_world_losing_old_servers(u32(seed))
-    _ = audit(edit world)
-    for (_, event) in world.events {
-      if event is :decided(:timed_out(_, review)) and review.findings.any(finding => {
-        finding.standing is :no_baseline and finding.trial.failed > 0
-      }) {
-        reached.increment("failures that aren't clear harm")
-      }
+fn loss_cases(world: World, _outcome: Outcome) -> List<Text> {
+  var cases = List<Text>()
+  for (_, event) in world.events {
+    if event is :decided(:timed_out(_, review)) and review.findings.any(finding => {
+      finding.standing is :no_baseline and finding.trial.failed > 0
+    }) {
+      cases.push("failures that aren't clear harm")
+    }
 
-      :decided(:harmed(wave, review, _)) = event else continue
-      if review.findings.any(
-        finding => finding.standing is :worse and finding.baseline.total() == 0
-      ) {
-        reached.increment(if wave == 1 { "no old requests" } else { "no old requests, later" })
-      }
+    :decided(:harmed(wave, review, _)) = event else continue
+    if review.findings.any(
+      finding => finding.standing is :worse and finding.baseline.total() == 0
+    ) {
+      cases.push(if wave == 1 { "no old requests" } else { "no old requests, later" })
+    }
 
-      for kind, finding in review.findings {
-        if finding.counted_from is none { continue }
-        is_required = world.controller.rollout.plan.fleet.kinds[kind].evidence > 0
-        reached.increment("recent harm, required: {is_required}, usual: {finding.is_against_usual}")
-      }
+    for kind, finding in review.findings {
+      if finding.counted_from is none { continue }
+      is_required = world.controller.rollout.plan.fleet.kinds[kind].evidence > 0
+      cases.push("recent harm, required: {is_required}, usual: {finding.is_against_usual}")
     }
   }
 
-  expect reached.size == 6
-  expect reached.filter_map((case, times) => if times < 5 { "{case}: {times}" } else { none }) == []
+  cases
+}
+
+test "the drawn losses reach the cases that the rules are about" {
+  set_time_limit(120s)
+  expected: [Str] = [
+    "failures that aren't clear harm",
+    "no old requests",
+    "no old requests, later",
+    "recent harm, required: true, usual: true",
+    "recent harm, required: true, usual: false",
+    "recent harm, required: false, usual: false",
+  ]
+
+  expect_reached(expected, at_least: 5, seeds: 1000, draw_world_losing_old_servers, loss_cases)
 }
 
 // Half of each kind's traffic would give a wave its evidence in a quarter of the patience, but a
