@@ -226,11 +226,18 @@ test "a roll call that's out of time has one reason" {
     == ["- No safe first wave is left without a, b, d."]
 
   // After the controller's outage, all four are absent by the clock.
-  unwatched = dead.replace("]", `, {"node": "controller", "at_second": 58, "seconds": 100}]`)
+  unwatched = `
+    [{"node": "d", "at_second": 0}, {"node": "a", "at_second": 0}, {"node": "b", "at_second": 0},
+      {"node": "controller", "at_second": 58, "seconds": 100}]
+    `
   expect ending(story_of(four_servers(max_absent: 3), [], unwatched))[1..]
     == ["- No safe first wave is left without a, b, d."]
 
-  back = unwatched.replace(`"at_second": 0`, `"at_second": 0, "seconds": 54`)
+  back = `
+    [{"node": "d", "at_second": 0, "seconds": 54}, {"node": "a", "at_second": 0, "seconds": 54},
+      {"node": "b", "at_second": 0, "seconds": 54},
+      {"node": "controller", "at_second": 58, "seconds": 100}]
+    `
   expect ending(story_of(four_servers(max_absent: each(0, 3, 4)), [], back))[1..]
     == [downtime_reason]
 }
