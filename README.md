@@ -1,111 +1,91 @@
 # Evidence Before Each Wave
 
-`waves` simulates a release that goes out to servers in waves, and advances only on enough fresh
-evidence from every kind of client. A controller picks small waves, has a router steer scarce kinds
-of traffic toward them, and compares their failures with those of the unchanged servers. Nodes
-crash, and the network loses, repeats and delays messages. The rollout finishes or retreats, and
-says why.
+A new release can break one rare kind of client while the overall results look fine. This program,
+`waves`, simulates a rollout that guards against that. The release goes to a few servers at a time,
+and each wave needs enough fresh evidence from every kind of client before the next can begin. You
+describe your servers and make up a release with hidden faults. The program tells you whether the
+rollout finishes or retreats, and why.
 
-## Running it
+## An example
 
-    stet build
-    tmp/main plan examples/fleet.json
-    tmp/main run examples/fleet.json examples/breaks-notaries.json
+Run `stet build`, and then paste this into a shell. It describes three servers, with their requests a
+minute, and a release that fails 60% of the notaries' requests.
+
+```sh
+cat > tmp/fleet.json <<'EOF'
+{
+  "release": "4.1",
+  "policy": {"max_wave": 2},
+  "clients": [{"name": "smart-id", "evidence": 500}, {"name": "notary", "evidence": 50}],
+  "servers": [
+    {"name": "tallinn", "traffic": {"smart-id": 900, "notary": 12}},
+    {"name": "tartu", "traffic": {"smart-id": 500, "notary": 1}},
+    {"name": "narva", "traffic": {"smart-id": 200}}
+  ]
+}
+EOF
+echo '{"name": "4.2", "faults": [{"client": "notary", "percent": 60}]}' > tmp/release.json
+tmp/main run tmp/fleet.json tmp/release.json
+```
+
+Only 1.5% of the new release's requests fail, but it's turned back in the first wave:
+
+```text
+0:00:05  Wave 1 of 3 begins on tartu.
+0:00:10  notary is scarce, so 50% of it is steered to tartu.
+0:01:40  Wave 1 does harm, so the controller retreats.
+         client    successes  needed  failed on 4.2   failed on 4.1
+         smart-id        758     500   0/758 (0.0%)  0/1,638 (0.0%)  ok
+         notary            1      50  12/13 (92.3%)     0/13 (0.0%)  CLEARLY FAILS MORE
+0:01:45  Every upgraded server confirms that it's back on 4.1.
+
+What really happened, which the controller can't see:
+client       failed on 4.2   failed on 4.1  unanswered  hidden faults
+smart-id      0/799 (0.0%)  0/2,027 (0.0%)           0  -
+notary       12/13 (92.3%)     0/16 (0.0%)           0  60% fail
+all clients  12/812 (1.5%)  0/2,043 (0.0%)           0
+Of 151 messages, the network lost 0 and repeated 0.
+
+RETREATED in wave 1: every server runs 4.1.
+- notary failed 12/13 (92.3%) of its requests on 4.2, against 0/13 (0.0%) on 4.1.
+```
+
+The same files always give the same story, unless you choose another `--seed`. `run` exits with 0 if
+the rollout finished, and 1 if it retreated. It exits with 3 if it's *stranded*, because some server
+never confirmed the retreat, and 4 if it's *partial*, because servers that were down were left on the old
+release. Every command exits with 2 for input that it can't use.
+
+You can also add crashes and a bad network with `--trouble`. `plan` shows the waves for when no server is
+down, and `sweep` counts the outcomes of many seeds. These use the larger fleet in examples/:
+
     tmp/main run examples/fleet.json examples/sound.json --trouble examples/storm.json --seed 2
+    tmp/main plan examples/fleet.json
     tmp/main sweep examples/fleet.json examples/slow-leak.json --runs 50
 
-`plan` shows the waves, `run` tells the story of one rollout, and `sweep` counts the outcomes of
-many seeds. In the first `run`, the release looks fine overall, but breaks a rare kind of client:
+## How a rollout works
 
-    0:00:05  Wave 1 of 4 begins on tartu-1, narva-1.
-    0:00:10  e-resident is scarce, so 50% of it is steered to narva-1.
-    0:00:10  notary is scarce, so 50% of it is steered to tartu-1.
-    0:03:55  Wave 1 does harm, so the controller retreats.
-             client      successes  needed   failed on 4.2     failed on 4.1
-             smart-id        2,605   1,000  5/2,610 (0.2%)  50/20,340 (0.2%)  ok
-             mobile-id         563     500    0/563 (0.0%)   29/6,348 (0.5%)  ok
-             id-card           754     500    1/755 (0.1%)   15/3,070 (0.5%)  ok
-             e-resident         87     200     0/87 (0.0%)      0/103 (0.0%)  too few successes
-             notary             18     100   14/32 (43.8%)       0/45 (0.0%)  CLEARLY FAILS MORE
-    0:04:00  Every upgraded server confirms that it's back on 4.1.
+A controller runs the rollout. Every 5 seconds it makes a *poll*: it decides what to do, tells each
+server which release to run, and asks it for a report of its successes and failures. A server is *old*
+until a wave takes it. A report is *fresh* for `fresh_seconds`, and with `max_absent`, a server that
+has no fresh report is *absent*.
 
-    What really happened, which the controller can't see:
-    client         failed on 4.2      failed on 4.1  unanswered  hidden faults
-    smart-id      5/2,664 (0.2%)   53/21,918 (0.2%)           0  -
-    mobile-id       0/575 (0.0%)    35/6,827 (0.5%)           0  -
-    id-card         1/772 (0.1%)    17/3,325 (0.5%)           0  -
-    e-resident       0/89 (0.0%)       0/111 (0.0%)           0  -
-    notary         14/33 (42.4%)        0/49 (0.0%)           0  40% fail
-    all clients  20/4,133 (0.5%)  105/32,230 (0.3%)           0
-    Of 1,213 messages, the network lost 0 and repeated 0.
+A client kind is *required* if its `evidence` is above 0. The controller first *calls the roll*, to hear
+from an old server of each required kind. A wave then passes once each required kind has had its
+evidence, and fails no more than on the old servers, give or take the tolerance. A router steers scarce
+kinds toward the wave to speed that up.
 
-    RETREATED in wave 1: every server runs 4.1.
-    - notary failed 14/32 (43.8%) of its requests on 4.2, against 0/45 (0.0%) on 4.1.
+The controller retreats, and takes back every wave, if it sees *harm*. That means that a request
+crashed a server on the new release, or that a kind clearly fails more than is tolerated. It also
+retreats if a wave outlasts its *patience*, or if the controller itself is down for longer than that in
+one wave. NOTES.md has the finer rules.
 
-With `policy.max_absent`, the waves go around servers that are down. A server is absent if the
-controller has no fresh report from it. Each wave is picked as it begins, from the old servers that
-are present, so `plan` only shows the waves for when nobody is absent. Here one server is down from
-the start, and the tables and the steering are left out:
-
-    tmp/main run examples/lenient-fleet.json examples/sound.json --trouble examples/dead-server.json
-
-    0:00:00  (narva-1 crashes, and never comes back)
-    0:00:05  Wave 1 begins on tartu-2, parnu-1. Absent: narva-1.
-    0:11:35  Wave 1 passes.
-    0:11:35  Wave 2 begins on tallinn-1, tartu-1, narva-2, viljandi-1. Absent: narva-1.
-    0:20:50  Wave 2 passes.
-    0:20:50  Wave 3 begins on tallinn-4, tartu-3, parnu-2. Absent: narva-1.
-    0:31:15  Wave 3 passes.
-    0:31:15  Wave 4 begins on tallinn-2, tallinn-3. Absent: narva-1.
-    0:37:40  Wave 4 passes.
-    0:37:40  Waiting for narva-1.
-    1:07:40  The wait is out of time, so the controller stops.
-
-    PARTIAL: every server runs 4.2 except narva-1, left on 4.1.
-
-Some faults take time to show. A release that fails every notary request after 2,400 seconds finishes
-in 99 runs of 100 on examples/fleet.json, because the rollout is over by then. With
-`policy.soak_seconds`, each wave has to run the release for that long before it may pass. A soak of
-3,000 seconds turns that release back in wave 1, in all 100 runs. Here the steering and the tables
-are left out:
-
-    tmp/main run examples/soaking-fleet.json examples/breaks-notaries-later.json
-
-    0:00:05  Wave 1 of 4 begins on tartu-1, narva-1.
-    0:00:10  Wave 1 soaks until 0:50:10.
-    0:43:25  Wave 1 does harm, so the controller retreats.
-    0:43:30  Every upgraded server confirms that it's back on 4.1.
-
-    RETREATED in wave 1: every server runs 4.1.
-    - notary failed 26/442 (5.9%) of its requests on 4.2, against 0/455 (0.0%) on 4.1.
-
-A soak uses up no patience, and may be longer than it. But successes still go stale: a wave that has
-lasted more than twice its patience, plus one poll, also has to pass on just the requests of that last
-stretch, and clear harm in those alone is a retreat. With a soak, a scarce kind stays steered until its
-wave passes.
-
-If a required kind has too few old requests to compare with, and none of its old servers has a fresh
-report, its harm is judged against its `usual_failure_percent`:
-
-    - notary failed 12/12 (100.0%) of its requests on 4.2, against a usual 0.1%.
-
-This trusts the fleet's figure. One that's too low could turn back a sound release, and one that's too
-high could hide harm until the wave runs out of time. It never helps a wave pass.
-
-`run` exits with 0 if the rollout finished, 1 if it retreated, 3 if it's stranded, which means that
-some server's confirmation of the retreat never came, and 4 if it's partial. Every command exits with
-2 for input that it can't use.
-
-The same files and seed give the same run. Each second and each request is simulated: the examples
-take a blink, 1,000 servers a second or two, and 10,000 in waves of 100 about five minutes. So a
-long outage takes long to simulate: about 3 seconds for each week, with examples/fleet.json. So does
-a long soak, in which the controller also keeps its recent reports: 1,000 servers in 15 waves that soak
-for 3,000 seconds take about 45 seconds and 450 MB.
+To read the code, start with src/world.stet, which runs the controller, the servers and the router
+against each other. src/gate.stet says when a wave passes.
 
 ## The files
 
-They're JSON, and examples/ has some of each. Defaults are in parentheses, and a percentage can have
-two decimal places.
+The files are JSON, and examples/ has some of each. Defaults are in parentheses, and a percentage can
+have two decimal places.
 
 | File | Field | Meaning |
 |-|-|-|
@@ -114,10 +94,10 @@ two decimal places.
 | | `servers` | Each has a `name`, and `traffic` in requests a minute by client kind. It can serve only the kinds that it lists, even at 0 |
 | | `policy.max_wave` | The most servers in a wave |
 | | `policy.tolerance_percent` (1) | How many points more often a kind may fail on the new release |
-| | `policy.patience_seconds` (1800) | How long a wave may wait for its evidence. It also limits the wait to begin wave 1, each wait for absent servers, and the controller's downtime in a wave |
+| | `policy.patience_seconds` (1800) | How long a wave may wait for its evidence. It also limits the roll call, each wait for absent servers, and the controller's downtime in a wave |
 | | `policy.fresh_seconds` (60) | How long a report shows that its server is alive |
-| | `policy.max_absent` (none) | How many old servers may be absent while a wave begins or passes, from 0. Without it, the waves are fixed and go around nobody |
-| | `policy.soak_seconds` (0) | How long each wave waits before it may pass, by the clock, from the poll by which all of its servers have reported the new release |
+| | `policy.max_absent` (none) | How many old servers may be absent while a wave begins or passes, from 0. Each wave is then picked from the servers that are present. Without it, the waves are fixed at the start |
+| | `policy.soak_seconds` (0) | How long each wave *soaks*, which is to run the release before it may pass. It goes by the clock, from the poll by which all of the wave's servers have reported the new release |
 | release | `name` | The new release, which is all that the controller is told |
 | | `faults` (none) | Each hits a `percent` of one `client` kind's requests, with an `effect` of `"error"` (the default) or `"crash"`, starting `after_seconds` (0) from the install |
 | trouble | `network` | `loss_percent` (0), `repeat_percent` (0), `max_delay_seconds` (1), and `late_percent` (0) of messages that take up to `max_late_seconds` (300) |
@@ -125,144 +105,103 @@ two decimal places.
 | | `outages` (none) | Each takes a `node` (a server, `"router"` or `"controller"`) down `at_second`, for `seconds`. Without `seconds`, a server or the router never comes back |
 | | `failed_install_percent` (0) | How often an attempt to change a server's release fails |
 
-## The nodes
+## What is proved
 
-- **The controller** (src/controller.stet) sends every server an order every 5 seconds: run this
-  release, and report. It begins wave 1 only once each required kind's old server has answered. It
-  saves each report and decision, so a crash costs it only time, but it retreats if it's down for
-  more than the patience in one wave.
-- **A server** (src/server.stet) ignores orders from earlier waves. It answers with running totals
-  for this wave and the release that it really runs, and with the kinds that have ever crashed it. It
-  saves them before it sends them.
-- **The router** (src/router.stet) steers as it was last told, and shares the traffic of absent servers
-  among the others. It stops both if it hears nothing for a minute.
+These hold in every run, whatever crashes and whatever the network loses, repeats or delays. The claims
+are in src/guarantees.stet, and on World, Controller and Server.
 
-src/gate.stet says when a wave passes, and src/world.stet runs the nodes against each other.
+- **A wave passes only on enough real successes** of each required kind, in that wave and on exactly the
+  new release. They come from its own servers, or from those of earlier waves if none of its own serves
+  the kind. No wave is skipped, and no server runs ahead of its wave.
+- **The counts that it passes on are exact.** Each is what a server had served when it made that report,
+  less what a crash had wiped. Repeats and silence add nothing.
+- **It passes only within the tolerance,** against enough real requests on each required kind's old
+  servers. After wave 1, if those are all upgraded or absent, the old requests of the earlier waves
+  stand in. The usual failure rate never helps a wave pass.
+- **Its evidence is recent.** Each upgraded server has sent a fresh report of the new release, and there
+  are enough successes no older than twice the patience, plus one poll. If a soak makes a wave last
+  longer than that, it also has to pass the comparison on those *recent* requests alone.
+- **It soaks in full.** Each of its servers reported the new release at least `soak_seconds` before it
+  passed. A soak's end never moves, and until then the wave uses no patience and can't run out of time.
+- **Harm doesn't wait.** The controller retreats at the first poll at which a wave's counts show harm, or
+  its recent counts alone do, even in a soak. Each report has just the crashes that requests have caused
+  on its server. Once the controller hears of one on the new release, no wave passes, and its next
+  decision on a wave is to retreat.
+- **Wave 1 leaves each required kind an old server,** which really sent a fresh report before the wave
+  began, and again before it passed. That the wave leaves one is checked each time that waves are
+  picked, and the program stops if it doesn't.
+- **With `max_absent`, no wave takes an absent server,** and none begins or passes while more old servers
+  than that are absent. The controller waits between waves only while all of the old servers are absent.
+- **The outcome is true.** Every server has the new release if the run finished, and the old one if it
+  retreated. A partial run leaves from 1 to `max_absent` servers on the old release, and a stranded
+  run's controller lists each that may have the new one. No crash or late message undoes a finish or a
+  retreat, and no server obeys an order from an earlier wave.
+- **There's no needless wait.** Without `max_absent`, wave 1 begins as soon as the roll call is answered.
+  A wave passes at the first poll at which it meets these rules, unless the controller retreats for harm
+  or its own downtime. Outside a soak, each undecided poll uses up some patience.
 
-## What's proved
+## What is only tested
 
-These hold for the nodes together, in every run, whatever crashes and whatever the network loses,
-repeats or delays. They're stated in src/guarantees.stet, and on World, Controller and Server. A kind is
-required if its `evidence` is above 0, and a poll is the controller's turn to decide, every 5 seconds.
+An audit keeps its own books of each request, report and crash, and checks every decision against them.
+It runs on over 6,000 random rollouts, with up to 14 servers and 5 kinds. It and the other tests are all
+that cover these:
 
-- **Enough successes.** A wave passes only if its own servers really served enough successes of each
-  required kind, in that wave and on exactly the new release. If none of them serves the kind, the
-  servers of earlier waves stand in. No wave is skipped, and no server runs ahead of its wave.
-- **Exact counts.** Each count of successes or failures on which a wave passed is exactly what its
-  server had served when it made that report, less what a crash had wiped. So repeats and silence add
-  nothing. A report that the controller has already seen changes no count, even after a crash.
-- **The comparison.** A wave passes only if each required kind's failures on the upgraded servers are
-  within the tolerance, against enough requests on the old release. Those come from the kind's old
-  servers, in that wave. After wave 1, if it has none left or they're all absent, they're exactly the
-  sum of its old servers' counts in the waves before. The usual failure rate never stands in for them.
-- **Fresh reports.** Within `fresh_seconds` before a wave passed, each upgraded server really sent a
-  report that it ran the new release.
-- **Recent evidence.** A request is recent if its age is at most twice the patience, plus one poll. A
-  wave passes only on enough real, recent successes. Without a soak, all of a wave's requests are
-  recent. If a soak makes it last longer, it also has to pass the comparison without its older requests.
-- **The soak.** At least `soak_seconds` before a wave passed, each of its servers really sent a report
-  that it ran the new release. A soak starts at the first poll at which the controller holds those
-  reports, and no later poll moves its end. While it soaks, a wave uses no patience and can't run out
-  of time.
-- **Harm doesn't wait for a soak or the patience.** If the counts of the whole wave so far show harm at a
-  poll, the controller retreats at that poll, soaking or not. The same goes for the recent requests
-  alone, once the wave is that old, and for a crash that it has heard of. What counts as harm, and that
-  no recent request is needlessly left out, are only tested.
-- **Crashes.** Each report that a server makes has every crash that a request has caused on it so
-  far. Once one on the new release reaches the controller, no wave passes, and the next decision on
-  a wave is to retreat for harm. Each crash that the controller knows of was really caused by that
-  kind, on that server and on the new release.
-- **Word from an old server.** No server gets the new release before wave 1 begins. Within
-  `fresh_seconds` before it began, and again before it passed, a server of each required kind outside
-  that wave really sent a report that it ran the old release.
-- **Going around servers.** With `max_absent`, each server that a wave takes really sent a report
-  within `fresh_seconds` before that wave began. No wave begins or passes while more than `max_absent`
-  old servers are absent. The controller waits between waves only while all of the old servers are
-  absent.
-- **An old server.** Until the first wave has passed, each required kind has a server that really has
-  the old release. This is checked each time that waves are picked, and the program stops if it fails.
-- **The outcome.** If a run ends as finished, every server has the new release, and if it ends as
-  retreated, the old one. No crash or late message changes that. If it's partial, from 1 to
-  `max_absent` servers have the old release, and every other has the new. If it's stranded, each server
-  that may have the new release is on the controller's list. A retreat is never undone, and no server
-  obeys an order from an earlier wave.
-- **No needless wait.** Without `max_absent`, wave 1 begins at the first poll at which the controller
-  has word from the old servers. A wave passes at the first poll at which the controller's counts meet
-  these rules and any soak is over, unless it retreats for harm or for its own downtime. Outside a
-  soak, each poll that leaves a wave undecided uses up some of its patience, and once that's gone, the
-  next poll decides it.
+- Every run ends without a panic, sound releases finish, and a wave gets just its patience.
+- The right things count as harm, in a wave or in a wait for absent servers, and no recent request is
+  needlessly left out.
+- The waves are well chosen, and a kind's last old server goes after all the others. With `max_absent`,
+  wave 1 begins as soon as it can, and a hopeless roll call is quick.
+- Scarce traffic is steered, and the router goes around absent servers.
+- The controller retreats for its downtime just when it should, and blames the right servers and kinds.
+  A server that keeps crashing still retreats, and a stranded run names none whose confirmation came.
+- The simulation follows the files, with a poll every 5 seconds and nothing done by a node that's down.
+  The story that's printed says what happened.
 
-## Where the proofs stop
+## Limits
 
-- **An old server can die after its report.** Wave 1 can begin or pass for as long as that report is
-  fresh, and so it can still take a kind's only living server. Later waves ask for no such report.
-- **A server can die after its report and still be picked.** With `max_absent`, it counts as present
-  for as long as that report is fresh. A wave that takes it can't pass unless it comes back, and the
-  run may end stranded.
-- **The old server is proved only through wave 1.** That a kind's last old server goes after all the
-  others is only tested.
-- **A report is fresh, but the requests in it may not be.** They can be as old as twice the wave's
-  patience, plus one poll, if it soaks or the controller is down. After wave 1, the unchanged servers'
-  reports don't have to be fresh at all, and counts that are taken from earlier waves are as old as
-  those waves.
-- **A soak goes by the clock, and not by traffic.** It counts time in which a server was down, and the
-  evidence can come from before a fault began. So make it well longer than the fault takes to show.
-  It doesn't help a kind that's too slow for the patience, since older successes stop counting. And the
-  controller's short crashes add up over a long soak, until they can turn back a sound release.
-- **Not every failing release counts as harm.** Failures that may be chance just hold the wave, and so
-  do those of a required kind whose old servers still report but get too few requests to show harm. The
-  release can then stay until the soak and the patience have both run out.
-- **A busy new server can hide an earlier one.** A kind's failures are added up over all of the upgraded
-  servers, so a wave can pass while a quiet one fails every request.
-- **The wait for absent servers sees less.** It goes by the last wave's whole counts, against the waves
-  before. If those had few old requests, a release that's well over the tolerance can end as partial,
-  with no warning. If the controller is down as the wait ends, it can stop on word that's hours old. And
-  a partial run says nothing of upgraded servers that died in the wait.
-- **The controller doesn't see every failure.** It misses the requests since the last report that it
-  got. A server's crash wipes the successes and the failures since its last report, apart from a
-  request that caused the crash.
-- **A crash can go unheard before the finish.** The last wave can pass on a report that a server made
-  just before the release crashed it.
-- **A kind that needs no evidence has only the rules on counts, harm and crashes.** If wave 1 takes all
-  of its servers, a release that fails every one of its requests can finish.
-- **Nothing proves that a run ends, that a sound release finishes, or that the program never panics.**
+Some bad releases get through, or stay for longer than you'd like.
 
-src/boundaries.tests runs the cases above of servers that die after their reports, an unheard crash
-and a kind that needs no evidence.
+- Evidence is a sample, so it can miss a fault that's rare or starts after the last wave. One that's just
+  over the tolerance may pass some waves, and bad luck can turn back a sound release. `sweep` shows how
+  often.
+- Failures that may be chance only hold a wave, as do those of a kind whose old servers report but get
+  too few requests. The release can then stay until the soak and the patience run out.
+- If a kind loses its old servers, its harm may be judged against its `usual_failure_percent`. A figure
+  that's too high hides harm, and one that's too low can turn back a sound release.
+- Failures are added up over all of the upgraded servers, so a busy one can hide a quiet one that fails
+  every request.
+- The controller misses the requests since a server's last report, and a crash wipes all of those but
+  its cause. So the last wave can pass just after the release has crashed a server.
+- A kind that isn't required can fail every request unnoticed, if wave 1 takes all of its servers.
+- A soak goes by the clock, even while a server is down, and the evidence can come from before a fault
+  began. So make it well longer than a fault takes to show.
+- A wait for absent servers compares the last wave's whole counts with the waves before. If those had
+  few old requests, a bad release can end as partial. The wait can also end on word that's hours old, if
+  the controller was down, and it says nothing of upgraded servers that died meanwhile.
 
-## Other limits
+The controller's knowledge can be out of date.
 
-- A route gives the wave and the unchanged servers the same share, so it can't make up for usual
+- A server that dies counts as alive while its report is fresh. So wave 1 can take a kind's only living
+  server. With `max_absent`, a wave can take a dead one, and the run may end stranded.
+- A fresh report can hold requests as old as twice the patience, plus one poll. After wave 1, the old
+  servers' reports needn't be fresh, and counts from earlier waves are as old as those waves.
+
+Some sound releases are held up or turned back.
+
+- A soak doesn't help a kind that's too slow for the patience, since older successes stop counting. The
+  controller's short crashes also add up over a long soak.
+- Steering gives the wave and the old servers the same share, so it can't make up for usual
   failures in a wave that already gets over half of a kind.
-- On a slow network, a plentiful kind can be called scarce and steered, while only some of a wave's
-  servers have reported.
-- With `max_absent`, a search for a first wave that gives up is reported as "No safe first wave is
-  left", though there may be one. It can take a minute, and runs again for each new set of absent servers.
-- A long patience makes a soak costly in memory: 3 GB for 200 servers, with both set to a day.
+- The search for a first wave can give up, which `max_absent` reports as "No safe first wave is left",
+  though there may be one. A search that gave up stands for no other, so it runs again for each new set
+  of absent servers, and can take a minute each time.
+
+The program has some rough edges too.
+
+- Every second and request is simulated. 1,000 servers take a second or two, 10,000 in waves of 100 take
+  five minutes, and a week's outage of examples/fleet.json takes 3 seconds.
+- Soaks are costly. 1,000 servers in 15 waves that soak for 3,000 seconds take 45 seconds and 450 MB,
+  and 200 servers take 3 GB if the soak and the patience are both a day.
+- On a slow network, a plentiful kind can be called scarce while only some of a wave's servers have
+  reported.
 - A second `--trouble` silently replaces the first.
-
-## What's only tested
-
-An audit watches each request, report and crash of a rollout, and keeps its own books. Every count
-behind a decision has to equal them, and it checks the servers' releases each second. It runs on over
-6,000 drawn rollouts, with up to 14 servers and 5 kinds, some optional, and with varied evidence,
-policies, faults and trouble. Of those, over 2,500 soak, and over 3,000 have a `max_absent`. The audit
-and the other tests are all that cover these:
-
-- That every run ends, that sound releases finish, and that a wave gets just its patience.
-- That wave 1 begins as soon as it can with `max_absent`, that a hopeless roll call is quick, and that a
-  long wave drops no more of its requests as too old than it has to.
-- That the controller retreats for its downtime just when that's more than the patience, that soaking
-  isn't downtime, and whom it blames for having no fresh report or for being absent.
-- That a server which keeps crashing still retreats, and that a stranded run names no server whose
-  confirmation came.
-- The choice of waves, steering, routing around absent servers, and the early retreat for harm, with
-  its odds and its use of the usual failure rate, in a wave or in the wait for absent servers.
-- The simulation itself: that the controller polls every 5 seconds, that a node that's down does
-  nothing, and that traffic and faults come at the rates in the files.
-- Reading the files, and the story that's printed, with its outcome, names and reasons.
-
-Evidence is a sample. A fault that's too rare for the evidence you ask for, or that starts after the
-last wave, gets through, and bad luck can turn back a sound release. A fault that's just over the
-tolerance can pass some waves by luck, and is usually turned back only when a wave runs out of time.
-`sweep` shows how often.

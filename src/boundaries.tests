@@ -1,4 +1,4 @@
-// The cases in which README.md says that a rule stops. If one changes, so must README.md.
+// The cases that README.md lists as limits, where a rule stops. If one changes, so must README.md.
 import ./release { Fault }
 import ./samples { fleet_of, world_of }
 import ./trouble { Trouble }
