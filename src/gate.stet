@@ -287,6 +287,7 @@ fn Rollout.finding(
   }
 }
 
+// Whether some kind clearly fails more, on the requests in this evidence.
 pub spec fn Rollout.has_harm(
   self,
   evidence: Evidence,
@@ -363,10 +364,16 @@ pub fn Rollout.review(
   claim result.absent_old == absent_old and result.findings.size == @plan.fleet.kinds.size
 
   // Rule 13: a look for harm shows just the harm in the whole wave or in its recent requests alone.
-  spec has_harm = @has_harm(evidence, earlier, absent_old, attendance, now)
-    or (recent is some(part) and @has_harm(part, earlier, absent_old, attendance, now))
+  spec has_recent_harm =
+    recent is some(part) and @has_harm(part, earlier, absent_old, attendance, now)
+  spec has_harm = has_recent_harm or @has_harm(evidence, earlier, absent_old, attendance, now)
   claim if result.shows_harm() { has_harm }
   claim if question is :harm and has_harm { result.shows_harm() }
+  claim if question is :harm and not has_recent_harm {
+    every kind, shown in result.findings {
+      shown == @finding(evidence, kind, earlier[kind], absent_old, attendance, now)
+    }
+  }
 
   fleet = @plan.fleet
   since = fleet.policy.fresh_since(now)

@@ -20,6 +20,7 @@ spec fn Controller.has_moved_on_if_able(self, before: Controller, now: Int) -> B
       and @timer.began_at == now
       and @timer.soak_ends_at is none
       and identical(@opening, before.opening)
+      and identical(@past, before.past)
       and every server, wave in @rollout.plan.wave_of {
         wave != @wave or not @attendance.lacks(server, @policy(), now)
       }

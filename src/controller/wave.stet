@@ -90,6 +90,11 @@ fn Controller.record_pass(edit self, passing: ProofOnly<Passing>, now: Int) {
   proved require passing.began_at == @timer.began_at and passing.is_timely(@rollout)
   proved require @rollout.is_earned(@evidence, @earlier, passing.absent_old, passing.at)
 
+  claim identical(@past, old @past + [passing])
+  claim if @stage is :finished {
+    every wave in @rollout.plan.wave_of { wave <= @wave }
+  }
+
   baselines = @baselines_so_far()
   @past = proof_only(@past + [passing])
   @earlier_at_last_pass = replace(edit @earlier, baselines)
